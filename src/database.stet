@@ -1,0 +1,40 @@
+// The tables. Every statement in the program is checked against them.
+import server/db
+import server/idempotency_sql
+
+pub type Migrations {}
+
+// At startup the server runs any of these that it hasn't run before. To change a table, add a step
+// at the end, and never edit one that has run.
+pub Migrations is db.Schema {
+  steps = [
+    // Another app has another id, so neither starts on the other's database.
+    db.app_id("9aa8b46e6504c28c"),
+    idempotency_sql.create_table,
+    db.step(
+      "create_account",
+      """
+        create table account (
+          id bigserial primary key,
+          name text not null,
+          role text not null,
+          token_hash bytea unique);
+        insert into account (name, role) values ('admin', 'staff')
+        """,
+    ),
+    db.step(
+      "create_itinerary",
+      """
+        create table itinerary (
+          id bigserial primary key,
+          planner_id bigint not null references account,
+          couple text not null,
+          currency text not null,
+          price bigint not null,
+          fee bigint not null,
+          constraint fee_within_price check (fee between 0 and price));
+        create index itinerary_by_planner on itinerary (planner_id, id)
+        """,
+    ),
+  ]
+}
