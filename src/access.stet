@@ -68,3 +68,15 @@ pub Itineraries is row_ids.Table {
 pub fn itineraries(planner: Planner) -> sql.Writable<Itineraries> {
   Itineraries.writable(planner.owner())
 }
+
+pub type Lines {}
+
+Lines is tables.OfParent {
+  Parent = Itineraries
+  name = "line"
+  parent_column = "itinerary_id"
+}
+
+pub fn lines(planner: Planner) -> sql.Writable<Lines, sql.Children> {
+  Lines.under(itineraries(planner).as_parents()).writable()
+}

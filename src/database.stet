@@ -36,5 +36,19 @@ pub Migrations is db.Schema {
         create index itinerary_by_planner on itinerary (planner_id, id)
         """,
     ),
+    db.step(
+      "create_line",
+      """
+        create table line (
+          itinerary_id bigint not null references itinerary,
+          position bigint not null,
+          supplier text not null,
+          service text not null,
+          starts_on date not null,
+          ends_on date not null check (ends_on > starts_on),
+          guests bigint not null check (guests > 0),
+          primary key (itinerary_id, position))
+        """,
+    ),
   ]
 }

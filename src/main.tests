@@ -4,7 +4,7 @@ import json
 import keys { FakeKeys }
 import server/access_test { Customer }
 import server/db { Schema }
-import server/scenarios { Reply, TestClient, anonymous, as_user }
+import server/scenarios { Reply, TestClient, anonymous, as_user, kill, start }
 import server/test_db
 
 with scenarios
@@ -34,7 +34,20 @@ fn bad_field(reply: Reply) -> Text { "{reply.status()} {reply.text_at("field")}"
 
 // ## Itineraries
 
-const sale: Str = `{"couple":"Mia and Noor","currency":"USD","price":10000,"fee":500}`
+const villa: Str = `{"supplier":"Coral Isle","service":"Water villa","starts_on":"2027-06-01","ends_on":"2027-06-05","guests":2}`
+
+const boat: Str = `{"supplier":"Dhoni Tours","service":"Boat","starts_on":"2027-06-03","ends_on":"2027-06-04","guests":2}`
+
+fn sale_of(lines: Str) -> Text {
+  `{"couple":"Mia and Noor","currency":"USD","price":10000,"fee":500,"lines":[` + lines + "]}"
+}
+
+const sale: Text = sale_of("{villa},{boat}")
+
+// Returns the new itinerary's path.
+fn sell(planner: TestClient, body: Str = sale) -> Text {
+  "/itineraries/{planner.post("/itineraries", body).int_at("id")}"
+}
 
 test "only staff hand out tokens, and a new token ends the last one" {
   with_server(() => {
@@ -57,11 +70,39 @@ test "a sale that makes no sense is refused" {
   })
 }
 
+test "an itinerary has lines of some nights each, and never two for one night of a service" {
+  with_server(() => {
+    ann = add_planner("ann")
+    no_nights = villa.replace("06-05", "06-01")
+    again = villa.replace("Coral Isle", "coral isle ").replace("06-01", "06-04")
+    for lines in ["", no_nights, "{villa},{again}", villa.replace(":2}", ":0}")] {
+      expect ann.post("/itineraries", sale_of(lines)).status() == 400
+    }
+
+    next = villa.replace("06-05", "06-09").replace("06-01", "06-05")
+    expect ann.post("/itineraries", sale_of("{villa},{next}")).status() == 201
+  })
+}
+
+test "an itinerary outlasts a restart, and only its planner sees it" {
+  with_server(() => {
+    (ann, bo) = (add_planner("ann"), add_planner("bo"))
+    trip = sell(ann)
+    kill()
+    start([])
+    expect ann.get(trip).json_at("lines") == "[{villa},{boat}]"
+    expect ann.get("/itineraries").text_at("items.0.couple") == "Mia and Noor"
+    expect bo.get(trip).status() == 404 and bo.get("/itineraries").int_at("items.size") == 0
+  })
+}
+
 // ## Every route
 
 fn set_up_planner(name: Str) -> Customer {
   planner = add_planner(name)
-  _ = planner.post("/itineraries", sale.replace("Mia", name))
+  _ = sell(planner, sale.replace("Mia", name))
+  _ = sell(planner, sale.replace("Noor", name))
+  _ = planner.get("/itineraries?after={planner.get("/itineraries?limit=1").text_at("next")}")
   Customer { people: [planner] }
 }
 

@@ -1,34 +1,38 @@
-// Selling an itinerary.
-import error
+// Selling an itinerary, and looking it up.
+import format { Flat }
 import json { Json }
-import sql { Row }
-import server/db { Tx }
+import server/db { Page, Tx }
 import server/http { Created }
-import server/row
-import server/row_ids { Id }
+import server/owned
 import server/verbs { Verbs }
-import ../access { Itineraries, Planner }
+import ../access { Planner }
+import ../rules/stays { Lines, Stay }
+import ../rules/trip { Trip }
 import ../rules/units { Amount, Currency, Name }
+import ../storage { Heading, ItineraryId }
+import ./refusals { explain }
 
-pub fn add_routes(edit router: http.Router<Text>) { router.change("POST /itineraries", sell) }
-
-data Sale is Json { couple: Name, currency: Currency, price: Amount, fee: Amount }
-
-data Summary is Json, Row {
-  id: Id<Itineraries>,
-  couple: Text,
-  currency: Text,
-  price: Amount,
-  fee: Amount,
+pub fn add_routes(edit router: http.Router<Text>) {
+  router.change("POST /itineraries", sell)
+  router.read("GET /itineraries", list)
+  router.query("GET /itineraries/:id", show)
 }
 
-fn sell(planner: Planner, edit tx: Tx, sale: Sale) -> Created<Summary> {
-  if sale.fee > sale.price {
-    fail error.conflict("The price doesn't cover the fee.", code: "over_price")
-  }
+data Sale is Json { couple: Name, currency: Currency, price: Amount, fee: Amount, lines: Lines }
 
-  Created(row.required(tx.execute_one<Summary>("""
-    insert into {access.itineraries(planner)} (couple, currency, price, fee)
-    values ({sale.couple}, {sale.currency}, {sale.price}, {sale.fee}) returning *
-    """)))
+fn sell(planner: Planner, edit tx: Tx, sale: Sale) -> Created<Heading> {
+  trip = Trip(sale.price, sale.fee, sale.lines) catch refusal { fail explain(refusal) }
+  Created(storage.add(edit tx, planner, sale.couple, sale.currency, trip))
+}
+
+fn list(planner: Planner, paging: owned.Wanted<100>) -> Page<Heading> {
+  storage.list(planner, paging.page())
+}
+
+data Details is Json { heading: Flat<Heading>, price: Amount, fee: Amount, lines: List<Stay> }
+
+fn show(planner: Planner, edit tx: Tx, id: ItineraryId) -> Details {
+  itinerary = storage.load(edit tx, planner, id)
+  trip = itinerary.trip
+  Details { heading: Flat(itinerary.heading), price: trip.price, fee: trip.fee, lines: trip.lines }
 }

@@ -1,0 +1,39 @@
+// A stay is what a line of an itinerary asks of a supplier, and what a confirmation promises.
+import json { Json }
+import sql { Row }
+import unicode
+import ./units { Day, Name }
+
+pub type Guests = Int where 1 <= it <= 1000
+
+// Its nights run from `starts_on` up to the one before `ends_on`. A boat or a guide for one day
+// counts as one night, and so ends on the next day.
+pub data Stay { supplier: Name, service: Name, starts_on: Day, ends_on: Day, guests: Guests }
+  where starts_on < ends_on <= starts_on + 180, "must end 1 to 180 days after it starts"
+
+pub Stay is Json
+pub Stay is Row
+
+pub fn Stay.has_night(self, night: Day) -> Bool { @starts_on <= night < @ends_on }
+
+// Suppliers seldom spell a name just as the planner did, so case and outer spaces are ignored.
+pub fn Stay.is_same_service(self, other: Stay) -> Bool {
+  unicode.name_key(@supplier) == unicode.name_key(other.supplier)
+    and unicode.name_key(@service) == unicode.name_key(other.service)
+}
+
+// Whether both have some night of the same service.
+pub fn Stay.overlaps(self, other: Stay) -> Bool {
+  @starts_on < other.ends_on and other.starts_on < @ends_on and @is_same_service(other)
+}
+
+// If two lines overlapped, one confirmation would fill both.
+pub type Lines = List<Stay>
+  where 1 <= it.size <= 100 and are_apart(it),
+    "must be 1 to 100 lines, of which no two have the same night of the same service"
+
+fn are_apart(lines: [Stay]) -> Bool {
+  every i in 0..lines.size {
+    every j in 0..i { not lines[i].overlaps(lines[j]) }
+  }
+}
