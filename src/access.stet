@@ -80,3 +80,15 @@ Lines is tables.OfParent {
 pub fn lines(planner: Planner) -> sql.Writable<Lines, sql.Children> {
   Lines.under(itineraries(planner).as_parents()).writable()
 }
+
+pub type Bookings {}
+
+Bookings is tables.OfParent {
+  Parent = Itineraries
+  name = "booking"
+  parent_column = "itinerary_id"
+}
+
+pub fn bookings(planner: Planner) -> sql.Writable<Bookings, sql.Children> {
+  Bookings.under(itineraries(planner).as_parents()).writable()
+}

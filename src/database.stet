@@ -50,5 +50,21 @@ pub Migrations is db.Schema {
           primary key (itinerary_id, position))
         """,
     ),
+    db.step(
+      "create_booking",
+      """
+        create table booking (
+          itinerary_id bigint not null references itinerary,
+          number bigint not null,
+          reference text not null,
+          supplier text not null,
+          service text not null,
+          starts_on date not null,
+          ends_on date not null check (ends_on > starts_on),
+          guests bigint not null check (guests > 0),
+          terms jsonb not null,
+          primary key (itinerary_id, number))
+        """,
+    ),
   ]
 }

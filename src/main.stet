@@ -11,11 +11,13 @@ import server/http
 import ./access { Role }
 import ./database
 import ./routes/accounts
+import ./routes/confirmations
 import ./routes/itineraries
 
 fn add_routes(edit router: http.Router<Text>) {
   accounts.add_routes(edit router)
   itineraries.add_routes(edit router)
+  confirmations.add_routes(edit router)
   router.health("/healthz", () => true)
 }
 

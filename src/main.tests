@@ -2,6 +2,7 @@
 // scene begins on 2027-03-01.
 import json
 import keys { FakeKeys }
+import tasks
 import server/access_test { Customer }
 import server/db { Schema }
 import server/scenarios { Reply, TestClient, anonymous, as_user, kill, start }
@@ -96,11 +97,49 @@ test "an itinerary outlasts a restart, and only its planner sees it" {
   })
 }
 
+// ## Confirmations
+
+const villa_terms: Str = `{"cost":6000,"deposits":[{"due_on":"2027-03-20","amount":1000}],"charges":[{"from":"2027-04-01","amount":1500},{"from":"2027-05-01","amount":4500}]}`
+
+const boat_terms: Str = `{"cost":800,"charges":[{"from":"2027-05-01","amount":400}]}`
+
+fn confirm(planner: TestClient, trip: Str, reference: Str, stay: Str, terms: Str) -> Reply {
+  body = "\{\"reference\":\"{reference}\",\"stay\":{stay},\"terms\":{terms}}"
+  planner.post("{trip}/confirmations", body)
+}
+
+test "a confirmation is recorded once, and only if the price covers it" {
+  with_server(() => {
+    ann = add_planner("ann")
+    trip = sell(ann)
+    expect confirm(ann, trip, "CI-1", villa, villa_terms).int_at("number") == 1
+    expect refusal(confirm(ann, trip, "ci-1", villa, boat_terms)) == "409 repeated_confirmation"
+    expect refusal(confirm(ann, trip, "DT-1", boat, `{"cost":3501}`)) == "409 over_price"
+    expect confirm(ann, trip, "CI-1", boat, `{"cost":3500}`).int_at("number") == 2
+
+    shown = ann.get(trip)
+    expect shown.int_at("bookings.size") == 2 and shown.int_at("uncommitted") == 0
+    expect shown.json_at("bookings.0.confirmation.stay") == villa
+    expect shown.json_at("bookings.0.confirmation.terms") == villa_terms
+  })
+}
+
+test "of two confirmations at once, only one gets what's left of the price" {
+  with_server(() => {
+    ann = add_planner("ann")
+    trip = sell(ann)
+    statuses = tasks.map_index(2, i => confirm(ann, trip, "CI-{i}", villa, villa_terms).status())
+    expect statuses.sorted() == [201, 409]
+    expect ann.get(trip).int_at("bookings.size") == 1
+  })
+}
+
 // ## Every route
 
 fn set_up_planner(name: Str) -> Customer {
   planner = add_planner(name)
-  _ = sell(planner, sale.replace("Mia", name))
+  trip = sell(planner, sale.replace("Mia", name))
+  _ = confirm(planner, trip, name, villa, villa_terms)
   _ = sell(planner, sale.replace("Noor", name))
   _ = planner.get("/itineraries?after={planner.get("/itineraries?limit=1").text_at("next")}")
   Customer { people: [planner] }

@@ -6,9 +6,12 @@ import server/db { Page, Tx }
 import server/row
 import server/row_ids { Id }
 import ./access { Itineraries, Planner }
+import ./refusals
+import ./rules/bookings { Booking }
 import ./rules/stays { Lines, Stay }
-import ./rules/trip { Trip }
-import ./rules/units { Amount }
+import ./rules/terms { Confirmation, Terms }
+import ./rules/trip { Refusal, Trip }
+import ./rules/units { Amount, Name }
 
 pub type ItineraryId = Id<Itineraries>
 
@@ -22,6 +25,18 @@ pub data Itinerary { heading: Heading, trip: Trip }
 data ItineraryRow is Row { heading: Heading, price: Amount, fee: Amount }
 data LineRow is Row { position: Int, stay: Stay }
 
+data BookingRow is Row { number: Int, reference: Name, stay: Stay, terms: json.AsText<Terms> }
+
+fn BookingRow.of(booking: Booking) -> BookingRow {
+  Confirmation { reference, stay, terms } = booking.confirmation
+  BookingRow { number: booking.number, reference, stay, terms: json.AsText(terms) }
+}
+
+fn BookingRow.booking(self) -> Booking {
+  confirmation = Confirmation { reference: @reference, stay: @stay, terms: @terms.value }
+  Booking { number: @number, confirmation }
+}
+
 pub fn list(planner: Planner, wanted: db.PageRequest) -> Page<Heading> {
   db.page<Heading>(access.itineraries(planner), "id", wanted)
 }
@@ -33,8 +48,12 @@ pub fn load(edit tx: Tx, planner: Planner, id: ItineraryId) -> Itinerary {
     "select * from {access.lines(planner)} where itinerary_id = {id} order by position"
   )
 
+  bookings = tx.all<BookingRow>(
+    "select * from {access.bookings(planner)} where itinerary_id = {id} order by number"
+  )
+
   lines = Lines.of(stays) else panic("only valid lines are saved")
-  trip = Trip(found.price, found.fee, lines) catch _ { panic("only valid trips are saved") }
+  trip = Trip.restore(found.price, found.fee, lines, bookings.map(saved => saved.booking()))
   Itinerary { heading: found.heading, trip }
 }
 
@@ -46,6 +65,25 @@ pub fn add(edit tx: Tx, planner: Planner, couple: Str, currency: Str, trip: Trip
 
   add_lines(edit tx, planner, heading.id, trip.lines)
   heading
+}
+
+// Applies a rule to the itinerary, and saves the difference. Transactions are serializable, so the
+// rule has seen everything that was saved before this commits.
+pub fn change<T: Owned>(
+  edit tx: Tx,
+  planner: Planner,
+  id: ItineraryId,
+  rule: pure fn(edit Trip) -> T fails Refusal,
+) -> T {
+  before = load(edit tx, planner, id).trip
+  var after = copy before
+  outcome = rule(edit after) catch refusal { fail refusals.explain(refusal) }
+
+  for booking in after.bookings[before.bookings.size..] {
+    tx.insert(access.bookings(planner).under_parent(id), BookingRow.of(booking))
+  }
+
+  outcome
 }
 
 fn add_lines(edit tx: Tx, planner: Planner, id: ItineraryId, lines: [Stay]) {

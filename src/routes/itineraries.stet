@@ -6,11 +6,12 @@ import server/http { Created }
 import server/owned
 import server/verbs { Verbs }
 import ../access { Planner }
+import ../refusals { explain }
+import ../rules/bookings { Booking }
 import ../rules/stays { Lines, Stay }
 import ../rules/trip { Trip }
 import ../rules/units { Amount, Currency, Name }
-import ../storage { Heading, ItineraryId }
-import ./refusals { explain }
+import ../storage { Heading, Itinerary, ItineraryId }
 
 pub fn add_routes(edit router: http.Router<Text>) {
   router.change("POST /itineraries", sell)
@@ -29,10 +30,23 @@ fn list(planner: Planner, paging: owned.Wanted<100>) -> Page<Heading> {
   storage.list(planner, paging.page())
 }
 
-data Details is Json { heading: Flat<Heading>, price: Amount, fee: Amount, lines: List<Stay> }
+data Details is Json {
+  heading: Flat<Heading>,
+  price: Amount,
+  fee: Amount,
+  uncommitted: Amount,
+  lines: List<Stay>,
+  bookings: List<Booking>,
+}
 
 fn show(planner: Planner, edit tx: Tx, id: ItineraryId) -> Details {
-  itinerary = storage.load(edit tx, planner, id)
-  trip = itinerary.trip
-  Details { heading: Flat(itinerary.heading), price: trip.price, fee: trip.fee, lines: trip.lines }
+  Itinerary { heading, trip } = storage.load(edit tx, planner, id)
+  Details {
+    heading: Flat(heading),
+    price: trip.price,
+    fee: trip.fee,
+    uncommitted: trip.uncommitted(),
+    lines: trip.lines,
+    bookings: trip.bookings,
+  }
 }

@@ -1,16 +1,65 @@
-// All that the rules need to know of one itinerary.
+// All that the rules need to know of one itinerary, and the only ways to change it.
+import ./bookings { Booking }
 import ./stays { Lines }
+import ./terms { Confirmation }
 import ./units { Amount }
 
-// The price includes the fee, which is what the planner keeps if the couple cancels.
-pub type Trip { pub readonly price: Amount, pub readonly fee: Amount, pub readonly lines: Lines }
-  claim @fee <= @price
+pub const max_bookings = 200
 
-pub type Refusal = over_price
+pub type Trip {
+  pub readonly price: Amount,
+  // The part of the price that the planner keeps if the couple cancels.
+  pub readonly fee: Amount,
+  pub readonly lines: Lines,
+  pub readonly bookings: List<Booking> = [],
+}
+  // The price covers everything, so no schedule has to ask for more.
+  claim @fee + @bookings.sum(booking => booking.cost()) <= @price
+
+pub type Refusal = over_price | repeated_confirmation | too_many_confirmations
 
 pub fn Trip.new(price: Amount, fee: Amount, take lines: Lines) -> Trip {
   claim fails == (fee > price)
 
   if fee > price { fail Refusal.over_price }
   Trip { price, fee, lines }
+}
+
+// Puts a saved trip back together.
+pub fn Trip.restore(
+  price: Amount,
+  fee: Amount,
+  take lines: Lines,
+  take bookings: List<Booking>,
+) -> Trip {
+  require fee + bookings.sum(booking => booking.cost()) <= price
+
+  Trip { price, fee, lines, bookings }
+}
+
+// What's left of the price for nights that aren't confirmed yet.
+pub fn Trip.uncommitted(self) -> Amount { @price - @fee - @bookings.sum(booking => booking.cost()) }
+
+// Records a confirmation whether or not any line wants its dates, since its charges apply either
+// way. Returns the booking's number.
+pub fn Trip.confirm(edit self, take confirmation: Confirmation) -> Int {
+  claim fails
+    == ((old @bookings).any(booking => booking.is_repeated_by(confirmation))
+      or (old @bookings).size >= max_bookings
+      or confirmation.terms.cost > (old self).uncommitted())
+  claim if fails { self == old self }
+  claim if succeeds {
+    @bookings == old @bookings + [Booking { number: result, confirmation }]
+  }
+
+  if @bookings.any(booking => booking.is_repeated_by(confirmation)) {
+    fail Refusal.repeated_confirmation
+  }
+
+  if @bookings.size >= max_bookings { fail Refusal.too_many_confirmations }
+  if confirmation.terms.cost > @uncommitted() { fail Refusal.over_price }
+
+  number = @bookings.size + 1
+  @bookings.push(Booking { number, confirmation })
+  number
 }

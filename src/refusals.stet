@@ -1,0 +1,20 @@
+// What a caller is told when a rule refuses their request.
+import error
+import ./rules/trip { Refusal }
+
+pub fn explain(refusal: Refusal) -> error.Error {
+  match refusal {
+    :over_price => error.conflict(
+      "The fee and the bookings would come to more than the price.",
+      code: "over_price",
+    )
+    :repeated_confirmation => error.conflict(
+      "That reference is already recorded for some of those nights.",
+      code: "repeated_confirmation",
+    )
+    :too_many_confirmations => error.conflict(
+      "The itinerary has as many confirmations as it can hold.",
+      code: "too_many_confirmations",
+    )
+  }
+}
