@@ -134,11 +134,28 @@ test "of two confirmations at once, only one gets what's left of the price" {
   })
 }
 
+test "a confirmation for other dates leaves a night unconfirmed, and another to spare" {
+  with_server(() => {
+    ann = add_planner("ann")
+    trip = sell(ann)
+    a_day_late = villa.replace("06-01", "06-02").replace("06-05", "06-06")
+    _ = confirm(ann, trip, "CI-1", a_day_late, villa_terms)
+    _ = confirm(ann, trip, "DT-1", boat, boat_terms)
+
+    coverage = ann.get("{trip}/coverage")
+    expect coverage.int_at("unconfirmed.size") == 1
+      and coverage.json_at("unconfirmed.0.line") == villa
+    expect coverage.json_at("unconfirmed.0.nights") == `[{"night":"2027-06-01","guests":2}]`
+    expect coverage.json_at("surplus")
+      == `[{"booking":1,"nights":[{"night":"2027-06-05","guests":2}]}]`
+  })
+}
+
 // ## Every route
 
 fn set_up_planner(name: Str) -> Customer {
   planner = add_planner(name)
-  trip = sell(planner, sale.replace("Mia", name))
+  trip = sell(planner, sale.replace("Mia", name).replace("Boat", name))
   _ = confirm(planner, trip, name, villa, villa_terms)
   _ = sell(planner, sale.replace("Noor", name))
   _ = planner.get("/itineraries?after={planner.get("/itineraries?limit=1").text_at("next")}")

@@ -1,14 +1,16 @@
-// Recording what suppliers have confirmed.
+// Recording what suppliers have confirmed, and seeing what they haven't.
 import json { Json }
 import server/db { Tx }
 import server/http { Created }
 import server/verbs { Verbs }
 import ../access { Planner }
+import ../rules/coverage { BookingNights, LineNights }
 import ../rules/terms { Confirmation }
 import ../storage { ItineraryId }
 
 pub fn add_routes(edit router: http.Router<Text>) {
   router.change("POST /itineraries/:id/confirmations", confirm)
+  router.query("GET /itineraries/:id/coverage", show_coverage)
 }
 
 data Recorded is Json { number: Int }
@@ -21,4 +23,11 @@ fn confirm(
 ) -> Created<Recorded> {
   number = storage.change(edit tx, planner, id, trip => trip.confirm(confirmation))
   Created(Recorded { number })
+}
+
+data Coverage is Json { unconfirmed: List<LineNights>, surplus: List<BookingNights> }
+
+fn show_coverage(planner: Planner, edit tx: Tx, id: ItineraryId) -> Coverage {
+  trip = storage.load(edit tx, planner, id).trip
+  Coverage { unconfirmed: coverage.unconfirmed(trip), surplus: coverage.surplus(trip) }
 }

@@ -1,0 +1,23 @@
+// Values for the rules' tests.
+import ./stays { Guests, Lines, Stay }
+import ./terms { Confirmation, Terms }
+import ./trip { Trip }
+import ./units { Day }
+
+pub fn villa(starts_on: Day, ends_on: Day, guests: Guests = 2) -> Stay {
+  Stay { supplier: "Coral Isle", service: "Villa", starts_on, ends_on, guests }
+}
+
+pub fn boat(on: Day) -> Stay {
+  Stay { supplier: "Dhoni Tours", service: "Boat", starts_on: on, ends_on: on + 1, guests: 2 }
+}
+
+// It's sold for 10,000, of which 500 is the fee.
+pub fn trip_of(take lines: Lines, confirmed: [(Stay, Terms)] = []) -> Trip {
+  var trip = Trip(10_000, 500, lines)
+  for at, (stay, terms) in confirmed {
+    _ = trip.confirm(Confirmation { reference: "R{at}", stay, terms })
+  }
+
+  trip
+}
