@@ -92,3 +92,15 @@ Bookings is tables.OfParent {
 pub fn bookings(planner: Planner) -> sql.Writable<Bookings, sql.Children> {
   Bookings.under(itineraries(planner).as_parents()).writable()
 }
+
+pub type Payments {}
+
+Payments is tables.OfParent {
+  Parent = Itineraries
+  name = "payment"
+  parent_column = "itinerary_id"
+}
+
+pub fn payments(planner: Planner) -> sql.Writable<Payments, sql.Children> {
+  Payments.under(itineraries(planner).as_parents()).writable()
+}

@@ -66,5 +66,17 @@ pub Migrations is db.Schema {
           primary key (itinerary_id, number))
         """,
     ),
+    db.step(
+      "create_payment",
+      """
+        create table payment (
+          id bigserial primary key,
+          itinerary_id bigint not null references itinerary,
+          reference text not null,
+          amount bigint not null check (amount <> 0),
+          recorded_at timestamptz not null default now(),
+          constraint paid_once unique (itinerary_id, reference))
+        """,
+    ),
   ]
 }

@@ -13,11 +13,13 @@ import ./database
 import ./routes/accounts
 import ./routes/confirmations
 import ./routes/itineraries
+import ./routes/money
 
 fn add_routes(edit router: http.Router<Text>) {
   accounts.add_routes(edit router)
   itineraries.add_routes(edit router)
   confirmations.add_routes(edit router)
+  money.add_routes(edit router)
   router.health("/healthz", () => true)
 }
 

@@ -151,12 +151,57 @@ test "a confirmation for other dates leaves a night unconfirmed, and another to 
   })
 }
 
+// ## Money
+
+fn pay(planner: TestClient, trip: Str, reference: Str, amount: Int) -> Reply {
+  planner.post(
+    "{trip}/payments",
+    json.object().text("reference", reference).int("amount", amount).finish(),
+  )
+}
+
+test "a payment counts once, and no more can go back than has come in" {
+  with_server(() => {
+    ann = add_planner("ann")
+    trip = sell(ann)
+    expect pay(ann, trip, "wire 1", 2000).int_at("received") == 2000
+    expect refusal(pay(ann, trip, "Wire 1", 2000)) == "409 repeated_payment"
+    expect refusal(pay(ann, trip, "return", -2001)) == "409 balance_out_of_range"
+    expect refusal(pay(ann, trip, "huge", 1_000_000_000_000)) == "409 balance_out_of_range"
+    expect bad_field(pay(ann, trip, "nothing", 0)) == "400 amount"
+    expect pay(ann, trip, "return", -500).int_at("received") == 1500
+    expect ann.get(trip).json_at("payments")
+      == `[{"reference":"wire 1","amount":2000},{"reference":"return","amount":-500}]`
+  })
+}
+
+test "of two returns at once, only one gets the money" {
+  with_server(() => {
+    ann = add_planner("ann")
+    trip = sell(ann)
+    _ = pay(ann, trip, "wire 1", 2000)
+    statuses = tasks.map_index(2, i => pay(ann, trip, "return {i}", -1500).status())
+    expect statuses.sorted() == [201, 409] and ann.get(trip).int_at("received") == 500
+  })
+}
+
+test "a retry gets the first reply, even if that was lost" {
+  with_server(() => {
+    ann = add_planner("ann")
+    (trip, retrying) = (sell(ann), ann.with_header("idempotency-key", "k"))
+    _ = simulate(only: [:lost_reply], () => pay(retrying, trip, "wire 1", 2000))
+    expect pay(retrying, trip, "wire 1", 2000).int_at("received") == 2000
+    expect ann.get(trip).int_at("payments.size") == 1
+  })
+}
+
 // ## Every route
 
 fn set_up_planner(name: Str) -> Customer {
   planner = add_planner(name)
   trip = sell(planner, sale.replace("Mia", name).replace("Boat", name))
   _ = confirm(planner, trip, name, villa, villa_terms)
+  _ = pay(planner, trip, name, 2000)
   _ = sell(planner, sale.replace("Noor", name))
   _ = planner.get("/itineraries?after={planner.get("/itineraries?limit=1").text_at("next")}")
   Customer { people: [planner] }

@@ -16,5 +16,15 @@ pub fn explain(refusal: Refusal) -> error.Error {
       "The itinerary has as many confirmations as it can hold.",
       code: "too_many_confirmations",
     )
+    :repeated_payment =>
+      error.conflict("A payment with that reference is already recorded.", code: "repeated_payment")
+    :too_many_payments => error.conflict(
+      "The itinerary has as many payments as it can hold.",
+      code: "too_many_payments",
+    )
+    :balance_out_of_range => error.conflict(
+      "The money received would be below zero, or above the largest amount.",
+      code: "balance_out_of_range",
+    )
   }
 }

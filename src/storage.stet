@@ -8,6 +8,7 @@ import server/row_ids { Id }
 import ./access { Itineraries, Planner }
 import ./refusals
 import ./rules/bookings { Booking }
+import ./rules/payments { Payment }
 import ./rules/stays { Lines, Stay }
 import ./rules/terms { Confirmation, Terms }
 import ./rules/trip { Refusal, Trip }
@@ -52,8 +53,13 @@ pub fn load(edit tx: Tx, planner: Planner, id: ItineraryId) -> Itinerary {
     "select * from {access.bookings(planner)} where itinerary_id = {id} order by number"
   )
 
+  payments = tx.all<Payment>(
+    "select * from {access.payments(planner)} where itinerary_id = {id} order by id"
+  )
+
   lines = Lines.of(stays) else panic("only valid lines are saved")
-  trip = Trip.restore(found.price, found.fee, lines, bookings.map(saved => saved.booking()))
+  trip =
+    Trip.restore(found.price, found.fee, lines, bookings.map(saved => saved.booking()), payments)
   Itinerary { heading: found.heading, trip }
 }
 
@@ -81,6 +87,10 @@ pub fn change<T: Owned>(
 
   for booking in after.bookings[before.bookings.size..] {
     tx.insert(access.bookings(planner).under_parent(id), BookingRow.of(booking))
+  }
+
+  for payment in after.payments[before.payments.size..] {
+    tx.insert(access.payments(planner).under_parent(id), payment)
   }
 
   outcome

@@ -8,6 +8,7 @@ import server/verbs { Verbs }
 import ../access { Planner }
 import ../refusals { explain }
 import ../rules/bookings { Booking }
+import ../rules/payments { Payment }
 import ../rules/stays { Lines, Stay }
 import ../rules/trip { Trip }
 import ../rules/units { Amount, Currency, Name }
@@ -35,8 +36,10 @@ data Details is Json {
   price: Amount,
   fee: Amount,
   uncommitted: Amount,
+  received: Amount,
   lines: List<Stay>,
   bookings: List<Booking>,
+  payments: List<Payment>,
 }
 
 fn show(planner: Planner, edit tx: Tx, id: ItineraryId) -> Details {
@@ -46,7 +49,9 @@ fn show(planner: Planner, edit tx: Tx, id: ItineraryId) -> Details {
     price: trip.price,
     fee: trip.fee,
     uncommitted: trip.uncommitted(),
+    received: trip.received(),
     lines: trip.lines,
     bookings: trip.bookings,
+    payments: trip.payments,
   }
 }

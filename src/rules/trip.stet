@@ -1,10 +1,12 @@
 // All that the rules need to know of one itinerary, and the only ways to change it.
 import ./bookings { Booking }
+import ./payments { Payment }
 import ./stays { Lines }
 import ./terms { Confirmation }
-import ./units { Amount }
+import ./units { Amount, max_amount }
 
 pub const max_bookings = 200
+pub const max_payments = 500
 
 pub type Trip {
   pub readonly price: Amount,
@@ -12,11 +14,19 @@ pub type Trip {
   pub readonly fee: Amount,
   pub readonly lines: Lines,
   pub readonly bookings: List<Booking> = [],
+  pub readonly payments: List<Payment> = [],
 }
   // The price covers everything, so no schedule has to ask for more.
   claim @fee + @bookings.sum(booking => booking.cost()) <= @price
+  claim 0 <= @payments.sum(payment => payment.amount) <= max_amount
 
-pub type Refusal = over_price | repeated_confirmation | too_many_confirmations
+pub type Refusal =
+  | over_price
+  | repeated_confirmation
+  | too_many_confirmations
+  | repeated_payment
+  | too_many_payments
+  | balance_out_of_range
 
 pub fn Trip.new(price: Amount, fee: Amount, take lines: Lines) -> Trip {
   claim fails == (fee > price)
@@ -31,11 +41,15 @@ pub fn Trip.restore(
   fee: Amount,
   take lines: Lines,
   take bookings: List<Booking>,
+  take payments: List<Payment>,
 ) -> Trip {
   require fee + bookings.sum(booking => booking.cost()) <= price
+  require 0 <= payments.sum(payment => payment.amount) <= max_amount
 
-  Trip { price, fee, lines, bookings }
+  Trip { price, fee, lines, bookings, payments }
 }
+
+pub fn Trip.received(self) -> Amount { @payments.sum(payment => payment.amount) }
 
 // What's left of the price for nights that aren't confirmed yet.
 pub fn Trip.uncommitted(self) -> Amount { @price - @fee - @bookings.sum(booking => booking.cost()) }
@@ -62,4 +76,23 @@ pub fn Trip.confirm(edit self, take confirmation: Confirmation) -> Int {
   number = @bookings.size + 1
   @bookings.push(Booking { number, confirmation })
   number
+}
+
+// Money that has arrived is recorded even if it's more than the price.
+pub fn Trip.receive(edit self, take payment: Payment) {
+  claim fails
+    == ((old @payments).any(earlier => earlier.is_repeated_by(payment))
+      or (old @payments).size >= max_payments
+      or not (0 <= (old self).received() + payment.amount <= max_amount))
+
+  claim if fails { self == old self }
+  claim if succeeds {
+    self == Trip { ..old self, payments: old @payments + [payment] }
+  }
+
+  if @payments.any(earlier => earlier.is_repeated_by(payment)) { fail Refusal.repeated_payment }
+  if @payments.size >= max_payments { fail Refusal.too_many_payments }
+  if Amount.of(@received() + payment.amount) is none { fail Refusal.balance_out_of_range }
+
+  @payments.push(payment)
 }
