@@ -195,6 +195,36 @@ test "a retry gets the first reply, even if that was lost" {
   })
 }
 
+// A trip whose villa and boat are both confirmed.
+fn sell_and_confirm(planner: TestClient) -> Text {
+  trip = sell(planner)
+  expect confirm(planner, trip, "CI-1", villa, villa_terms).status() == 201
+  expect confirm(planner, trip, "DT-1", boat, boat_terms).status() == 201
+  trip
+}
+
+test "exposure is listed for each day from today to the end of the trip" {
+  with_server(() => {
+    ann = add_planner("ann")
+    trip = sell_and_confirm(ann)
+    _ = pay(ann, trip, "wire 1", 1200)
+
+    all = ann.get("{trip}/exposure")
+    expect all.int_at("days.size") == 97 and not all.contains("next")
+    expect all.json_at("days.0") == `{"day":"2027-03-01","charges":0,"exposure":0,"uncovered":0}`
+    expect all.json_at("days.19")
+      == `{"day":"2027-03-20","charges":0,"exposure":1000,"uncovered":0}`
+    expect all.json_at("days.96")
+      == `{"day":"2027-06-05","charges":6800,"exposure":6800,"uncovered":5600}`
+
+    page = ann.get("{trip}/exposure?from=2027-04-30&limit=2")
+    expect page.int_at("days.0.exposure") == 1500 and page.int_at("days.1.exposure") == 4900
+    expect page.int_at("days.size") == 2 and page.text_at("next") == "2027-05-02"
+    expect ann.get("{trip}/exposure?from=9999-12-31").int_at("days.0.exposure") == 6800
+    expect bad_field(ann.get("{trip}/exposure?from=2027-02-28")) == "400 from"
+  })
+}
+
 // ## Every route
 
 fn set_up_planner(name: Str) -> Customer {
@@ -202,6 +232,10 @@ fn set_up_planner(name: Str) -> Customer {
   trip = sell(planner, sale.replace("Mia", name).replace("Boat", name))
   _ = confirm(planner, trip, name, villa, villa_terms)
   _ = pay(planner, trip, name, 2000)
+
+  // Every planner's pages have the same dates. Unless both have been shown one, it's taken for a
+  // leak.
+  _ = planner.get("{trip}/exposure?from={planner.get("{trip}/exposure?limit=1").text_at("next")}")
   _ = sell(planner, sale.replace("Noor", name))
   _ = planner.get("/itineraries?after={planner.get("/itineraries?limit=1").text_at("next")}")
   Customer { people: [planner] }

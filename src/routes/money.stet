@@ -1,15 +1,18 @@
-// What the couple has paid.
+// What the couple has paid, and what the planner has at stake.
 import json { Json }
 import server/db { Tx }
 import server/http { Created }
 import server/verbs { Verbs }
 import ../access { Planner }
+import ../calendar
+import ../rules/exposure { DayExposure }
 import ../rules/payments { Payment }
-import ../rules/units { Amount }
+import ../rules/units { Amount, Day }
 import ../storage { ItineraryId }
 
 pub fn add_routes(edit router: http.Router<Text>) {
   router.change("POST /itineraries/:id/payments", receive)
+  router.query("GET /itineraries/:id/exposure", show_exposure)
 }
 
 data Balance is Json { received: Amount }
@@ -19,4 +22,22 @@ fn receive(planner: Planner, edit tx: Tx, id: ItineraryId, payment: Payment) -> 
     trip.receive(payment)
     Balance { received: trip.received() }
   }))
+}
+
+type DayCount = Int where 1 <= it <= 1000
+
+data Window is http.Query { from: Day? = none, limit: DayCount = 1000 }
+
+// `next` is the `from` of the following page.
+data Exposure is Json { days: List<DayExposure>, next: Day? }
+
+fn show_exposure(planner: Planner, edit tx: Tx, id: ItineraryId, window: Window) -> Exposure {
+  first = calendar.today_or_later("from", window.from)
+  trip = storage.load(edit tx, planner, id).trip
+  remaining = max(Int(exposure.last_day(trip)) - Int(first), 0) + 1
+  count = min(remaining, window.limit)
+  Exposure {
+    days: List.filled_by(count, offset => exposure.on(trip, Day(Int(first) + offset))),
+    next: if count < remaining { Day(Int(first) + count) } else { none },
+  }
 }

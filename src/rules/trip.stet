@@ -3,7 +3,7 @@ import ./bookings { Booking }
 import ./payments { Payment }
 import ./stays { Lines }
 import ./terms { Confirmation }
-import ./units { Amount, max_amount }
+import ./units { Amount, Day, max_amount }
 
 pub const max_bookings = 200
 pub const max_payments = 500
@@ -53,6 +53,24 @@ pub fn Trip.received(self) -> Amount { @payments.sum(payment => payment.amount) 
 
 // What's left of the price for nights that aren't confirmed yet.
 pub fn Trip.uncommitted(self) -> Amount { @price - @fee - @bookings.sum(booking => booking.cost()) }
+
+pub fn Trip.ends_on(self) -> Day {
+  @lines.map(line => line.ends_on).max() else panic("a trip has a line")
+}
+
+// What suppliers keep if everything is canceled on `day`.
+pub fn Trip.charges_on(self, day: Day) -> Amount {
+  claim result <= @exposure_on(day)
+
+  @bookings.sum(booking => booking.charge_on(day))
+}
+
+// What the planner has had to pay suppliers by `day`, or would have to on canceling then.
+pub fn Trip.exposure_on(self, day: Day) -> Amount {
+  claim @fee + result <= @price
+
+  @bookings.sum(booking => booking.exposure_on(day))
+}
 
 // Records a confirmation whether or not any line wants its dates, since its charges apply either
 // way. Returns the booking's number.

@@ -28,7 +28,5 @@ pub Day is FromText {
   fn read(text: Str) -> Day? { Date.parse(text).map(date => Day(date.day_number())) }
 }
 
-pub fn day_of(moment: Moment) -> Day { Day(time.date(moment).day_number()) }
-
 expect "{Day(0)}" == "1970-01-01" and Day.read("1970-02-01") == Day(31)
 expect Day.read("2027-02-29") is none

@@ -1,0 +1,33 @@
+// What the planner stands to pay suppliers, day by day.
+import json { Json }
+import ./trip { Trip }
+import ./units { Amount, Day }
+
+pub data DayExposure {
+  day: Day,
+  // What suppliers would keep if everything were canceled that day.
+  charges: Amount,
+  exposure: Amount,
+  // The part of the exposure that the money received so far doesn't cover.
+  uncovered: Amount,
+}
+
+pub DayExposure is Json
+
+pub fn on(trip: Trip, day: Day) -> DayExposure {
+  exposure = trip.exposure_on(day)
+  DayExposure {
+    day,
+    charges: trip.charges_on(day),
+    exposure,
+    uncovered: max(exposure - trip.received(), 0),
+  }
+}
+
+// The day by which every line and every booking has ended. Nothing rises after it.
+pub fn last_day(trip: Trip) -> Day {
+  var last = trip.ends_on()
+  for booking in trip.bookings { last = max(last, booking.confirmation.stay.ends_on) }
+
+  last
+}
