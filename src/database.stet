@@ -78,5 +78,13 @@ pub Migrations is db.Schema {
           constraint paid_once unique (itinerary_id, reference))
         """,
     ),
+    db.step(
+      "add_schedule",
+      """
+        alter table itinerary
+          add notice_days bigint not null default 7 check (notice_days > 0),
+          add scheduled_on date not null default current_date
+        """,
+    ),
   ]
 }

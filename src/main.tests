@@ -5,7 +5,7 @@ import keys { FakeKeys }
 import tasks
 import server/access_test { Customer }
 import server/db { Schema }
-import server/scenarios { Reply, TestClient, anonymous, as_user, kill, start }
+import server/scenarios { Reply, TestClient, anonymous, as_user, kill, start, wait }
 import server/test_db
 
 with scenarios
@@ -222,6 +222,58 @@ test "exposure is listed for each day from today to the end of the trip" {
     expect page.int_at("days.size") == 2 and page.text_at("next") == "2027-05-02"
     expect ann.get("{trip}/exposure?from=9999-12-31").int_at("days.0.exposure") == 6800
     expect bad_field(ann.get("{trip}/exposure?from=2027-02-28")) == "400 from"
+  })
+}
+
+// The clock starts on 2027-03-01. Time passes quickest while the server is off.
+fn skip_days(days: Int) {
+  kill()
+  wait(scenarios.day * days)
+  start([])
+}
+
+fn installments(planner: TestClient, trip: Str) -> List<Text> {
+  reply = planner.get("{trip}/schedule")
+  List.filled_by(reply.int_at("installments.size"), at => {
+    each = "installments.{at}"
+    late = if reply.json_at("{each}.is_overdue") == "true" { " overdue" } else { "" }
+    "{reply.text_at("{each}.due_on")} {reply.int_at("{each}.amount")}{late}"
+  })
+}
+
+test "an installment keeps its date when it's overdue, until the bookings change" {
+  with_server(() => {
+    ann = add_planner("ann")
+    trip = sell_and_confirm(ann)
+    expect installments(ann, trip) == [
+      "2027-03-01 500", "2027-03-13 1000", "2027-03-25 500", "2027-04-24 3400", "2027-05-25 4600",
+    ]
+
+    skip_days(24)
+    _ = pay(ann, trip, "wire 1", 700)
+    expect installments(ann, trip)[..2] == ["2027-03-13 800 overdue", "2027-03-25 500"]
+
+    _ = confirm(
+      ann,
+      trip,
+      "DT-2",
+      boat,
+      `{"cost":90,"charges":[{"from":"2027-03-02","amount":90}]}`,
+    )
+    expect installments(ann, trip) == ["2027-03-25 1390", "2027-04-24 3400", "2027-05-25 4510"]
+
+    _ = pay(ann, trip, "wire 2", 9400)
+    expect installments(ann, trip) == [] and ann.get("{trip}/schedule").int_at("overpaid") == 100
+  })
+}
+
+test "a planner chooses the days of notice, which can't be none" {
+  with_server(() => {
+    ann = add_planner("ann")
+    trip = sell(ann, sale.replace(`"fee"`, `"notice_days":31,"fee"`))
+    expect installments(ann, trip) == ["2027-03-01 500", "2027-05-01 9500"]
+    expect bad_field(ann.post("/itineraries", sale.replace(`"fee"`, `"notice_days":0,"fee"`)))
+      == "400 notice_days"
   })
 }
 

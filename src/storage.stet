@@ -11,8 +11,8 @@ import ./rules/bookings { Booking }
 import ./rules/payments { Payment }
 import ./rules/stays { Lines, Stay }
 import ./rules/terms { Confirmation, Terms }
-import ./rules/trip { Refusal, Trip }
-import ./rules/units { Amount, Name }
+import ./rules/trip { NoticeDays, Refusal, Trip }
+import ./rules/units { Amount, Day, Name }
 
 pub type ItineraryId = Id<Itineraries>
 
@@ -23,7 +23,14 @@ pub Heading is Row
 
 pub data Itinerary { heading: Heading, trip: Trip }
 
-data ItineraryRow is Row { heading: Heading, price: Amount, fee: Amount }
+data ItineraryRow is Row {
+  heading: Heading,
+  price: Amount,
+  fee: Amount,
+  notice_days: NoticeDays,
+  scheduled_on: Day,
+}
+
 data LineRow is Row { position: Int, stay: Stay }
 
 data BookingRow is Row { number: Int, reference: Name, stay: Stay, terms: json.AsText<Terms> }
@@ -58,15 +65,23 @@ pub fn load(edit tx: Tx, planner: Planner, id: ItineraryId) -> Itinerary {
   )
 
   lines = Lines.of(stays) else panic("only valid lines are saved")
-  trip =
-    Trip.restore(found.price, found.fee, lines, bookings.map(saved => saved.booking()), payments)
+  trip = Trip.restore(
+    found.price,
+    found.fee,
+    found.notice_days,
+    found.scheduled_on,
+    lines,
+    bookings.map(saved => saved.booking()),
+    payments,
+  )
   Itinerary { heading: found.heading, trip }
 }
 
 pub fn add(edit tx: Tx, planner: Planner, couple: Str, currency: Str, trip: Trip) -> Heading {
   heading = row.required(tx.execute_one<Heading>("""
-    insert into {access.itineraries(planner)} (couple, currency, price, fee)
-    values ({couple}, {currency}, {trip.price}, {trip.fee}) returning *
+    insert into {access.itineraries(planner)} (couple, currency, price, fee, notice_days, scheduled_on)
+    values ({couple}, {currency}, {trip.price}, {trip.fee}, {trip.notice_days}, {trip.scheduled_on})
+    returning *
     """))
 
   add_lines(edit tx, planner, heading.id, trip.lines)
@@ -84,6 +99,10 @@ pub fn change<T: Owned>(
   before = load(edit tx, planner, id).trip
   var after = copy before
   outcome = rule(edit after) catch refusal { fail refusals.explain(refusal) }
+
+  tx.must_change("""
+    update {access.itineraries(planner)} set scheduled_on = {after.scheduled_on} where id = {id}
+    """)
 
   for booking in after.bookings[before.bookings.size..] {
     tx.insert(access.bookings(planner).under_parent(id), BookingRow.of(booking))

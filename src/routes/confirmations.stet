@@ -4,6 +4,7 @@ import server/db { Tx }
 import server/http { Created }
 import server/verbs { Verbs }
 import ../access { Planner }
+import ../calendar
 import ../rules/coverage { BookingNights, LineNights }
 import ../rules/terms { Confirmation }
 import ../storage { ItineraryId }
@@ -21,7 +22,8 @@ fn confirm(
   id: ItineraryId,
   confirmation: Confirmation,
 ) -> Created<Recorded> {
-  number = storage.change(edit tx, planner, id, trip => trip.confirm(confirmation))
+  today = calendar.today()
+  number = storage.change(edit tx, planner, id, trip => trip.confirm(confirmation, today))
   Created(Recorded { number })
 }
 

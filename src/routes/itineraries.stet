@@ -6,11 +6,12 @@ import server/http { Created }
 import server/owned
 import server/verbs { Verbs }
 import ../access { Planner }
+import ../calendar
 import ../refusals { explain }
 import ../rules/bookings { Booking }
 import ../rules/payments { Payment }
 import ../rules/stays { Lines, Stay }
-import ../rules/trip { Trip }
+import ../rules/trip { NoticeDays, Trip }
 import ../rules/units { Amount, Currency, Name }
 import ../storage { Heading, Itinerary, ItineraryId }
 
@@ -20,10 +21,20 @@ pub fn add_routes(edit router: http.Router<Text>) {
   router.query("GET /itineraries/:id", show)
 }
 
-data Sale is Json { couple: Name, currency: Currency, price: Amount, fee: Amount, lines: Lines }
+data Sale is Json {
+  couple: Name,
+  currency: Currency,
+  price: Amount,
+  fee: Amount,
+  notice_days: NoticeDays = 7,
+  lines: Lines,
+}
 
 fn sell(planner: Planner, edit tx: Tx, sale: Sale) -> Created<Heading> {
-  trip = Trip(sale.price, sale.fee, sale.lines) catch refusal { fail explain(refusal) }
+  trip = Trip(sale.price, sale.fee, sale.notice_days, sale.lines, calendar.today()) catch refusal {
+    fail explain(refusal)
+  }
+
   Created(storage.add(edit tx, planner, sale.couple, sale.currency, trip))
 }
 
@@ -35,6 +46,7 @@ data Details is Json {
   heading: Flat<Heading>,
   price: Amount,
   fee: Amount,
+  notice_days: NoticeDays,
   uncommitted: Amount,
   received: Amount,
   lines: List<Stay>,
@@ -48,6 +60,7 @@ fn show(planner: Planner, edit tx: Tx, id: ItineraryId) -> Details {
     heading: Flat(heading),
     price: trip.price,
     fee: trip.fee,
+    notice_days: trip.notice_days,
     uncommitted: trip.uncommitted(),
     received: trip.received(),
     lines: trip.lines,

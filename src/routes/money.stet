@@ -1,4 +1,4 @@
-// What the couple has paid, and what the planner has at stake.
+// What the couple has paid and has yet to pay, and what the planner has at stake.
 import json { Json }
 import server/db { Tx }
 import server/http { Created }
@@ -7,12 +7,14 @@ import ../access { Planner }
 import ../calendar
 import ../rules/exposure { DayExposure }
 import ../rules/payments { Payment }
+import ../rules/schedule
 import ../rules/units { Amount, Day }
 import ../storage { ItineraryId }
 
 pub fn add_routes(edit router: http.Router<Text>) {
   router.change("POST /itineraries/:id/payments", receive)
   router.query("GET /itineraries/:id/exposure", show_exposure)
+  router.query("GET /itineraries/:id/schedule", show_schedule)
 }
 
 data Balance is Json { received: Amount }
@@ -39,5 +41,20 @@ fn show_exposure(planner: Planner, edit tx: Tx, id: ItineraryId, window: Window)
   Exposure {
     days: List.filled_by(count, offset => exposure.on(trip, Day(Int(first) + offset))),
     next: if count < remaining { Day(Int(first) + count) } else { none },
+  }
+}
+
+data Due { due_on: Day, amount: Amount, is_overdue: Bool }
+data Schedule is Json { price: Amount, received: Amount, overpaid: Amount, installments: List<Due> }
+
+fn show_schedule(planner: Planner, edit tx: Tx, id: ItineraryId) -> Schedule {
+  (trip, today) = (storage.load(edit tx, planner, id).trip, calendar.today())
+  Schedule {
+    price: trip.price,
+    received: trip.received(),
+    overpaid: max(trip.received() - trip.price, 0),
+    installments: schedule.installments(trip).map(each => {
+      Due { due_on: each.due_on, amount: each.amount, is_overdue: each.due_on < today }
+    }),
   }
 }

@@ -12,11 +12,11 @@ pub fn boat(on: Day) -> Stay {
   Stay { supplier: "Dhoni Tours", service: "Boat", starts_on: on, ends_on: on + 1, guests: 2 }
 }
 
-// It's sold for 10,000, of which 500 is the fee.
+// It's sold on day 0 for 10,000, of which 500 is the fee, with 7 days of notice.
 pub fn trip_of(take lines: Lines, confirmed: [(Stay, Terms)] = []) -> Trip {
-  var trip = Trip(10_000, 500, lines)
+  var trip = Trip(10_000, 500, 7, lines, 0)
   for at, (stay, terms) in confirmed {
-    _ = trip.confirm(Confirmation { reference: "R{at}", stay, terms })
+    _ = trip.confirm(Confirmation { reference: "R{at}", stay, terms }, 0)
   }
 
   trip

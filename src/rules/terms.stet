@@ -67,6 +67,27 @@ pub fn Confirmation.exposure_on(self, day: Day) -> Amount {
   max(@charge_on(day), @deposits_by(day))
 }
 
+// The first day after `day` on which the exposure may rise, or `limit` if that's sooner.
+pub fn Confirmation.next_rise(self, day: Day, limit: Day) -> Day {
+  require day < limit
+  claim day < result <= limit
+  claim every later: Day {
+    if day <= later < result { @exposure_on(later) == @exposure_on(day) }
+  }
+
+  var next = limit
+  if @stay.starts_on > day { next = min(next, @stay.starts_on) }
+  for charge in @terms.charges {
+    if charge.from > day { next = min(next, charge.from) }
+  }
+
+  for deposit in @terms.deposits {
+    if deposit.due_on > day { next = min(next, deposit.due_on) }
+  }
+
+  next
+}
+
 pub proof fn exposure_never_falls(confirmation: Confirmation, earlier: Day, later: Day) {
   require earlier <= later
   claim confirmation.charge_on(earlier) <= confirmation.charge_on(later)

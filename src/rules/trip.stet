@@ -8,16 +8,23 @@ import ./units { Amount, Day, max_amount }
 pub const max_bookings = 200
 pub const max_payments = 500
 
+// How long before a rise its money is due.
+pub type NoticeDays = Int where 1 <= it <= 365
+
 pub type Trip {
   pub readonly price: Amount,
   // The part of the price that the planner keeps if the couple cancels.
   pub readonly fee: Amount,
+  pub readonly notice_days: NoticeDays,
+  // When the installments were last set, which is whenever the lines, price or bookings change.
+  pub readonly scheduled_on: Day,
   pub readonly lines: Lines,
   pub readonly bookings: List<Booking> = [],
   pub readonly payments: List<Payment> = [],
 }
   // The price covers everything, so no schedule has to ask for more.
   claim @fee + @bookings.sum(booking => booking.cost()) <= @price
+  claim @bookings.size <= max_bookings and @payments.size <= max_payments
   claim 0 <= @payments.sum(payment => payment.amount) <= max_amount
 
 pub type Refusal =
@@ -28,25 +35,34 @@ pub type Refusal =
   | too_many_payments
   | balance_out_of_range
 
-pub fn Trip.new(price: Amount, fee: Amount, take lines: Lines) -> Trip {
+pub fn Trip.new(
+  price: Amount,
+  fee: Amount,
+  notice_days: NoticeDays,
+  take lines: Lines,
+  today: Day,
+) -> Trip {
   claim fails == (fee > price)
 
   if fee > price { fail Refusal.over_price }
-  Trip { price, fee, lines }
+  Trip { price, fee, notice_days, scheduled_on: today, lines }
 }
 
 // Puts a saved trip back together.
 pub fn Trip.restore(
   price: Amount,
   fee: Amount,
+  notice_days: NoticeDays,
+  scheduled_on: Day,
   take lines: Lines,
   take bookings: List<Booking>,
   take payments: List<Payment>,
 ) -> Trip {
+  require bookings.size <= max_bookings and payments.size <= max_payments
   require fee + bookings.sum(booking => booking.cost()) <= price
   require 0 <= payments.sum(payment => payment.amount) <= max_amount
 
-  Trip { price, fee, lines, bookings, payments }
+  Trip { price, fee, notice_days, scheduled_on, lines, bookings, payments }
 }
 
 pub fn Trip.received(self) -> Amount { @payments.sum(payment => payment.amount) }
@@ -54,8 +70,12 @@ pub fn Trip.received(self) -> Amount { @payments.sum(payment => payment.amount) 
 // What's left of the price for nights that aren't confirmed yet.
 pub fn Trip.uncommitted(self) -> Amount { @price - @fee - @bookings.sum(booking => booking.cost()) }
 
+pub fn Trip.starts_on(self) -> Day {
+  (@lines.min_by(line => line.starts_on) else panic("a trip has a line")).starts_on
+}
+
 pub fn Trip.ends_on(self) -> Day {
-  @lines.map(line => line.ends_on).max() else panic("a trip has a line")
+  (@lines.max_by(line => line.ends_on) else panic("a trip has a line")).ends_on
 }
 
 // What suppliers keep if everything is canceled on `day`.
@@ -65,16 +85,45 @@ pub fn Trip.charges_on(self, day: Day) -> Amount {
   @bookings.sum(booking => booking.charge_on(day))
 }
 
+pub spec fn exposure(trip: Trip, day: Day) -> Int {
+  trip.bookings.sum(booking => booking.exposure_on(day))
+}
+
 // What the planner has had to pay suppliers by `day`, or would have to on canceling then.
 pub fn Trip.exposure_on(self, day: Day) -> Amount {
+  claim result == exposure(self, day)
   claim @fee + result <= @price
 
   @bookings.sum(booking => booking.exposure_on(day))
 }
 
+// The first day after `day` on which the exposure may rise, or `limit` if that's sooner.
+pub fn Trip.next_rise(self, day: Day, limit: Day) -> Day {
+  require day < limit
+  claim day < result <= limit
+  claim exposure(self, result) >= exposure(self, day)
+  claim every later: Day {
+    if day <= later < result { exposure(self, later) == exposure(self, day) }
+  }
+
+  var next = limit
+  for at, booking in @bookings {
+    invariant day < next <= limit
+    invariant every later: Day {
+      every seen in @bookings[..at] {
+        if day <= later < next { seen.exposure_on(later) == seen.exposure_on(day) }
+      }
+    }
+
+    next = booking.confirmation.next_rise(day, next)
+  }
+
+  next
+}
+
 // Records a confirmation whether or not any line wants its dates, since its charges apply either
 // way. Returns the booking's number.
-pub fn Trip.confirm(edit self, take confirmation: Confirmation) -> Int {
+pub fn Trip.confirm(edit self, take confirmation: Confirmation, today: Day) -> Int {
   claim fails
     == ((old @bookings).any(booking => booking.is_repeated_by(confirmation))
       or (old @bookings).size >= max_bookings
@@ -93,6 +142,7 @@ pub fn Trip.confirm(edit self, take confirmation: Confirmation) -> Int {
 
   number = @bookings.size + 1
   @bookings.push(Booking { number, confirmation })
+  @scheduled_on = today
   number
 }
 
