@@ -86,5 +86,14 @@ pub Migrations is db.Schema {
           add scheduled_on date not null default current_date
         """,
     ),
+    db.step(
+      "add_release",
+      """
+        alter table booking
+          add released_on date,
+          add release_charge bigint check (release_charge >= 0),
+          add constraint release_is_whole check ((released_on is null) = (release_charge is null))
+        """,
+    ),
   ]
 }

@@ -11,6 +11,7 @@ import server/http
 import ./access { Role }
 import ./database
 import ./routes/accounts
+import ./routes/changes
 import ./routes/confirmations
 import ./routes/itineraries
 import ./routes/money
@@ -20,6 +21,7 @@ fn add_routes(edit router: http.Router<Text>) {
   itineraries.add_routes(edit router)
   confirmations.add_routes(edit router)
   money.add_routes(edit router)
+  changes.add_routes(edit router)
   router.health("/healthz", () => true)
 }
 

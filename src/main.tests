@@ -277,6 +277,44 @@ test "a planner chooses the days of notice, which can't be none" {
   })
 }
 
+// ## Changes
+
+test "dropping a line releases its booking, once the planner accepts today's charge" {
+  with_server(() => {
+    ann = add_planner("ann")
+    trip = sell_and_confirm(ann)
+    skip_days(31)
+
+    change = `{"price":4000,"lines":[` + boat + `],"accepted_loss":1500}`
+    expect refusal(ann.post("{trip}/changes", change.replace("1500", "0")))
+      == "409 loss_not_accepted"
+    expect refusal(ann.post("{trip}/changes", change.replace("4000", "2799"))) == "409 over_price"
+    expect ann.post("{trip}/changes", change).int_at("loss") == 1500
+
+    shown = ann.get(trip)
+    expect shown.json_at("lines") == "[{boat}]" and shown.int_at("lost") == 1500
+    expect shown.json_at("bookings.0.release") == `{"on":"2027-04-01","charge":1500}`
+    expect installments(ann, trip) == ["2027-04-01 2000", "2027-04-24 400", "2027-05-27 1600"]
+
+    // Putting the line back doesn't bring the booking back, but it can be confirmed anew.
+    expect ann.post("{trip}/changes", `{"lines":[` + "{villa},{boat}" + "]}").status() == 200
+    expect ann.get("{trip}/coverage").int_at("unconfirmed.0.nights.size") == 4
+    expect confirm(ann, trip, "CI-1", villa, boat_terms).int_at("number") == 3
+  })
+}
+
+test "of two releases of a booking at once, only one happens" {
+  with_server(() => {
+    ann = add_planner("ann")
+    trip = sell_and_confirm(ann)
+    statuses =
+      tasks.map_index(2, _ => ann.post("{trip}/changes", `{"release":[{"booking":2}]}`).status())
+    expect statuses.sorted() == [200, 409]
+    expect bad_field(ann.post("{trip}/changes", `{"release":[{"booking":1},{"booking":1}]}`))
+      == "400 release"
+  })
+}
+
 // ## Every route
 
 fn set_up_planner(name: Str) -> Customer {

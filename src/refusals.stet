@@ -26,5 +26,13 @@ pub fn explain(refusal: Refusal) -> error.Error {
       "The money received would be below zero, or above the largest amount.",
       code: "balance_out_of_range",
     )
+    :bad_release => error.conflict(
+      "Only a live booking can be released, for no more than its terms charge today.",
+      code: "bad_release",
+    )
+    :loss_not_accepted => error.conflict(
+      "The change's loss isn't accepted_loss. Preview it again.",
+      code: "loss_not_accepted",
+    )
   }
 }

@@ -7,7 +7,7 @@ import server/row
 import server/row_ids { Id }
 import ./access { Itineraries, Planner }
 import ./refusals
-import ./rules/bookings { Booking }
+import ./rules/bookings { Booking, Release }
 import ./rules/payments { Payment }
 import ./rules/stays { Lines, Stay }
 import ./rules/terms { Confirmation, Terms }
@@ -33,16 +33,35 @@ data ItineraryRow is Row {
 
 data LineRow is Row { position: Int, stay: Stay }
 
-data BookingRow is Row { number: Int, reference: Name, stay: Stay, terms: json.AsText<Terms> }
+data BookingRow is Row {
+  number: Int,
+  reference: Name,
+  stay: Stay,
+  terms: json.AsText<Terms>,
+  released_on: Day?,
+  release_charge: Amount?,
+}
 
 fn BookingRow.of(booking: Booking) -> BookingRow {
   Confirmation { reference, stay, terms } = booking.confirmation
-  BookingRow { number: booking.number, reference, stay, terms: json.AsText(terms) }
+  BookingRow {
+    number: booking.number,
+    reference,
+    stay,
+    terms: json.AsText(terms),
+    released_on: booking.release?.on,
+    release_charge: booking.release?.charge,
+  }
 }
 
 fn BookingRow.booking(self) -> Booking {
   confirmation = Confirmation { reference: @reference, stay: @stay, terms: @terms.value }
-  Booking { number: @number, confirmation }
+  release = @released_on.map(on => Release {
+    on,
+    charge: @release_charge else panic("a constraint pairs them"),
+  })
+
+  Booking { number: @number, confirmation, release }
 }
 
 pub fn list(planner: Planner, wanted: db.PageRequest) -> Page<Heading> {
@@ -101,11 +120,24 @@ pub fn change<T: Owned>(
   outcome = rule(edit after) catch refusal { fail refusals.explain(refusal) }
 
   tx.must_change("""
-    update {access.itineraries(planner)} set scheduled_on = {after.scheduled_on} where id = {id}
+    update {access.itineraries(planner)}
+    set price = {after.price}, fee = {after.fee}, scheduled_on = {after.scheduled_on} where id = {id}
     """)
 
-  for booking in after.bookings[before.bookings.size..] {
-    tx.insert(access.bookings(planner).under_parent(id), BookingRow.of(booking))
+  if after.lines != before.lines {
+    tx.execute("delete from {access.lines(planner)} where itinerary_id = {id}")
+    add_lines(edit tx, planner, id, after.lines)
+  }
+
+  for at, booking in after.bookings {
+    if at >= before.bookings.size {
+      tx.insert(access.bookings(planner).under_parent(id), BookingRow.of(booking))
+    } else if before.bookings[at].is_live() and booking.release is some(release) {
+      tx.must_change("""
+        update {access.bookings(planner)} set released_on = {release.on}, release_charge = {release.charge}
+        where itinerary_id = {id} and number = {booking.number}
+        """)
+    }
   }
 
   for payment in after.payments[before.payments.size..] {

@@ -47,6 +47,7 @@ data Details is Json {
   price: Amount,
   fee: Amount,
   notice_days: NoticeDays,
+  lost: Amount,
   uncommitted: Amount,
   received: Amount,
   lines: List<Stay>,
@@ -61,6 +62,7 @@ fn show(planner: Planner, edit tx: Tx, id: ItineraryId) -> Details {
     price: trip.price,
     fee: trip.fee,
     notice_days: trip.notice_days,
+    lost: trip.lost(),
     uncommitted: trip.uncommitted(),
     received: trip.received(),
     lines: trip.lines,

@@ -4,27 +4,41 @@ import unicode
 import ./terms { Confirmation }
 import ./units { Amount, Day }
 
+// The day that a booking was canceled, and what its supplier kept.
+pub data Release { on: Day, charge: Amount }
+
 // An itinerary's bookings are numbered from 1, in the order that they were recorded.
-pub data Booking { number: Int, confirmation: Confirmation }
+pub data Booking { number: Int, confirmation: Confirmation, release: Release? = none }
 pub Booking is Json
 
+pub fn Booking.is_live(self) -> Bool { @release is none }
+
+pub fn Booking.released(self, on: Day, charge: Amount) -> Booking {
+  Booking { ..self, release: Release { on, charge } }
+}
+
+// What has been lost on it for good.
+pub fn Booking.loss(self) -> Amount { @release?.charge else 0 }
+
 // What this comes to in the end.
-pub fn Booking.cost(self) -> Amount { @confirmation.terms.cost }
+pub fn Booking.cost(self) -> Amount { @release?.charge else @confirmation.terms.cost }
 
 pub fn Booking.charge_on(self, day: Day) -> Amount {
+  claim result == if @is_live() { @confirmation.charge_on(day) } else { @loss() }
   claim result <= @exposure_on(day)
 
-  @confirmation.charge_on(day)
+  @release?.charge else @confirmation.charge_on(day)
 }
 
 pub fn Booking.exposure_on(self, day: Day) -> Amount {
   claim result <= @cost()
 
-  @confirmation.exposure_on(day)
+  @release?.charge else @confirmation.exposure_on(day)
 }
 
 // One reference may be used for several stays, but not twice for one night of a service.
 pub fn Booking.is_repeated_by(self, other: Confirmation) -> Bool {
-  @confirmation.stay.overlaps(other.stay)
+  @is_live()
+    and @confirmation.stay.overlaps(other.stay)
     and unicode.name_key(@confirmation.reference) == unicode.name_key(other.reference)
 }

@@ -14,12 +14,12 @@ pub LineNights is Json
 pub data BookingNights { booking: Int, nights: List<Night> }
 pub BookingNights is Json
 
-// How many guests the bookings name for that night of the line's service.
+// How many guests the live bookings name for that night of the line's service.
 spec fn named_guests(bookings: [Booking], line: Stay, night: Day) -> Int {
   bookings.sum(booking => {
     stay = booking.confirmation.stay
     is_named = stay.is_same_service(line) and stay.starts_on <= night < stay.ends_on
-    if is_named { stay.guests } else { 0 }
+    if is_named and booking.release is none { stay.guests } else { 0 }
   })
 }
 
@@ -29,7 +29,9 @@ fn confirmed_like(trip: Trip, like: Stay) -> List<Stay> {
     guests_on(result, night) == named_guests(trip.bookings, like, night)
   }
 
-  trip.bookings.map(booking => booking.confirmation.stay).filter(stay => stay.is_same_service(like))
+  trip.bookings
+    .filter(booking => booking.is_live() and booking.confirmation.stay.is_same_service(like))
+    .map(booking => booking.confirmation.stay)
 }
 
 fn wanted_like(trip: Trip, like: Stay) -> List<Stay> {
@@ -87,6 +89,7 @@ pub fn unconfirmed(trip: Trip) -> List<LineNights> {
 // are for the same place, both are listed, since either could go.
 pub fn surplus(trip: Trip) -> List<BookingNights> {
   trip.bookings
+    .filter(booking => booking.is_live())
     .map(booking => BookingNights {
       booking: booking.number,
       nights: surplus_nights(trip, booking.confirmation.stay),

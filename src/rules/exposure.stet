@@ -24,10 +24,12 @@ pub fn on(trip: Trip, day: Day) -> DayExposure {
   }
 }
 
-// The day by which every line and every booking has ended. Nothing rises after it.
+// The day by which every line and every live booking has ended. Nothing rises after it.
 pub fn last_day(trip: Trip) -> Day {
   var last = trip.ends_on()
-  for booking in trip.bookings { last = max(last, booking.confirmation.stay.ends_on) }
+  for booking in trip.bookings {
+    if booking.is_live() { last = max(last, booking.confirmation.stay.ends_on) }
+  }
 
   last
 }

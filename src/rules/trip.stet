@@ -1,5 +1,6 @@
 // All that the rules need to know of one itinerary, and the only ways to change it.
 import ./bookings { Booking }
+import ./changes { Change }
 import ./payments { Payment }
 import ./stays { Lines }
 import ./terms { Confirmation }
@@ -34,6 +35,8 @@ pub type Refusal =
   | repeated_payment
   | too_many_payments
   | balance_out_of_range
+  | bad_release
+  | loss_not_accepted
 
 pub fn Trip.new(
   price: Amount,
@@ -66,6 +69,9 @@ pub fn Trip.restore(
 }
 
 pub fn Trip.received(self) -> Amount { @payments.sum(payment => payment.amount) }
+
+// What suppliers have kept of the bookings that were released.
+pub fn Trip.lost(self) -> Amount { @bookings.sum(booking => booking.loss()) }
 
 // What's left of the price for nights that aren't confirmed yet.
 pub fn Trip.uncommitted(self) -> Amount { @price - @fee - @bookings.sum(booking => booking.cost()) }
@@ -163,4 +169,44 @@ pub fn Trip.receive(edit self, take payment: Payment) {
   if Amount.of(@received() + payment.amount) is none { fail Refusal.balance_out_of_range }
 
   @payments.push(payment)
+}
+
+// The trip as `change` would leave it.
+pub fn Trip.changed(self, change: Change, today: Day) -> Trip {
+  claim if succeeds {
+    result.payments == @payments and result.bookings.size == @bookings.size
+  }
+
+  for asked in change.release {
+    if not @bookings.any(booking => booking.number == asked.booking) { fail Refusal.bad_release }
+  }
+
+  var bookings = List<Booking>()
+  for booking in @bookings {
+    if not change.release.all(
+      asked => asked.booking != booking.number or asked.is_allowed(booking, today)
+    ) {
+      fail Refusal.bad_release
+    }
+
+    bookings.push(change.applied_to(booking, @lines, today))
+  }
+
+  (price, fee) = (change.price else @price, change.fee else @fee)
+  if fee + bookings.sum(booking => booking.cost()) > price { fail Refusal.over_price }
+
+  Trip { ..self, price, fee, lines: change.lines else @lines, bookings, scheduled_on: today }
+}
+
+// A charge may have risen since the change was previewed, so the planner says what they expect to
+// lose.
+pub fn Trip.apply(edit self, change: Change, accepted_loss: Amount, today: Day) {
+  claim if succeeds { self == (old self).changed(change, today) }
+  claim if succeeds { @lost() == (old self).lost() + accepted_loss }
+  claim if fails { self == old self }
+
+  after = @changed(change, today)
+  if after.lost() - @lost() != accepted_loss { fail Refusal.loss_not_accepted }
+
+  self = after
 }

@@ -1,0 +1,63 @@
+// A change that a planner proposes, and what it does to each booking.
+import json { Json }
+import ./bookings { Booking }
+import ./stays { Lines, Stay }
+import ./units { Amount, Day }
+
+// `charge` is for a supplier who has agreed to keep less than their terms say.
+pub data Withdrawal { booking: Int, charge: Amount? = none }
+
+pub fn Withdrawal.is_allowed(self, booking: Booking, today: Day) -> Bool {
+  booking.is_live() and (@charge else 0) <= booking.charge_on(today)
+}
+
+pub type Withdrawals = List<Withdrawal>
+  where it.size <= 200 and names_each_once(it), "must name at most 200 bookings, each of them once"
+
+fn names_each_once(withdrawals: [Withdrawal]) -> Bool {
+  withdrawals.all(a => withdrawals.count(b => b.booking == a.booking) == 1)
+}
+
+// Whatever is left out stays as it is. `lines` replaces all of the lines.
+pub data Change {
+  lines: Lines? = none,
+  price: Amount? = none,
+  fee: Amount? = none,
+  release: Withdrawals = [],
+}
+
+pub Change is Json
+
+// Whether the new lines take away the last night that a booking filled. One that never filled any
+// is the planner's to release, since its supplier may yet correct it.
+fn Change.strands(self, booking: Booking, old_lines: [Stay]) -> Bool {
+  stay = booking.confirmation.stay
+  lines = @lines else return false
+  old_lines.any(line => line.overlaps(stay)) and not lines.any(line => line.overlaps(stay))
+}
+
+// The booking as this change leaves it.
+pub fn Change.applied_to(self, booking: Booking, old_lines: [Stay], today: Day) -> Booking {
+  require @release.all(asked => asked.booking != booking.number or asked.is_allowed(booking, today))
+
+  claim result.number == booking.number and result.confirmation == booking.confirmation
+  claim result.cost() <= booking.cost()
+  claim result == booking
+    or (result.release is some(release) and release.charge <= booking.charge_on(today))
+
+  // A booking that some line still uses goes only if the planner names it.
+  claim if not @release.any(asked => asked.booking == booking.number)
+      and (@lines else old_lines).any(line => line.overlaps(booking.confirmation.stay)) {
+    result == booking
+  }
+
+  if @release.first_where(asked => asked.booking == booking.number) is some(asked) {
+    return booking.released(today, asked.charge else booking.charge_on(today))
+  }
+
+  if booking.is_live() and @strands(booking, old_lines) {
+    booking.released(today, booking.charge_on(today))
+  } else {
+    booking
+  }
+}

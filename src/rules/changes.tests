@@ -1,0 +1,43 @@
+import ./samples { boat, trip_of, villa }
+import ./terms { Charge, Terms }
+import ./trip { Refusal, Trip }
+
+const rising = Terms { cost: 2000, charges: [Charge { from: 50, amount: 300 }] }
+
+// The third booking is for the wrong day.
+fn booked() -> Trip {
+  trip_of(
+    [villa(100, 104), boat(101)],
+    [(villa(100, 104), rising), (boat(101), rising), (boat(110), rising)],
+  )
+}
+
+fn charges_after(change: Change, today: Day = 50) -> List<Amount?> {
+  booked().changed(change, today).bookings.map(booking => booking.release?.charge)
+}
+
+test "a booking is released when the last night that it filled goes" {
+  expect charges_after(Change { lines: [villa(103, 107), boat(102)] }) == [none, 300, none]
+  expect charges_after(Change { lines: [villa(104, 108), boat(101)] }) == [300, none, none]
+  expect charges_after(Change { lines: [boat(101)] }, 49) == [0, none, none]
+  expect charges_after(Change { lines: [boat(101)] }, 100) == [2000, none, none]
+}
+
+test "a supplier may keep less than their terms say, but not more" {
+  expect charges_after(Change { release: [Withdrawal { booking: 3 }] }) == [none, none, 300]
+  expect charges_after(Change { release: [Withdrawal { booking: 3, charge: 0 }] })
+    == [none, none, 0]
+  expect charges_after(Change {
+    release: [Withdrawal { booking: 3, charge: 301 }],
+  }) fails Refusal.bad_release
+
+  expect charges_after(Change { release: [Withdrawal { booking: 4 }] }) fails Refusal.bad_release
+}
+
+test "what was lost stays as it was when the charge rises" {
+  trip = booked().changed(Change { lines: [boat(101)] }, 50)
+  later = trip
+    .changed(Change { lines: [villa(100, 104), boat(101)] }, 99)
+    .changed(Change { lines: [boat(101)] }, 100)
+  expect later.lost() == 300 and later.charges_on(200) == 4300
+}
