@@ -315,6 +315,26 @@ test "of two releases of a booking at once, only one happens" {
   })
 }
 
+test "a preview saves nothing, and goes stale when a charge rises" {
+  with_server(() => {
+    ann = add_planner("ann")
+    trip = sell_and_confirm(ann)
+    moved = boat.replace("06-04", "06-05").replace("06-03", "06-04")
+    change = `{"lines":[` + "{villa},{moved}" + "]}"
+    before = ann.get(trip).body
+
+    preview = ann.post("{trip}/changes/preview", change)
+    expect preview.int_at("loss") == 0 and preview.int_at("released.0.booking") == 2
+    expect preview.json_at("to_reconfirm.0.nights") == `[{"night":"2027-06-04","guests":2}]`
+    expect ann.get(trip).body == before
+
+    skip_days(61)
+    expect refusal(ann.post("{trip}/changes", change)) == "409 loss_not_accepted"
+    expect ann.post("{trip}/changes/preview", change).int_at("loss") == 400
+    expect refusal(ann.post("{trip}/changes/preview", `{"price":7000}`)) == "409 over_price"
+  })
+}
+
 // ## Every route
 
 fn set_up_planner(name: Str) -> Customer {
@@ -322,6 +342,12 @@ fn set_up_planner(name: Str) -> Customer {
   trip = sell(planner, sale.replace("Mia", name).replace("Boat", name))
   _ = confirm(planner, trip, name, villa, villa_terms)
   _ = pay(planner, trip, name, 2000)
+  for spare in 1..=4 {
+    _ = confirm(planner, trip, "{name} {spare}", boat.replace("Dhoni", name), boat_terms)
+  }
+
+  _ = planner.post("{trip}/changes", `{"release":[{"booking":4},{"booking":5}]}`)
+  _ = planner.post("{trip}/changes/preview", `{"release":[{"booking":1},{"booking":2}]}`)
 
   // Every planner's pages have the same dates. Unless both have been shown one, it's taken for a
   // leak.
@@ -336,5 +362,9 @@ test "each route keeps planners apart" {
   set_time_limit(5m)
   access_test.run(with_server, set_up_planner, [
     :untested("/accounts/*"),  // Only staff can call these.
+    // A booking's number counts within its itinerary, so every planner has a booking 1.
+    :shared_input("POST /itineraries/:id/changes", "booking"),
+    // A fee of 1 is accepted and a huge one isn't, which looks like an id that finds something.
+    :shared_input("POST /itineraries/:id/changes/preview", "fee"),
   ])
 }

@@ -1,4 +1,4 @@
-// Changing an itinerary.
+// Previewing a change to an itinerary, and making it.
 import format { Flat }
 import json { Json }
 import server/db { Tx }
@@ -6,12 +6,21 @@ import server/http
 import server/verbs { Verbs }
 import ../access { Planner }
 import ../calendar
+import ../refusals { explain }
 import ../rules/changes { Change }
+import ../rules/effects { Effects }
 import ../rules/units { Amount }
 import ../storage { ItineraryId }
 
 pub fn add_routes(edit router: http.Router<Text>) {
+  router.query("POST /itineraries/:id/changes/preview", preview)
   router.change("POST /itineraries/:id/changes", apply)
+}
+
+fn preview(planner: Planner, edit tx: Tx, id: ItineraryId, change: Change) -> Effects {
+  (before, today) = (storage.load(edit tx, planner, id).trip, calendar.today())
+  after = before.changed(change, today) catch refusal { fail explain(refusal) }
+  effects.between(before, after, today)
 }
 
 data Accepted is Json { change: Flat<Change>, accepted_loss: Amount = 0 }

@@ -23,20 +23,42 @@ spec fn named_guests(bookings: [Booking], line: Stay, night: Day) -> Int {
   })
 }
 
-// The stays that are confirmed for the same service as `like`.
-fn confirmed_like(trip: Trip, like: Stay) -> List<Stay> {
+// How many guests the lines have for that night of the same service.
+spec fn wanted_guests(lines: [Stay], like: Stay, night: Day) -> Int {
+  lines.sum(line => if line.is_same_service(like) and line.starts_on <= night < line.ends_on {
+    line.guests
+  } else {
+    0
+  })
+}
+
+// What a trip wants of one service, and what's confirmed of it.
+data Service { wanted: List<Stay>, confirmed: List<Stay> }
+
+fn Service.of(trip: Trip, like: Stay) -> Service {
   claim every night: Day {
-    guests_on(result, night) == named_guests(trip.bookings, like, night)
+    guests_on(result.wanted, night) == wanted_guests(trip.lines, like, night)
   }
 
-  trip.bookings
-    .filter(booking => booking.is_live() and booking.confirmation.stay.is_same_service(like))
-    .map(booking => booking.confirmation.stay)
+  claim every night: Day {
+    guests_on(result.confirmed, night) == named_guests(trip.bookings, like, night)
+  }
+
+  Service {
+    wanted: trip.lines.filter(line => line.is_same_service(like)),
+    confirmed: trip.bookings
+      .filter(booking => booking.is_live() and booking.confirmation.stay.is_same_service(like))
+      .map(booking => booking.confirmation.stay),
+  }
 }
 
-fn wanted_like(trip: Trip, like: Stay) -> List<Stay> {
-  trip.lines.filter(line => line.is_same_service(like))
+// It's negative if more guests are confirmed than wanted.
+fn Service.shortage(self, night: Day) -> Int {
+  guests_on(@wanted, night) - guests_on(@confirmed, night)
 }
+
+// How many of a confirmed stay's places aren't needed.
+fn Service.spare(self, stay: Stay, night: Day) -> Int { (-@shortage(night)).clamp(0, stay.guests) }
 
 fn guests_on(stays: [Stay], night: Day) -> Int {
   stays.sum(stay => if stay.has_night(night) { stay.guests } else { 0 })
@@ -67,7 +89,7 @@ pub fn unconfirmed_nights(trip: Trip, line: Stay) -> List<Night> {
       and short.guests == line.guests - named_guests(trip.bookings, line, short.night)
   }
 
-  confirmed = confirmed_like(trip, line)
+  confirmed = Service.of(trip, line).confirmed
   nights_with(line, night => line.guests - guests_on(confirmed, night))
 }
 
@@ -98,9 +120,50 @@ pub fn surplus(trip: Trip) -> List<BookingNights> {
 }
 
 fn surplus_nights(trip: Trip, stay: Stay) -> List<Night> {
-  (confirmed, wanted) = (confirmed_like(trip, stay), wanted_like(trip, stay))
-  nights_with(
-    stay,
-    night => min(stay.guests, guests_on(confirmed, night) - guests_on(wanted, night)),
-  )
+  service = Service.of(trip, stay)
+  nights_with(stay, night => service.spare(stay, night))
+}
+
+// ## What a change does
+
+// The nights of a confirmed stay that were needed before a change, and aren't after it.
+pub fn newly_surplus(before: Trip, after: Trip, stay: Stay) -> List<Night> {
+  (was, now) = (Service.of(before, stay), Service.of(after, stay))
+  nights_with(stay, night => now.spare(stay, night) - was.spare(stay, night))
+}
+
+spec fn missing_guests(trip: Trip, line: Stay, night: Day) -> Int {
+  max(wanted_guests(trip.lines, line, night) - named_guests(trip.bookings, line, night), 0)
+}
+
+// The nights of a line that are shorter after a change than before it, and by how many guests.
+fn newly_unconfirmed(before: Trip, after: Trip, line: Stay) -> List<Night> {
+  claim every night in line.starts_on..line.ends_on {
+    missing_guests(after, line, night) <= missing_guests(before, line, night)
+      or any short in result { short.night == night }
+  }
+
+  claim every short in result {
+    line.starts_on <= short.night < line.ends_on
+      and short.guests > 0
+      and short.guests
+        == missing_guests(after, line, short.night) - missing_guests(before, line, short.night)
+  }
+
+  (was, now) = (Service.of(before, line), Service.of(after, line))
+  nights_with(line, night => max(now.shortage(night), 0) - max(was.shortage(night), 0))
+}
+
+pub fn to_reconfirm(before: Trip, after: Trip) -> List<LineNights> {
+  claim every short in result {
+    after.lines.has(short.line) and short.nights == newly_unconfirmed(before, after, short.line)
+  }
+
+  claim every line in after.lines {
+    newly_unconfirmed(before, after, line).is_empty() or any short in result { short.line == line }
+  }
+
+  after.lines
+    .map(line => LineNights { line, nights: newly_unconfirmed(before, after, line) })
+    .filter(short => not short.nights.is_empty())
 }

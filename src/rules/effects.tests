@@ -1,0 +1,53 @@
+import ./changes { Change, Withdrawal }
+import ./samples { boat, trip_of, villa }
+import ./terms { Charge, Terms }
+
+const rising = Terms { cost: 2000, charges: [Charge { from: 50, amount: 300 }] }
+
+// The boat on day 101 is confirmed, and the one on day 103 isn't.
+fn effects_of(change: Change) -> Effects {
+  before = trip_of(
+    [villa(100, 104), boat(101), boat(103)],
+    [(villa(100, 104), rising), (boat(101), rising)],
+  )
+  between(before, before.changed(change, 50), 50)
+}
+
+fn pairs(nights: [Night]) -> List<(Int, Int)> { nights.map(each => (Int(each.night), each.guests)) }
+
+fn to_reconfirm(effects: Effects) -> List<(Stay, List<(Int, Int)>)> {
+  effects.to_reconfirm.map(each => (each.line, pairs(each.nights)))
+}
+
+test "moving a trip by a day loses the boat and a night of the villa" {
+  effects = effects_of(Change { lines: [villa(101, 105), boat(102), boat(103)] })
+  expect effects.loss == 300 and effects.uncommitted == 7200
+  expect effects.released == [Released { booking: 2, stay: boat(101), charge: 300 }]
+  expect effects.partly_lost == [
+    PartlyLost {
+      booking: 1,
+      nights: [Night { night: 100, guests: 2 }],
+      cost: 2000,
+      charge_if_released: 300,
+    },
+  ]
+
+  expect to_reconfirm(effects) == [(villa(101, 105), [(104, 2)]), (boat(102), [(102, 2)])]
+}
+
+test "a larger party needs reconfirming, and a smaller one wastes places" {
+  effects = effects_of(Change { lines: [villa(100, 102, 3), villa(102, 104, 1), boat(101)] })
+  expect effects.loss == 0 and effects.released == []
+  expect to_reconfirm(effects) == [(villa(100, 102, 3), [(100, 1), (101, 1)])]
+  expect effects.partly_lost.map(each => pairs(each.nights)) == [[(102, 1), (103, 1)]]
+}
+
+test "releasing a booking leaves its nights to reconfirm" {
+  effects = effects_of(Change { release: [Withdrawal { booking: 2, charge: 100 }] })
+  expect effects.loss == 100 and to_reconfirm(effects) == [(boat(101), [(101, 2)])]
+}
+
+test "reordering or splitting lines has no effect" {
+  effects = effects_of(Change { lines: [boat(103), villa(102, 104), boat(101), villa(100, 102)] })
+  expect effects.released == [] and effects.partly_lost == [] and effects.to_reconfirm == []
+}
