@@ -95,5 +95,6 @@ pub Migrations is db.Schema {
           add constraint release_is_whole check ((released_on is null) = (release_charge is null))
         """,
     ),
+    db.step("add_cancellation", "alter table itinerary add canceled_on date"),
   ]
 }

@@ -11,6 +11,7 @@ import server/http
 import ./access { Role }
 import ./database
 import ./routes/accounts
+import ./routes/cancellation
 import ./routes/changes
 import ./routes/confirmations
 import ./routes/itineraries
@@ -22,6 +23,7 @@ fn add_routes(edit router: http.Router<Text>) {
   confirmations.add_routes(edit router)
   money.add_routes(edit router)
   changes.add_routes(edit router)
+  cancellation.add_routes(edit router)
   router.health("/healthz", () => true)
 }
 

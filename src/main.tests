@@ -335,7 +335,75 @@ test "a preview saves nothing, and goes stale when a charge rises" {
   })
 }
 
+// ## Canceling
+
+fn cancel(planner: TestClient, trip: Str, charges: Int) -> Reply {
+  planner.post("{trip}/cancellation", json.object().int("accepted_charges", charges).finish())
+}
+
+test "canceling divides the money as quoted, and is final" {
+  with_server(() => {
+    ann = add_planner("ann")
+    trip = sell_and_confirm(ann)
+    _ = pay(ann, trip, "wire 1", 2300)
+    quoted = ann.get("{trip}/cancellation?on=2027-04-01").body
+    expect quoted
+      == `{"on":"2027-04-01","is_final":false,"charges":1500,"received":2300,"supplier_charges":1500,"fee":500,"refund":300,"unpaid_charges":0,"unpaid_fee":0,"bookings":[{"booking":1,"charge":1500},{"booking":2,"charge":0}]}`
+    expect ann.get("{trip}/cancellation?on=2027-05-01").int_at("unpaid_charges") == 2600
+    expect refusal(ann.get("{trip}/cancellation?on=2027-06-05")) == "409 trip_over"
+
+    skip_days(31)
+    expect refusal(cancel(ann, trip, 0)) == "409 charges_not_accepted"
+    expect cancel(ann, trip, 1500).body == quoted.replace("false", "true")
+
+    skip_days(100)
+    expect ann.get("{trip}/cancellation").body == quoted.replace("false", "true")
+    expect ann.get(trip).text_at("canceled_on") == "2027-04-01"
+    expect installments(ann, trip) == []
+    expect ann.get("{trip}/coverage").body == `{"unconfirmed":[],"surplus":[]}`
+    expect refusal(cancel(ann, trip, 1500)) == "409 canceled"
+    expect refusal(pay(ann, trip, "wire 2", 1)) == "409 canceled"
+    expect refusal(confirm(ann, trip, "DT-2", boat, boat_terms)) == "409 canceled"
+    expect refusal(ann.post("{trip}/changes", `{"fee":0}`)) == "409 canceled"
+  })
+}
+
+test "a payment that races a cancellation is either divided or refused" {
+  with_server(() => {
+    ann = add_planner("ann")
+    (trip, canceler) = (sell_and_confirm(ann), each(0, 1))
+    replies = tasks.map_index(2, i => if i == canceler {
+      cancel(ann, trip, 0)
+    } else {
+      pay(ann, trip, "wire", 900)
+    })
+
+    (canceled, paid) = (replies[canceler], replies[1 - canceler])
+    received = if paid.status() == 201 { 900 } else { 0 }
+    if received == 0 { expect refusal(paid) == "409 canceled" }
+    expect canceled.int_at("received") == received and ann.get(trip).int_at("received") == received
+  })
+}
+
 // ## Every route
+
+test "another planner gets 404 from every route of an itinerary" {
+  with_server(() => {
+    (ann, bo) = (add_planner("ann"), add_planner("bo"))
+    trip = sell_and_confirm(ann)
+    for stranger in [bo, admin()] {
+      for view in ["", "/coverage", "/exposure", "/schedule", "/cancellation"] {
+        expect stranger.get("{trip}{view}").status() == 404
+      }
+
+      expect confirm(stranger, trip, "DT-2", boat, boat_terms).status() == 404
+      expect pay(stranger, trip, "wire", 1).status() == 404
+      expect stranger.post("{trip}/changes/preview", `{}`).status() == 404
+      expect stranger.post("{trip}/changes", `{}`).status() == 404
+      expect cancel(stranger, trip, 0).status() == 404
+    }
+  })
+}
 
 fn set_up_planner(name: Str) -> Customer {
   planner = add_planner(name)
@@ -352,7 +420,7 @@ fn set_up_planner(name: Str) -> Customer {
   // Every planner's pages have the same dates. Unless both have been shown one, it's taken for a
   // leak.
   _ = planner.get("{trip}/exposure?from={planner.get("{trip}/exposure?limit=1").text_at("next")}")
-  _ = sell(planner, sale.replace("Noor", name))
+  _ = cancel(planner, sell(planner, sale.replace("Noor", name)), 0)
   _ = planner.get("/itineraries?after={planner.get("/itineraries?limit=1").text_at("next")}")
   Customer { people: [planner] }
 }

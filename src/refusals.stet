@@ -34,5 +34,11 @@ pub fn explain(refusal: Refusal) -> error.Error {
       "The change's loss isn't accepted_loss. Preview it again.",
       code: "loss_not_accepted",
     )
+    :charges_not_accepted => error.conflict(
+      "Today's charges aren't accepted_charges. Get a new quote.",
+      code: "charges_not_accepted",
+    )
+    :trip_over => error.conflict("A trip can't be canceled once it's over.", code: "trip_over")
+    :canceled => error.conflict("The itinerary has been canceled.", code: "canceled")
   }
 }

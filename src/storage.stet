@@ -29,6 +29,7 @@ data ItineraryRow is Row {
   fee: Amount,
   notice_days: NoticeDays,
   scheduled_on: Day,
+  canceled_on: Day?,
 }
 
 data LineRow is Row { position: Int, stay: Stay }
@@ -92,6 +93,7 @@ pub fn load(edit tx: Tx, planner: Planner, id: ItineraryId) -> Itinerary {
     lines,
     bookings.map(saved => saved.booking()),
     payments,
+    found.canceled_on,
   )
   Itinerary { heading: found.heading, trip }
 }
@@ -121,7 +123,9 @@ pub fn change<T: Owned>(
 
   tx.must_change("""
     update {access.itineraries(planner)}
-    set price = {after.price}, fee = {after.fee}, scheduled_on = {after.scheduled_on} where id = {id}
+    set price = {after.price}, fee = {after.fee}, scheduled_on = {after.scheduled_on},
+      canceled_on = {after.canceled_on}
+    where id = {id}
     """)
 
   if after.lines != before.lines {

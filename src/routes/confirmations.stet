@@ -31,5 +31,7 @@ data Coverage is Json { unconfirmed: List<LineNights>, surplus: List<BookingNigh
 
 fn show_coverage(planner: Planner, edit tx: Tx, id: ItineraryId) -> Coverage {
   trip = storage.load(edit tx, planner, id).trip
+  if trip.is_canceled() { return Coverage { unconfirmed: [], surplus: [] } }
+
   Coverage { unconfirmed: coverage.unconfirmed(trip), surplus: coverage.surplus(trip) }
 }

@@ -12,7 +12,7 @@ import ../rules/bookings { Booking }
 import ../rules/payments { Payment }
 import ../rules/stays { Lines, Stay }
 import ../rules/trip { NoticeDays, Trip }
-import ../rules/units { Amount, Currency, Name }
+import ../rules/units { Amount, Currency, Day, Name }
 import ../storage { Heading, Itinerary, ItineraryId }
 
 pub fn add_routes(edit router: http.Router<Text>) {
@@ -47,6 +47,7 @@ data Details is Json {
   price: Amount,
   fee: Amount,
   notice_days: NoticeDays,
+  canceled_on: Day?,
   lost: Amount,
   uncommitted: Amount,
   received: Amount,
@@ -62,6 +63,7 @@ fn show(planner: Planner, edit tx: Tx, id: ItineraryId) -> Details {
     price: trip.price,
     fee: trip.fee,
     notice_days: trip.notice_days,
+    canceled_on: trip.canceled_on,
     lost: trip.lost(),
     uncommitted: trip.uncommitted(),
     received: trip.received(),

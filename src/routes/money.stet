@@ -7,7 +7,7 @@ import ../access { Planner }
 import ../calendar
 import ../rules/exposure { DayExposure }
 import ../rules/payments { Payment }
-import ../rules/schedule
+import ../rules/schedule { Installment }
 import ../rules/units { Amount, Day }
 import ../storage { ItineraryId }
 
@@ -49,11 +49,12 @@ data Schedule is Json { price: Amount, received: Amount, overpaid: Amount, insta
 
 fn show_schedule(planner: Planner, edit tx: Tx, id: ItineraryId) -> Schedule {
   (trip, today) = (storage.load(edit tx, planner, id).trip, calendar.today())
+  planned: List<Installment> = if trip.is_canceled() { [] } else { schedule.installments(trip) }
   Schedule {
     price: trip.price,
     received: trip.received(),
     overpaid: max(trip.received() - trip.price, 0),
-    installments: schedule.installments(trip).map(each => {
+    installments: planned.map(each => {
       Due { due_on: each.due_on, amount: each.amount, is_overdue: each.due_on < today }
     }),
   }

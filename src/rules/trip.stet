@@ -22,11 +22,17 @@ pub type Trip {
   pub readonly lines: Lines,
   pub readonly bookings: List<Booking> = [],
   pub readonly payments: List<Payment> = [],
+  pub readonly canceled_on: Day? = none,
 }
   // The price covers everything, so no schedule has to ask for more.
   claim @fee + @bookings.sum(booking => booking.cost()) <= @price
   claim @bookings.size <= max_bookings and @payments.size <= max_payments
   claim 0 <= @payments.sum(payment => payment.amount) <= max_amount
+
+  // Canceling is final.
+  claim every method {
+    if (old @canceled_on) is not none { self == old self }
+  }
 
 pub type Refusal =
   | over_price
@@ -37,6 +43,9 @@ pub type Refusal =
   | balance_out_of_range
   | bad_release
   | loss_not_accepted
+  | charges_not_accepted
+  | trip_over
+  | canceled
 
 pub fn Trip.new(
   price: Amount,
@@ -60,13 +69,16 @@ pub fn Trip.restore(
   take lines: Lines,
   take bookings: List<Booking>,
   take payments: List<Payment>,
+  canceled_on: Day?,
 ) -> Trip {
   require bookings.size <= max_bookings and payments.size <= max_payments
   require fee + bookings.sum(booking => booking.cost()) <= price
   require 0 <= payments.sum(payment => payment.amount) <= max_amount
 
-  Trip { price, fee, notice_days, scheduled_on, lines, bookings, payments }
+  Trip { price, fee, notice_days, scheduled_on, lines, bookings, payments, canceled_on }
 }
+
+pub fn Trip.is_canceled(self) -> Bool { @canceled_on is not none }
 
 pub fn Trip.received(self) -> Amount { @payments.sum(payment => payment.amount) }
 
@@ -131,7 +143,8 @@ pub fn Trip.next_rise(self, day: Day, limit: Day) -> Day {
 // way. Returns the booking's number.
 pub fn Trip.confirm(edit self, take confirmation: Confirmation, today: Day) -> Int {
   claim fails
-    == ((old @bookings).any(booking => booking.is_repeated_by(confirmation))
+    == ((old self).is_canceled()
+      or (old @bookings).any(booking => booking.is_repeated_by(confirmation))
       or (old @bookings).size >= max_bookings
       or confirmation.terms.cost > (old self).uncommitted())
   claim if fails { self == old self }
@@ -139,6 +152,7 @@ pub fn Trip.confirm(edit self, take confirmation: Confirmation, today: Day) -> I
     @bookings == old @bookings + [Booking { number: result, confirmation }]
   }
 
+  if @is_canceled() { fail Refusal.canceled }
   if @bookings.any(booking => booking.is_repeated_by(confirmation)) {
     fail Refusal.repeated_confirmation
   }
@@ -155,7 +169,8 @@ pub fn Trip.confirm(edit self, take confirmation: Confirmation, today: Day) -> I
 // Money that has arrived is recorded even if it's more than the price.
 pub fn Trip.receive(edit self, take payment: Payment) {
   claim fails
-    == ((old @payments).any(earlier => earlier.is_repeated_by(payment))
+    == ((old self).is_canceled()
+      or (old @payments).any(earlier => earlier.is_repeated_by(payment))
       or (old @payments).size >= max_payments
       or not (0 <= (old self).received() + payment.amount <= max_amount))
 
@@ -164,6 +179,7 @@ pub fn Trip.receive(edit self, take payment: Payment) {
     self == Trip { ..old self, payments: old @payments + [payment] }
   }
 
+  if @is_canceled() { fail Refusal.canceled }
   if @payments.any(earlier => earlier.is_repeated_by(payment)) { fail Refusal.repeated_payment }
   if @payments.size >= max_payments { fail Refusal.too_many_payments }
   if Amount.of(@received() + payment.amount) is none { fail Refusal.balance_out_of_range }
@@ -177,6 +193,7 @@ pub fn Trip.changed(self, change: Change, today: Day) -> Trip {
     result.payments == @payments and result.bookings.size == @bookings.size
   }
 
+  if @is_canceled() { fail Refusal.canceled }
   for asked in change.release {
     if not @bookings.any(booking => booking.number == asked.booking) { fail Refusal.bad_release }
   }
@@ -207,6 +224,44 @@ pub fn Trip.apply(edit self, change: Change, accepted_loss: Amount, today: Day) 
 
   after = @changed(change, today)
   if after.lost() - @lost() != accepted_loss { fail Refusal.loss_not_accepted }
+
+  self = after
+}
+
+// The trip as canceling on `day` would leave it, with every booking released at that day's charge.
+pub fn Trip.canceled(self, day: Day) -> Trip {
+  claim fails == (@is_canceled() or day >= @ends_on())
+  claim if succeeds {
+    result.canceled_on == day and result.payments == @payments and result.fee == @fee
+  }
+
+  // The charges stop rising.
+  claim if succeeds {
+    every later: Day { result.charges_on(later) == @charges_on(day) }
+  }
+
+  if @is_canceled() { fail Refusal.canceled }
+  if day >= @ends_on() { fail Refusal.trip_over }
+
+  bookings = @bookings.map(booking => if booking.is_live() {
+    booking.released(day, booking.charge_on(day))
+  } else {
+    booking
+  })
+
+  Trip { ..self, bookings, canceled_on: day }
+}
+
+// As with a change, the planner says what they expect the suppliers to keep.
+pub fn Trip.cancel(edit self, accepted_charges: Amount, today: Day) {
+  claim if succeeds {
+    self == (old self).canceled(today) and accepted_charges == (old self).charges_on(today)
+  }
+
+  claim if fails { self == old self }
+
+  after = @canceled(today)
+  if @charges_on(today) != accepted_charges { fail Refusal.charges_not_accepted }
 
   self = after
 }

@@ -1,0 +1,43 @@
+// Divides the money received when a couple cancels.
+import json { Json }
+import ./trip { Trip }
+import ./units { Amount, Day }
+
+pub data Settlement {
+  received: Amount,
+  supplier_charges: Amount,
+  fee: Amount,
+  refund: Amount,
+  // What the money received didn't stretch to.
+  unpaid_charges: Amount,
+  unpaid_fee: Amount,
+}
+
+pub Settlement is Json
+
+// Suppliers are paid first, and then the planner. For a trip that's already canceled, this is the
+// same on every day.
+pub fn on(trip: Trip, day: Day) -> Settlement {
+  claim result.received == trip.received()
+  claim result.supplier_charges + result.fee + result.refund == trip.received()
+
+  // Nobody gets more than they're owed, and nothing that's owed goes unreported.
+  claim result.supplier_charges + result.unpaid_charges == trip.charges_on(day)
+  claim result.fee + result.unpaid_fee == trip.fee
+
+  // Nobody is paid while someone ahead of them is short.
+  claim if result.unpaid_charges > 0 { result.fee == 0 and result.refund == 0 }
+  claim if result.unpaid_fee > 0 { result.refund == 0 }
+
+  (received, charges) = (trip.received(), trip.charges_on(day))
+  supplier_charges = min(charges, received)
+  fee = min(trip.fee, received - supplier_charges)
+  Settlement {
+    received,
+    supplier_charges,
+    fee,
+    refund: received - supplier_charges - fee,
+    unpaid_charges: charges - supplier_charges,
+    unpaid_fee: trip.fee - fee,
+  }
+}
