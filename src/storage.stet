@@ -8,11 +8,12 @@ import server/row_ids { Id }
 import ./access { Itineraries, Planner }
 import ./refusals
 import ./rules/bookings { Booking, Release }
+import ./rules/names { Name }
 import ./rules/payments { Payment }
 import ./rules/stays { Lines, Stay }
 import ./rules/terms { Confirmation, Terms }
 import ./rules/trip { NoticeDays, Refusal, Trip }
-import ./rules/units { Amount, Day, Name }
+import ./rules/units { Amount, Day }
 
 pub type ItineraryId = Id<Itineraries>
 
@@ -98,7 +99,7 @@ pub fn load(edit tx: Tx, planner: Planner, id: ItineraryId) -> Itinerary {
   Itinerary { heading: found.heading, trip }
 }
 
-pub fn add(edit tx: Tx, planner: Planner, couple: Str, currency: Str, trip: Trip) -> Heading {
+pub fn add(edit tx: Tx, planner: Planner, couple: Name, currency: Str, trip: Trip) -> Heading {
   heading = row.required(tx.execute_one<Heading>("""
     insert into {access.itineraries(planner)} (couple, currency, price, fee, notice_days, scheduled_on)
     values ({couple}, {currency}, {trip.price}, {trip.fee}, {trip.notice_days}, {trip.scheduled_on})

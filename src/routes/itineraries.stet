@@ -9,10 +9,11 @@ import ../access { Planner }
 import ../calendar
 import ../refusals { explain }
 import ../rules/bookings { Booking }
+import ../rules/names { Name }
 import ../rules/payments { Payment }
 import ../rules/stays { Lines, Stay }
 import ../rules/trip { NoticeDays, Trip }
-import ../rules/units { Amount, Currency, Day, Name }
+import ../rules/units { Amount, Currency, Day }
 import ../storage { Heading, Itinerary, ItineraryId }
 
 pub fn add_routes(edit router: http.Router<Text>) {

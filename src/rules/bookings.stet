@@ -1,6 +1,5 @@
 // A booking is a confirmation that an itinerary has recorded.
 import json { Json }
-import unicode
 import ./terms { Confirmation }
 import ./units { Amount, Day }
 
@@ -40,5 +39,5 @@ pub fn Booking.exposure_on(self, day: Day) -> Amount {
 pub fn Booking.is_repeated_by(self, other: Confirmation) -> Bool {
   @is_live()
     and @confirmation.stay.overlaps(other.stay)
-    and unicode.name_key(@confirmation.reference) == unicode.name_key(other.reference)
+    and @confirmation.reference.matches(other.reference)
 }

@@ -1,4 +1,4 @@
-import ./samples { boat, trip_of, villa }
+import ./samples { boat, named, trip_of, villa }
 import ./terms { Terms }
 
 const free = Terms { cost: 0 }
@@ -28,9 +28,11 @@ test "a confirmation fills only the party size that it names" {
 }
 
 test "a confirmation fills only its own supplier's service, however that's capitalized" {
-  expect short_after([Stay { ..villa(100, 103), supplier: "Palm Isle" }]) == every_night
-  expect short_after([Stay { ..villa(100, 103), service: "Beach hut" }]) == every_night
-  expect short_after([Stay { ..villa(100, 103), supplier: " CORAL isle", service: "villa" }]) == []
+  expect short_after([Stay { ..villa(100, 103), supplier: named("Palm Isle") }]) == every_night
+  expect short_after([Stay { ..villa(100, 103), service: named("Beach hut") }]) == every_night
+  expect short_after([
+    Stay { ..villa(100, 103), supplier: named(" CORAL isle"), service: named("villa") },
+  ]) == []
 }
 
 test "one confirmation can fill consecutive lines" {

@@ -1,8 +1,8 @@
 // Money that has moved between the couple and the planner.
 import json { Json }
 import sql { Row }
-import unicode
-import ./units { Name, max_amount }
+import ./names { Name }
+import ./units { max_amount }
 
 // It's negative for money that was handed back, that bounced or that was recorded by mistake.
 pub type PaidAmount = Int where -max_amount <= it <= max_amount and it != 0
@@ -11,6 +11,4 @@ pub data Payment { reference: Name, amount: PaidAmount }
 pub Payment is Json
 pub Payment is Row
 
-pub fn Payment.is_repeated_by(self, other: Payment) -> Bool {
-  unicode.name_key(@reference) == unicode.name_key(other.reference)
-}
+pub fn Payment.is_repeated_by(self, other: Payment) -> Bool { @reference.matches(other.reference) }

@@ -1,5 +1,5 @@
 import ./payments { Payment }
-import ./samples { boat, trip_of, villa }
+import ./samples { boat, named, trip_of, villa }
 import ./terms { Charge, Deposit, Terms }
 
 fn pairs(trip: Trip) -> List<(Int, Int)> {
@@ -42,6 +42,6 @@ test "a deposit that has been collected counts toward a later charge" {
 
 test "payments go to the earliest installments" {
   var trip = trip_of([villa(100, 104)], [(villa(100, 104), charged(50, 300))])
-  trip.receive(Payment { reference: "wire", amount: 600 })
+  trip.receive(Payment { reference: named("wire"), amount: 600 })
   expect pairs(trip) == [(43, 200), (93, 9200)]
 }

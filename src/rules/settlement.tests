@@ -1,5 +1,5 @@
 import ./payments { Payment }
-import ./samples { trip_of, villa }
+import ./samples { named, trip_of, villa }
 import ./terms { Charge, Deposit, Terms }
 import ./trip { Refusal }
 
@@ -11,7 +11,7 @@ fn paid(amount: Amount) -> Trip {
   }
 
   var trip = trip_of([villa(100, 104)], [(villa(100, 104), rising)])
-  if amount > 0 { trip.receive(Payment { reference: "wire", amount }) }
+  if amount > 0 { trip.receive(Payment { reference: named("wire"), amount }) }
 
   trip
 }

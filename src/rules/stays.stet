@@ -1,8 +1,8 @@
 // A stay is what a line of an itinerary asks of a supplier, and what a confirmation promises.
 import json { Json }
 import sql { Row }
-import unicode
-import ./units { Day, Name }
+import ./names { Name }
+import ./units { Day }
 
 pub type Guests = Int where 1 <= it <= 1000
 
@@ -16,10 +16,8 @@ pub Stay is Row
 
 pub fn Stay.has_night(self, night: Day) -> Bool { @starts_on <= night < @ends_on }
 
-// Suppliers seldom spell a name just as the planner did, so case and outer spaces are ignored.
 pub fn Stay.is_same_service(self, other: Stay) -> Bool {
-  unicode.name_key(@supplier) == unicode.name_key(other.supplier)
-    and unicode.name_key(@service) == unicode.name_key(other.service)
+  @supplier.matches(other.supplier) and @service.matches(other.service)
 }
 
 // Whether both have some night of the same service.

@@ -1,7 +1,8 @@
 // A supplier's confirmation, and what its terms make it cost on each day.
 import json { Json }
+import ./names { Name }
 import ./stays { Stay }
-import ./units { Amount, Day, Name }
+import ./units { Amount, Day }
 
 // Part of the cost, which the planner has to pay the supplier ahead of the stay.
 pub data Deposit { due_on: Day, amount: Amount }

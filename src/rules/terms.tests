@@ -1,7 +1,15 @@
+import ./samples { named }
+
 // A stay from day 100 that costs 1,000. Its charges are listed out of order.
 const villa = Confirmation {
-  reference: "CI-1",
-  stay: Stay { supplier: "Coral Isle", service: "Villa", starts_on: 100, ends_on: 104, guests: 2 },
+  reference: named("CI-1"),
+  stay: Stay {
+    supplier: named("Coral Isle"),
+    service: named("Villa"),
+    starts_on: 100,
+    ends_on: 104,
+    guests: 2,
+  },
   terms: Terms {
     cost: 1000,
     deposits: [Deposit { due_on: 10, amount: 200 }, Deposit { due_on: 80, amount: 400 }],
