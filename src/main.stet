@@ -37,7 +37,8 @@ fn main() {
     fail config.invalid("ADMIN_TOKEN", "it's under 16 bytes, so it could be guessed")
   }
 
-  http_config = http.Config { max_body: 65_536, staff_role: Int(Role.staff) }
+  // These leave room for the largest itinerary, which test/largest.py sends.
+  http_config = http.Config { max_body: 524_288, cpu: 2s, staff_role: Int(Role.staff) }
 
   // Check the settings first, since a migration can't be undone.
   http_config.validate(host)

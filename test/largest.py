@@ -1,0 +1,102 @@
+#!/usr/bin/env python3
+"""Fills an itinerary to every limit, and calls each route of the built program on it."""
+import datetime
+import json
+import os
+import subprocess
+import time
+import urllib.error
+import urllib.request
+
+URL = os.environ["URL"]
+TOKEN = "the admin's token for this script"
+START = datetime.date.today() + datetime.timedelta(days=10_000)
+slowest = {}
+
+
+def call(method, path, body=None, expected=200):
+    data = None if body is None else json.dumps(body).encode()
+    headers = {"authorization": f"Bearer {TOKEN}", "content-type": "application/json"}
+    began = time.monotonic()
+    try:
+        reply = urllib.request.urlopen(urllib.request.Request(URL + path, data, headers, method=method))
+    except urllib.error.HTTPError as refusal:
+        reply = refusal
+    text = reply.read()
+    assert reply.status == expected, (method, path, reply.status, text[:300])
+    route = f"{method} {path}"
+    slowest[route] = max(slowest.get(route, 0), time.monotonic() - began)
+    return json.loads(text)
+
+
+def day(offset):
+    return str(START + datetime.timedelta(days=offset))
+
+
+def name(ending):
+    """As long as a name can be, in letters that are large in JSON and slow to compare."""
+    return str(ending).rjust(100, "\U00010400")
+
+
+def stay(service, first, guests):
+    return {"supplier": name(""), "service": name(service), "guests": guests,
+            "starts_on": day(first), "ends_on": day(first + 180)}
+
+
+def confirmation(number, service):
+    # No two of the itinerary's deposits and charges share a day.
+    first = -9000 + number * 24
+    return {"reference": name(number), "stay": stay(service, 0, 1), "terms": {
+        "cost": 1_000_000,
+        "deposits": [{"due_on": day(first + 2 * n), "amount": 20} for n in range(12)],
+        "charges": [{"from": day(first + 2 * n + 1), "amount": 20 * n + 30} for n in range(12)]}}
+
+
+def check(services, payments):
+    """The 200 confirmations, each for one guest, are spread over this many of the 100 lines."""
+    sale = {"couple": name(""), "currency": "USD", "price": 10**12, "fee": 1000,
+            "lines": [stay(service, 0, 200 // services) for service in range(100)]}
+    trip = f"/itineraries/{call('POST', '/itineraries', sale, 201)['id']}"
+    for number in range(200):
+        call("POST", f"{trip}/confirmations", confirmation(number, number % services), 201)
+    assert call("POST", f"{trip}/confirmations", confirmation(200, 0), 409)["code"] == "too_many_confirmations"
+
+    for number in range(payments):
+        call("POST", f"{trip}/payments", {"reference": name(number), "amount": 500 // payments}, 201)
+    if payments == 500:
+        assert call("POST", f"{trip}/payments", {"reference": "more", "amount": 1}, 409)["code"] == "too_many_payments"
+
+    assert len(call("GET", trip)["bookings"]) == 200
+    assert len(call("GET", f"{trip}/coverage")["unconfirmed"]) == 100 - services
+    assert len(call("GET", f"{trip}/exposure")["days"]) == 1000
+    installments = call("GET", f"{trip}/schedule")["installments"]
+    assert len(installments) == 4802 and sum(each["amount"] for each in installments) == 10**12 - 500
+
+    change = {"lines": [stay(service, 179, 1000) for service in range(100)]}
+    preview = call("POST", f"{trip}/changes/preview", change)
+    assert len(preview["partly_lost"]) == 200 and len(preview["to_reconfirm"]) == 100
+    call("POST", f"{trip}/changes", change)
+    assert len(call("GET", f"{trip}/coverage")["surplus"]) == 200
+
+    everything = {"release": [{"booking": number + 1} for number in range(200)]}
+    assert len(call("POST", f"{trip}/changes/preview", everything)["released"]) == 200
+    assert call("GET", f"{trip}/cancellation?on={day(0)}")["charges"] == 200_000_000
+    assert call("POST", f"{trip}/cancellation", {"accepted_charges": 0})["fee"] == 500
+
+
+server = subprocess.Popen([os.environ["PROGRAM"]], env={**os.environ, "ADMIN_TOKEN": TOKEN},
+                          stderr=open("server.log", "w"))
+try:
+    for _ in range(300):
+        try:
+            urllib.request.urlopen(URL + "/healthz")
+            break
+        except OSError:
+            time.sleep(0.1)
+    check(services=100, payments=1)
+    check(services=1, payments=500)
+finally:
+    server.terminate()
+    server.wait()
+    for route, seconds in slowest.items():
+        print(f"{seconds:6.3f} s  {route}")
