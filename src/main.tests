@@ -5,6 +5,7 @@ import keys { FakeKeys }
 import tasks
 import server/access_test { Customer }
 import server/db { Schema }
+import server/request_search
 import server/scenarios { Reply, TestClient, anonymous, as_user, kill, start, wait }
 import server/test_db
 
@@ -435,4 +436,9 @@ test "each route keeps planners apart" {
     // A fee of 1 is accepted and a huge one isn't, which looks like an id that finds something.
     :shared_input("POST /itineraries/:id/changes/preview", "fee"),
   ])
+}
+
+test "no sequence of requests gets a 500" (seed: request_search.Seed) {
+  set_time_limit(5m)
+  request_search.run(with_server, seed, set_up_planner)
 }
