@@ -23,13 +23,15 @@ pub fn Booking.loss(self) -> Amount { @release?.charge else 0 }
 pub fn Booking.cost(self) -> Amount { @release?.charge else @confirmation.terms.cost }
 
 pub fn Booking.charge_on(self, day: Day) -> Amount {
-  claim result == if @is_live() { @confirmation.charge_on(day) } else { @loss() }
+  claim result
+    == if @release is some(release) { release.charge } else { @confirmation.charge_on(day) }
   claim result <= @exposure_on(day)
 
   @release?.charge else @confirmation.charge_on(day)
 }
 
 pub fn Booking.exposure_on(self, day: Day) -> Amount {
+  claim if @release is none { result >= @confirmation.deposits_by(day) }
   claim result <= @cost()
 
   @release?.charge else @confirmation.exposure_on(day)

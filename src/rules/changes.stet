@@ -45,6 +45,11 @@ pub fn Change.applied_to(self, booking: Booking, old_lines: [Stay], today: Day) 
   claim result == booking
     or (result.release is some(release) and release.charge <= booking.charge_on(today))
 
+  // Unless its supplier has agreed to less, a booking that goes loses just what its terms say.
+  claim if result != booking and @release.all(asked => asked.charge is none) {
+    result.loss() == booking.charge_on(today)
+  }
+
   // A booking that some line still uses goes only if the planner names it.
   claim if not @release.any(asked => asked.booking == booking.number)
       and (@lines else old_lines).any(line => line.overlaps(booking.confirmation.stay)) {

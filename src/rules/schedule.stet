@@ -1,5 +1,5 @@
 // Sets the couple's installments.
-import ./trip { Trip, exposure }
+import ./trip { Trip, exposure, total_never_falls }
 import ./units { Amount, Day }
 
 pub data Installment { due_on: Day, amount: Amount }
@@ -13,7 +13,15 @@ spec fn required(trip: Trip, day: Day) -> Int {
   }
 
   ahead = Int(day) + trip.notice_days
-  if ahead >= Int(trip.starts_on()) { trip.price } else { trip.fee + exposure(trip, Day(ahead)) }
+  if ahead >= Int(trip.starts_on()) { return trip.price }
+
+  prove every covered: Day {
+    if covered <= Day(ahead) { exposure(trip, covered) <= exposure(trip, Day(ahead)) }
+  } by {
+    if covered <= Day(ahead) { total_never_falls(trip, covered, Day(ahead)) }
+  }
+
+  trip.fee + exposure(trip, Day(ahead))
 }
 
 fn required_by(trip: Trip, day: Day) -> Amount {

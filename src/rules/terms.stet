@@ -55,6 +55,8 @@ pub fn Confirmation.charge_on(self, day: Day) -> Amount {
 }
 
 pub fn Confirmation.deposits_by(self, day: Day) -> Amount {
+  claim result
+    == @terms.deposits.filter(deposit => deposit.due_on <= day).sum(deposit => deposit.amount)
   claim result <= @terms.cost
 
   @terms.deposits.sum(deposit => if deposit.due_on <= day { deposit.amount } else { 0 })

@@ -107,6 +107,17 @@ pub spec fn exposure(trip: Trip, day: Day) -> Int {
   trip.bookings.sum(booking => booking.exposure_on(day))
 }
 
+pub proof fn total_never_falls(trip: Trip, earlier: Day, later: Day) {
+  require earlier <= later
+  claim exposure(trip, earlier) <= exposure(trip, later)
+
+  prove every booking in trip.bookings {
+    booking.exposure_on(earlier) <= booking.exposure_on(later)
+  } by {
+    terms.exposure_never_falls(booking.confirmation, earlier, later)
+  }
+}
+
 // What the planner has had to pay suppliers by `day`, or would have to on canceling then.
 pub fn Trip.exposure_on(self, day: Day) -> Amount {
   claim result == exposure(self, day)
@@ -119,7 +130,7 @@ pub fn Trip.exposure_on(self, day: Day) -> Amount {
 pub fn Trip.next_rise(self, day: Day, limit: Day) -> Day {
   require day < limit
   claim day < result <= limit
-  claim exposure(self, result) >= exposure(self, day)
+  claim exposure(self, result) >= exposure(self, day) by { total_never_falls(self, day, result) }
   claim every later: Day {
     if day <= later < result { exposure(self, later) == exposure(self, day) }
   }
@@ -149,7 +160,11 @@ pub fn Trip.confirm(edit self, take confirmation: Confirmation, today: Day) -> I
       or confirmation.terms.cost > (old self).uncommitted())
   claim if fails { self == old self }
   claim if succeeds {
-    @bookings == old @bookings + [Booking { number: result, confirmation }]
+    self == Trip {
+      ..old self,
+      bookings: old @bookings + [Booking { number: result, confirmation }],
+      scheduled_on: today,
+    }
   }
 
   if @is_canceled() { fail Refusal.canceled }
@@ -191,6 +206,13 @@ pub fn Trip.receive(edit self, take payment: Payment) {
 pub fn Trip.changed(self, change: Change, today: Day) -> Trip {
   claim if succeeds {
     result.payments == @payments and result.bookings.size == @bookings.size
+  }
+
+  claim if succeeds and change.price is none { result.price == @price }
+  claim if succeeds {
+    every at in 0..@bookings.size {
+      result.bookings[at] == change.applied_to(@bookings[at], @lines, today)
+    }
   }
 
   if @is_canceled() { fail Refusal.canceled }
