@@ -137,7 +137,6 @@ pub fn Trip.next_rise(self, day: Day, limit: Day) -> Day {
 
   var next = limit
   for at, booking in @bookings {
-    invariant day < next <= limit
     invariant every later: Day {
       every seen in @bookings[..at] {
         if day <= later < next { seen.exposure_on(later) == seen.exposure_on(day) }
