@@ -19,6 +19,35 @@
 3. A confirmation fills only the dates and party size that it names.
 4. Canceling divides the money received exactly into supplier charges, the planner's fee and the
    refund.
-5. A change loses just what its preview showed, and names every night that needs reconfirming.
+5. A change loses just the money that its preview showed, and the preview names every night that
+   needs reconfirming.
 6. No payment or confirmation is counted twice.
 7. A planner never sees or changes another planner's itineraries.
+
+## Other rules
+
+- A confirmation matches lines by supplier and service. Names and references are compared without
+  regard to case or outer spaces.
+- Confirmations for the same night add up, so two for one guest each fill a line for two.
+- Two lines can't have the same night of the same service. The whole party goes on one line.
+- A payment's reference is used once in an itinerary. A confirmation's can be used again, but not
+  for a night and service that a live booking has under it.
+- Terms come with the confirmation, so an unconfirmed night has no exposure. A confirmation for
+  dates that no line wants has its full exposure until it's released.
+- A booking's exposure is the larger of its deposits that are due and its cancellation charge. A
+  deposit is refundable unless a charge keeps it.
+- From a booking's first night, canceling it costs all of its cost.
+- The fee is due on the day of the sale, and the whole price `notice_days` before the first line.
+- Payments go to the earliest installments. One that's missed keeps its date and is marked overdue,
+  until a confirmation or a change sets the schedule again and makes it due that day.
+- Money above the price is recorded, and shown as `overpaid`. No more can go back than has come in.
+- A change releases a booking when it takes away the last night that the booking filled. A booking
+  that still fills a night is kept at its whole cost, and is shown as partly lost.
+- A booking is released whole and for good, at that day's charge. If its supplier agrees to less,
+  give that as the release's `charge`. To amend a booking, release it and record the new one.
+- An itinerary can be canceled until its last line ends. Afterward it takes no payments,
+  confirmations or changes, and has no installments or unconfirmed nights.
+- Every amount of an itinerary is in its one currency, and nothing is converted.
+- An itinerary holds up to 100 lines, 200 confirmations and 500 payments. A stay has up to 180
+  nights and 1,000 guests, terms have up to 12 deposits and 12 charges, a name has up to 100
+  characters, and an amount is at most 10^12.

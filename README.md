@@ -1,3 +1,89 @@
 # Honeymoon Deposits and Deadlines
 
-A travel planner's HTTP service, on Postgres. SPEC.md says what it's for.
+A travel planner's HTTP service, on Postgres. It matches suppliers' confirmations to an itinerary,
+finds the unconfirmed nights, works out the planner's exposure on each future day, and sets the
+couple's installments to cover it. It previews changes and settles cancellations. NOTES.md has the
+rules that it follows, and the questions that SPEC.md left open.
+
+## Running it
+
+Postgres 14 or later has to be installed.
+
+    export ADMIN_TOKEN=$(openssl rand -hex 16)
+    stet run        # builds it and serves it on port 8080, with a development database
+
+`stet release` builds a program in out/ that uses the database in `DATABASE_URL`. It listens on
+`HOST` and `PORT`, and `HOSTS` lists the names that it answers to.
+
+## A first itinerary
+
+In another shell with the same `ADMIN_TOKEN`, add a planner and get their token:
+
+    api() { path=$1; shift; curl -s "127.0.0.1:8080$path" -H "Authorization: Bearer $TOKEN" "$@"; echo; }
+    TOKEN=$ADMIN_TOKEN
+    api /accounts --json '{"name": "Ann", "role": "planner"}'
+    TOKEN=$(api /accounts/2/token -X POST | cut -d'"' -f4)
+
+Sell four nights for $10,000, and record a confirmation that's a day late, and a payment:
+
+    api /itineraries --json '{"couple": "Mia and Noor", "currency": "USD", "price": 1000000, "fee": 50000,
+      "lines": [{"supplier": "Coral Isle", "service": "Villa", "starts_on": "2030-06-01", "ends_on": "2030-06-05", "guests": 2}]}'
+    api /itineraries/1/confirmations --json '{"reference": "CI-881",
+      "stay": {"supplier": "Coral Isle", "service": "Villa", "starts_on": "2030-06-02", "ends_on": "2030-06-06", "guests": 2},
+      "terms": {"cost": 600000, "deposits": [{"due_on": "2030-01-15", "amount": 100000}],
+        "charges": [{"from": "2030-03-01", "amount": 150000}, {"from": "2030-05-01", "amount": 450000}]}}'
+    api /itineraries/1/payments --json '{"reference": "wire 1", "amount": 250000}'
+
+Then ask about it:
+
+    api /itineraries/1/coverage      # June 1 is unconfirmed, and June 5 is surplus
+    api /itineraries/1/schedule      # 250000 on April 24, and 500000 on May 25
+    api '/itineraries/1/exposure?from=2030-04-30&limit=2'    # 150000, and then 450000
+    api '/itineraries/1/cancellation?on=2030-03-01'          # 150000 + 50000 + a refund of 50000
+    api /itineraries/1/changes/preview --json '{"lines":
+      [{"supplier": "Coral Isle", "service": "Villa", "starts_on": "2030-06-04", "ends_on": "2030-06-08", "guests": 2}]}'
+
+## Routes
+
+Amounts are whole numbers of the currency's smallest unit, such as cents. A line or a confirmed stay
+has the nights from `starts_on` up to the one before `ends_on`, so a day's boat ends on the next day.
+
+| Route | What it does |
+|-|-|
+| `POST /accounts`, `POST /accounts/:id/token` | Staff add a `planner` or `staff`, and replace their token |
+| `POST /itineraries` | Sells one. `price` includes `fee`. Money is due `notice_days` before each rise, 7 unless it's given |
+| `GET /itineraries` | Lists the caller's. Pass a page's `next` as `after` |
+| `GET /itineraries/:id` | Its lines, bookings and payments, what's been `lost`, and how much of the price is `uncommitted` |
+| `POST …/confirmations` | Records a confirmation as a numbered booking. Each charge is the total that the supplier keeps from that day on |
+| `GET …/coverage` | The `unconfirmed` nights and guests of each line, and the `surplus` ones of each booking |
+| `POST …/payments` | Records money from the couple. A negative amount is money that went back |
+| `GET …/exposure` | Each day's `charges`, `exposure` and what's `uncovered`, up to the trip's end. Pass a page's `next` as `from` |
+| `GET …/schedule` | The installments that are still to pay |
+| `POST …/changes/preview` | For any of new `lines`, `price`, `fee` and `release: [{"booking": 1}]`: the `loss`, the bookings `released` or `partly_lost`, the nights `to_reconfirm` and the new installments |
+| `POST …/changes` | Makes that change. Add `accepted_loss`, which has to be the preview's `loss`, unless that's 0 |
+| `GET …/cancellation` | How the money would be divided today or `?on=` a later day, or how it was |
+| `POST …/cancellation` | Cancels. Send `accepted_charges`, which has to be the quote's `charges` |
+
+Bad input gets 400 with its `field`, and a request that a rule refuses gets 409 with a `code` from
+src/refusals.stet. A write that's repeated with the same `Idempotency-Key` header is done once.
+
+## What's proved and what's tested
+
+These are proved of the functions in src/rules/, for every call that returns:
+
+- On every day after a schedule is set, the money received and the installments due before that day
+  cover the fee, and each booking's cancellation charge and deposits.
+- The installments add up to what's left of the price. The fee, the bookings and the losses never
+  come to more than the price, which is checked again whenever an itinerary is loaded.
+- A line's night is listed as unconfirmed, with the number of guests that it's short, exactly when
+  the live confirmations that name that night and service are for too few.
+- Canceling divides the money received exactly into supplier charges, the fee and the refund, in
+  that order. What isn't covered is reported, and nothing changes afterward.
+- A change loses exactly the amount that the planner accepted, and no booking loses more than its
+  charge that day. A preview lists exactly the nights that the change leaves shorter of guests.
+
+The rest is only tested, by examples, by a plain model over generated histories, and by running the
+server on Postgres. That includes when two names are the same service, refusing lines that overlap,
+spotting a repeated payment or confirmation, which bookings a change strands, the surplus and partly
+lost nights, adding up the money received and a day's charges, saving and loading, the replies,
+simultaneous requests, and keeping planners apart.
