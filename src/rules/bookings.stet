@@ -31,6 +31,8 @@ pub fn Booking.charge_on(self, day: Day) -> Amount {
 }
 
 pub fn Booking.exposure_on(self, day: Day) -> Amount {
+  claim result
+    == if @release is some(release) { release.charge } else { @confirmation.exposure_on(day) }
   claim if @release is none { result >= @confirmation.deposits_by(day) }
   claim result <= @cost()
 

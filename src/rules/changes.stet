@@ -1,6 +1,6 @@
 // A change that a planner proposes, and what it does to each booking.
 import json { Json }
-import ./bookings { Booking }
+import ./bookings { Booking, Release }
 import ./stays { Lines, Stay }
 import ./units { Amount, Day }
 
@@ -8,6 +8,9 @@ import ./units { Amount, Day }
 pub data Withdrawal { booking: Int, charge: Amount? = none }
 
 pub fn Withdrawal.is_allowed(self, booking: Booking, today: Day) -> Bool {
+  claim if @charge is some(agreed) and agreed > booking.charge_on(today) { not result }
+  claim if booking.release is not none { not result }
+
   booking.is_live() and (@charge else 0) <= booking.charge_on(today)
 }
 
@@ -36,9 +39,30 @@ fn Change.strands(self, booking: Booking, old_lines: [Stay]) -> Bool {
   old_lines.any(line => line.overlaps(stay)) and not lines.any(line => line.overlaps(stay))
 }
 
+// What the booking's supplier keeps if the change releases it, or none if it's left as it is.
+pub spec fn kept(change: Change, booking: Booking, old_lines: [Stay], today: Day) -> Amount? {
+  if booking.release is not none { return none }
+
+  (stay, by_terms) = (booking.confirmation.stay, booking.confirmation.charge_on(today))
+  if change.release.first_where(asked => asked.booking == booking.number) is some(asked) {
+    return asked.charge else by_terms
+  }
+
+  was_used = any line in old_lines { line.overlaps(stay) }
+  is_used = any line in (change.lines else old_lines) { line.overlaps(stay) }
+  if was_used and not is_used { by_terms } else { none }
+}
+
 // The booking as this change leaves it.
 pub fn Change.applied_to(self, booking: Booking, old_lines: [Stay], today: Day) -> Booking {
   require @release.all(asked => asked.booking != booking.number or asked.is_allowed(booking, today))
+
+  claim result.release
+    == if kept(self, booking, old_lines, today) is some(charge) {
+      Release { on: today, charge }
+    } else {
+      booking.release
+    }
 
   claim result.number == booking.number and result.confirmation == booking.confirmation
   claim result.cost() <= booking.cost()

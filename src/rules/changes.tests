@@ -41,3 +41,10 @@ test "what was lost stays as it was when the charge rises" {
     .changed(Change { lines: [boat(101)] }, 100)
   expect later.lost() == 300 and later.charges_on(200) == 4300
 }
+
+test "a change sets the price and the fee that it names, and starts the schedule again" {
+  trip = booked().changed(Change { fee: 4000 }, 20)
+  expect (trip.price, trip.fee, trip.scheduled_on) == (10_000, 4000, 20)
+  expect trip.changed(Change { fee: 4001 }, 20) fails Refusal.over_price
+  expect trip.changed(Change { price: 6000, fee: 0 }, 20).uncommitted() == 0
+}

@@ -18,8 +18,8 @@ pub Settlement is Json
 // Suppliers are paid first, and then the planner. For a trip that's already canceled, this is the
 // same on every day.
 pub fn on(trip: Trip, day: Day) -> Settlement {
-  claim result.received == trip.received()
-  claim result.supplier_charges + result.fee + result.refund == trip.received()
+  claim result.received == trip.payments.sum(payment => payment.amount)
+  claim result.supplier_charges + result.fee + result.refund == result.received
 
   // Nobody gets more than they're owed, and nothing that's owed goes unreported.
   claim result.supplier_charges + result.unpaid_charges == trip.charges_on(day)

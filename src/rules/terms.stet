@@ -66,6 +66,7 @@ pub fn Confirmation.deposits_by(self, day: Day) -> Amount {
 // charge, so the two don't add up.
 pub fn Confirmation.exposure_on(self, day: Day) -> Amount {
   claim @charge_on(day) <= result and @deposits_by(day) <= result and result <= @terms.cost
+  claim result == @charge_on(day) or result == @deposits_by(day)
 
   max(@charge_on(day), @deposits_by(day))
 }

@@ -1,6 +1,6 @@
 // All that the rules need to know of one itinerary, and the only ways to change it.
-import ./bookings { Booking }
-import ./changes { Change }
+import ./bookings { Booking, Release }
+import ./changes { Change, kept }
 import ./payments { Payment }
 import ./stays { Lines }
 import ./terms { Confirmation }
@@ -55,6 +55,9 @@ pub fn Trip.new(
   today: Day,
 ) -> Trip {
   claim fails == (fee > price)
+  claim if succeeds {
+    result == Trip { price, fee, notice_days, scheduled_on: today, lines: old lines }
+  }
 
   if fee > price { fail Refusal.over_price }
   Trip { price, fee, notice_days, scheduled_on: today, lines }
@@ -89,15 +92,23 @@ pub fn Trip.lost(self) -> Amount { @bookings.sum(booking => booking.loss()) }
 pub fn Trip.uncommitted(self) -> Amount { @price - @fee - @bookings.sum(booking => booking.cost()) }
 
 pub fn Trip.starts_on(self) -> Day {
+  claim every line in @lines { result <= line.starts_on }
+  claim any line in @lines { result == line.starts_on }
+
   (@lines.min_by(line => line.starts_on) else panic("a trip has a line")).starts_on
 }
 
 pub fn Trip.ends_on(self) -> Day {
+  claim every line in @lines { line.ends_on <= result }
+  claim any line in @lines { result == line.ends_on }
+
   (@lines.max_by(line => line.ends_on) else panic("a trip has a line")).ends_on
 }
 
 // What suppliers keep if everything is canceled on `day`.
 pub fn Trip.charges_on(self, day: Day) -> Amount {
+  claim result
+    == @bookings.sum(booking => booking.release?.charge else booking.confirmation.charge_on(day))
   claim result <= @exposure_on(day)
 
   @bookings.sum(booking => booking.charge_on(day))
@@ -201,13 +212,43 @@ pub fn Trip.receive(edit self, take payment: Payment) {
   @payments.push(payment)
 }
 
+// Whether each booking that the change names is a live one, and isn't to lose more than its terms
+// say.
+spec fn can_release(trip: Trip, change: Change, today: Day) -> Bool {
+  every asked in change.release {
+    any booking in trip.bookings { booking.number == asked.booking }
+      and every booking in trip.bookings {
+        if booking.number == asked.booking {
+          booking.release is none and (asked.charge else 0) <= booking.confirmation.charge_on(today)
+        }
+      }
+  }
+}
+
+spec fn cost_after(trip: Trip, change: Change, today: Day) -> Int {
+  trip.bookings.sum(booking => kept(change, booking, trip.lines, today) else booking.cost())
+}
+
 // The trip as `change` would leave it.
 pub fn Trip.changed(self, change: Change, today: Day) -> Trip {
+  claim fails
+    == (@is_canceled()
+      or not can_release(self, change, today)
+      or (change.fee else @fee) + cost_after(self, change, today) > (change.price else @price))
+
+  // What the change leaves out stays as it is, and the schedule starts again from today.
   claim if succeeds {
-    result.payments == @payments and result.bookings.size == @bookings.size
+    result == Trip {
+      ..self,
+      price: change.price else @price,
+      fee: change.fee else @fee,
+      lines: change.lines else @lines,
+      bookings: result.bookings,
+      scheduled_on: today,
+    }
   }
 
-  claim if succeeds and change.price is none { result.price == @price }
+  claim if succeeds { result.bookings.size == @bookings.size }
   claim if succeeds {
     every at in 0..@bookings.size {
       result.bookings[at] == change.applied_to(@bookings[at], @lines, today)
@@ -240,6 +281,9 @@ pub fn Trip.changed(self, change: Change, today: Day) -> Trip {
 // lose.
 pub fn Trip.apply(edit self, change: Change, accepted_loss: Amount, today: Day) {
   claim if succeeds { self == (old self).changed(change, today) }
+  claim succeeds
+    == ((old self).changed(change, today) succeeds
+      and (old self).changed(change, today).lost() == (old self).lost() + accepted_loss)
   claim if succeeds { @lost() == (old self).lost() + accepted_loss }
   claim if fails { self == old self }
 
@@ -253,7 +297,18 @@ pub fn Trip.apply(edit self, change: Change, accepted_loss: Amount, today: Day) 
 pub fn Trip.canceled(self, day: Day) -> Trip {
   claim fails == (@is_canceled() or day >= @ends_on())
   claim if succeeds {
-    result.canceled_on == day and result.payments == @payments and result.fee == @fee
+    result == Trip { ..self, bookings: result.bookings, canceled_on: day }
+  }
+
+  claim if succeeds { result.bookings.size == @bookings.size }
+  claim if succeeds {
+    every at, booking in @bookings {
+      result.bookings[at] == Booking {
+        ..booking,
+        release: booking.release
+          else Release { on: day, charge: booking.confirmation.charge_on(day) },
+      }
+    }
   }
 
   // The charges stop rising.
@@ -275,10 +330,9 @@ pub fn Trip.canceled(self, day: Day) -> Trip {
 
 // As with a change, the planner says what they expect the suppliers to keep.
 pub fn Trip.cancel(edit self, accepted_charges: Amount, today: Day) {
-  claim if succeeds {
-    self == (old self).canceled(today) and accepted_charges == (old self).charges_on(today)
-  }
-
+  claim succeeds
+    == ((old self).canceled(today) succeeds and accepted_charges == (old self).charges_on(today))
+  claim if succeeds { self == (old self).canceled(today) }
   claim if fails { self == old self }
 
   after = @canceled(today)
