@@ -64,6 +64,20 @@ fn guests_on(stays: [Stay], night: Day) -> Int {
   stays.sum(stay => if stay.has_night(night) { stay.guests } else { 0 })
 }
 
+// So no night is listed twice.
+spec fn is_in_order(nights: [Night]) -> Bool {
+  every later in 0..nights.size {
+    every earlier in 0..later { nights[earlier].night < nights[later].night }
+  }
+}
+
+// Whether no two entries could list the same night of a service.
+spec fn are_apart(listed: [LineNights]) -> Bool {
+  every later in 0..listed.size {
+    every earlier in 0..later { not listed[later].line.overlaps(listed[earlier].line) }
+  }
+}
+
 // The stay's nights for which `count` is above zero.
 fn nights_with(stay: Stay, count: fn(Day) -> Int) -> List<Night> {
   var nights = List<Night>()
@@ -89,18 +103,24 @@ pub fn unconfirmed_nights(trip: Trip, line: Stay) -> List<Night> {
       and short.guests == line.guests - named_guests(trip.bookings, line, short.night)
   }
 
+  claim is_in_order(result)
+
   confirmed = Service.of(trip, line).confirmed
   nights_with(line, night => line.guests - guests_on(confirmed, night))
 }
 
 pub fn unconfirmed(trip: Trip) -> List<LineNights> {
   claim every short in result {
-    trip.lines.has(short.line) and short.nights == unconfirmed_nights(trip, short.line)
+    trip.lines.has(short.line)
+      and short.nights == unconfirmed_nights(trip, short.line)
+      and not short.nights.is_empty()
   }
 
   claim every line in trip.lines {
     unconfirmed_nights(trip, line).is_empty() or any short in result { short.line == line }
   }
+
+  claim are_apart(result)
 
   trip.lines
     .map(line => LineNights { line, nights: unconfirmed_nights(trip, line) })
@@ -150,18 +170,24 @@ fn newly_unconfirmed(before: Trip, after: Trip, line: Stay) -> List<Night> {
         == missing_guests(after, line, short.night) - missing_guests(before, line, short.night)
   }
 
+  claim is_in_order(result)
+
   (was, now) = (Service.of(before, line), Service.of(after, line))
   nights_with(line, night => max(now.shortage(night), 0) - max(was.shortage(night), 0))
 }
 
 pub fn to_reconfirm(before: Trip, after: Trip) -> List<LineNights> {
   claim every short in result {
-    after.lines.has(short.line) and short.nights == newly_unconfirmed(before, after, short.line)
+    after.lines.has(short.line)
+      and short.nights == newly_unconfirmed(before, after, short.line)
+      and not short.nights.is_empty()
   }
 
   claim every line in after.lines {
     newly_unconfirmed(before, after, line).is_empty() or any short in result { short.line == line }
   }
+
+  claim are_apart(result)
 
   after.lines
     .map(line => LineNights { line, nights: newly_unconfirmed(before, after, line) })
