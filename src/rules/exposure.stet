@@ -15,6 +15,10 @@ pub data DayExposure {
 pub DayExposure is Json
 
 pub fn on(trip: Trip, day: Day) -> DayExposure {
+  claim result.day == day and result.charges == trip.charges_on(day)
+  claim result.exposure == trip.exposure_on(day)
+  claim min(trip.received(), result.exposure) + result.uncovered == result.exposure
+
   exposure = trip.exposure_on(day)
   DayExposure {
     day,
@@ -26,6 +30,18 @@ pub fn on(trip: Trip, day: Day) -> DayExposure {
 
 // The day by which every line and every live booking has ended. Nothing rises after it.
 pub fn last_day(trip: Trip) -> Day {
+  claim result >= trip.ends_on()
+  claim every booking in trip.bookings {
+    if booking.release is none { booking.confirmation.stay.ends_on <= result }
+  }
+
+  claim result == trip.ends_on() or any booking in trip.bookings {
+    booking.release is none and booking.confirmation.stay.ends_on == result
+  }
+
+  // A list that stops here hides no exposure from the planner.
+  claim every day: Day { trip.exposure_on(day) <= trip.exposure_on(result) }
+
   var last = trip.ends_on()
   for booking in trip.bookings {
     if booking.is_live() { last = max(last, booking.confirmation.stay.ends_on) }
