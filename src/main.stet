@@ -9,6 +9,7 @@ import server/config
 import server/db { Db }
 import server/http
 import ./access { Role }
+import ./calendar
 import ./database
 import ./routes/accounts
 import ./routes/cancellation
@@ -16,6 +17,24 @@ import ./routes/changes
 import ./routes/confirmations
 import ./routes/itineraries
 import ./routes/money
+import ./storage
+
+// So whatever is done to a saved itinerary keeps the claims in src/rules/history.stet.
+claim never uses Db.write except [
+  storage.add,
+  storage.change,
+  accounts.add_account,
+  accounts.replace_token,
+]
+
+// An itinerary starts with nothing recorded, and with a schedule that runs from today.
+claim before storage.add(_, _, _, _, trip) inside db.change {
+  last calendar.today() returned today
+    and trip.scheduled_on == today
+    and trip.bookings.is_empty()
+    and trip.payments.is_empty()
+    and not trip.is_canceled()
+}
 
 fn add_routes(edit router: http.Router<Text>) {
   accounts.add_routes(edit router)

@@ -6,8 +6,10 @@ import server/db { Page, Tx }
 import server/row
 import server/row_ids { Id }
 import ./access { Itineraries, Planner }
+import ./calendar
 import ./refusals
 import ./rules/bookings { Booking, Release }
+import ./rules/history
 import ./rules/names { Name }
 import ./rules/payments { Payment }
 import ./rules/stays { Lines, Stay }
@@ -110,17 +112,19 @@ pub fn add(edit tx: Tx, planner: Planner, couple: Name, currency: Str, trip: Tri
   heading
 }
 
-// Applies a rule to the itinerary, and saves the difference. Transactions are serializable, so the
-// rule has seen everything that was saved before this commits.
+// Gives a rule the itinerary and today's date, and saves the difference. Transactions are
+// serializable, so the rule has seen everything that was saved before this commits.
 pub fn change<T: Owned>(
   edit tx: Tx,
   planner: Planner,
   id: ItineraryId,
-  rule: pure fn(edit Trip) -> T fails Refusal,
+  rule: pure fn(edit Trip, Day) -> T fails Refusal,
 ) -> T {
   before = load(edit tx, planner, id).trip
   var after = copy before
-  outcome = rule(edit after) catch refusal { fail refusals.explain(refusal) }
+  outcome = history.advance(edit after, calendar.today(), rule) catch refusal {
+    fail refusals.explain(refusal)
+  }
 
   tx.must_change("""
     update {access.itineraries(planner)}

@@ -56,8 +56,7 @@ fn quote(planner: Planner, edit tx: Tx, id: ItineraryId, when: When) -> Statemen
 data Accepted is Json { accepted_charges: Amount }
 
 fn cancel(planner: Planner, edit tx: Tx, id: ItineraryId, accepted: Accepted) -> Statement {
-  today = calendar.today()
-  storage.change(edit tx, planner, id, trip => {
+  storage.change(edit tx, planner, id, (trip, today) => {
     trip.cancel(accepted.accepted_charges, today)
     statement(trip, true)
   })

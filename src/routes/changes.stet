@@ -27,12 +27,11 @@ data Accepted is Json { change: Flat<Change>, accepted_loss: Amount = 0 }
 data Applied is Json { loss: Amount }
 
 fn apply(planner: Planner, edit tx: Tx, id: ItineraryId, accepted: Accepted) -> Applied {
-  today = calendar.today()
   storage.change(
     edit tx,
     planner,
     id,
-    trip => trip.apply(accepted.change.value, accepted.accepted_loss, today),
+    (trip, today) => trip.apply(accepted.change.value, accepted.accepted_loss, today),
   )
   Applied { loss: accepted.accepted_loss }
 }

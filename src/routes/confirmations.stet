@@ -4,7 +4,6 @@ import server/db { Tx }
 import server/http { Created }
 import server/verbs { Verbs }
 import ../access { Planner }
-import ../calendar
 import ../rules/coverage { BookingNights, LineNights }
 import ../rules/terms { Confirmation }
 import ../storage { ItineraryId }
@@ -22,8 +21,7 @@ fn confirm(
   id: ItineraryId,
   confirmation: Confirmation,
 ) -> Created<Recorded> {
-  today = calendar.today()
-  number = storage.change(edit tx, planner, id, trip => trip.confirm(confirmation, today))
+  number = storage.change(edit tx, planner, id, (trip, today) => trip.confirm(confirmation, today))
   Created(Recorded { number })
 }
 

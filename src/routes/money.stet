@@ -20,7 +20,7 @@ pub fn add_routes(edit router: http.Router<Text>) {
 data Balance is Json { received: Amount }
 
 fn receive(planner: Planner, edit tx: Tx, id: ItineraryId, payment: Payment) -> Created<Balance> {
-  Created(storage.change(edit tx, planner, id, trip => {
+  Created(storage.change(edit tx, planner, id, (trip, _) => {
     trip.receive(payment)
     Balance { received: trip.received() }
   }))

@@ -1,0 +1,79 @@
+// What any request may do to a saved trip. `storage.change` runs each route's rule through here, so
+// these claims are proved for every route, including one that's added later.
+import ./bookings { Booking }
+import ./payments { Payment }
+import ./trip { Refusal, Trip }
+import ./units { Day }
+
+spec fn are_distinct(payments: [Payment]) -> Bool {
+  every later in 0..payments.size {
+    every earlier in 0..later {
+      not payments[earlier].reference.matches(payments[later].reference)
+    }
+  }
+}
+
+// Whether no two live bookings have one reference for the same night of a service.
+spec fn are_unrepeated(bookings: [Booking]) -> Bool {
+  every later in 0..bookings.size {
+    every earlier in 0..later {
+      (a, b) = (bookings[earlier], bookings[later])
+      a.release is not none
+        or b.release is not none
+        or not a.confirmation.reference.matches(b.confirmation.reference)
+        or not a.confirmation.stay.overlaps(b.confirmation.stay)
+    }
+  }
+}
+
+spec fn are_numbered(bookings: [Booking]) -> Bool {
+  every at, booking in bookings { booking.number == at + 1 }
+}
+
+// Whether a booking is as it was, or has been released today for no more than its terms charge.
+spec fn is_kept_or_released(was: Booking, now: Booking, today: Day) -> Bool {
+  now == was
+    or (was.release is none
+      and now.number == was.number
+      and now.confirmation == was.confirmation
+      and now.release is some(release)
+      and release.on == today
+      and release.charge <= was.confirmation.charge_on(today))
+}
+
+// Whether the installments were set on the same day, and for the same costs and dates.
+spec fn has_same_schedule(was: Trip, now: Trip) -> Bool {
+  now.scheduled_on == was.scheduled_on
+    and now.price == was.price
+    and now.fee == was.fee
+    and now.lines == was.lines
+    and now.bookings == was.bookings
+}
+
+pub fn advance<T: Owned>(
+  edit trip: Trip,
+  today: Day,
+  rule: pure fn(edit Trip, Day) -> T fails Refusal,
+) -> T {
+  // Nothing that's recorded is removed or rewritten. `storage.change` relies on that, since it
+  // saves only new rows and releases.
+  claim trip.notice_days == (old trip).notice_days
+  claim trip.payments.size >= (old trip).payments.size
+    and trip.payments[..(old trip).payments.size] == (old trip).payments
+  claim trip.bookings.size >= (old trip).bookings.size
+  claim every at, was in (old trip).bookings { is_kept_or_released(was, trip.bookings[at], today) }
+  claim if (old trip).is_canceled() { trip == old trip }
+
+  // Nothing is counted twice.
+  claim if are_distinct((old trip).payments) { are_distinct(trip.payments) }
+  claim if are_unrepeated((old trip).bookings) { are_unrepeated(trip.bookings) }
+  claim if are_numbered((old trip).bookings) { are_numbered(trip.bookings) }
+
+  // The schedule covers each day after `scheduled_on`. That moves only to today, and does so
+  // whenever what's owed has changed.
+  claim trip.scheduled_on == today
+    or (trip.canceled_on == today and trip.scheduled_on == (old trip).scheduled_on)
+    or has_same_schedule(old trip, trip)
+
+  rule(edit trip, today)
+}
