@@ -1,23 +1,34 @@
-// Compares the rules with a slow, plain model, over generated histories. The model works a day at a
-// time, and calls none of the rules' functions.
+// A slow, plain model of an itinerary, and the histories to try it on. It works a day at a time,
+// and calls none of the rules' functions. It only uses their records, to say what it expects.
+import ./bookings { Booking, Release }
 import ./changes { Change, Withdrawal }
-import ./coverage
-import ./effects
+import ./coverage { BookingNights, LineNights, Night }
+import ./effects { Effects, PartlyLost, Released }
+import ./exposure { DayExposure }
+import ./names { Name }
 import ./payments { Payment }
 import ./samples { named }
-import ./schedule
-import ./settlement
+import ./schedule { Installment }
+import ./settlement { Settlement }
 import ./stays { Lines, Stay }
 import ./terms { Charge, Confirmation, Deposit, Terms }
-import ./trip { Refusal, Trip }
+import ./trip { Refusal }
 import ./units { Day }
 
-// Values are few, so that dates and amounts often tie.
-type Few = Int where 0 <= it <= 3
-type Soon = Int where 0 <= it <= 14
-type Service = villa | boat
+// The model counts days from the sale, which is on the day that a scene begins.
+const sold_on = Day.read("2027-03-01") else panic("not a date")
+const horizon = 40
 
-data Span { service: Service, offset: Few, extra_nights: Few, extra_guests: Few }
+pub fn date(day: Int) -> Day { Day(Int(sold_on) + day) }
+
+// ## Histories
+
+// Values are few, so that dates and amounts often tie.
+pub type Few = Int where 0 <= it <= 3
+pub type Soon = Int where 0 <= it <= 14
+pub type Service = villa | boat
+
+pub data Span { service: Service, offset: Few, extra_nights: Few = 0, extra_guests: Few = 0 }
 
 fn Span.first(self) -> Int { 12 + @offset * 2 }
 fn Span.end(self) -> Int { @first() + 1 + @extra_nights }
@@ -26,40 +37,123 @@ fn Span.guests_on(self, service: Service, night: Int) -> Int {
   if @service == service and @first() <= night < @end() { 1 + @extra_guests } else { 0 }
 }
 
+fn Span.meets(self, other: Span) -> Bool {
+  not @nights_with(night => other.guests_on(@service, night)).is_empty()
+}
+
+fn Span.nights_with(self, guests: fn(Int) -> Int) -> List<Night> {
+  List
+    .filled_by(@end() - @first(), at => {
+      Night { night: date(@first() + at), guests: guests(@first() + at) }
+    })
+    .filter(each => each.guests > 0)
+}
+
 fn Span.stay(self) -> Stay {
   Stay {
     supplier: named("Coral Isle"),
     service: named(@service.name),
-    starts_on: Day(@first()),
-    ends_on: Day(@end()),
+    starts_on: date(@first()),
+    ends_on: date(@end()),
     guests: 1 + @extra_guests,
   }
 }
 
-// It costs 100, with one deposit, and a charge that goes to 60 two days after it begins.
-data Offer { span: Span, deposit_day: Soon, deposit: Few, charge_day: Soon, charge: Few }
+pub type Plan = List<Span> where 1 <= it.size <= 3
 
-fn Offer.terms(self) -> Terms {
-  Terms {
+// A span that would overlap an earlier one is left out.
+fn lines_of(plan: Plan) -> List<Span> {
+  var lines = List<Span>()
+  for span in plan {
+    if not lines.any(line => line.meets(span)) { lines.push(span) }
+  }
+
+  lines
+}
+
+pub data Reference { number: Soon, is_capital: Bool = false }
+
+fn Reference.name(self) -> Name {
+  named(if @is_capital { "R{@number}" } else { "r{@number}" })
+}
+
+// It costs 100, with one deposit, and a charge that goes to 60 two days after it begins.
+pub data Offer {
+  reference: Reference,
+  span: Span,
+  deposit_day: Soon,
+  deposit: Few,
+  charge_day: Soon,
+  charge: Few,
+}
+
+pub fn Offer.confirmation(self) -> Confirmation {
+  terms = Terms {
     cost: 100,
-    deposits: [Deposit { due_on: Day(@deposit_day), amount: @deposit * 25 }],
+    deposits: [Deposit { due_on: date(@deposit_day), amount: @deposit * 25 }],
     charges: [
-      Charge { from: Day(@charge_day + 2), amount: 60 },
-      Charge { from: Day(@charge_day), amount: @charge * 20 },
+      Charge { from: date(@charge_day + 2), amount: 60 },
+      Charge { from: date(@charge_day), amount: @charge * 20 },
     ],
   }
+
+  Confirmation { reference: @reference.name(), stay: @span.stay(), terms }
 }
+
+pub data Transfer { reference: Reference, size: Soon }
+
+// From 250 that comes in, to 170 that goes back.
+fn Transfer.amount(self) -> Int { 250 - @size * 30 }
+
+pub fn Transfer.payment(self) -> Payment {
+  Payment { reference: @reference.name(), amount: @amount() }
+}
+
+pub data Dropped { index: Few, agreed: Few? = none }
+
+fn Dropped.charge(self) -> Int? { @agreed.map(agreed => agreed * 10) }
+
+pub data Proposal {
+  plan: Plan? = none,
+  price: Few? = none,
+  fee: Few? = none,
+  dropped: Dropped? = none,
+}
+
+fn Proposal.new_price(self) -> Int? { @price.map(price => 700 - price * 150) }
+fn Proposal.new_fee(self) -> Int? { @fee.map(fee => fee * 50) }
+
+pub fn Proposal.change(self) -> Change {
+  var change = Change {}
+  if @plan is some(plan) { change.lines = lines_of(plan).map(line => line.stay()) }
+  if @new_price() is some(price) { change.price = price }
+  if @new_fee() is some(fee) { change.fee = fee }
+  if @dropped is some(dropped) {
+    change.release = [
+      Withdrawal {
+        booking: dropped.index + 1,
+        charge: dropped.charge().map(charge => units.Amount(charge)),
+      },
+    ]
+  }
+
+  change
+}
+
+pub type Pause = Int where 0 <= it <= 5
+pub type Step = confirm(Offer) | pay(Transfer) | change(Proposal) | wait(Pause)
+
+// The couple cancels after `steps`, unless the trip is over by then.
+pub data History { extra_notice: Few, plan: Plan, steps: List<Step>, afterward: List<Step> }
+  where steps.size <= 24 and afterward.size <= 3
 
 // ## The model
 
-const price = 600
-const fee = 50
-const horizon = 40
-
-data Held { offer: Offer, kept: Int? = none }
+data Kept { on: Int, charge: Int }
+data Held { offer: Offer, kept: Kept? = none }
 
 fn Held.charge(self, day: Int) -> Int {
-  if @kept is some(kept) { return kept }
+  if @kept is some(kept) { return kept.charge }
   if day >= @offer.span.first() { return 100 }
   if day >= @offer.charge_day + 2 { return 60 }
   if day >= @offer.charge_day { @offer.charge * 20 } else { 0 }
@@ -70,39 +164,177 @@ fn Held.exposure(self, day: Int) -> Int {
   max(@charge(day), if is_deposit_out { @offer.deposit * 25 } else { 0 })
 }
 
-fn Held.fills(self, lines: [Span]) -> Bool {
-  List.filled_by(horizon, night => night).any(night => lines.any(line => {
-    line.guests_on(line.service, night) > 0 and @offer.span.guests_on(line.service, night) > 0
-  }))
-}
+fn Held.fills(self, lines: [Span]) -> Bool { lines.any(line => line.meets(@offer.span)) }
 
-data Model {
-  notice: Int,
-  lines: List<Span>,
-  held: List<Held> = [],
-  received: Int = 0,
-  today: Int = 0,
+pub type Model {
+  pub readonly notice: Int,
+  pub readonly price: Int = 600,
+  pub readonly fee: Int = 50,
+  pub readonly today: Int = 0,
+  pub readonly canceled_on: Int? = none,
   scheduled_on: Int = 0,
+  spans: List<Span>,
+  held: List<Held> = [],
+  transfers: List<Transfer> = [],
 }
 
-fn Model.missing(self, service: Service, night: Int) -> Int {
-  confirmed =
-    @held.filter(each => each.kept is none).sum(each => each.offer.span.guests_on(service, night))
-  max(@lines.sum(line => line.guests_on(service, night)) - confirmed, 0)
+pub fn Model.new(history: History) -> Model {
+  Model { notice: 1 + history.extra_notice, spans: lines_of(history.plan) }
 }
 
-fn Model.installments(self) -> List<(Int, Int)> {
-  var planned = List<(Int, Int)>(), paid = @received
+// Each of these returns the model after a request, or fails as the request should.
+
+pub fn Model.confirmed(self, offer: Offer) -> Model {
+  if @canceled_on is not none { fail Refusal.canceled }
+  if @live().any(
+    earlier => earlier.reference.number == offer.reference.number and earlier.span.meets(offer.span)
+  ) {
+    fail Refusal.repeated_confirmation
+  }
+
+  after = Model { ..self, held: @held + [Held { offer }], scheduled_on: @today }
+  if after.uncommitted() < 0 { fail Refusal.over_price }
+  after
+}
+
+pub fn Model.paid(self, transfer: Transfer) -> Model {
+  if @canceled_on is not none { fail Refusal.canceled }
+  if @transfers.any(earlier => earlier.reference.number == transfer.reference.number) {
+    fail Refusal.repeated_payment
+  }
+
+  after = Model { ..self, transfers: @transfers + [transfer] }
+  if after.received() < 0 { fail Refusal.balance_out_of_range }
+  after
+}
+
+pub fn Model.changed(self, proposal: Proposal) -> Model {
+  if @canceled_on is not none { fail Refusal.canceled }
+
+  var after = Model {
+    ..self,
+    price: proposal.new_price() else @price,
+    fee: proposal.new_fee() else @fee,
+    spans: if proposal.plan is some(plan) { lines_of(plan) } else { @spans },
+    scheduled_on: @today,
+  }
+
+  if proposal.dropped is some(dropped) {
+    held = @held.get(dropped.index) else fail Refusal.bad_release
+    charge = dropped.charge() else held.charge(@today)
+    if held.kept is not none or charge > held.charge(@today) { fail Refusal.bad_release }
+    after.held[dropped.index].kept = Kept { on: @today, charge }
+  }
+
+  for edit held in after.held {
+    if held.kept is none and held.fills(@spans) and not held.fills(after.spans) {
+      held.kept = Kept { on: @today, charge: held.charge(@today) }
+    }
+  }
+
+  if after.uncommitted() < 0 { fail Refusal.over_price }
+  after
+}
+
+pub fn Model.canceled(self, day: Int) -> Model {
+  if @canceled_on is not none { fail Refusal.canceled }
+  if @spans.all(line => line.end() <= day) { fail Refusal.trip_over }
+
+  held = @held.map(each => Held {
+    ..each,
+    kept: each.kept else Kept { on: day, charge: each.charge(day) },
+  })
+
+  Model { ..self, held, canceled_on: day }
+}
+
+pub fn Model.waited(self, days: Int) -> Model { Model { ..self, today: @today + days } }
+
+// ## What it shows
+
+fn Model.live(self) -> List<Offer> {
+  @held.filter(each => each.kept is none).map(each => each.offer)
+}
+
+pub fn Model.lines(self) -> Lines { @spans.map(line => line.stay()) }
+pub fn Model.payments(self) -> List<Payment> { @transfers.map(each => each.payment()) }
+pub fn Model.received(self) -> Int { @transfers.sum(each => each.amount()) }
+pub fn Model.lost(self) -> Int { @held.sum(each => each.kept?.charge else 0) }
+pub fn Model.uncommitted(self) -> Int { @price - @fee - @lost() - 100 * @live().size }
+pub fn Model.charges(self, day: Int) -> List<Int> { @held.map(each => each.charge(day)) }
+
+pub fn Model.bookings(self) -> List<Booking> {
+  List.filled_by(@held.size, at => Booking {
+    number: at + 1,
+    confirmation: @held[at].offer.confirmation(),
+    release: @held[at].kept.map(kept => Release { on: date(kept.on), charge: kept.charge }),
+  })
+}
+
+// It's negative if too many guests are confirmed.
+fn Model.shortage(self, service: Service, night: Int) -> Int {
+  @spans.sum(line => line.guests_on(service, night))
+    - @live().sum(offer => offer.span.guests_on(service, night))
+}
+
+fn Model.missing(self, service: Service, night: Int) -> Int { max(@shortage(service, night), 0) }
+
+fn Model.spare(self, span: Span, night: Int) -> Int {
+  min(max(-@shortage(span.service, night), 0), span.guests_on(span.service, night))
+}
+
+fn Model.lines_short_of(self, guests: fn(Service, Int) -> Int) -> List<LineNights> {
+  @spans
+    .map(line => LineNights {
+      line: line.stay(),
+      nights: line.nights_with(night => guests(line.service, night)),
+    })
+    .filter(each => not each.nights.is_empty())
+}
+
+pub fn Model.unconfirmed(self) -> List<LineNights> {
+  @lines_short_of((service, night) => @missing(service, night))
+}
+
+pub fn Model.surplus(self) -> List<BookingNights> {
+  var listed = List<BookingNights>()
+  for at, held in @held {
+    nights = held.offer.span.nights_with(night => @spare(held.offer.span, night))
+    if held.kept is none and not nights.is_empty() {
+      listed.push(BookingNights { booking: at + 1, nights })
+    }
+  }
+
+  listed
+}
+
+pub fn Model.exposure(self, day: Int) -> DayExposure {
+  exposure = @held.sum(each => each.exposure(day))
+  DayExposure {
+    day: date(day),
+    charges: @charges(day).sum(),
+    exposure,
+    uncovered: max(exposure - @received(), 0),
+  }
+}
+
+pub fn Model.last_day(self) -> Int {
+  (@spans + @live().map(offer => offer.span)).map(span => span.end()).max()
+    else panic("there's a line")
+}
+
+pub fn Model.installments(self) -> List<Installment> {
+  var planned = List<Installment>(), paid = @received()
   for day in @scheduled_on..@scheduled_on + horizon {
     ahead = day + @notice
-    needed = if @lines.any(line => line.first() <= ahead) {
-      price
+    needed = if @spans.any(line => line.first() <= ahead) {
+      @price
     } else {
-      fee + @held.sum(each => each.exposure(ahead))
+      @fee + @held.sum(each => each.exposure(ahead))
     }
 
     if needed > paid {
-      planned.push((day, needed - paid))
+      planned.push(Installment { due_on: date(day), amount: needed - paid })
       paid = needed
     }
   }
@@ -110,106 +342,42 @@ fn Model.installments(self) -> List<(Int, Int)> {
   planned
 }
 
-// ## The comparison
-
-fn lines_of(villa: Span, boat: Span?) -> List<Span> {
-  var spans: List<Span> = [Span { ..villa, service: :villa }]
-  if boat is some(span) { spans.push(Span { ..span, service: :boat }) }
-
-  spans
-}
-
-fn listed(lines: [coverage.LineNights], service: Service, night: Int) -> Int {
-  lines
-    .filter(each => "{each.line.service}" == service.name)
-    .sum(each => each.nights.sum(short => if Int(short.night) == night { short.guests } else { 0 }))
-}
-
-fn expect_agreement(trip: Trip, model: Model) {
-  expect schedule.installments(trip).map(each => (Int(each.due_on), Int(each.amount)))
-    == model.installments()
-
-  unconfirmed = coverage.unconfirmed(trip)
-  for day in 0..25 {
-    for service in Service.all {
-      expect listed(unconfirmed, service, day) == model.missing(service, day)
-    }
-
-    expect trip.exposure_on(Day(day)) == model.held.sum(each => each.exposure(day))
-
-    (settled, charges) = (settlement.on(trip, Day(day)), model.held.sum(each => each.charge(day)))
-    expect settled.supplier_charges == min(charges, model.received)
-    expect settled.refund == max(model.received - charges - fee, 0)
+pub fn Model.settlement(self, day: Int) -> Settlement {
+  (received, charges) = (@received(), @charges(day).sum())
+  refund = max(received - charges - @fee, 0)
+  unpaid_charges = max(charges - received, 0)
+  unpaid_fee = max(charges + @fee - received, 0) - unpaid_charges
+  Settlement {
+    received,
+    supplier_charges: charges - unpaid_charges,
+    fee: @fee - unpaid_fee,
+    refund,
+    unpaid_charges,
+    unpaid_fee,
   }
 }
 
-// Previews a change and makes it. `before` and `after` are the model on each side of it.
-fn expect_change(edit trip: Trip, change: Change, before: Model, after: Model) {
-  today = Day(before.today)
-  preview = effects.between(trip, trip.changed(change, today), today)
-  expect preview.loss
-    == after.held.sum(each => each.kept else 0) - before.held.sum(each => each.kept else 0)
-  expect preview.released.sum(each => each.charge) == preview.loss
-  for night in 0..25 {
-    for service in Service.all {
-      expect listed(preview.to_reconfirm, service, night)
-        == max(after.missing(service, night) - before.missing(service, night), 0)
+// The preview of the change that leads to `after`.
+pub fn Model.effects(self, after: Model) -> Effects {
+  var released = List<Released>(), partly_lost = List<PartlyLost>()
+  for at, held in after.held {
+    (booking, span, charge) = (at + 1, held.offer.span, held.charge(@today))
+    nights = span.nights_with(night => after.spare(span, night) - @spare(span, night))
+    if held != @held[at] {
+      released.push(Released { booking, stay: span.stay(), charge })
+    } else if held.kept is none and not nights.is_empty() {
+      partly_lost.push(PartlyLost { booking, nights, cost: 100, charge_if_released: charge })
     }
   }
 
-  trip.apply(change, preview.loss, today)
-}
-
-type Step = confirm(Offer) | pay(Few) | move(Span, Span?) | release(Few) | wait(Few)
-type Steps = List<Step> where it.size <= 20
-
-test "the rules agree with a plain model" (notice: Few, villa: Span, boat: Span?, steps: Steps) {
-  var model = Model { notice: notice + 1, lines: lines_of(villa, boat) }
-  var trip = Trip(price, fee, notice + 1, model.lines.map(line => line.stay()), 0)
-  for at, step in steps {
-    (before, today, reference) = (copy model, model.today, named("R{at}"))
-    match step {
-      :confirm(offer) => {
-        confirmation = Confirmation { reference, stay: offer.span.stay(), terms: offer.terms() }
-        if fee + model.held.sum(each => each.kept else 100) + 100 > price {
-          expect trip.confirm(confirmation, Day(today)) fails Refusal.over_price
-          continue
-        }
-
-        _ = trip.confirm(confirmation, Day(today))
-        model.held.push(Held { offer })
-        model.scheduled_on = today
-      }
-      :pay(share) => {
-        trip.receive(Payment { reference, amount: 10 + share * 40 })
-        model.received += 10 + share * 40
-      }
-      :move(new_villa, new_boat) => {
-        model.lines = lines_of(new_villa, new_boat)
-        model.scheduled_on = today
-        for edit each in model.held {
-          if each.fills(before.lines) and not each.fills(lines_of(new_villa, new_boat)) {
-            each.kept = each.charge(today)
-          }
-        }
-
-        lines: Lines = model.lines.map(line => line.stay())
-        expect_change(edit trip, Change { lines }, before, model)
-      }
-      :release(index) => {
-        change = Change { release: [Withdrawal { booking: index + 1 }] }
-        if index >= model.held.size or model.held[index].kept is not none {
-          expect trip.changed(change, Day(today)) fails Refusal.bad_release
-          continue
-        }
-
-        model.held[index].kept = model.held[index].charge(today)
-        model.scheduled_on = today
-        expect_change(edit trip, change, before, model)
-      }
-      :wait(days) => model.today += days
-    }
-
-    expect_agreement(trip, model)
+  Effects {
+    loss: released.sum(each => each.charge),
+    released,
+    partly_lost,
+    to_reconfirm: after.lines_short_of(
+      (service, night) => after.missing(service, night) - @missing(service, night)
+    ),
+    uncommitted: after.uncommitted(),
+    installments: after.installments(),
   }
 }

@@ -1,0 +1,67 @@
+// Compares the rules with the plain model, over generated histories.
+import ./coverage
+import ./effects
+import ./exposure
+import ./model { History, Model, Step, date }
+import ./schedule
+import ./settlement
+import ./trip { Refusal, Trip }
+
+fn expect_agreement(trip: Trip, model: Model) {
+  expect trip.price == model.price and trip.fee == model.fee and trip.lines == model.lines()
+  expect trip.bookings == model.bookings() and trip.payments == model.payments()
+  expect trip.lost() == model.lost() and trip.uncommitted() == model.uncommitted()
+  expect schedule.installments(trip) == model.installments()
+  expect coverage.unconfirmed(trip) == model.unconfirmed()
+  expect coverage.surplus(trip) == model.surplus()
+  expect exposure.last_day(trip) == date(model.last_day())
+  for day in 0..25 {
+    expect exposure.on(trip, date(day)) == model.exposure(day)
+    expect settlement.on(trip, date(day)) == model.settlement(day)
+  }
+}
+
+fn refusal_of(request: fn() fails Refusal) -> Refusal? {
+  request() catch refusal { return refusal }
+  none
+}
+
+// Takes the step in both, which have to give the same refusal or none.
+fn take_step(edit trip: Trip, edit model: Model, step: Step) {
+  (today, before) = (date(model.today), copy model)
+  match step {
+    :confirm(offer) => {
+      expected = refusal_of(() => model = model.confirmed(offer))
+      expect refusal_of(() => { _ = trip.confirm(offer.confirmation(), today) }) == expected
+    }
+    :pay(transfer) => {
+      expected = refusal_of(() => model = model.paid(transfer))
+      expect refusal_of(() => trip.receive(transfer.payment())) == expected
+    }
+    :change(proposal) => {
+      change = proposal.change()
+      if refusal_of(() => model = model.changed(proposal)) is some(expected) {
+        expect refusal_of(() => trip.apply(change, 0, today)) == expected
+      } else {
+        preview = effects.between(trip, trip.changed(change, today), today)
+        expect preview == before.effects(model)
+        trip.apply(change, preview.loss, today)
+      }
+    }
+    :wait(days) => model = model.waited(days)
+  }
+
+  expect_agreement(trip, model)
+}
+
+test "the rules agree with a plain model" (history: History) {
+  var model = Model(history)
+  var trip = Trip(model.price, model.fee, model.notice, model.lines(), date(0))
+  for step in history.steps { take_step(edit trip, edit model, step) }
+
+  expected = refusal_of(() => model = model.canceled(model.today))
+  charges = model.charges(model.today).sum()
+  expect refusal_of(() => trip.cancel(charges, date(model.today))) == expected
+  expect_agreement(trip, model)
+  for step in history.afterward { take_step(edit trip, edit model, step) }
+}
