@@ -2,10 +2,10 @@
 import ./coverage
 import ./effects
 import ./exposure
-import ./model { History, Model, Step, date }
+import ./model { History, Model, Step, date, refusal_of }
 import ./schedule
 import ./settlement
-import ./trip { Refusal, Trip }
+import ./trip { Trip }
 
 fn expect_agreement(trip: Trip, model: Model) {
   expect trip.price == model.price and trip.fee == model.fee and trip.lines == model.lines()
@@ -19,11 +19,6 @@ fn expect_agreement(trip: Trip, model: Model) {
     expect exposure.on(trip, date(day)) == model.exposure(day)
     expect settlement.on(trip, date(day)) == model.settlement(day)
   }
-}
-
-fn refusal_of(request: fn() fails Refusal) -> Refusal? {
-  request() catch refusal { return refusal }
-  none
 }
 
 // Takes the step in both, which have to give the same refusal or none.

@@ -182,6 +182,11 @@ pub fn Model.new(history: History) -> Model {
   Model { notice: 1 + history.extra_notice, spans: lines_of(history.plan) }
 }
 
+pub fn refusal_of(request: fn() fails Refusal) -> Refusal? {
+  request() catch refusal { return refusal }
+  none
+}
+
 // Each of these returns the model after a request, or fails as the request should.
 
 pub fn Model.confirmed(self, offer: Offer) -> Model {
