@@ -9,6 +9,7 @@ import server/db { Schema }
 import server/request_search
 import server/scenarios { Reply, TestClient, anonymous, as_user, kill, start, wait }
 import server/test_db
+import server/two_worlds
 import ./rules/changes as change_rules { Change }
 import ./rules/model {
   Dropped, History, Model, Offer, Proposal, Reference, Span, Step, Transfer, date, refusal_of,
@@ -597,6 +598,42 @@ test "another planner gets 404 from every route of an itinerary" {
       expect cancel(stranger, trip, 0).status() == 404
     }
   })
+}
+
+// Changes all that `trip`'s routes show, and then sells another itinerary and cancels it.
+fn do_business(planner: TestClient, trip: Str) -> Reply {
+  expect pay(planner, trip, "wire 1", 2300).status() == 201
+  expect confirm(planner, trip, "CI-1", villa, villa_terms).status() == 201
+  expect planner.post("{trip}/changes", `{"price":9000,"fee":700,"lines":[` + villa + "]}").status()
+    == 200
+
+  sold = planner.post("/itineraries", sale)
+  expect cancel(planner, "/itineraries/{sold.int_at("id")}", 0).status() == 200
+  sold
+}
+
+// The access test below knows a leak by its text, and a schedule or a quote has only numbers. This
+// compares every reply to an outsider, byte for byte, with and without Ann's business.
+test "no reply depends on another planner's itineraries" {
+  set_time_limit(5m)
+
+  // Ids come from one counter, so a new itinerary's id tells how many have been sold (NOTES.md).
+  two_worlds.run(
+    with_server,
+    worlds => {
+      (ann, bo) = (add_planner("ann"), add_planner("bo"))
+      (trip, own) = (sell(ann), sell(bo))
+      sold = worlds.secretly(owner: ann, outsiders: [bo, admin()], () => do_business(ann, trip))
+
+      // Ann's references aren't taken for Bo.
+      expect pay(bo, own, "wire 1", 100).status() == 201
+      expect confirm(bo, own, "CI-1", villa, villa_terms).status() == 201
+      for path in [own, trip, "/itineraries/{sold.int_at("id")}"] {
+        for outsider in [bo, admin()] { _ = outsider.post("{path}/changes", `{"fee":400}`) }
+      }
+    },
+    except: ["POST /itineraries"],
+  )
 }
 
 fn set_up_planner(name: Str) -> Customer {
