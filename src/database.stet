@@ -1,5 +1,6 @@
 // The tables. Every statement in the program is checked against them.
 import server/db
+import server/db_rules
 import server/idempotency_sql
 
 pub type Migrations {}
@@ -96,5 +97,24 @@ pub Migrations is db.Schema {
         """,
     ),
     db.step("add_cancellation", "alter table itinerary add canceled_on date"),
+    // The rules are proved to keep these, but the code that saves their answer isn't. An itinerary
+    // that broke one could never be loaded again, so the database refuses to commit it.
+    db_rules.always(
+      "price_covers_costs",
+      "itinerary",
+      """
+        price >= fee + (
+          select coalesce(sum(coalesce(release_charge, (terms ->> 'cost')::bigint)), 0)
+          from booking where itinerary_id = itinerary.id)
+        """,
+    ),
+    db_rules.always(
+      "balance_in_range",
+      "itinerary",
+      """
+        (select coalesce(sum(amount), 0) from payment where itinerary_id = itinerary.id)
+          between 0 and 1000000000000
+        """,
+    ),
   ]
 }

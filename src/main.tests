@@ -3,6 +3,7 @@
 import format { Flat }
 import json { Json }
 import keys { FakeKeys }
+import sql
 import tasks
 import server/access_test { Customer }
 import server/db { Schema }
@@ -391,6 +392,37 @@ test "a payment that races a cancellation is either divided or refused" {
     received = if paid.status() == 201 { 900 } else { 0 }
     if received == 0 { expect refusal(paid) == "409 canceled" }
     expect canceled.int_at("received") == received and ann.get(trip).int_at("received") == received
+  })
+}
+
+// ## The database
+
+fn commits(statement: sql.Statement) -> Bool {
+  with db.Pool = db.new_pool(), db.Db = test_db.of_scene() {
+    db.transaction(tx => tx.execute(statement)) catch _ { return false }
+  }
+
+  true
+}
+
+test "the database refuses costs above the price, and a balance below zero" {
+  with_server(() => {
+    ann = add_planner("ann")
+    trip = sell_and_confirm(ann)
+    _ = pay(ann, trip, "wire 1", 2000)
+    _ = pay(ann, trip, "return", -500)
+
+    expect not commits("update itinerary set price = 7299")
+    expect commits("update itinerary set price = 7300")
+    expect not commits(
+      "update booking set released_on = '2027-03-01', release_charge = 801 where number = 2"
+    )
+    expect commits(
+      "update booking set released_on = '2027-03-01', release_charge = 800 where number = 2"
+    )
+    expect not commits("update payment set amount = 499 where amount > 0")
+    expect commits("update payment set amount = 500 where amount > 0")
+    expect ann.get(trip).int_at("uncommitted") == 0 and ann.get(trip).int_at("received") == 0
   })
 }
 
