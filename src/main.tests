@@ -243,7 +243,10 @@ fn skip_days(days: Int) {
 }
 
 fn installments(planner: TestClient, trip: Str) -> List<Text> {
-  reply = planner.get("{trip}/schedule")
+  installments_in(planner.get("{trip}/schedule"))
+}
+
+fn installments_in(reply: Reply) -> List<Text> {
   List.filled_by(reply.int_at("installments.size"), at => {
     each = "installments.{at}"
     late = if reply.json_at("{each}.is_overdue") == "true" { " overdue" } else { "" }
@@ -471,7 +474,10 @@ fn expect_shown(planner: TestClient, path: Str, model: Model) {
   )
   expect planner.get("{path}/exposure").json_at("days") == json.encode(days)
 
-  expect installments(planner, path)
+  schedule = planner.get("{path}/schedule")
+  expect schedule.int_at("price") == model.price and schedule.int_at("received") == model.received()
+  expect schedule.int_at("overpaid") == max(model.received() - model.price, 0)
+  expect installments_in(schedule)
     == model.installments().filter(_ => not is_canceled).map(each => {
       late = if each.due_on < date(model.today) { " overdue" } else { "" }
       "{each.due_on} {each.amount}{late}"
@@ -606,6 +612,7 @@ test "the server agrees with the model on an eventful history" {
       // This strands the boat, and moves the villa by two nights.
       :change(Proposal { plan: [Span { ..villa_nights, offset: 1 }], price: 2 }),
       :pay(Transfer { ..transfer, reference: Reference { number: 3 } }),
+      :pay(Transfer { ..transfer, reference: Reference { number: 4 } }),  // more than the price
       :wait(1),
     ],
     afterward: [:wait(5), :confirm(offer), :change(Proposal { fee: 0 })],
