@@ -144,6 +144,17 @@ test "of two confirmations at once, only one gets what's left of the price" {
   })
 }
 
+test "a confirmation that's sent twice at once is recorded once" {
+  with_server(() => {
+    ann = add_planner("ann")
+    (trip, references) = (sell(ann), ["DT-1", "dt-1"])
+    replies = tasks.map_index(2, i => confirm(ann, trip, references[i], boat, boat_terms))
+    expect replies.filter(reply => reply.status() != 201).map(refusal)
+      == ["409 repeated_confirmation"]
+    expect ann.get(trip).int_at("bookings.size") == 1
+  })
+}
+
 test "a confirmation for other dates leaves a night unconfirmed, and another to spare" {
   with_server(() => {
     ann = add_planner("ann")
@@ -192,6 +203,17 @@ test "of two returns at once, only one gets the money" {
     _ = pay(ann, trip, "wire 1", 2000)
     statuses = tasks.map_index(2, i => pay(ann, trip, "return {i}", -1500).status())
     expect statuses.sorted() == [201, 409] and ann.get(trip).int_at("received") == 500
+  })
+}
+
+// The references are spelled differently, so the table's unique index doesn't catch this.
+test "a payment that's sent twice at once counts once" {
+  with_server(() => {
+    ann = add_planner("ann")
+    (trip, references) = (sell(ann), ["wire 1", "Wire 1"])
+    replies = tasks.map_index(2, i => pay(ann, trip, references[i], 2000))
+    expect replies.filter(reply => reply.status() != 201).map(refusal) == ["409 repeated_payment"]
+    expect ann.get(trip).int_at("received") == 2000
   })
 }
 
@@ -328,6 +350,22 @@ test "of two releases of a booking at once, only one happens" {
   })
 }
 
+test "of a price cut and a confirmation at once, only one gets the room in the price" {
+  with_server(() => {
+    ann = add_planner("ann")
+    (trip, cutter) = (sell(ann), each(0, 1))
+    replies = tasks.map_index(2, i => if i == cutter {
+      ann.post("{trip}/changes", `{"price":6499}`)
+    } else {
+      confirm(ann, trip, "CI-1", villa, villa_terms)
+    })
+
+    expect replies.filter(reply => reply.status() > 201).map(refusal) == ["409 over_price"]
+    expect ann.get(trip).int_at("uncommitted")
+      == if replies[cutter].status() == 200 { 5999 } else { 3500 }
+  })
+}
+
 test "a preview saves nothing, and goes stale when a charge rises" {
   with_server(() => {
     ann = add_planner("ann")
@@ -378,6 +416,18 @@ test "canceling divides the money as quoted, and is final" {
     expect refusal(pay(ann, trip, "wire 2", 1)) == "409 canceled"
     expect refusal(confirm(ann, trip, "DT-2", boat, boat_terms)) == "409 canceled"
     expect refusal(ann.post("{trip}/changes", `{"fee":0}`)) == "409 canceled"
+  })
+}
+
+test "a charge rises at midnight UTC" {
+  with_server(() => {
+    ann = add_planner("ann")
+    trip = sell_and_confirm(ann)
+    skip_days(30)
+    scenarios.move_clock(14h + 55m)  // Scenes begin just after 09:00.
+    expect ann.get("{trip}/cancellation").int_at("charges") == 0
+    scenarios.move_clock(5m)
+    expect ann.get("{trip}/cancellation").int_at("charges") == 1500
   })
 }
 
