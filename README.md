@@ -64,26 +64,68 @@ has the nights from `starts_on` up to the one before `ends_on`, so a day's boat 
 | `GET …/cancellation` | How the money would be divided today or `?on=` a later day, or how it was |
 | `POST …/cancellation` | Cancels. Send `accepted_charges`, which has to be the quote's `charges` |
 
-Bad input gets 400 with its `field`, and a request that a rule refuses gets 409 with a `code` from
-src/refusals.stet. A write that's repeated with the same `Idempotency-Key` header is done once.
+Bad input gets 400 with its `field`, or without one if only Postgres objects, as to a stay in the year
+0. A request that a rule refuses gets 409 with a `code` from src/refusals.stet. A write that's repeated
+with the same `Idempotency-Key` header is done once.
 
 ## What's proved and what's tested
 
+### Proved of the rules
+
 These are proved of the functions in src/rules/, for every call that returns:
 
-- On every day after a schedule is set, the money received and the installments due before that day
-  cover the fee, and each booking's cancellation charge and deposits.
+- A sale, a confirmation and a change each set the schedule that day. On every later day, the money
+  received and the installments due before that day cover the fee, and each booking's cancellation
+  charge and deposits. NOTES.md covers a charge that's in force on the day itself.
 - The installments add up to what's left of the price. The fee, the bookings and the losses never
-  come to more than the price, which is checked again whenever an itinerary is loaded.
-- A line's night is listed as unconfirmed, with the number of guests that it's short, exactly when
-  the live confirmations that name that night and service are for too few.
-- Canceling divides the money received exactly into supplier charges, the fee and the refund, in
-  that order. What isn't covered is reported, and nothing changes afterward.
-- A change loses exactly the amount that the planner accepted, and no booking loses more than its
-  charge that day. A preview lists exactly the nights that the change leaves shorter of guests.
+  come to more than the price.
+- A line's night is listed as unconfirmed, once and with the number of guests that it's short,
+  exactly when the live confirmations that name that night and service are for too few.
+- No day has more exposure than the last day of the exposure list.
+- Canceling releases every live booking at that day's charge, and divides the money received exactly
+  into supplier charges, the fee and the refund, in that order. What isn't covered is reported.
+- A change sets the lines, price and fee that it names, and keeps those that it doesn't. It releases
+  just the bookings that it names or leaves with no line, each at the charge that its supplier agreed
+  to or else that day's. It loses exactly the amount that the planner accepted.
+- A preview lists each booking that the change releases, and their charges add up to its loss. It
+  lists, once each, exactly the nights that the change leaves shorter of guests. Its installments are
+  those of the changed itinerary.
+- The rules refuse a sale, a confirmation, a payment, a change or a cancellation only for the reasons
+  in its claims, so they accept every valid one.
 
-The rest is only tested, by examples, by a plain model over generated histories, and by running the
-server on Postgres. That includes when two names are the same service, refusing lines that overlap,
-spotting a repeated payment or confirmation, which bookings a change strands, the surplus and partly
-lost nights, adding up the money received and a day's charges, saving and loading, the replies,
-simultaneous requests, and keeping planners apart.
+### Proved of every route
+
+An itinerary is saved only by `storage.add` and `storage.change`. These are proved of what any route
+gives those to save, by the claims in src/main.stet and src/rules/history.stet:
+
+- No payment or confirmation is removed or rewritten, a release is final, and so is a cancellation.
+- No two payments have one reference. No two live bookings have one for the same night of a service.
+- A booking is released only on today's date, and for no more than its terms charge that day.
+- A sale, and anything but a cancellation that alters the price, the fee, the lines or the bookings,
+  sets the schedule from today.
+
+### Where the proofs stop
+
+They don't see the SQL that saves and loads an itinerary, or how a handler passes a request to the
+rules and their answer to the reply. They take as given what today's date is, and when two names, or
+two stays' services, are the same. The two functions that write accounts are trusted to write nothing
+else.
+
+### Checked as it runs
+
+- Lines that overlap, and terms that contradict themselves, are refused as they're read.
+- The database refuses a commit that leaves an itinerary's costs above its price, or the money
+  received below zero or above the largest amount. Each load checks those again.
+
+### Only tested
+
+- **Saving, loading and the replies.** Generated histories of confirmations, payments, money handed
+  back, changes and a cancellation are played on a plain model, on the rules, and on the server with
+  its database. The server is read back through each of an itinerary's routes after every step.
+- **The surplus and partly lost nights,** by the same model.
+- **Keeping planners apart.** One test tries each route on another planner's data, and notes that it
+  can't judge the schedule or the cancellation quote. A second covers those. It compares an
+  outsider's replies, byte for byte, with and without another planner's business, apart from the
+  reply to a sale, whose id shows how many there have been.
+- **Matching names, today's date, retries and simultaneous requests,** by examples.
+- **That no request gets a 500,** by a search, and the largest itinerary, by test/largest.py.
