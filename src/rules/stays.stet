@@ -25,12 +25,6 @@ pub fn Stay.overlaps(self, other: Stay) -> Bool {
   claim result
     == (@is_same_service(other) and any night: Day { @has_night(night) and other.has_night(night) })
 
-  // If they share any night, they share this one.
-  spec first = max(@starts_on, other.starts_on)
-  prove if @starts_on < other.ends_on and other.starts_on < @ends_on {
-    @has_night(first) and other.has_night(first)
-  }
-
   @starts_on < other.ends_on and other.starts_on < @ends_on and @is_same_service(other)
 }
 

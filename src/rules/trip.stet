@@ -125,6 +125,7 @@ pub proof fn total_never_falls(trip: Trip, earlier: Day, later: Day) {
   prove every booking in trip.bookings {
     booking.exposure_on(earlier) <= booking.exposure_on(later)
   } by {
+    // A live booking's exposure only rises, and a released one's is fixed.
     terms.exposure_never_falls(booking.confirmation, earlier, later)
   }
 }
