@@ -85,18 +85,20 @@ These are proved of the functions in src/rules/, for every call that returns:
 - Canceling releases every live booking at that day's charge, and divides the money received exactly
   into supplier charges, the fee and the refund, in that order. What isn't covered is reported.
 - A change sets the lines, price and fee that it names, and keeps those that it doesn't. It releases
-  just the bookings that it names or leaves with no line, each at the charge that its supplier agreed
-  to or else that day's. It loses exactly the amount that the planner accepted.
+  just the bookings that it names, and those whose last wanted night it takes away. Each goes at the
+  charge that its supplier agreed to, or else at that day's, and the change loses exactly the amount
+  that the planner accepted.
 - A preview lists each booking that the change releases, and their charges add up to its loss. It
   lists, once each, exactly the nights that the change leaves shorter of guests. Its installments are
   those of the changed itinerary.
 - The rules refuse a sale, a confirmation, a payment, a change or a cancellation only for the reasons
-  in its claims, so they accept every valid one.
+  that their claims list, so they accept every valid one.
 
 ### Proved of every route
 
-An itinerary is saved only by `storage.add` and `storage.change`. These are proved of what any route
-gives those to save, by the claims in src/main.stet and src/rules/history.stet:
+An itinerary is saved only by `storage.add` and `storage.change`. The claims in src/main.stet and
+src/rules/history.stet prove that any route keeps these true, from what it loads to what it gives
+those to save:
 
 - No payment or confirmation is removed or rewritten, a release is final, and so is a cancellation.
 - No two payments have one reference. No two live bookings have one for the same night of a service.

@@ -120,6 +120,9 @@ pub fn change<T: Owned>(
   id: ItineraryId,
   rule: pure fn(edit Trip, Day) -> T fails Refusal,
 ) -> T {
+  claim if succeeds { history.advance returned _ }
+  claim before history.advance(_, day, _) { last calendar.today() returned today and day == today }
+
   before = load(edit tx, planner, id).trip
   var after = copy before
   outcome = history.advance(edit after, calendar.today(), rule) catch refusal {
