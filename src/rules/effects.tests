@@ -51,3 +51,10 @@ test "reordering or splitting lines has no effect" {
   effects = effects_of(Change { lines: [boat(103), villa(102, 104), boat(101), villa(100, 102)] })
   expect effects.released == [] and effects.partly_lost == [] and effects.to_reconfirm == []
 }
+
+test "dropped nights are partly lost even if they were confirmed twice" {
+  before = trip_of([villa(100, 104)], [(villa(100, 104), rising), (villa(100, 104), rising)])
+  effects = between(before, before.changed(Change { lines: [villa(100, 102)] }, 50), 50)
+  expect effects.partly_lost.map(each => (each.booking, pairs(each.nights)))
+    == [(1, [(102, 2), (103, 2)]), (2, [(102, 2), (103, 2)])]
+}
