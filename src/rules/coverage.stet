@@ -146,8 +146,37 @@ fn surplus_nights(trip: Trip, stay: Stay) -> List<Night> {
 
 // ## What a change does
 
+// How many fewer guests the lines have for that night after a change. It's negative if they have
+// more.
+spec fn dropped_guests(before: Trip, after: Trip, like: Stay, night: Day) -> Int {
+  wanted_guests(before.lines, like, night) - wanted_guests(after.lines, like, night)
+}
+
+// It's negative if more guests are confirmed than wanted.
+spec fn missing(trip: Trip, like: Stay, night: Day) -> Int {
+  wanted_guests(trip.lines, like, night) - named_guests(trip.bookings, like, night)
+}
+
 // The nights of a confirmed stay that were needed before a change, and aren't after it.
 pub fn newly_surplus(before: Trip, after: Trip, stay: Stay) -> List<Night> {
+  // A night is listed whenever the change takes guests off it, and leaves places that nobody wants.
+  claim every night in stay.starts_on..stay.ends_on {
+    if dropped_guests(before, after, stay, night) > 0 and missing(after, stay, night) < 0 {
+      any spare in result { spare.night == night }
+    }
+  }
+
+  // Its places are as many as the stay has, the change dropped and are now unwanted.
+  claim every spare in result {
+    dropped = dropped_guests(before, after, stay, spare.night)
+    unwanted = -missing(after, stay, spare.night)
+    stay.starts_on <= spare.night < stay.ends_on
+      and spare.guests > 0
+      and spare.guests == min(stay.guests, min(dropped, unwanted))
+  }
+
+  claim is_in_order(result)
+
   (was, now) = (Service.of(before, stay), Service.of(after, stay))
   nights_with(stay, night => now.spare(stay, night) - was.spare(stay, night))
 }

@@ -32,6 +32,7 @@ pub fn between(before: Trip, after: Trip, today: Day) -> Effects {
 
   claim result.loss == after.lost() - before.lost()
   claim result.loss == result.released.sum(each => each.charge)
+  claim result.partly_lost == partly_lost(before, after, today)
   claim result.to_reconfirm == coverage.to_reconfirm(before, after)
   claim result.installments == schedule.installments(after)
   claim result.uncommitted
@@ -47,37 +48,53 @@ pub fn between(before: Trip, after: Trip, today: Day) -> Effects {
         charge: after.bookings[at].loss(),
       })
 
-  var released = List<Released>(), partly_lost = List<PartlyLost>()
+  var released = List<Released>()
   for at, booking in after.bookings {
     invariant released.sum(each => each.charge)
       == after.bookings[..at].sum(each => each.loss())
         - before.bookings[..at].sum(each => each.loss())
 
-    if not before.bookings[at].is_live() { continue }
-
-    (stay, charge) = (booking.confirmation.stay, booking.charge_on(today))
-    if not booking.is_live() {
+    if before.bookings[at].is_live() and not booking.is_live() {
+      (stay, charge) = (booking.confirmation.stay, booking.charge_on(today))
       released.push(Released { booking: booking.number, stay, charge })
-      continue
-    }
-
-    nights = coverage.newly_surplus(before, after, stay)
-    if not nights.is_empty() {
-      partly_lost.push(PartlyLost {
-        booking: booking.number,
-        nights,
-        cost: booking.cost(),
-        charge_if_released: charge,
-      })
     }
   }
 
   Effects {
     loss: after.lost() - before.lost(),
     released,
-    partly_lost,
+    partly_lost: partly_lost(before, after, today),
     to_reconfirm: coverage.to_reconfirm(before, after),
     uncommitted: after.uncommitted(),
     installments: schedule.installments(after),
   }
+}
+
+fn partly_lost(before: Trip, after: Trip, today: Day) -> List<PartlyLost> {
+  // Every booking that's kept is listed if it has a night that's no longer wanted, and no other is.
+  claim every booking in after.bookings {
+    booking.release is not none
+      or coverage.newly_surplus(before, after, booking.confirmation.stay).is_empty()
+      or any each in result { each.booking == booking.number }
+  }
+
+  claim every each in result {
+    not each.nights.is_empty() and any booking in after.bookings {
+      booking.release is none
+        and each.booking == booking.number
+        and each.nights == coverage.newly_surplus(before, after, booking.confirmation.stay)
+        and each.cost == booking.confirmation.terms.cost
+        and each.charge_if_released == booking.confirmation.charge_on(today)
+    }
+  }
+
+  after.bookings
+    .filter(booking => booking.is_live())
+    .map(booking => PartlyLost {
+      booking: booking.number,
+      nights: coverage.newly_surplus(before, after, booking.confirmation.stay),
+      cost: booking.cost(),
+      charge_if_released: booking.charge_on(today),
+    })
+    .filter(each => not each.nights.is_empty())
 }

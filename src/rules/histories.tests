@@ -2,7 +2,7 @@
 import ./coverage
 import ./effects
 import ./exposure
-import ./model { History, Model, Step, date, refusal_of }
+import ./model { Dropped, History, Model, Offer, Proposal, Reference, Span, Step, date, refusal_of }
 import ./schedule
 import ./settlement
 import ./trip { Trip }
@@ -49,7 +49,7 @@ fn take_step(edit trip: Trip, edit model: Model, step: Step) {
   expect_agreement(trip, model)
 }
 
-test "the rules agree with a plain model" (history: History) {
+fn play(history: History) {
   var model = Model(history)
   var trip = Trip(model.price, model.fee, model.notice, model.lines(), date(0))
   for step in history.steps { take_step(edit trip, edit model, step) }
@@ -59,4 +59,33 @@ test "the rules agree with a plain model" (history: History) {
   expect refusal_of(() => trip.cancel(charges, date(model.today))) == expected
   expect_agreement(trip, model)
   for step in history.afterward { take_step(edit trip, edit model, step) }
+}
+
+test "the rules agree with a plain model" (history: History) { play(history) }
+
+// For one to three guests, and each number is tried.
+fn villa_nights(offset: model.Few) -> Span {
+  Span { service: :villa, offset, extra_nights: 3, extra_guests: each(0, 1, 2) }
+}
+
+fn villa_offer(number: model.Soon) -> Offer {
+  Offer {
+    reference: Reference { number },
+    span: villa_nights(0),
+    deposit_day: 0,
+    deposit: 0,
+    charge_day: 0,
+    charge: 1,
+  }
+}
+
+// A generated history seldom has two bookings for one night and then changes that night.
+test "the rules agree with the model on every change to nights that have two bookings" {
+  change = Proposal { plan: [villa_nights(each(0, 1))], dropped: each(none, Dropped { index: 0 }) }
+  play(History {
+    extra_notice: 0,
+    plan: [villa_nights(0)],
+    steps: [:confirm(villa_offer(1)), :confirm(villa_offer(2)), :change(change)],
+    afterward: [],
+  })
 }

@@ -362,12 +362,35 @@ pub fn Model.settlement(self, day: Int) -> Settlement {
   }
 }
 
+// A night's places are numbered from 1, and both guests and confirmations take the lowest. No
+// history has more guests on a night than this lists.
+const places = [1, 2, 3, 4]
+
+fn Model.wants(self, service: Service, night: Int, place: Int) -> Bool {
+  place <= @spans.sum(line => line.guests_on(service, night))
+}
+
+fn Model.holds(self, service: Service, night: Int, place: Int) -> Bool {
+  place <= @live().sum(offer => offer.span.guests_on(service, night))
+}
+
+// The places that were wanted, and that `after` still holds for nobody.
+fn Model.wasted(self, after: Model, service: Service, night: Int) -> Int {
+  places.count(
+    place => @wants(service, night, place)
+      and not after.wants(service, night, place)
+      and after.holds(service, night, place)
+  )
+}
+
 // The preview of the change that leads to `after`.
 pub fn Model.effects(self, after: Model) -> Effects {
   var released = List<Released>(), partly_lost = List<PartlyLost>()
   for at, held in after.held {
     (booking, span, charge) = (at + 1, held.offer.span, held.charge(@today))
-    nights = span.nights_with(night => after.spare(span, night) - @spare(span, night))
+    nights = span.nights_with(
+      night => min(@wasted(after, span.service, night), span.guests_on(span.service, night))
+    )
     if held != @held[at] {
       released.push(Released { booking, stay: span.stay(), charge })
     } else if held.kept is none and not nights.is_empty() {
