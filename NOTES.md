@@ -42,7 +42,8 @@
   until a confirmation or a change sets the schedule again and makes it due that day.
 - Money above the price is recorded, and shown as `overpaid`. No more can go back than has come in.
 - A change releases a booking when it takes away the last night that the booking filled. A booking
-  that still fills a night is kept at its whole cost, and is shown as partly lost.
+  that still fills a night is kept at its whole cost, and is shown as partly lost. If several
+  bookings have a place that's dropped, each is shown, since any of them could be amended.
 - A booking is released whole and for good, at that day's charge. If its supplier agrees to less,
   give that as the release's `charge`. To amend a booking, release it and record the new one.
 - An itinerary can be canceled until its last line ends. Afterward it takes no payments,

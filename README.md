@@ -91,6 +91,8 @@ These are proved of the functions in src/rules/, for every call that returns:
 - A preview lists each booking that the change releases, and their charges add up to its loss. It
   lists, once each, exactly the nights that the change leaves shorter of guests. Its installments are
   those of the changed itinerary.
+- A preview shows a kept booking's night as partly lost exactly when the change takes guests off that
+  night, and leaves more confirmed than are wanted.
 - The rules refuse a sale, a confirmation, a payment, a change or a cancellation only for the reasons
   that their claims list, so they accept every valid one.
 
@@ -124,7 +126,7 @@ else.
 - **Saving, loading and the replies.** Generated histories of confirmations, payments, money handed
   back, changes and a cancellation are played on a plain model, on the rules, and on the server with
   its database. The server is read back through each of an itinerary's routes after every step.
-- **The surplus and partly lost nights,** by the same model.
+- **The surplus nights,** by the same model.
 - **Keeping planners apart.** One test tries each route on another planner's data, and notes that it
   can't judge the schedule or the cancellation quote. A second covers those. It compares an
   outsider's replies, byte for byte, with and without another planner's business, apart from the

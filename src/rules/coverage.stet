@@ -178,7 +178,10 @@ pub fn newly_surplus(before: Trip, after: Trip, stay: Stay) -> List<Night> {
   claim is_in_order(result)
 
   (was, now) = (Service.of(before, stay), Service.of(after, stay))
-  nights_with(stay, night => now.spare(stay, night) - was.spare(stay, night))
+  nights_with(stay, night => {
+    dropped = guests_on(was.wanted, night) - guests_on(now.wanted, night)
+    min(now.spare(stay, night), dropped)
+  })
 }
 
 spec fn missing_guests(trip: Trip, line: Stay, night: Day) -> Int {
