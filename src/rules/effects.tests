@@ -58,3 +58,10 @@ test "dropped nights are partly lost even if they were confirmed twice" {
   expect effects.partly_lost.map(each => (each.booking, pairs(each.nights)))
     == [(1, [(102, 2), (103, 2)]), (2, [(102, 2), (103, 2)])]
 }
+
+test "a released booking's nights need reconfirming even if the party shrinks too" {
+  before = trip_of([villa(100, 102, 4)], [(villa(100, 102), rising)])
+  change = Change { lines: [villa(100, 102)], release: [Withdrawal { booking: 1 }] }
+  expect to_reconfirm(between(before, before.changed(change, 50), 50))
+    == [(villa(100, 102), [(100, 2), (101, 2)])]
+}
