@@ -152,8 +152,12 @@ spec fn dropped_guests(before: Trip, after: Trip, like: Stay, night: Day) -> Int
   wanted_guests(before.lines, like, night) - wanted_guests(after.lines, like, night)
 }
 
+spec fn released_places(before: Trip, after: Trip, like: Stay, night: Day) -> Int {
+  named_guests(before.bookings, like, night) - named_guests(after.bookings, like, night)
+}
+
 // It's negative if more guests are confirmed than wanted.
-spec fn missing(trip: Trip, like: Stay, night: Day) -> Int {
+spec fn missing_guests(trip: Trip, like: Stay, night: Day) -> Int {
   wanted_guests(trip.lines, like, night) - named_guests(trip.bookings, like, night)
 }
 
@@ -161,7 +165,7 @@ spec fn missing(trip: Trip, like: Stay, night: Day) -> Int {
 pub fn newly_surplus(before: Trip, after: Trip, stay: Stay) -> List<Night> {
   // A night is listed whenever the change takes guests off it, and leaves places that nobody wants.
   claim every night in stay.starts_on..stay.ends_on {
-    if dropped_guests(before, after, stay, night) > 0 and missing(after, stay, night) < 0 {
+    if dropped_guests(before, after, stay, night) > 0 and missing_guests(after, stay, night) < 0 {
       any spare in result { spare.night == night }
     }
   }
@@ -169,7 +173,7 @@ pub fn newly_surplus(before: Trip, after: Trip, stay: Stay) -> List<Night> {
   // Its places are as many as the stay has, the change dropped and are now unwanted.
   claim every spare in result {
     dropped = dropped_guests(before, after, stay, spare.night)
-    unwanted = -missing(after, stay, spare.night)
+    unwanted = -missing_guests(after, stay, spare.night)
     stay.starts_on <= spare.night < stay.ends_on
       and spare.guests > 0
       and spare.guests == min(stay.guests, min(dropped, unwanted))
@@ -184,22 +188,23 @@ pub fn newly_surplus(before: Trip, after: Trip, stay: Stay) -> List<Night> {
   })
 }
 
-spec fn missing_guests(trip: Trip, line: Stay, night: Day) -> Int {
-  max(wanted_guests(trip.lines, line, night) - named_guests(trip.bookings, line, night), 0)
-}
-
-// The nights of a line that are shorter after a change than before it, and by how many guests.
+// The nights of a line that a change leaves short, by adding guests or by releasing their places.
 fn newly_unconfirmed(before: Trip, after: Trip, line: Stay) -> List<Night> {
+  // A night that's short is left out only if it has gained no guest and lost no place.
   claim every night in line.starts_on..line.ends_on {
-    missing_guests(after, line, night) <= missing_guests(before, line, night)
+    missing_guests(after, line, night) <= 0
+      or (dropped_guests(before, after, line, night) >= 0
+        and released_places(before, after, line, night) <= 0)
       or any short in result { short.night == night }
   }
 
+  // Each new guest and each released place counts, up to the number that the night is short.
   claim every short in result {
+    added = max(-dropped_guests(before, after, line, short.night), 0)
+    released = max(released_places(before, after, line, short.night), 0)
     line.starts_on <= short.night < line.ends_on
       and short.guests > 0
-      and short.guests
-        == missing_guests(after, line, short.night) - missing_guests(before, line, short.night)
+      and short.guests == min(missing_guests(after, line, short.night), added + released)
   }
 
   claim is_in_order(result)

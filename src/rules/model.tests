@@ -383,6 +383,14 @@ fn Model.wasted(self, after: Model, service: Service, night: Int) -> Int {
   )
 }
 
+fn Model.lacks(self, service: Service, night: Int, place: Int) -> Bool {
+  @wants(service, night, place) and not @holds(service, night, place)
+}
+
+fn Model.newly_lacking(self, after: Model, service: Service, night: Int) -> Int {
+  places.count(place => after.lacks(service, night, place) and not @lacks(service, night, place))
+}
+
 // The preview of the change that leads to `after`.
 pub fn Model.effects(self, after: Model) -> Effects {
   var released = List<Released>(), partly_lost = List<PartlyLost>()
@@ -402,9 +410,7 @@ pub fn Model.effects(self, after: Model) -> Effects {
     loss: released.sum(each => each.charge),
     released,
     partly_lost,
-    to_reconfirm: after.lines_short_of(
-      (service, night) => after.missing(service, night) - @missing(service, night)
-    ),
+    to_reconfirm: after.lines_short_of((service, night) => @newly_lacking(after, service, night)),
     uncommitted: after.uncommitted(),
     installments: after.installments(),
   }
