@@ -44,6 +44,8 @@
 - A change releases a booking when it takes away the last night that the booking filled. A booking
   that still fills a night is kept at its whole cost, and is shown as partly lost. If several
   bookings have a place that's dropped, each is shown, since any of them could be amended.
+- A preview's `to_reconfirm` counts only the guests that the change adds and the places that it
+  releases. Those that were unconfirmed already are in the coverage.
 - A booking is released whole and for good, at that day's charge. If its supplier agrees to less,
   give that as the release's `charge`. To amend a booking, release it and record the new one.
 - An itinerary can be canceled until its last line ends. Afterward it takes no payments,

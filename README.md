@@ -89,8 +89,8 @@ These are proved of the functions in src/rules/, for every call that returns:
   charge that its supplier agreed to, or else at that day's, and the change loses exactly the amount
   that the planner accepted.
 - A preview lists each booking that the change releases, and their charges add up to its loss. It
-  lists, once each, exactly the nights that the change leaves shorter of guests. Its installments are
-  those of the changed itinerary.
+  lists to reconfirm, once each, exactly the nights that are short after the change and that have
+  gained a guest or lost a confirmed place. Its installments are those of the changed itinerary.
 - A preview shows a kept booking's night as partly lost exactly when the change takes guests off that
   night, and leaves more confirmed than are wanted.
 - The rules refuse a sale, a confirmation, a payment, a change or a cancellation only for the reasons

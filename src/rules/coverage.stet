@@ -210,7 +210,11 @@ fn newly_unconfirmed(before: Trip, after: Trip, line: Stay) -> List<Night> {
   claim is_in_order(result)
 
   (was, now) = (Service.of(before, line), Service.of(after, line))
-  nights_with(line, night => max(now.shortage(night), 0) - max(was.shortage(night), 0))
+  nights_with(line, night => {
+    added = max(guests_on(now.wanted, night) - guests_on(was.wanted, night), 0)
+    released = max(guests_on(was.confirmed, night) - guests_on(now.confirmed, night), 0)
+    min(now.shortage(night), added + released)
+  })
 }
 
 pub fn to_reconfirm(before: Trip, after: Trip) -> List<LineNights> {
