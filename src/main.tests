@@ -386,6 +386,17 @@ test "a preview saves nothing, and goes stale when a charge rises" {
   })
 }
 
+test "a stay that can't be saved is refused in a preview too, with its field" {
+  with_server(() => {
+    ann = add_planner("ann")
+    (trip, route) = (sell(ann), each("changes/preview", "changes"))
+    with_nul = `{"lines":[` + boat.replace("Boat", `Boat\u0000`) + "]}"
+    expect bad_field(ann.post("{trip}/{route}", with_nul)) == "400 lines[0].service"
+    in_year_zero = `{"lines":[` + boat.replace("2027", "0000") + "]}"
+    expect bad_field(ann.post("{trip}/{route}", in_year_zero)) == "400 lines[0]"
+  })
+}
+
 // ## Canceling
 
 fn cancel(planner: TestClient, trip: Str, charges: Int) -> Reply {
