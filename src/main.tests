@@ -17,6 +17,7 @@ import ./rules/model {
 }
 import ./rules/settlement { Settlement }
 import ./rules/trip { Refusal }
+import ./rules/units { Day }
 
 with scenarios
 
@@ -394,6 +395,33 @@ test "a stay that can't be saved is refused in a preview too, with its field" {
     expect bad_field(ann.post("{trip}/{route}", with_nul)) == "400 lines[0].service"
     in_year_zero = `{"lines":[` + boat.replace("2027", "0000") + "]}"
     expect bad_field(ann.post("{trip}/{route}", in_year_zero)) == "400 lines[0]"
+  })
+}
+
+// A few at a time, since starting a server costs more than a request.
+type Tries = List<(Text, Day)> where it.size <= 8
+
+test "any name and date is either saved as it was sent, or refused by its field" (tries: Tries) {
+  set_time_limit(120s)
+  with_server(() => {
+    ann = add_planner("ann")
+    trip = sell(ann)
+    for (name, night) in tries {
+      // The last day has none after it, so that stay has no nights.
+      next = Day.of(Int(night) + 1) else night
+      dated =
+        boat.replace("2027-06-04", "END").replace("2027-06-03", "{night}").replace("END", "{next}")
+      for line in [boat.replace(`"Boat"`, json.quote(name)), dated] {
+        change = `{"lines":[` + line + "]}"
+        preview = ann.post("{trip}/changes/preview", change)
+        made = ann.post("{trip}/changes", change)
+        if preview.status() == 200 {
+          expect made.status() == 200 and ann.get(trip).json_at("lines.0") == line
+        } else {
+          expect bad_field(preview).starts_with("400 lines[0]") and made.body == preview.body
+        }
+      }
+    }
   })
 }
 
