@@ -57,3 +57,4 @@
 - An itinerary holds up to 100 lines, 200 confirmations and 500 payments. A stay has up to 180
   nights and 1,000 guests, terms have up to 12 deposits and 12 charges, a name has up to 100
   characters, and an amount is at most 10^12.
+- A name can't be blank or have a NUL in it, and a stay can't start before the year 1.

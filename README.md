@@ -64,9 +64,8 @@ has the nights from `starts_on` up to the one before `ends_on`, so a day's boat 
 | `GET …/cancellation` | How the money would be divided today or `?on=` a later day, or how it was |
 | `POST …/cancellation` | Cancels. Send `accepted_charges`, which has to be the quote's `charges` |
 
-Bad input gets 400 with its `field`, or without one if only Postgres objects, as to a stay in the year
-0. A request that a rule refuses gets 409 with a `code` from src/refusals.stet. A write that's repeated
-with the same `Idempotency-Key` header is done once.
+Bad input gets 400 with its `field`. A request that a rule refuses gets 409 with a `code` from
+src/refusals.stet. A write that's repeated with the same `Idempotency-Key` header is done once.
 
 ## What's proved and what's tested
 
@@ -131,5 +130,6 @@ else.
   can't judge the schedule or the cancellation quote. A second covers those. It compares an
   outsider's replies, byte for byte, with and without another planner's business, apart from the
   reply to a sale, whose id shows how many there have been.
+- **That a preview accepts only names and dates that can be saved,** on generated ones.
 - **Matching names, today's date, retries and simultaneous requests,** by examples.
 - **That no request gets a 500,** by a search, and the largest itinerary, by test/largest.py.

@@ -72,6 +72,15 @@ test "only staff hand out tokens, and a new token ends the last one" {
   })
 }
 
+test "an account needs a name that can be saved" {
+  with_server(() => {
+    for name in [" ", "Ann\0"] {
+      body = json.object().text("name", name).text("role", "planner").finish()
+      expect bad_field(admin().post("/accounts", body)) == "400 name"
+    }
+  })
+}
+
 test "a sale that makes no sense is refused" {
   with_server(() => {
     ann = add_planner("ann")
@@ -153,6 +162,18 @@ test "a confirmation that's sent twice at once is recorded once" {
     expect replies.filter(reply => reply.status() != 201).map(refusal)
       == ["409 repeated_confirmation"]
     expect ann.get(trip).int_at("bookings.size") == 1
+  })
+}
+
+// A charge that has always applied may be saved with the earliest date that there is.
+test "terms can name the year 0, though a stay can't" {
+  with_server(() => {
+    ann = add_planner("ann")
+    trip = sell(ann)
+    expect bad_field(confirm(ann, trip, "DT-1", boat.replace("2027", "0000"), boat_terms))
+      == "400 stay"
+    expect confirm(ann, trip, "DT-1", boat, boat_terms.replace("2027", "0000")).status() == 201
+    expect ann.get("{trip}/cancellation").int_at("charges") == 400
   })
 }
 

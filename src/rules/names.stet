@@ -9,10 +9,12 @@ pub Name is Shown {
 }
 
 pub Name is FromText {
-  misfit = "must have 1 to 100 characters"
+  misfit = "must have 1 to 100 characters, none of them NUL"
 
   fn read(text: Str) -> Name? {
     if text.char_count() > 100 or unicode.trim(text).is_empty() { return none }
+    if text.has(0) { return none }  // Postgres can't store it.
+
     Name { typed: text, key: unicode.name_key(text) }
   }
 }
