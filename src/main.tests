@@ -35,11 +35,13 @@ fn with_token(name: Str, token: Str) -> TestClient {
 
 fn admin() -> TestClient { with_token("admin", admin_token) }
 
-fn add_planner(name: Str) -> TestClient {
-  body = json.object().text("name", name).text("role", "planner").finish()
+fn add_account(name: Str, role: Role) -> TestClient {
+  body = json.object().text("name", name).text("role", role.name).finish()
   id = admin().post("/accounts", body).int_at("id")
   with_token(name, admin().post("/accounts/{id}/token", "").text_at("token"))
 }
+
+fn add_planner(name: Str) -> TestClient { add_account(name, :planner) }
 
 fn refusal(reply: Reply) -> Text { "{reply.status()} {reply.text_at("code")}" }
 fn bad_field(reply: Reply) -> Text { "{reply.status()} {reply.text_at("field")}" }
@@ -69,6 +71,13 @@ test "only staff hand out tokens, and a new token ends the last one" {
     expect ann.post("/accounts/2/token", "").status() == 403
     expect admin().post("/accounts/2/token", "").status() == 201
     expect ann.post("/itineraries", sale).status() == 401
+  })
+}
+
+test "staff can't give the admin's account a second token" {
+  with_server(() => {
+    expect refusal(add_account("sam", :staff).post("/accounts/1/token", ""))
+      == "409 token_is_a_setting"
   })
 }
 
