@@ -81,6 +81,26 @@ test "staff can't give the admin's account a second token" {
   })
 }
 
+test "an account has one token that works, whoever has tried to replace it" {
+  with_server(() => {
+    // Their accounts are 1, 2 and 3.
+    people = [admin(), add_account("sam", :staff), add_planner("ann")]
+    at = each(0..3)
+    var holders: List<TestClient> = [people[at]]
+    for turn in 0..2 {
+      reply = people[each(0..3)].post("/accounts/{at + 1}/token", "")
+      if reply.status() == 201 {
+        holders.push(with_token("new {turn}", reply.text_at("token")))
+      }
+
+      for order, holder in holders {
+        expect holder.get("/itineraries").status()
+          == if order == holders.size - 1 { 200 } else { 401 }
+      }
+    }
+  })
+}
+
 test "an account needs a name that can be saved" {
   with_server(() => {
     for name in [" ", "Ann\0"] {
