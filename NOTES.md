@@ -52,7 +52,8 @@
   confirmations or changes, and has no installments or unconfirmed nights.
 - Itineraries are numbered across all planners, so the gaps in a planner's ids tell how many others
   were sold, though nothing about them.
-- Staff see only their own itineraries, but can replace any account's token, and so act as its owner.
+- Staff see only their own itineraries, but can replace any other token than the admin's, and so act
+  as its owner.
 - Every amount of an itinerary is in its one currency, and nothing is converted.
 - An itinerary holds up to 100 lines, 200 confirmations and 500 payments. A stay has up to 180
   nights and 1,000 guests, terms have up to 12 deposits and 12 charges, a name has up to 100

@@ -50,7 +50,7 @@ has the nights from `starts_on` up to the one before `ends_on`, so a day's boat 
 
 | Route | What it does |
 |-|-|
-| `POST /accounts`, `POST /accounts/:id/token` | Staff add a `planner` or `staff`, and replace their token |
+| `POST /accounts`, `POST /accounts/:id/token` | Staff add a `planner` or `staff`, and replace their token. Account 1 is the admin's, whose only token is `ADMIN_TOKEN` |
 | `POST /itineraries` | Sells one. `price` includes `fee`. Money is due `notice_days` before each rise, 7 unless it's given |
 | `GET /itineraries` | Lists the caller's. Pass a page's `next` as `after` |
 | `GET /itineraries/:id` | Its lines, bookings and payments, what's been `lost`, and how much of the price is `uncommitted` |
@@ -131,5 +131,6 @@ else.
   outsider's replies, byte for byte, with and without another planner's business, apart from the
   reply to a sale, whose id shows how many there have been.
 - **That a preview accepts only names and dates that can be saved,** on generated ones.
-- **Matching names, today's date, retries and simultaneous requests,** by examples.
+- **Replacing tokens, matching names, today's date, retries and simultaneous requests,** by
+  examples.
 - **That no request gets a 500,** by a search, and the largest itinerary, by test/largest.py.

@@ -116,5 +116,14 @@ pub Migrations is db.Schema {
           between 0 and 1000000000000
         """,
     ),
+    // The admin signs in by ADMIN_TOKEN. A stored token would go on working once that had changed.
+    db.step(
+      "admin_has_no_stored_token",
+      """
+        update account set token_hash = null where id = 1;
+        alter table account
+          add constraint admin_has_no_stored_token check (id <> 1 or token_hash is null)
+        """,
+    ),
   ]
 }

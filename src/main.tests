@@ -568,6 +568,14 @@ test "the database refuses costs above the price, and a balance below zero" {
   })
 }
 
+test "the database refuses a token for the admin's account" {
+  with_server(() => {
+    _ = add_planner("ann")
+    expect not commits("update account set token_hash = 'a' where id = 1")
+    expect commits("update account set token_hash = 'a' where id = 2")
+  })
+}
+
 // ## Histories
 
 // Whether a reply has the status, or else the refusal, that the model gave.
