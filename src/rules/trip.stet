@@ -166,7 +166,11 @@ pub fn Trip.next_rise(self, day: Day, limit: Day) -> Day {
 pub fn Trip.confirm(edit self, take confirmation: Confirmation, today: Day) -> Int {
   claim fails
     == ((old self).is_canceled()
-      or (old @bookings).any(booking => booking.is_repeated_by(confirmation))
+      or (old @bookings).any(
+        booking => booking.release is none
+          and booking.confirmation.reference.matches(confirmation.reference)
+          and booking.confirmation.stay.overlaps(confirmation.stay)
+      )
       or (old @bookings).size >= max_bookings
       or confirmation.terms.cost > (old self).uncommitted())
   claim if fails { self == old self }
@@ -196,7 +200,7 @@ pub fn Trip.confirm(edit self, take confirmation: Confirmation, today: Day) -> I
 pub fn Trip.receive(edit self, take payment: Payment) {
   claim fails
     == ((old self).is_canceled()
-      or (old @payments).any(earlier => earlier.is_repeated_by(payment))
+      or (old @payments).any(earlier => earlier.reference.matches(payment.reference))
       or (old @payments).size >= max_payments
       or not (0 <= (old self).received() + payment.amount <= max_amount))
 
