@@ -103,7 +103,8 @@ those to save:
 
 - No payment or confirmation is removed or rewritten, a release is final, and so is a cancellation.
 - No two payments have one reference. No two live bookings have one for the same night of a service.
-- A booking is released only on today's date, and for no more than its terms charge that day.
+- A booking is released only on today's date, and for no more than its terms charge that day. An
+  itinerary is canceled only on today's date.
 - A sale, and anything but a cancellation that alters the price, the fee, the lines or the bookings,
   sets the schedule from today.
 

@@ -64,6 +64,13 @@ pub fn advance<T: Owned>(
   claim every at, was in (old trip).bookings { is_kept_or_released(was, trip.bookings[at], today) }
   claim if (old trip).is_canceled() { trip == old trip }
 
+  // Nothing is dated but today, not even a booking that's recorded and released in one request.
+  claim every added in trip.bookings[(old trip).bookings.size..] {
+    is_kept_or_released(Booking { ..added, release: none }, added, today)
+  }
+
+  claim trip.canceled_on == (old trip).canceled_on or trip.canceled_on == today
+
   // Nothing is counted twice.
   claim if are_distinct((old trip).payments) { are_distinct(trip.payments) }
   claim if are_unrepeated((old trip).bookings) { are_unrepeated(trip.bookings) }
