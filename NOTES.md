@@ -11,6 +11,23 @@
   and then to the fee, and what's missing is reported beside it. The service doesn't collect that.
 - **Whose day is it?** Days are UTC days. A supplier far to the east starts a day up to 14 hours
   earlier, so enter its deadline a day early if those hours matter.
+- **Should a missed installment keep its date?** Any confirmation or change, even an empty one, makes
+  all that's overdue due that day. The amount stays, but the couple no longer shows as late until the
+  next day, and the new date may be after the charge has risen. Keeping the old dates would mean
+  saving each earlier schedule.
+- **Should a change have to name the bookings that it releases?** It only has to match the preview's
+  `loss`. A booking that's recorded after the preview, and is still free to cancel, can be released
+  unseen. If nobody tells its supplier, its charge rises with nothing collected for it.
+- **What if money moves after a cancellation?** A payment that bounces or arrives afterward can't be
+  recorded, so the refund that's shown is then wrong. Recording it would reopen a final settlement.
+- **Is a deposit refundable?** It's taken to be, unless a charge keeps it. So enter one that isn't as
+  a charge too, or the couple is refunded money that the supplier has kept.
+- **How far are staff trusted?** They see only their own itineraries, but can replace any token but
+  the admin's, and so act as its owner. They can add more staff, and no route lists or removes
+  accounts, so replacing a leaver's token may not shut them out. Only the admin could have those
+  rights instead.
+- **May planners know how much the others sell?** Itineraries are numbered across all planners, so
+  the gaps in a planner's ids tell how many others were sold. Random ids would hide that.
 
 ## What must always hold
 
@@ -34,12 +51,11 @@
   for a night and service that a live booking has under it.
 - Terms come with the confirmation, so an unconfirmed night has no exposure. A confirmation for
   dates that no line wants has its full exposure until it's released.
-- A booking's exposure is the larger of its deposits that are due and its cancellation charge. A
-  deposit is refundable unless a charge keeps it.
+- A booking's exposure is the larger of its deposits that are due and its cancellation charge.
 - From a booking's first night, canceling it costs all of its cost.
 - The fee is due on the day of the sale, and the whole price `notice_days` before the first line.
 - Payments go to the earliest installments. One that's missed keeps its date and is marked overdue,
-  until a confirmation or a change sets the schedule again and makes it due that day.
+  until the schedule is set again.
 - Money above the price is recorded, and shown as `overpaid`. No more can go back than has come in.
 - A change releases a booking when it takes away the last night that the booking filled. A booking
   that still fills a night is kept at its whole cost, and is shown as partly lost. If several
@@ -50,10 +66,6 @@
   give that as the release's `charge`. To amend a booking, release it and record the new one.
 - An itinerary can be canceled until its last line ends. Afterward it takes no payments,
   confirmations or changes, and has no installments or unconfirmed nights.
-- Itineraries are numbered across all planners, so the gaps in a planner's ids tell how many others
-  were sold, though nothing about them.
-- Staff see only their own itineraries, but can replace any other token than the admin's, and so act
-  as its owner.
 - Every amount of an itinerary is in its one currency, and nothing is converted.
 - An itinerary holds up to 100 lines, 200 confirmations and 500 payments. A stay has up to 180
   nights and 1,000 guests, terms have up to 12 deposits and 12 charges, a name has up to 100

@@ -75,7 +75,8 @@ These are proved of the functions in src/rules/, for every call that returns:
 
 - A sale, a confirmation and a change each set the schedule that day. On every later day, the money
   received and the installments due before that day cover the fee, and each booking's cancellation
-  charge and deposits. NOTES.md covers a charge that's in force on the day itself.
+  charge and deposits. That says nothing of the day itself, or of earlier ones. NOTES.md asks about a
+  charge that's already in force, and an installment that was missed.
 - The installments add up to what's left of the price. The fee, the bookings and the losses never
   come to more than the price.
 - A line's night is listed as unconfirmed, once and with the number of guests that it's short,
