@@ -64,8 +64,8 @@ has the nights from `starts_on` up to the one before `ends_on`, so a day's boat 
 | `GET …/cancellation` | How the money would be divided today or `?on=` a later day, or how it was |
 | `POST …/cancellation` | Cancels. Send `accepted_charges`, which has to be the quote's `charges` |
 
-Bad input gets 400 with its `field`. A request that a rule refuses gets 409 with a `code` from
-src/refusals.stet. A write that's repeated with the same `Idempotency-Key` header is done once.
+A bad value in a body gets 400 with its `field`. A request that a rule refuses gets 409 with a `code`
+from src/refusals.stet. A write that's repeated with the same `Idempotency-Key` header is done once.
 
 ## What's proved and what's tested
 

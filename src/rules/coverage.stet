@@ -170,7 +170,7 @@ pub fn newly_surplus(before: Trip, after: Trip, stay: Stay) -> List<Night> {
     }
   }
 
-  // Its places are as many as the stay has, the change dropped and are now unwanted.
+  // Each dropped guest counts, up to the stay's own places and the number that nobody wants.
   claim every spare in result {
     dropped = dropped_guests(before, after, stay, spare.night)
     unwanted = -missing_guests(after, stay, spare.night)

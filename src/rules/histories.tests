@@ -63,7 +63,7 @@ fn play(history: History) {
 
 test "the rules agree with a plain model" (history: History) { play(history) }
 
-// For one to three guests, and each number is tried.
+// A test that calls this is run for a party of each size from one to three.
 fn villa_nights(offset: model.Few) -> Span {
   Span { service: :villa, offset, extra_nights: 3, extra_guests: each(0, 1, 2) }
 }
