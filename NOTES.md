@@ -2,32 +2,12 @@
 
 ## Open questions
 
-- **A confirmation can arrive with a charge already in force.** No schedule can collect ahead of
-  that. It's recorded anyway, since hiding it wouldn't undo it, and the money is due the same day.
-- **Bookings could cost more than the couple agreed to pay.** The schedule can't then both cover
-  them and stay within the price. Such a confirmation is refused until the planner raises the price
-  or releases another booking. So what a change loses comes out of the price too.
-- **The couple may cancel while they're behind.** The money received goes to the suppliers first
-  and then to the fee, and what's missing is reported beside it. The service doesn't collect that.
-- **Whose day is it?** Days are UTC days. A supplier far to the east starts a day up to 14 hours
-  earlier, so enter its deadline a day early if those hours matter.
 - **Should a missed installment keep its date?** Any confirmation or change, even an empty one, makes
   all that's overdue due that day. The amount stays, but the couple no longer shows as late until the
   next day, and the new date may be after the charge has risen. Keeping the old dates would mean
   saving each earlier schedule.
-- **Should a change have to name the bookings that it releases?** It only has to match the preview's
-  `loss`. A booking that's recorded after the preview, and is still free to cancel, can be released
-  unseen. If nobody tells its supplier, its charge rises with nothing collected for it.
 - **What if money moves after a cancellation?** A payment that bounces or arrives afterward can't be
   recorded, so the refund that's shown is then wrong. Recording it would reopen a final settlement.
-- **Is a deposit refundable?** It's taken to be, unless a charge keeps it. So enter one that isn't as
-  a charge too, or the couple is refunded money that the supplier has kept.
-- **How far are staff trusted?** They see only their own itineraries, but can replace any token but
-  the admin's, and so act as its owner. They can add more staff, and no route lists or removes
-  accounts, so replacing a leaver's token may not shut them out. Only the admin could have those
-  rights instead.
-- **May planners know how much the others sell?** Itineraries are numbered across all planners, so
-  the gaps in a planner's ids tell how many others were sold. Random ids would hide that.
 
 ## What must always hold
 
@@ -49,9 +29,16 @@
 - Two lines can't have the same night of the same service. The whole party goes on one line.
 - A payment's reference is used once in an itinerary. A confirmation's can be used again, but not
   for a night and service that a live booking has under it.
+- A confirmation that would take the fee, the bookings and the losses past the price is refused,
+  until the planner raises the price or releases another booking. So what a change loses comes out
+  of the price too.
+- A confirmation whose charge is already in force is recorded, and that money is due the same day.
+- Days are UTC days. A supplier far to the east starts a day up to 14 hours earlier, so enter its
+  deadline a day early if those hours matter.
 - Terms come with the confirmation, so an unconfirmed night has no exposure. A confirmation for
   dates that no line wants has its full exposure until it's released.
 - A booking's exposure is the larger of its deposits that are due and its cancellation charge.
+- A deposit is refundable unless a charge keeps it, so enter one that isn't as a charge too.
 - From a booking's first night, canceling it costs all of its cost.
 - The fee is due on the day of the sale, and the whole price `notice_days` before the first line.
 - Payments go to the earliest installments. One that's missed keeps its date and is marked overdue,
@@ -60,12 +47,20 @@
 - A change releases a booking when it takes away the last night that the booking filled. A booking
   that still fills a night is kept at its whole cost, and is shown as partly lost. If several
   bookings have a place that's dropped, each is shown, since any of them could be amended.
+- A change has to match only its preview's `loss`, so it can release a free booking that was recorded
+  since. Its reply lists exactly the bookings that it released, in the preview's form.
 - A preview's `to_reconfirm` counts only the guests that the change adds and the places that it
   releases. Those that were unconfirmed already are in the coverage.
 - A booking is released whole and for good, at that day's charge. If its supplier agrees to less,
   give that as the release's `charge`. To amend a booking, release it and record the new one.
 - An itinerary can be canceled until its last line ends. Afterward it takes no payments,
   confirmations or changes, and has no installments or unconfirmed nights.
+- On canceling, the money received goes to the suppliers first and then to the fee. What's missing
+  is reported beside it.
+- Staff are trusted with every account but the admin's. They see only their own itineraries, but can
+  add more staff, and replace any other account's token and so act as its owner.
+- Itineraries are numbered across all planners, so the gaps in a planner's ids tell how many others
+  were sold.
 - Every amount of an itinerary is in its one currency, and nothing is converted.
 - An itinerary holds up to 100 lines, 200 confirmations and 500 payments. A stay has up to 180
   nights and 1,000 guests, terms have up to 12 deposits and 12 charges, a name has up to 100
