@@ -537,6 +537,97 @@ test "a payment that races a cancellation is either divided or refused" {
   })
 }
 
+// ## One couple's honeymoon in 2030
+
+fn skip_to(day: Str) {
+  skip_days(Int(Day.read(day) else panic("not a date")) - Int(calendar.today()))
+}
+
+const june_villa: Str = `{"supplier":"Coral Isle","service":"Villa","starts_on":"2030-06-01","ends_on":"2030-06-05","guests":2}`
+
+// It's sold on January 1, when the fee is paid and the villa is confirmed.
+fn with_honeymoon(scene: fn(TestClient, Str)) {
+  with_server(() => {
+    skip_to("2030-01-01")
+    ann = add_planner("ann")
+    trip = sell(ann, sale_of(june_villa).replace("10000", "1000000").replace("500", "50000"))
+    expect pay(ann, trip, "fee", 50_000).status() == 201
+    terms = `{"cost":600000,"charges":[{"from":"2030-03-01","amount":150000},{"from":"2030-05-01","amount":450000}]}`
+    expect confirm(ann, trip, "CI-1", june_villa, terms).status() == 201
+    expect installments(ann, trip)
+      == ["2030-02-22 150000", "2030-04-24 300000", "2030-05-25 500000"]
+    scene(ann, trip)
+  })
+}
+
+test "a missed installment is still overdue after an empty change" {
+  with_honeymoon((ann, trip) => {
+    skip_to("2030-03-05")
+    expect ann.post("{trip}/changes/preview", `{}`).json_at("installments")
+      == `[{"due_on":"2030-02-22","amount":150000},{"due_on":"2030-04-24","amount":300000},{"due_on":"2030-05-25","amount":500000}]`
+    expect ann.post("{trip}/changes", `{}`).body == `{"loss":0}`
+    expect installments(ann, trip)
+      == ["2030-02-22 150000 overdue", "2030-04-24 300000", "2030-05-25 500000"]
+  })
+}
+
+test "what a confirmation adds is due that day, and is paid after what was missed" {
+  with_honeymoon((ann, trip) => {
+    skip_to("2030-03-05")
+    june_boat =
+      june_villa.replace("Villa", "Boat").replace("06-01", "06-02").replace("06-05", "06-03")
+    terms = `{"cost":80000,"charges":[{"from":"2030-03-01","amount":20000}]}`
+    expect confirm(ann, trip, "CI-2", june_boat, terms).status() == 201
+    expect installments(ann, trip)
+      == ["2030-02-22 150000 overdue", "2030-03-05 20000", "2030-04-24 300000", "2030-05-25 480000"]
+
+    skip_to("2030-03-08")
+    expect ann.post("{trip}/changes", `{}`).status() == 200
+    expect pay(ann, trip, "wire", 160_000).status() == 201
+    expect installments(ann, trip)
+      == ["2030-03-05 10000 overdue", "2030-04-24 300000", "2030-05-25 480000"]
+  })
+}
+
+test "what's no longer needed comes off the latest missed installments, for good" {
+  with_honeymoon((ann, trip) => {
+    skip_to("2030-04-28")
+    release = `{"release":[{"booking":1,"charge":100000}],"accepted_loss":100000}`
+    expect ann.post("{trip}/changes", release).status() == 200
+    expect installments(ann, trip) == ["2030-02-22 100000 overdue", "2030-05-25 850000"]
+
+    terms = `{"cost":600000,"charges":[{"from":"2030-04-01","amount":200000}]}`
+    expect confirm(ann, trip, "CI-2", june_villa, terms).status() == 201
+    expect installments(ann, trip)
+      == ["2030-02-22 100000 overdue", "2030-04-28 200000", "2030-05-25 650000"]
+  })
+}
+
+test "a payment that bounces brings back its installment's first date" {
+  with_honeymoon((ann, trip) => {
+    skip_to("2030-02-20")
+    expect pay(ann, trip, "wire", 150_000).status() == 201
+
+    skip_to("2030-03-05")
+    expect ann.post("{trip}/changes", `{}`).status() == 200
+    expect installments(ann, trip) == ["2030-04-24 300000", "2030-05-25 500000"]
+
+    skip_to("2030-03-06")
+    expect pay(ann, trip, "bounce", -150_000).status() == 201
+    expect installments(ann, trip)
+      == ["2030-02-22 150000 overdue", "2030-04-24 300000", "2030-05-25 500000"]
+  })
+}
+
+test "a price cut comes off the last installment, even once that's overdue" {
+  with_honeymoon((ann, trip) => {
+    skip_to("2030-05-27")
+    expect ann.post("{trip}/changes", `{"price":900000}`).status() == 200
+    expect installments(ann, trip)
+      == ["2030-02-22 150000 overdue", "2030-04-24 300000 overdue", "2030-05-25 400000 overdue"]
+  })
+}
+
 // ## The database
 
 fn commits(statement: sql.Statement) -> Bool {
