@@ -2,6 +2,7 @@
 // these claims are proved for every route, including one that's added later.
 import ./bookings { Booking }
 import ./payments { Payment }
+import ./schedule { is_rescheduled }
 import ./trip { Refusal, Trip }
 import ./units { Day }
 
@@ -81,6 +82,11 @@ pub fn advance<T: Owned>(
   claim trip.scheduled_on == today
     or (trip.canceled_on == today and trip.scheduled_on == (old trip).scheduled_on)
     or has_same_schedule(old trip, trip)
+
+  // Whatever sets the schedule again keeps the dates of what has fallen due.
+  claim trip.is_canceled()
+    or has_same_schedule(old trip, trip)
+    or is_rescheduled(old trip, trip, today)
 
   rule(edit trip, today)
 }

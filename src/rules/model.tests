@@ -172,7 +172,8 @@ pub type Model {
   pub readonly fee: Int = 50,
   pub readonly today: Int = 0,
   pub readonly canceled_on: Int? = none,
-  scheduled_on: Int = 0,
+  // What fell due, paid or not, on each day before the schedule was last set.
+  past: List<Int> = [],
   spans: List<Span>,
   held: List<Held> = [],
   transfers: List<Transfer> = [],
@@ -197,9 +198,9 @@ pub fn Model.confirmed(self, offer: Offer) -> Model {
     fail Refusal.repeated_confirmation
   }
 
-  after = Model { ..self, held: @held + [Held { offer }], scheduled_on: @today }
+  after = Model { ..self, held: @held + [Held { offer }] }
   if after.uncommitted() < 0 { fail Refusal.over_price }
-  after
+  after.rescheduled(self)
 }
 
 pub fn Model.paid(self, transfer: Transfer) -> Model {
@@ -221,7 +222,6 @@ pub fn Model.changed(self, proposal: Proposal) -> Model {
     price: proposal.new_price() else @price,
     fee: proposal.new_fee() else @fee,
     spans: if proposal.plan is some(plan) { lines_of(plan) } else { @spans },
-    scheduled_on: @today,
   }
 
   if proposal.dropped is some(dropped) {
@@ -238,7 +238,17 @@ pub fn Model.changed(self, proposal: Proposal) -> Model {
   }
 
   if after.uncommitted() < 0 { fail Refusal.over_price }
-  after
+  after.rescheduled(self)
+}
+
+// All that fell due before today stays. If that's more than is now needed, the latest goes first.
+fn Model.rescheduled(self, before: Model) -> Model {
+  var past = before.due_each_day(@today)
+  for day in reverse 0..@today {
+    past[day] -= (past.sum() - @needed(@today)).clamp(0, past[day])
+  }
+
+  Model { ..self, past }
 }
 
 pub fn Model.canceled(self, day: Int) -> Model {
@@ -328,20 +338,28 @@ pub fn Model.last_day(self) -> Int {
     else panic("there's a line")
 }
 
+fn Model.needed(self, day: Int) -> Int {
+  ahead = day + @notice
+  if @spans.any(line => line.first() <= ahead) { return @price }
+  @fee + @held.sum(each => each.exposure(ahead))
+}
+
+// What falls due, paid or not, on each day before `end`.
+fn Model.due_each_day(self, end: Int) -> List<Int> {
+  var due = copy @past
+  for day in @past.size..end { due.push(max(@needed(day) - due.sum(), 0)) }
+
+  due
+}
+
 pub fn Model.installments(self) -> List<Installment> {
-  var planned = List<Installment>(), paid = @received()
-  for day in @scheduled_on..@scheduled_on + horizon {
-    ahead = day + @notice
-    needed = if @spans.any(line => line.first() <= ahead) {
-      @price
-    } else {
-      @fee + @held.sum(each => each.exposure(ahead))
+  var planned = List<Installment>(), unspent = @received()
+  for day, amount in @due_each_day(@today + horizon) {
+    if amount > unspent {
+      planned.push(Installment { due_on: date(day), amount: amount - unspent })
     }
 
-    if needed > paid {
-      planned.push(Installment { due_on: date(day), amount: needed - paid })
-      paid = needed
-    }
+    unspent = max(unspent - amount, 0)
   }
 
   planned

@@ -6,7 +6,7 @@ pub data Installment { due_on: Day, amount: Amount }
 
 // What the couple has to have paid by the end of `day`: the fee and all the exposure that's within
 // the days of notice, or the whole price once the trip itself is.
-spec fn required(trip: Trip, day: Day) -> Int {
+pub spec fn required(trip: Trip, day: Day) -> Int {
   // There's at least a day of notice, so tomorrow is always covered.
   claim every covered: Day {
     if Int(covered) <= Int(day) + 1 { trip.fee + exposure(trip, covered) <= result }
@@ -36,6 +36,21 @@ pub spec fn paid_by(trip: Trip, installments: [Installment], day: Day) -> Int {
   trip.received() + installments.sum(each => if each.due_on <= day { each.amount } else { 0 })
 }
 
+// All that has fallen due by the end of `day`, whether or not it has been paid.
+pub spec fn owed_by(trip: Trip, day: Day) -> Int {
+  if day < trip.scheduled_on { 0 } else { required(trip, day) }
+}
+
+// Whether `now` has the schedule that's right for a confirmation or a change made to `was` today.
+// What fell due on earlier days keeps its dates, as far as it's still needed, and nothing is added
+// to those days. From today on, money is due just when it's required.
+pub spec fn is_rescheduled(was: Trip, now: Trip, today: Day) -> Bool {
+  every day: Day {
+    owed_by(now, day)
+      == if day < today { min(owed_by(was, day), required(now, today)) } else { required(now, day) }
+  }
+}
+
 // What's still to pay, earliest first. Whatever should have been paid before the schedule was set
 // is due on that day.
 pub fn installments(trip: Trip) -> List<Installment> {
@@ -46,11 +61,9 @@ pub fn installments(trip: Trip) -> List<Installment> {
     }
   }
 
-  // Nothing is collected later than it's required, or sooner.
+  // Nothing is collected later than it's owed, or sooner, and payments go to the earliest.
   claim every day: Day {
-    if day >= trip.scheduled_on {
-      paid_by(trip, result, day) == max(trip.received(), required(trip, day))
-    }
+    paid_by(trip, result, day) == max(trip.received(), owed_by(trip, day))
   }
 
   claim every each in result { each.amount > 0 and each.due_on >= trip.scheduled_on }
