@@ -2,17 +2,14 @@
 
 ## Open questions
 
-- **Should a missed installment keep its date?** Any confirmation or change, even an empty one, makes
-  all that's overdue due that day. The amount stays, but the couple no longer shows as late until the
-  next day, and the new date may be after the charge has risen. Keeping the old dates would mean
-  saving each earlier schedule.
 - **What if money moves after a cancellation?** A payment that bounces or arrives afterward can't be
   recorded, so the refund that's shown is then wrong. Recording it would reopen a final settlement.
 
 ## What must always hold
 
 1. The schedule collects enough, before a cancellation charge rises, to cover it.
-2. The couple is never asked for more than the price that they agreed to.
+2. The installments add up to what's left of the price, so the couple is never asked for more than
+   they agreed to.
 3. A confirmation fills only the dates and party size that it names.
 4. Canceling divides the money received exactly into supplier charges, the planner's fee and the
    refund.
@@ -20,6 +17,8 @@
    needs reconfirming.
 6. No payment or confirmation is counted twice.
 7. A planner never sees or changes another planner's itineraries.
+8. No confirmation or change gives a later date to money that has fallen due and is still needed by
+   today.
 
 ## Other rules
 
@@ -41,8 +40,12 @@
 - A deposit is refundable unless a charge keeps it, so enter one that isn't as a charge too.
 - From a booking's first night, canceling it costs all of its cost.
 - The fee is due on the day of the sale, and the whole price `notice_days` before the first line.
-- Payments go to the earliest installments. One that's missed keeps its date and is marked overdue,
-  until the schedule is set again.
+- Payments go to the earliest installments. One that's missed keeps its date and is marked overdue.
+- When a confirmation or a change sets the schedule again, all that fell due before today keeps its
+  dates and amounts, paid or not. So what a bounced payment had paid comes back with its first date.
+  Whatever more is needed by today is due today, and nothing new is dated in the past.
+- If less is then needed by the end of today than had fallen due, the difference comes off the latest
+  of those installments first. That's for good, so what's added later is new money.
 - Money above the price is recorded, and shown as `overpaid`. No more can go back than has come in.
 - A change releases a booking when it takes away the last night that the booking filled. A booking
   that still fills a night is kept at its whole cost, and is shown as partly lost. If several

@@ -3,7 +3,7 @@
 A travel planner's HTTP service, on Postgres. It matches suppliers' confirmations to an itinerary,
 finds the unconfirmed nights, works out the planner's exposure on each future day, and sets the
 couple's installments to cover it. It previews changes and settles cancellations. NOTES.md has the
-rules that it follows, and the questions that SPEC.md left open.
+rules that it follows.
 
 ## Running it
 
@@ -58,7 +58,7 @@ has the nights from `starts_on` up to the one before `ends_on`, so a day's boat 
 | `GET …/coverage` | The `unconfirmed` nights and guests of each line, and the `surplus` ones of each booking |
 | `POST …/payments` | Records money from the couple. A negative amount is money that went back |
 | `GET …/exposure` | Each day's `charges`, `exposure` and what's `uncovered`, up to the trip's end. Pass a page's `next` as `from` |
-| `GET …/schedule` | The installments that are still to pay |
+| `GET …/schedule` | The installments that are still to pay, and whether each `is_overdue` |
 | `POST …/changes/preview` | For any of new `lines`, `price`, `fee` and `release: [{"booking": 1}]`: the `loss`, the bookings `released` or `partly_lost`, the nights `to_reconfirm` and the new installments |
 | `POST …/changes` | Makes that change. Add `accepted_loss`, which has to be the preview's `loss`, unless that's 0 |
 | `GET …/cancellation` | How the money would be divided today or `?on=` a later day, or how it was |
@@ -75,8 +75,11 @@ These are proved of the functions in src/rules/, for every call that returns:
 
 - A sale, a confirmation and a change each set the schedule that day. On every later day, the money
   received and the installments due before that day cover the fee, and each booking's cancellation
-  charge and deposits. That says nothing of the day itself, or of earlier ones. NOTES.md asks about a
-  charge that's already in force, and an installment that was missed.
+  charge and deposits. What's already in force is due by that day itself.
+- A confirmation or a change leaves what fell due before today with its dates and amounts, paid or
+  not, and adds nothing to those days. If less is needed by today, the difference comes off the
+  latest. So no money that has fallen due, and is still needed by today, gets a later date.
+- Payments go to the earliest installments.
 - The installments add up to what's left of the price. The fee, the bookings and the losses never
   come to more than the price.
 - A line's night is listed as unconfirmed, once and with the number of guests that it's short,
@@ -107,7 +110,7 @@ those to save:
 - A booking is released only on today's date, and for no more than its terms charge that day. An
   itinerary is canceled only on today's date.
 - A sale, and anything but a cancellation that alters the price, the fee, the lines or the bookings,
-  sets the schedule from today.
+  sets the schedule from today, and keeps what has fallen due as described above.
 
 ### Where the proofs stop
 
@@ -119,14 +122,16 @@ else.
 ### Checked as it runs
 
 - Lines that overlap, and terms that contradict themselves, are refused as they're read.
-- The database refuses a commit that leaves an itinerary's costs above its price, or the money
-  received below zero or above the largest amount. Each load checks those again.
+- The database refuses a commit that leaves an itinerary's costs, or what has fallen due, above its
+  price, or the money received below zero or above the largest amount. Each load checks those again.
 
 ### Only tested
 
 - **Saving, loading and the replies.** Generated histories of confirmations, payments, money handed
   back, changes and a cancellation are played on a plain model, on the rules, and on the server with
   its database. The server is read back through each of an itinerary's routes after every step.
+- **That an itinerary which was saved without its past installments keeps its schedule,** by an
+  example.
 - **The surplus nights,** by the same model.
 - **Keeping planners apart.** One test tries each route on another planner's data, and notes that it
   can't judge the schedule or the cancellation quote. A second covers those. It compares an

@@ -125,5 +125,18 @@ pub Migrations is db.Schema {
           add constraint admin_has_no_stored_token check (id <> 1 or token_hash is null)
         """,
     ),
+    // An itinerary that has none shows the schedule that it did before this column.
+    db.step("add_fallen_due", "alter table itinerary add fallen_due jsonb not null default '[]'"),
+    // An itinerary that broke this couldn't be loaded either. An older build, which leaves the
+    // column alone, would break it by cutting the price.
+    db_rules.always(
+      "fallen_due_fits",
+      "itinerary",
+      """
+        (select coalesce(sum((due ->> 'amount')::bigint), 0) <= itinerary.price
+          and coalesce(max((due ->> 'due_on')::date) < itinerary.scheduled_on, true)
+          from jsonb_array_elements(itinerary.fallen_due) due)
+        """,
+    ),
   ]
 }

@@ -31,6 +31,7 @@ claim never uses Db.write except [
 claim before storage.add(_, _, _, _, trip) inside db.change {
   last calendar.today() returned today
     and trip.scheduled_on == today
+    and trip.fallen_due.is_empty()
     and trip.bookings.is_empty()
     and trip.payments.is_empty()
     and not trip.is_canceled()

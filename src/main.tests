@@ -327,7 +327,7 @@ fn installments_in(reply: Reply) -> List<Text> {
   })
 }
 
-test "an installment keeps its date when it's overdue, until the bookings change" {
+test "an installment keeps its date when it's overdue, even if the bookings change" {
   with_server(() => {
     ann = add_planner("ann")
     trip = sell_and_confirm(ann)
@@ -346,7 +346,8 @@ test "an installment keeps its date when it's overdue, until the bookings change
       boat,
       `{"cost":90,"charges":[{"from":"2027-03-02","amount":90}]}`,
     )
-    expect installments(ann, trip) == ["2027-03-25 1390", "2027-04-24 3400", "2027-05-25 4510"]
+    expect installments(ann, trip)
+      == ["2027-03-13 800 overdue", "2027-03-25 590", "2027-04-24 3400", "2027-05-25 4510"]
 
     _ = pay(ann, trip, "wire 2", 9400)
     expect installments(ann, trip) == [] and ann.get("{trip}/schedule").int_at("overpaid") == 100
@@ -380,7 +381,13 @@ test "dropping a line releases its booking, once the planner accepts today's cha
     shown = ann.get(trip)
     expect shown.json_at("lines") == "[{boat}]" and shown.int_at("lost") == 1500
     expect shown.json_at("bookings.0.release") == `{"on":"2027-04-01","charge":1500}`
-    expect installments(ann, trip) == ["2027-04-01 2000", "2027-04-24 400", "2027-05-27 1600"]
+    expect installments(ann, trip) == [
+      "2027-03-01 500 overdue",
+      "2027-03-13 1000 overdue",
+      "2027-03-25 500 overdue",
+      "2027-04-24 400",
+      "2027-05-27 1600",
+    ]
 
     // Putting the line back doesn't bring the booking back, but it can be confirmed anew.
     expect ann.post("{trip}/changes", `{"lines":[` + "{villa},{boat}" + "]}").status() == 200
@@ -414,6 +421,24 @@ test "of a price cut and a confirmation at once, only one gets the room in the p
     expect replies.filter(reply => reply.status() > 201).map(refusal) == ["409 over_price"]
     expect ann.get(trip).int_at("uncommitted")
       == if replies[cutter].status() == 200 { 5999 } else { 3500 }
+  })
+}
+
+test "confirmations and changes at once leave a missed installment as it was" {
+  with_server(() => {
+    ann = add_planner("ann")
+    trip = sell_and_confirm(ann)
+    skip_days(14)
+    terms = `{"cost":90,"charges":[{"from":"2027-03-02","amount":90}]}`
+    statuses = tasks.map_index(4, i => if i % 2 == 0 {
+      ann.post("{trip}/changes", `{}`).status()
+    } else {
+      confirm(ann, trip, "DT-2 {i}", boat, terms).status()
+    })
+
+    expect statuses == [200, 201, 200, 201]
+    expect installments(ann, trip)[..3]
+      == ["2027-03-01 500 overdue", "2027-03-13 1000 overdue", "2027-03-15 180"]
   })
 }
 
@@ -656,6 +681,39 @@ test "the database refuses costs above the price, and a balance below zero" {
     expect not commits("update payment set amount = 499 where amount > 0")
     expect commits("update payment set amount = 500 where amount > 0")
     expect ann.get(trip).int_at("uncommitted") == 0 and ann.get(trip).int_at("received") == 0
+  })
+}
+
+test "the database refuses past installments that are above the price, or aren't past" {
+  with_server(() => {
+    ann = add_planner("ann")
+    trip = sell(ann)
+    skip_days(90)
+    expect ann.post("{trip}/changes", `{}`).status() == 200
+
+    expect not commits("update itinerary set price = 9999")
+    expect not commits("update itinerary set scheduled_on = '2027-05-25'")
+    expect commits("update itinerary set scheduled_on = '2027-05-26'")
+    expect installments(ann, trip) == ["2027-03-01 500 overdue", "2027-05-25 9500 overdue"]
+  })
+}
+
+test "an itinerary that was saved without its past installments keeps its schedule" {
+  before_fallen_due = database.Migrations.steps[..13]
+  inserts: List<Sql> = [
+    """
+      insert into itinerary (planner_id, couple, currency, price, fee, scheduled_on)
+      values (1, 'Mia and Noor', 'USD', 10000, 500, '2027-02-10')
+      """,
+    "insert into line values (1, 0, 'Coral Isle', 'Villa', '2027-06-01', '2027-06-05', 2)",
+    "insert into payment (itinerary_id, reference, amount) values (1, 'wire', 200)",
+  ]
+
+  test_db.run(main, before_fallen_due, inserts: inserts, () => {
+    shown: List<Text> = ["2027-02-10 300 overdue", "2027-05-25 9500"]
+    expect installments(admin(), "/itineraries/1") == shown
+    expect admin().post("/itineraries/1/changes", `{}`).status() == 200
+    expect installments(admin(), "/itineraries/1") == shown
   })
 }
 

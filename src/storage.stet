@@ -9,6 +9,7 @@ import ./access { Itineraries, Planner }
 import ./calendar
 import ./refusals
 import ./rules/bookings { Booking, Release }
+import ./rules/dues { Installment }
 import ./rules/history
 import ./rules/names { Name }
 import ./rules/payments { Payment }
@@ -32,6 +33,7 @@ data ItineraryRow is Row {
   fee: Amount,
   notice_days: NoticeDays,
   scheduled_on: Day,
+  fallen_due: json.AsText<List<Installment>>,
   canceled_on: Day?,
 }
 
@@ -93,6 +95,7 @@ pub fn load(edit tx: Tx, planner: Planner, id: ItineraryId) -> Itinerary {
     found.fee,
     found.notice_days,
     found.scheduled_on,
+    found.fallen_due.value,
     lines,
     bookings.map(saved => saved.booking()),
     payments,
@@ -132,7 +135,7 @@ pub fn change<T: Owned>(
   tx.must_change("""
     update {access.itineraries(planner)}
     set price = {after.price}, fee = {after.fee}, scheduled_on = {after.scheduled_on},
-      canceled_on = {after.canceled_on}
+      fallen_due = {json.AsText(after.fallen_due)}, canceled_on = {after.canceled_on}
     where id = {id}
     """)
 

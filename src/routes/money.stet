@@ -5,9 +5,10 @@ import server/http { Created }
 import server/verbs { Verbs }
 import ../access { Planner }
 import ../calendar
+import ../rules/dues { Installment }
 import ../rules/exposure { DayExposure }
 import ../rules/payments { Payment }
-import ../rules/schedule { Installment }
+import ../rules/schedule
 import ../rules/units { Amount, Day }
 import ../storage { ItineraryId }
 

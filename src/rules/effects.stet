@@ -1,7 +1,8 @@
 // What a change would lose, and what it would leave to reconfirm.
 import json { Json }
 import ./coverage { LineNights, Night }
-import ./schedule { Installment }
+import ./dues { Installment }
+import ./schedule
 import ./stays { Stay }
 import ./trip { Trip }
 import ./units { Amount, Day }

@@ -45,6 +45,7 @@ spec fn is_kept_or_released(was: Booking, now: Booking, today: Day) -> Bool {
 // Whether the installments were set on the same day, and for the same costs and dates.
 spec fn has_same_schedule(was: Trip, now: Trip) -> Bool {
   now.scheduled_on == was.scheduled_on
+    and now.fallen_due == was.fallen_due
     and now.price == was.price
     and now.fee == was.fee
     and now.lines == was.lines

@@ -3,12 +3,12 @@
 import ./bookings { Booking, Release }
 import ./changes { Change, Withdrawal }
 import ./coverage { BookingNights, LineNights, Night }
+import ./dues { Installment }
 import ./effects { Effects, PartlyLost, Released }
 import ./exposure { DayExposure }
 import ./names { Name }
 import ./payments { Payment }
 import ./samples { named }
-import ./schedule { Installment }
 import ./settlement { Settlement }
 import ./stays { Lines, Stay }
 import ./terms { Charge, Confirmation, Deposit, Terms }

@@ -1,8 +1,7 @@
 // Sets the couple's installments.
+import ./dues { Installment, are_in_order, due_by, total }
 import ./trip { Trip, exposure, total_never_falls }
 import ./units { Amount, Day }
-
-pub data Installment { due_on: Day, amount: Amount }
 
 // What the couple has to have paid by the end of `day`: the fee and all the exposure that's within
 // the days of notice, or the whole price once the trip itself is.
@@ -24,7 +23,17 @@ pub spec fn required(trip: Trip, day: Day) -> Int {
   trip.fee + exposure(trip, Day(ahead))
 }
 
-fn required_by(trip: Trip, day: Day) -> Amount {
+pub proof fn required_never_falls(trip: Trip, earlier: Day, later: Day) {
+  require earlier <= later
+  claim required(trip, earlier) <= required(trip, later)
+
+  ahead = Int(later) + trip.notice_days
+  if ahead < Int(trip.starts_on()) {
+    total_never_falls(trip, Day(Int(earlier) + trip.notice_days), Day(ahead))
+  }
+}
+
+pub fn required_by(trip: Trip, day: Day) -> Amount {
   claim result == required(trip, day)
 
   ahead = Int(day) + trip.notice_days
@@ -33,12 +42,13 @@ fn required_by(trip: Trip, day: Day) -> Amount {
 
 // What the couple will have paid by the end of `day`, if they keep to the installments.
 pub spec fn paid_by(trip: Trip, installments: [Installment], day: Day) -> Int {
-  trip.received() + installments.sum(each => if each.due_on <= day { each.amount } else { 0 })
+  trip.received() + due_by(installments, day)
 }
 
 // All that has fallen due by the end of `day`, whether or not it has been paid.
 pub spec fn owed_by(trip: Trip, day: Day) -> Int {
-  if day < trip.scheduled_on { 0 } else { required(trip, day) }
+  if day < trip.scheduled_on { return due_by(trip.fallen_due, day) }
+  max(total(trip.fallen_due), required(trip, day))
 }
 
 // Whether `now` has the schedule that's right for a confirmation or a change made to `was` today.
@@ -51,8 +61,7 @@ pub spec fn is_rescheduled(was: Trip, now: Trip, today: Day) -> Bool {
   }
 }
 
-// What's still to pay, earliest first. Whatever should have been paid before the schedule was set
-// is due on that day.
+// What's still to pay, earliest first.
 pub fn installments(trip: Trip) -> List<Installment> {
   // On every later day, the money due before that day covers the fee, the charges and the deposits.
   claim every day: Day {
@@ -66,32 +75,61 @@ pub fn installments(trip: Trip) -> List<Installment> {
     paid_by(trip, result, day) == max(trip.received(), owed_by(trip, day))
   }
 
-  claim every each in result { each.amount > 0 and each.due_on >= trip.scheduled_on }
+  claim every each in result { each.amount > 0 }
 
   // The couple is asked for the rest of the price, and no more.
   claim result.sum(each => each.amount) == max(trip.price - trip.received(), 0)
 
-  var planned = List<Installment>(), collected = trip.received(), day = trip.scheduled_on
-  loop {
-    invariant day >= trip.scheduled_on
-    invariant collected == trip.received() + planned.sum(each => each.amount)
-    invariant collected <= max(trip.received(), required(trip, day))
-    invariant every each in planned { each.amount > 0 and trip.scheduled_on <= each.due_on < day }
+  dues.after_paying(planned_before(trip, none), trip.received())
+}
+
+// A couple who are behind stay behind. By any day up to today, they're asked for as much as they
+// were before, unless that's more than is now required.
+pub proof fn nothing_is_put_off(was: Trip, now: Trip, today: Day, day: Day) {
+  require is_rescheduled(was, now, today) and now.payments == was.payments and day <= today
+  claim paid_by(now, installments(now), day)
+    >= min(paid_by(was, installments(was), day), required(now, today))
+}
+
+// The installments, paid or not, that are due before `end`, or all of them if there's no end.
+// Whatever more was required by the day that the schedule was set is due on that day.
+pub fn planned_before(trip: Trip, end: Day?) -> List<Installment> {
+  claim are_in_order(result)
+  claim every each in result { is_before(each.due_on, end) }
+  claim every day: Day {
+    if is_before(day, end) { due_by(result, day) == owed_by(trip, day) }
+  }
+
+  claim if end is none { total(result) == trip.price }
+
+  if not is_before(trip.scheduled_on, end) {
+    return trip.fallen_due.filter(each => is_before(each.due_on, end))
+  }
+
+  var planned = copy trip.fallen_due, day = trip.scheduled_on
+  var owed = planned.sum(each => each.amount)
+  while is_before(day, end) {
+    invariant day >= trip.scheduled_on and owed == total(planned)
+    invariant total(trip.fallen_due) <= owed <= owed_by(trip, day)
+    invariant are_in_order(planned)
+    invariant every each in planned { each.due_on < day and is_before(each.due_on, end) }
     invariant every earlier: Day {
-      if trip.scheduled_on <= earlier < day {
-        paid_by(trip, planned, earlier) == max(trip.received(), required(trip, earlier))
-      }
+      if earlier < day { due_by(planned, earlier) == owed_by(trip, earlier) }
     }
 
     due = required_by(trip, day)
-    if due > collected {
-      planned.push(Installment { due_on: day, amount: due - collected })
-      collected = due
+    if due > owed {
+      planned.push(Installment { due_on: day, amount: due - owed })
+      owed = due
     }
 
     day = next_deadline(trip, day) else return planned
   }
+
+  planned
 }
+
+fn is_before(day: Day, end: Day?) -> Bool { not (end is some(limit) and limit <= day) }
 
 // The first day after `day` on which more may be required, or none if the whole price already is.
 fn next_deadline(trip: Trip, day: Day) -> Day? {

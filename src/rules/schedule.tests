@@ -1,3 +1,4 @@
+import ./changes { Change }
 import ./payments { Payment }
 import ./samples { boat, named, trip_of, villa }
 import ./terms { Charge, Deposit, Terms }
@@ -44,4 +45,20 @@ test "payments go to the earliest installments" {
   var trip = trip_of([villa(100, 104)], [(villa(100, 104), charged(50, 300))])
   trip.receive(Payment { reference: named("wire"), amount: 600 })
   expect pairs(trip) == [(43, 200), (93, 9200)]
+}
+
+test "moving the trip later takes back what isn't needed yet, and moving it back doesn't undo that" {
+  var trip = trip_of([villa(100, 104)])
+  trip.apply(Change { lines: [villa(200, 204)] }, 0, 95)
+  expect pairs(trip) == [(0, 500), (193, 9500)]
+  trip.apply(Change { lines: [villa(100, 104)] }, 0, 95)
+  expect pairs(trip) == [(0, 500), (95, 9500)]
+}
+
+// Two copies of the server may disagree about the date around midnight.
+test "a change that's dated before the last one keeps what was missed" {
+  var trip = trip_of([villa(100, 104)], [(villa(100, 104), charged(50, 300))])
+  trip.apply(Change {}, 0, 44)
+  trip.apply(Change {}, 0, 43)
+  expect pairs(trip) == [(0, 500), (43, 300), (93, 9200)]
 }

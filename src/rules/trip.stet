@@ -1,7 +1,9 @@
 // All that the rules need to know of one itinerary, and the only ways to change it.
 import ./bookings { Booking, Release }
 import ./changes { Change, kept }
+import ./dues { Installment, are_in_order, due_by }
 import ./payments { Payment }
+import ./schedule { is_rescheduled, owed_by, required }
 import ./stays { Lines }
 import ./terms { Confirmation }
 import ./units { Amount, Day, max_amount }
@@ -19,6 +21,9 @@ pub type Trip {
   pub readonly notice_days: NoticeDays,
   // When the installments were last set, which is whenever the lines, price or bookings change.
   pub readonly scheduled_on: Day,
+  // The installments from before that day, paid or not. The later ones follow from the other
+  // fields.
+  pub readonly fallen_due: List<Installment> = [],
   pub readonly lines: Lines,
   pub readonly bookings: List<Booking> = [],
   pub readonly payments: List<Payment> = [],
@@ -26,6 +31,8 @@ pub type Trip {
 }
   // The price covers everything, so no schedule has to ask for more.
   claim @fee + @bookings.sum(booking => booking.cost()) <= @price
+  claim @fallen_due.sum(each => each.amount) <= @price
+  claim are_in_order(@fallen_due) and every each in @fallen_due { each.due_on < @scheduled_on }
   claim @bookings.size <= max_bookings and @payments.size <= max_payments
   claim 0 <= @payments.sum(payment => payment.amount) <= max_amount
 
@@ -69,6 +76,7 @@ pub fn Trip.restore(
   fee: Amount,
   notice_days: NoticeDays,
   scheduled_on: Day,
+  take fallen_due: List<Installment>,
   take lines: Lines,
   take bookings: List<Booking>,
   take payments: List<Payment>,
@@ -77,8 +85,10 @@ pub fn Trip.restore(
   require bookings.size <= max_bookings and payments.size <= max_payments
   require fee + bookings.sum(booking => booking.cost()) <= price
   require 0 <= payments.sum(payment => payment.amount) <= max_amount
+  require fallen_due.sum(each => each.amount) <= price
+  require are_in_order(fallen_due) and fallen_due.all(each => each.due_on < scheduled_on)
 
-  Trip { price, fee, notice_days, scheduled_on, lines, bookings, payments, canceled_on }
+  Trip { price, fee, notice_days, scheduled_on, fallen_due, lines, bookings, payments, canceled_on }
 }
 
 pub fn Trip.is_canceled(self) -> Bool { @canceled_on is not none }
@@ -161,6 +171,29 @@ pub fn Trip.next_rise(self, day: Day, limit: Day) -> Day {
   next
 }
 
+// Sets the schedule from today. It keeps what had `fallen_due`, as far as that's still needed.
+fn Trip.reschedule(edit self, fallen_due: [Installment], today: Day) {
+  proved require not @is_canceled()
+  proved require are_in_order(fallen_due) and every each in fallen_due { each.due_on < today }
+  claim self == Trip { ..old self, fallen_due: @fallen_due, scheduled_on: today }
+  claim every day: Day {
+    owed_by(self, day)
+      == if day < today {
+        min(due_by(fallen_due, day), required(self, today))
+      } else {
+        required(self, day)
+      }
+  }
+
+  @fallen_due = dues.cut_to(fallen_due, schedule.required_by(self, today))
+  @scheduled_on = today
+  prove every day: Day {
+    if day >= today { required(self, today) <= required(self, day) }
+  } by {
+    if day >= today { schedule.required_never_falls(self, today, day) }
+  }
+}
+
 // Records a confirmation whether or not any line wants its dates, since its charges apply either
 // way. Returns the booking's number.
 pub fn Trip.confirm(edit self, take confirmation: Confirmation, today: Day) -> Int {
@@ -179,8 +212,11 @@ pub fn Trip.confirm(edit self, take confirmation: Confirmation, today: Day) -> I
       ..old self,
       bookings: old @bookings + [Booking { number: result, confirmation }],
       scheduled_on: today,
+      fallen_due: @fallen_due,
     }
   }
+
+  claim if succeeds { is_rescheduled(old self, self, today) }
 
   if @is_canceled() { fail Refusal.canceled }
   if @bookings.any(booking => booking.is_repeated_by(confirmation)) {
@@ -190,9 +226,9 @@ pub fn Trip.confirm(edit self, take confirmation: Confirmation, today: Day) -> I
   if @bookings.size >= max_bookings { fail Refusal.too_many_confirmations }
   if confirmation.terms.cost > @uncommitted() { fail Refusal.over_price }
 
-  number = @bookings.size + 1
+  (number, fallen_due) = (@bookings.size + 1, schedule.planned_before(self, today))
   @bookings.push(Booking { number, confirmation })
-  @scheduled_on = today
+  @reschedule(fallen_due, today)
   number
 }
 
@@ -250,9 +286,11 @@ pub fn Trip.changed(self, change: Change, today: Day) -> Trip {
       lines: change.lines else @lines,
       bookings: result.bookings,
       scheduled_on: today,
+      fallen_due: result.fallen_due,
     }
   }
 
+  claim if succeeds { is_rescheduled(self, result, today) }
   claim if succeeds { result.bookings.size == @bookings.size }
   claim if succeeds {
     every at in 0..@bookings.size {
@@ -279,7 +317,9 @@ pub fn Trip.changed(self, change: Change, today: Day) -> Trip {
   (price, fee) = (change.price else @price, change.fee else @fee)
   if fee + bookings.sum(booking => booking.cost()) > price { fail Refusal.over_price }
 
-  Trip { ..self, price, fee, lines: change.lines else @lines, bookings, scheduled_on: today }
+  var after = Trip { ..self, price, fee, lines: change.lines else @lines, bookings, fallen_due: [] }
+  after.reschedule(schedule.planned_before(self, today), today)
+  after
 }
 
 // A charge may have risen since the change was previewed, so the planner says what they expect to
