@@ -653,6 +653,50 @@ test "a price cut comes off the last installment, even once that's overdue" {
   })
 }
 
+test "a cancellation divides the money as it now stands" {
+  with_honeymoon((ann, trip) => {
+    expect pay(ann, trip, "wire 1", 200_000).status() == 201
+    skip_to("2030-03-05")
+    expect cancel(ann, trip, 150_000).status() == 200
+    expect division(ann, trip) == [250_000, 150_000, 50_000, 50_000, 0, 0]
+
+    skip_to("2030-03-06")
+    expect pay(ann, trip, "bounce", -200_000).status() == 201
+    expect division(ann, trip) == [50_000, 50_000, 0, 0, 100_000, 50_000]
+
+    skip_to("2030-06-10")
+    expect pay(ann, trip, "wire 2", 170_000).status() == 201
+    expect division(ann, trip) == [220_000, 150_000, 50_000, 20_000, 0, 0]
+    expect pay(ann, trip, "refund", -20_000).status() == 201
+    expect division(ann, trip) == [200_000, 150_000, 50_000, 0, 0, 0]
+  })
+}
+
+// The money received and its parts, for the honeymoon that was canceled on March 5. It checks that
+// the rest is as it was then.
+fn division(planner: TestClient, trip: Str) -> List<Int> {
+  shown = planner.get("{trip}/cancellation")
+  expect shown.text_at("on") == "2030-03-05" and shown.json_at("is_final") == "true"
+  expect shown.int_at("charges") == 150_000
+  expect shown.json_at("bookings") == `[{"booking":1,"charge":150000}]`
+  expect installments(planner, trip) == []
+
+  ["received", "supplier_charges", "fee", "refund", "unpaid_charges", "unpaid_fee"].map(
+    part => shown.int_at(part)
+  )
+}
+
+test "a canceled itinerary takes only payments, by the usual rules" {
+  with_honeymoon((ann, trip) => {
+    expect cancel(ann, trip, 0).status() == 200
+    expect refusal(pay(ann, trip, "FEE", 1)) == "409 repeated_payment"
+    expect refusal(pay(ann, trip, "return", -50_001)) == "409 balance_out_of_range"
+    expect refusal(confirm(ann, trip, "DT-1", boat, boat_terms)) == "409 canceled"
+    expect refusal(ann.post("{trip}/changes", `{}`)) == "409 canceled"
+    expect refusal(cancel(ann, trip, 0)) == "409 canceled"
+  })
+}
+
 // ## The database
 
 fn commits(statement: sql.Statement) -> Bool {
