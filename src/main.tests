@@ -955,7 +955,7 @@ test "the server agrees with the model on an eventful history" {
       :pay(Transfer { ..transfer, reference: Reference { number: 4 } }),  // more than the price
       :wait(1),
     ],
-    afterward: [:wait(5), :confirm(offer), :change(Proposal { fee: 0 })],
+    afterward: [:wait(5), :confirm(offer), :change(Proposal { fee: 0 }), :pay(Transfer { reference: Reference { number: 5 }, size: 14 })],
   })
 }
 

@@ -3,7 +3,7 @@
 import ./bookings { Booking }
 import ./payments { Payment }
 import ./schedule { is_rescheduled }
-import ./trip { Refusal, Trip }
+import ./trip { Refusal, Trip, is_same_but_for_payments }
 import ./units { Day }
 
 spec fn are_distinct(payments: [Payment]) -> Bool {
@@ -64,7 +64,9 @@ pub fn advance<T: Owned>(
     and trip.payments[..(old trip).payments.size] == (old trip).payments
   claim trip.bookings.size >= (old trip).bookings.size
   claim every at, was in (old trip).bookings { is_kept_or_released(was, trip.bookings[at], today) }
-  claim if (old trip).is_canceled() { trip == old trip }
+
+  // A cancellation fixes all but the payments, so its date, fee and charges never change.
+  claim if (old trip).is_canceled() { is_same_but_for_payments(old trip, trip) }
 
   // Nothing is dated but today, not even a booking that's recorded and released in one request.
   claim every added in trip.bookings[(old trip).bookings.size..] {

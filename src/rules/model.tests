@@ -145,7 +145,7 @@ pub type Step = confirm(Offer) | pay(Transfer) | change(Proposal) | wait(Pause)
 
 // The couple cancels after `steps`, unless the trip is over by then.
 pub data History { extra_notice: Few, plan: Plan, steps: List<Step>, afterward: List<Step> }
-  where steps.size <= 24 and afterward.size <= 3
+  where steps.size <= 24 and afterward.size <= 4
 
 // ## The model
 
@@ -204,7 +204,6 @@ pub fn Model.confirmed(self, offer: Offer) -> Model {
 }
 
 pub fn Model.paid(self, transfer: Transfer) -> Model {
-  if @canceled_on is not none { fail Refusal.canceled }
   if @transfers.any(earlier => earlier.reference.number == transfer.reference.number) {
     fail Refusal.repeated_payment
   }

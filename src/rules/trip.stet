@@ -36,10 +36,14 @@ pub type Trip {
   claim @bookings.size <= max_bookings and @payments.size <= max_payments
   claim 0 <= @payments.sum(payment => payment.amount) <= max_amount
 
-  // Canceling is final.
+  // Canceling is final, though money may still move.
   claim every method {
-    if (old @canceled_on) is not none { self == old self }
+    if (old @canceled_on) is not none { is_same_but_for_payments(old self, self) }
   }
+
+pub spec fn is_same_but_for_payments(was: Trip, now: Trip) -> Bool {
+  now == Trip { ..was, payments: now.payments }
+}
 
 pub type Refusal =
   | over_price
@@ -235,8 +239,7 @@ pub fn Trip.confirm(edit self, take confirmation: Confirmation, today: Day) -> I
 // Money that has arrived is recorded even if it's more than the price.
 pub fn Trip.receive(edit self, take payment: Payment) {
   claim fails
-    == ((old self).is_canceled()
-      or (old @payments).any(earlier => earlier.reference.matches(payment.reference))
+    == ((old @payments).any(earlier => earlier.reference.matches(payment.reference))
       or (old @payments).size >= max_payments
       or not (0 <= (old self).received() + payment.amount <= max_amount))
 
