@@ -2,8 +2,7 @@
 
 ## Open questions
 
-- **What if money moves after a cancellation?** A payment that bounces or arrives afterward can't be
-  recorded, so the refund that's shown is then wrong. Recording it would reopen a final settlement.
+None.
 
 ## What must always hold
 
@@ -12,7 +11,7 @@
    they agreed to.
 3. A confirmation fills only the dates and party size that it names.
 4. Canceling divides the money received exactly into supplier charges, the planner's fee and the
-   refund.
+   refund. That stays so as money moves afterward, and what the suppliers keep never changes.
 5. A change loses just the money that its preview showed, and the preview names every night that
    needs reconfirming.
 6. No payment or confirmation is counted twice.
@@ -56,8 +55,12 @@
   releases. Those that were unconfirmed already are in the coverage.
 - A booking is released whole and for good, at that day's charge. If its supplier agrees to less,
   give that as the release's `charge`. To amend a booking, release it and record the new one.
-- An itinerary can be canceled until its last line ends. Afterward it takes no payments,
-  confirmations or changes, and has no installments or unconfirmed nights.
+- An itinerary can be canceled until its last line ends. Afterward it takes no confirmations,
+  changes or second cancellation, and has no installments or unconfirmed nights. The cancellation's
+  date, `is_final`, fee and each booking's charge never change.
+- A canceled itinerary takes payments, in or out, on any day, by the same rules and limits as a live
+  one. Its cancellation divides the money received as it now stands. A refund that has been sent is
+  recorded as a negative payment, so `refund` is what's still to go back.
 - On canceling, the money received goes to the suppliers first and then to the fee. What's missing
   is reported beside it.
 - Staff are trusted with every account but the admin's. They see only their own itineraries, but can

@@ -56,12 +56,12 @@ has the nights from `starts_on` up to the one before `ends_on`, so a day's boat 
 | `GET /itineraries/:id` | Its lines, bookings and payments, what's been `lost`, and how much of the price is `uncommitted` |
 | `POST …/confirmations` | Records a confirmation as a numbered booking. Each charge is the total that the supplier keeps from that day on |
 | `GET …/coverage` | The `unconfirmed` nights and guests of each line, and the `surplus` ones of each booking |
-| `POST …/payments` | Records money from the couple. A negative amount is money that went back |
+| `POST …/payments` | Records money from the couple. A negative amount is money that went back, such as a refund. A canceled itinerary takes these too |
 | `GET …/exposure` | Each day's `charges`, `exposure` and what's `uncovered`, up to the trip's end. Pass a page's `next` as `from` |
 | `GET …/schedule` | The installments that are still to pay, and whether each `is_overdue` |
 | `POST …/changes/preview` | For any of new `lines`, `price`, `fee` and `release: [{"booking": 1}]`: the `loss`, the bookings `released` or `partly_lost`, the nights `to_reconfirm` and the new installments |
 | `POST …/changes` | Makes that change. Add `accepted_loss`, which has to be the preview's `loss`, unless that's 0 |
-| `GET …/cancellation` | How the money would be divided today or `?on=` a later day, or how it was |
+| `GET …/cancellation` | How the money would be divided today or `?on=` a later day. Once it's canceled, how the money received divides as it now stands |
 | `POST …/cancellation` | Cancels. Send `accepted_charges`, which has to be the quote's `charges` |
 
 A bad value in a body gets 400 with its `field`. A request that a rule refuses gets 409 with a `code`
@@ -87,6 +87,7 @@ These are proved of the functions in src/rules/, for every call that returns:
 - No day has more exposure than the last day of the exposure list.
 - Canceling releases every live booking at that day's charge, and divides the money received exactly
   into supplier charges, the fee and the refund, in that order. What isn't covered is reported.
+  The division is as exact after any later payment.
 - A change sets the lines, price and fee that it names, and keeps those that it doesn't. It releases
   just the bookings that it names, and those whose last wanted night it takes away. Each goes at the
   charge that its supplier agreed to, or else at that day's, and the change loses exactly the amount
@@ -105,7 +106,8 @@ An itinerary is saved only by `storage.add` and `storage.change`. The claims in 
 src/rules/history.stet prove that any route keeps these true, from what it loads to what it gives
 those to save:
 
-- No payment or confirmation is removed or rewritten, a release is final, and so is a cancellation.
+- No payment or confirmation is removed or rewritten, and a release is final. Once an itinerary is
+  canceled, only its payments change, so its date, its fee and each booking's charge never do.
 - No two payments have one reference. No two live bookings have one for the same night of a service.
 - A booking is released only on today's date, and for no more than its terms charge that day. An
   itinerary is canceled only on today's date.

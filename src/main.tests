@@ -527,7 +527,7 @@ test "canceling divides the money as quoted, and is final" {
     expect installments(ann, trip) == []
     expect ann.get("{trip}/coverage").body == `{"unconfirmed":[],"surplus":[]}`
     expect refusal(cancel(ann, trip, 1500)) == "409 canceled"
-    expect refusal(pay(ann, trip, "wire 2", 1)) == "409 canceled"
+    expect pay(ann, trip, "wire 2", 1).int_at("received") == 2301
     expect refusal(confirm(ann, trip, "DT-2", boat, boat_terms)) == "409 canceled"
     expect refusal(ann.post("{trip}/changes", `{"fee":0}`)) == "409 canceled"
   })
@@ -545,7 +545,7 @@ test "a charge rises at midnight UTC" {
   })
 }
 
-test "a payment that races a cancellation is either divided or refused" {
+test "a payment that races a cancellation is divided, whichever comes first" {
   with_server(() => {
     ann = add_planner("ann")
     (trip, canceler) = (sell_and_confirm(ann), each(0, 1))
@@ -555,10 +555,10 @@ test "a payment that races a cancellation is either divided or refused" {
       pay(ann, trip, "wire", 900)
     })
 
-    (canceled, paid) = (replies[canceler], replies[1 - canceler])
-    received = if paid.status() == 201 { 900 } else { 0 }
-    if received == 0 { expect refusal(paid) == "409 canceled" }
-    expect canceled.int_at("received") == received and ann.get(trip).int_at("received") == received
+    expect replies[canceler].status() == 200 and replies[1 - canceler].status() == 201
+    shown = ann.get("{trip}/cancellation")
+    expect shown.json_at("is_final") == "true" and ann.get(trip).int_at("received") == 900
+    expect shown.int_at("received") == 900 and shown.int_at("refund") == 400
   })
 }
 
@@ -955,7 +955,12 @@ test "the server agrees with the model on an eventful history" {
       :pay(Transfer { ..transfer, reference: Reference { number: 4 } }),  // more than the price
       :wait(1),
     ],
-    afterward: [:wait(5), :confirm(offer), :change(Proposal { fee: 0 }), :pay(Transfer { reference: Reference { number: 5 }, size: 14 })],
+    afterward: [
+      :wait(5),
+      :confirm(offer),
+      :change(Proposal { fee: 0 }),
+      :pay(Transfer { reference: Reference { number: 5 }, size: 14 }),
+    ],
   })
 }
 

@@ -82,6 +82,12 @@ def check(services, payments):
     assert len(call("POST", f"{trip}/changes/preview", everything)["released"]) == 200
     assert call("GET", f"{trip}/cancellation?on={day(0)}")["charges"] == 200_000_000
     assert call("POST", f"{trip}/cancellation", {"accepted_charges": 0})["fee"] == 500
+    refund = {"reference": "refund", "amount": -100}
+    if payments == 500:
+        assert call("POST", f"{trip}/payments", refund, 409)["code"] == "too_many_payments"
+    else:
+        call("POST", f"{trip}/payments", refund, 201)
+        assert call("GET", f"{trip}/cancellation")["unpaid_fee"] == 600
 
 
 server = subprocess.Popen([os.environ["PROGRAM"]], env={**os.environ, "ADMIN_TOKEN": TOKEN},

@@ -43,7 +43,7 @@ fn statement(canceled: Trip, is_final: Bool) -> Statement {
 
 data When is http.Query { on: Day? = none }
 
-// What canceling would come to, or what it came to.
+// What canceling would come to, or how a canceled trip's money divides now.
 fn quote(planner: Planner, edit tx: Tx, id: ItineraryId, when: When) -> Statement {
   day = calendar.today_or_later("on", when.on)
   trip = storage.load(edit tx, planner, id).trip

@@ -15,8 +15,8 @@ pub data Settlement {
 
 pub Settlement is Json
 
-// Suppliers are paid first, and then the planner. For a trip that's already canceled, this is the
-// same on every day.
+// Suppliers are paid first, and then the planner. For a trip that's already canceled, the day makes
+// no difference, but a later payment does.
 pub fn on(trip: Trip, day: Day) -> Settlement {
   claim result.received == trip.payments.sum(payment => payment.amount)
   claim result.supplier_charges + result.fee + result.refund == result.received

@@ -236,7 +236,7 @@ pub fn Trip.confirm(edit self, take confirmation: Confirmation, today: Day) -> I
   number
 }
 
-// Money that has arrived is recorded even if it's more than the price.
+// Money that has arrived is recorded even if it's more than the price, or the trip is canceled.
 pub fn Trip.receive(edit self, take payment: Payment) {
   claim fails
     == ((old @payments).any(earlier => earlier.reference.matches(payment.reference))
@@ -248,7 +248,6 @@ pub fn Trip.receive(edit self, take payment: Payment) {
     self == Trip { ..old self, payments: old @payments + [payment] }
   }
 
-  if @is_canceled() { fail Refusal.canceled }
   if @payments.any(earlier => earlier.is_repeated_by(payment)) { fail Refusal.repeated_payment }
   if @payments.size >= max_payments { fail Refusal.too_many_payments }
   if Amount.of(@received() + payment.amount) is none { fail Refusal.balance_out_of_range }
