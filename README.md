@@ -60,7 +60,7 @@ has the nights from `starts_on` up to the one before `ends_on`, so a day's boat 
 | `GET …/exposure` | Each day's `charges`, `exposure` and what's `uncovered`, up to the trip's end. Pass a page's `next` as `from` |
 | `GET …/schedule` | The installments that are still to pay, and whether each `is_overdue` |
 | `POST …/changes/preview` | For any of new `lines`, `price`, `fee` and `release: [{"booking": 1}]`: the `loss`, the bookings `released` or `partly_lost`, the nights `to_reconfirm` and the new installments |
-| `POST …/changes` | Makes that change. Add `accepted_loss`, which has to be the preview's `loss`, unless that's 0 |
+| `POST …/changes` | Makes that change. Add `accepted_loss`, which has to be the preview's `loss`, unless that's 0. The reply has the `loss`, and the bookings that were `released` |
 | `GET …/cancellation` | How the money would be divided today or `?on=` a later day. Once it's canceled, how the money received divides as it now stands |
 | `POST …/cancellation` | Cancels. Send `accepted_charges`, which has to be the quote's `charges` |
 
@@ -92,9 +92,11 @@ These are proved of the functions in src/rules/, for every call that returns:
   just the bookings that it names, and those whose last wanted night it takes away. Each goes at the
   charge that its supplier agreed to, or else at that day's, and the change loses exactly the amount
   that the planner accepted.
-- A preview lists each booking that the change releases, and their charges add up to its loss. It
-  lists to reconfirm, once each, exactly the nights that are short after the change and that have
-  gained a guest or lost a confirmed place. Its installments are those of the changed itinerary.
+- The list of released bookings, which a preview and a change's reply both show, has exactly those
+  that the change releases, and their charges add up to its loss.
+- A preview lists to reconfirm, once each, exactly the nights that are short after the change and
+  that have gained a guest or lost a confirmed place. Its installments are those of the changed
+  itinerary.
 - A preview shows a kept booking's night as partly lost exactly when the change takes guests off that
   night, and leaves more confirmed than are wanted.
 - The rules refuse a sale, a confirmation, a payment, a change or a cancellation only for the reasons

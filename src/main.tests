@@ -442,6 +442,23 @@ test "confirmations and changes at once leave a missed installment as it was" {
   })
 }
 
+test "a booking that races a change is listed in its reply, or else is still live" {
+  with_server(() => {
+    ann = add_planner("ann")
+    (trip, changer) = (sell(ann), each(0, 1))
+    replies = tasks.map_index(2, i => if i == changer {
+      ann.post("{trip}/changes", `{"lines":[` + villa + "]}")
+    } else {
+      confirm(ann, trip, "DT-1", boat, boat_terms)
+    })
+
+    expect replies[1 - changer].status() == 201
+    is_released = ann.get(trip).json_at("bookings.0").contains(`"release"`)
+    expect replies[changer].json_at("released")
+      == if is_released { `[{"booking":1,"stay":` + boat + `,"charge":0}]` } else { "[]" }
+  })
+}
+
 test "a preview saves nothing, and goes stale when a charge rises" {
   with_server(() => {
     ann = add_planner("ann")
@@ -590,7 +607,7 @@ test "a missed installment is still overdue after an empty change" {
     skip_to("2030-03-05")
     expect ann.post("{trip}/changes/preview", `{}`).json_at("installments")
       == `[{"due_on":"2030-02-22","amount":150000},{"due_on":"2030-04-24","amount":300000},{"due_on":"2030-05-25","amount":500000}]`
-    expect ann.post("{trip}/changes", `{}`).body == `{"loss":0}`
+    expect ann.post("{trip}/changes", `{}`).body == `{"loss":0,"released":[]}`
     expect installments(ann, trip)
       == ["2030-02-22 150000 overdue", "2030-04-24 300000", "2030-05-25 500000"]
   })
@@ -650,6 +667,19 @@ test "a price cut comes off the last installment, even once that's overdue" {
     expect ann.post("{trip}/changes", `{"price":900000}`).status() == 200
     expect installments(ann, trip)
       == ["2030-02-22 150000 overdue", "2030-04-24 300000 overdue", "2030-05-25 400000 overdue"]
+  })
+}
+
+test "a change lists the booking that it releases, with no preview, and again on a retry" {
+  with_honeymoon((ann, trip) => {
+    change = `{"lines":[` + june_villa.replace("2030-06", "2030-07") + "]}"
+    retrying = ann.with_header("idempotency-key", "k")
+    for _ in 0..2 {
+      expect retrying.post("{trip}/changes", change).body
+        == `{"loss":0,"released":[{"booking":1,"stay":` + june_villa + `,"charge":0}]}`
+    }
+
+    expect ann.post("{trip}/changes", change).body == `{"loss":0,"released":[]}`
   })
 }
 
@@ -847,7 +877,12 @@ fn propose(planner: TestClient, path: Str, edit model: Model, proposal: Proposal
     expect refusal(accept(planner, path, change, effects.loss + 1)) == "409 loss_not_accepted"
   }
 
-  expect is_outcome(accept(planner, path, change, effects.loss), 200, expected)
+  made = accept(planner, path, change, effects.loss)
+  expect is_outcome(made, 200, expected)
+  if expected is none {
+    expect made.body
+      == json.object().put("loss", effects.loss).put("released", effects.released).finish()
+  }
 }
 
 data Acceptance is Json { change: Flat<Change>, accepted_loss: Int }

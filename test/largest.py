@@ -75,7 +75,7 @@ def check(services, payments):
     change = {"lines": [stay(service, 179, 1000) for service in range(100)]}
     preview = call("POST", f"{trip}/changes/preview", change)
     assert len(preview["partly_lost"]) == 200 and len(preview["to_reconfirm"]) == 100
-    call("POST", f"{trip}/changes", change)
+    assert call("POST", f"{trip}/changes", change)["released"] == []
     assert len(call("GET", f"{trip}/coverage")["surplus"]) == 200
 
     everything = {"release": [{"booking": number + 1} for number in range(200)]}

@@ -3,12 +3,13 @@ import format { Flat }
 import json { Json }
 import server/db { Tx }
 import server/http
+import server/row_ids
 import server/verbs { Verbs }
 import ../access { Planner }
 import ../calendar
 import ../refusals { explain }
 import ../rules/changes { Change }
-import ../rules/effects { Effects }
+import ../rules/effects { Effects, Released }
 import ../rules/units { Amount }
 import ../storage { ItineraryId }
 
@@ -24,14 +25,15 @@ fn preview(planner: Planner, edit tx: Tx, id: ItineraryId, change: Change) -> Ef
 }
 
 data Accepted is Json { change: Flat<Change>, accepted_loss: Amount = 0 }
-data Applied is Json { loss: Amount }
+data Applied is Json { loss: Amount, released: List<Released> }
+
+// A booking is never deleted or given to another planner, so a retry can always be shown these.
+Applied is row_ids.Searchable { skip released }
 
 fn apply(planner: Planner, edit tx: Tx, id: ItineraryId, accepted: Accepted) -> Applied {
-  storage.change(
-    edit tx,
-    planner,
-    id,
-    (trip, today) => trip.apply(accepted.change.value, accepted.accepted_loss, today),
-  )
-  Applied { loss: accepted.accepted_loss }
+  storage.change(edit tx, planner, id, (trip, today) => {
+    before = copy trip
+    trip.apply(accepted.change.value, accepted.accepted_loss, today)
+    Applied { loss: accepted.accepted_loss, released: effects.released(before, trip) }
+  })
 }

@@ -8,6 +8,7 @@ import ./trip { Trip }
 import ./units { Amount, Day }
 
 pub data Released { booking: Int, stay: Stay, charge: Amount }
+pub Released is Json
 
 // A booking that's kept, at its whole cost, though these nights or guests are no longer wanted. The
 // planner can ask its supplier to amend it, or else release it.
@@ -33,14 +34,34 @@ pub fn between(before: Trip, after: Trip, today: Day) -> Effects {
 
   claim result.loss == after.lost() - before.lost()
   claim result.loss == result.released.sum(each => each.charge)
+  claim result.released == released(before, after)
   claim result.partly_lost == partly_lost(before, after, today)
   claim result.to_reconfirm == coverage.to_reconfirm(before, after)
   claim result.installments == schedule.installments(after)
   claim result.uncommitted
     == after.price - after.fee - after.bookings.sum(booking => booking.cost())
 
+  Effects {
+    loss: after.lost() - before.lost(),
+    released: released(before, after),
+    partly_lost: partly_lost(before, after, today),
+    to_reconfirm: coverage.to_reconfirm(before, after),
+    uncommitted: after.uncommitted(),
+    installments: schedule.installments(after),
+  }
+}
+
+// The bookings that a change released, in making `after` of `before`.
+pub fn released(before: Trip, after: Trip) -> List<Released> {
+  require before.bookings.size == after.bookings.size
+  proved require every at, booking in before.bookings {
+    booking.release is none or after.bookings[at] == booking
+  }
+
+  claim result.sum(each => each.charge) == after.lost() - before.lost()
+
   // Each booking that goes is listed once, with what its supplier keeps.
-  claim result.released
+  claim result
     == range_list(0, after.bookings.size)
       .filter(at => before.bookings[at].release is none and after.bookings[at].release is not none)
       .map(at => Released {
@@ -49,26 +70,19 @@ pub fn between(before: Trip, after: Trip, today: Day) -> Effects {
         charge: after.bookings[at].loss(),
       })
 
-  var released = List<Released>()
+  var listed = List<Released>()
   for at, booking in after.bookings {
-    invariant released.sum(each => each.charge)
+    invariant listed.sum(each => each.charge)
       == after.bookings[..at].sum(each => each.loss())
         - before.bookings[..at].sum(each => each.loss())
 
     if before.bookings[at].is_live() and not booking.is_live() {
-      (stay, charge) = (booking.confirmation.stay, booking.charge_on(today))
-      released.push(Released { booking: booking.number, stay, charge })
+      (stay, charge) = (booking.confirmation.stay, booking.loss())
+      listed.push(Released { booking: booking.number, stay, charge })
     }
   }
 
-  Effects {
-    loss: after.lost() - before.lost(),
-    released,
-    partly_lost: partly_lost(before, after, today),
-    to_reconfirm: coverage.to_reconfirm(before, after),
-    uncommitted: after.uncommitted(),
-    installments: schedule.installments(after),
-  }
+  listed
 }
 
 fn partly_lost(before: Trip, after: Trip, today: Day) -> List<PartlyLost> {
