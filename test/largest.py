@@ -43,9 +43,9 @@ def stay(service, first, guests):
             "starts_on": day(first), "ends_on": day(first + 180)}
 
 
-def confirmation(number, service):
+def confirmation(number, service, earliest=-9000):
     # No two of the itinerary's deposits and charges share a day.
-    first = -9000 + number * 24
+    first = earliest + number * 24
     return {"reference": name(number), "stay": stay(service, 0, 1), "terms": {
         "cost": 1_000_000,
         "deposits": [{"due_on": day(first + 2 * n), "amount": 20} for n in range(12)],
@@ -90,6 +90,32 @@ def check(services, payments):
         assert call("GET", f"{trip}/cancellation")["unpaid_fee"] == 600
 
 
+def check_late():
+    """Every deposit and charge has fallen due, so each is saved as an installment."""
+    sale = {"couple": name(""), "currency": "USD", "price": 10**12, "fee": 1000, "lines": [stay(0, 0, 200)]}
+    number = call("POST", "/itineraries", sale, 201)["id"]
+    trip = f"/itineraries/{number}"
+    for booking in range(199):
+        call("POST", f"{trip}/confirmations", confirmation(booking, 0, -15_000), 201)
+
+    # The program's clock can't be moved, so the schedule is backdated.
+    backdate = f"update itinerary set scheduled_on = '{day(-16_000)}', fallen_due = '[]' where id = {number}"
+    subprocess.run(["psql", "-qc", backdate, os.environ["DATABASE_URL"]], check=True)
+    missed = [each for each in call("GET", f"{trip}/schedule")["installments"] if each["is_overdue"]]
+    assert len(missed) == 199 * 24 + 1
+
+    call("POST", f"{trip}/confirmations", confirmation(199, 0, -15_000), 201)
+    call("POST", f"{trip}/changes", {})
+    call("POST", f"{trip}/payments", {"reference": "fee", "amount": 1000}, 201)
+    assert [each for each in call("GET", f"{trip}/schedule")["installments"] if each["is_overdue"]] == missed[1:]
+
+    waived = {"release": [{"booking": booking + 1, "charge": 0} for booking in range(200)]}
+    preview = call("POST", f"{trip}/changes/preview", waived)
+    assert len(preview["released"]) == 200
+    assert call("POST", f"{trip}/changes", waived)["released"] == preview["released"]
+    assert len(call("GET", f"{trip}/schedule")["installments"]) == 1
+
+
 server = subprocess.Popen([os.environ["PROGRAM"]], env={**os.environ, "ADMIN_TOKEN": TOKEN},
                           stderr=open("server.log", "w"))
 try:
@@ -101,6 +127,7 @@ try:
             time.sleep(0.1)
     check(services=100, payments=1)
     check(services=1, payments=500)
+    check_late()
 finally:
     server.terminate()
     server.wait()
