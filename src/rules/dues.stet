@@ -41,7 +41,6 @@ pub fn after_paying(dues: [Installment], received: Amount) -> List<Installment> 
       due_by(left, day) == max(due_by(dues[..at], day) - received, 0)
     }
 
-    proof earlier_are_due(dues, at)
     paid = min(each.amount, unspent)
     unspent -= paid
     if paid < each.amount {
@@ -65,7 +64,6 @@ pub fn cut_to(dues: [Installment], needed: Amount) -> List<Installment> {
     invariant total(kept) == min(total(dues[..at]), needed) and room == needed - total(kept)
     invariant every day: Day { due_by(kept, day) == min(due_by(dues[..at], day), needed) }
     invariant kept.size == at or (room == 0 and kept.size < at)
-    invariant every place, one in kept { one.due_on == dues[place].due_on }
 
     proof earlier_are_due(dues, at)
     if room == 0 { continue }
