@@ -75,7 +75,7 @@ These are proved of the functions in src/rules/, for every call that returns:
 
 - A sale, a confirmation and a change each set the schedule that day. On every later day, the money
   received and the installments due before that day cover the fee, and each booking's cancellation
-  charge and deposits. What's already in force is due by that day itself.
+  charge and deposits. What's already in force is due by the day that the schedule is set.
 - A confirmation or a change leaves what fell due before today with its dates and amounts, paid or
   not, and adds nothing to those days. If less is needed by today, the difference comes off the
   latest. So no money that has fallen due, and is still needed by today, gets a later date.
@@ -144,4 +144,5 @@ else.
 - **That a preview accepts only names and dates that can be saved,** on generated ones.
 - **Replacing tokens, matching names, today's date, retries and simultaneous requests,** by
   examples.
-- **That no request gets a 500,** by a search, and the largest itinerary, by test/largest.py.
+- **That no request gets a 500,** by a search, and the largest itinerary, by test/largest.py, which needs
+  `psql`.
