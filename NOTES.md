@@ -18,6 +18,10 @@ None.
 7. A planner never sees or changes another planner's itineraries.
 8. No confirmation or change gives a later date to money that has fallen due and is still needed by
    today.
+9. A cut with no agreed `charge` leaves what canceling today would cost exactly as it was, and no cut
+   raises what a booking comes to in all, counting what's lost.
+10. No amendment erases the past. Every earlier stay and its terms stay on record, and money that's
+    lost is counted once and never shrinks.
 
 ## Other rules
 
@@ -35,7 +39,8 @@ None.
   deadline a day early if those hours matter.
 - Terms come with the confirmation, so an unconfirmed night has no exposure. A confirmation for
   dates that no line wants has its full exposure until it's released.
-- A booking's exposure is the larger of its deposits that are due and its cancellation charge.
+- A booking's exposure is the larger of its deposits that are due and its cancellation charge, plus
+  what its amendments have lost.
 - A deposit is refundable unless a charge keeps it, so enter one that isn't as a charge too.
 - From a booking's first night, canceling it costs all of its cost.
 - The fee is due on the day of the sale, and the whole price `notice_days` before the first line.
@@ -46,15 +51,37 @@ None.
 - If less is then needed by the end of today than had fallen due, the difference comes off the latest
   of those installments first. That's for good, so what's added later is new money.
 - Money above the price is recorded, and shown as `overpaid`. No more can go back than has come in.
-- A change releases a booking when it takes away the last night that the booking filled. A booking
-  that still fills a night is kept at its whole cost, and is shown as partly lost. If several
-  bookings have a place that's dropped, each is shown, since any of them could be amended.
+- A change releases a booking when it takes away the last night that the booking filled, unless it
+  amends that booking. One that's kept with places that the change drops is shown as partly lost, and
+  isn't cut unless the planner asks. If several bookings have such a place, each is shown, since any
+  of them could be amended.
 - A change has to match only its preview's `loss`, so it can release a free booking that was recorded
   since. Its reply lists exactly the bookings that it released, in the preview's form.
 - A preview's `to_reconfirm` counts only the guests that the change adds and the places that it
-  releases. Those that were unconfirmed already are in the coverage.
+  releases or amends away, less any that its amendments bring to that night. Those that were
+  unconfirmed already are in the coverage.
 - A booking is released whole and for good, at that day's charge. If its supplier agrees to less,
-  give that as the release's `charge`. To amend a booking, release it and record the new one.
+  give that as the release's `charge`.
+- An amendment gives a live booking other dates or guests. It keeps its number, reference, supplier
+  and service. With `terms`, any stay is allowed, those terms replace the old ones whole, and the
+  supplier keeps the `charge` besides, which is 0 unless it's given.
+- Without `terms` it's a cut, which gives up at least one place (one guest for one night), and adds
+  no night or guest. Once the first night has come, a cut can't move it.
+- A cut shrinks the cost, each deposit and each charge to its kept share: the amount times the places
+  kept, divided by the places before, rounded down. Their dates stay. The supplier keeps today's
+  charge less its kept share, or a lower `charge` that they've agreed to.
+- What a supplier keeps for an amendment is lost for good. It counts in the change's `loss`, in `lost`,
+  in every day's charges and exposure, against the price, and in that booking's `charge` in a
+  cancellation. All else goes by the amended stay and terms. So the `charge` of a later cut or release
+  is only what's newly lost, and a partly lost booking's figures leave out what's lost already.
+- A partly lost booking's `cut` runs, among its nights, from the first that the new lines want (or its
+  own first, if that has come) to the last that they want. It's for the most guests that any of those
+  nights wants, up to its own. Other bookings make no difference. It's left out if it isn't an allowed
+  cut. If the same change amends the booking, it's a further cut of the amended stay, for a later
+  change.
+- Repeated references and the price are judged on the result of the whole change. A change with
+  several faults gets the first of `canceled`, `bad_release`, `bad_amendment`, `too_many_amendments`,
+  `repeated_confirmation`, `over_price` and `loss_not_accepted`.
 - An itinerary can be canceled until its last line ends. Afterward it takes no confirmations,
   changes or second cancellation, and has no installments or unconfirmed nights. The cancellation's
   date, `is_final`, fee and each booking's charge never change.
@@ -68,7 +95,7 @@ None.
 - Itineraries are numbered across all planners, so the gaps in a planner's ids tell how many others
   were sold.
 - Every amount of an itinerary is in its one currency, and nothing is converted.
-- An itinerary holds up to 100 lines, 200 confirmations and 500 payments. A stay has up to 180
-  nights and 1,000 guests, terms have up to 12 deposits and 12 charges, a name has up to 100
+- An itinerary holds up to 100 lines, 200 confirmations, 200 amendments and 500 payments. A stay has
+  up to 180 nights and 1,000 guests, terms have up to 12 deposits and 12 charges, a name has up to 100
   characters, and an amount is at most 10^12.
 - A name can't be blank or have a NUL in it, and a stay can't start before the year 1.
