@@ -138,5 +138,20 @@ pub Migrations is db.Schema {
           from jsonb_array_elements(itinerary.fallen_due) due)
         """,
     ),
+    // An older build would forget what amendments have lost, and offer it as a refund.
+    db.step("add_amendments", "alter table booking add amendments jsonb not null default '[]'")
+      .block_rollback(),
+    // This is price_covers_costs, with what amendments have lost.
+    db_rules.always(
+      "price_covers_amendments",
+      "itinerary",
+      """
+        price >= fee + (
+          select coalesce(sum(coalesce(release_charge, (terms ->> 'cost')::bigint) + (
+            select coalesce(sum((amendment ->> 'charge')::bigint), 0)
+            from jsonb_array_elements(booking.amendments) amendment)), 0)
+          from booking where itinerary_id = itinerary.id)
+        """,
+    ),
   ]
 }

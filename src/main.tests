@@ -758,6 +758,22 @@ test "the database refuses costs above the price, and a balance below zero" {
   })
 }
 
+test "the database refuses a price that doesn't cover what amendments have lost" {
+  with_server(() => {
+    ann = add_planner("ann")
+    trip = sell_and_confirm(ann)
+    was = `"was":{"stay":` + boat + `,"terms":` + boat_terms + "}"
+    twice =
+      `[{"on":"2027-03-01","charge":2000,` + was + `},{"on":"2027-03-01","charge":700,` + was + "}]"
+    over = twice.replace("700", "701")
+
+    expect not commits("update booking set amendments = {over}::text::jsonb where number = 2")
+    expect commits("update booking set amendments = {twice}::text::jsonb where number = 2")
+    expect not commits("update itinerary set price = 9999")
+    expect ann.get(trip).int_at("lost") == 2700 and ann.get(trip).int_at("uncommitted") == 0
+  })
+}
+
 test "the database refuses past installments that are above the price, or aren't past" {
   with_server(() => {
     ann = add_planner("ann")

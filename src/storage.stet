@@ -8,7 +8,7 @@ import server/row_ids { Id }
 import ./access { Itineraries, Planner }
 import ./calendar
 import ./refusals
-import ./rules/bookings { Booking, Release }
+import ./rules/bookings { Amendment, Booking, Release }
 import ./rules/dues { Installment }
 import ./rules/history
 import ./rules/names { Name }
@@ -44,6 +44,7 @@ data BookingRow is Row {
   reference: Name,
   stay: Stay,
   terms: json.AsText<Terms>,
+  amendments: json.AsText<List<Amendment>>,
   released_on: Day?,
   release_charge: Amount?,
 }
@@ -55,6 +56,7 @@ fn BookingRow.of(booking: Booking) -> BookingRow {
     reference,
     stay,
     terms: json.AsText(terms),
+    amendments: json.AsText(booking.amendments),
     released_on: booking.release?.on,
     release_charge: booking.release?.charge,
   }
@@ -67,7 +69,7 @@ fn BookingRow.booking(self) -> Booking {
     charge: @release_charge else panic("a constraint pairs them"),
   })
 
-  Booking { number: @number, confirmation, release }
+  Booking { number: @number, confirmation, amendments: @amendments.value, release }
 }
 
 pub fn list(planner: Planner, wanted: db.PageRequest) -> Page<Heading> {

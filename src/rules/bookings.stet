@@ -1,13 +1,31 @@
 // A booking is a confirmation that an itinerary has recorded.
 import json { Json }
-import ./terms { Confirmation }
+import ./stays { Stay }
+import ./terms { Confirmation, Terms }
 import ./units { Amount, Day }
 
 // The day that a booking was canceled, and what its supplier kept.
 pub data Release { on: Day, charge: Amount }
 
+pub data Replaced { stay: Stay, terms: Terms }
+
+// The day that a booking got another stay or terms, what its supplier kept for that, and what it
+// had until then.
+pub data Amendment { on: Day, charge: Amount, was: Replaced }
+pub Amendment is Json { is_saved = true }
+
+// The limit is for a whole itinerary, so no one booking has more.
+pub const max_amendments = 200
+pub type Amendments = List<Amendment> where it.size <= max_amendments
+
 // An itinerary's bookings are numbered from 1, in the order that they were recorded.
-pub data Booking { number: Int, confirmation: Confirmation, release: Release? = none }
+pub data Booking {
+  number: Int,
+  confirmation: Confirmation,   // as it now stands
+  amendments: Amendments = [],  // oldest first
+  release: Release? = none,
+}
+
 pub Booking is Json
 
 pub fn Booking.is_live(self) -> Bool { @release is none }
@@ -16,27 +34,39 @@ pub fn Booking.released(self, on: Day, charge: Amount) -> Booking {
   Booking { ..self, release: Release { on, charge } }
 }
 
+pub fn Booking.amendment_charges(self) -> Int {
+  claim result == @amendments.sum(each => each.charge) and result >= 0
+
+  @amendments.sum(each => each.charge)
+}
+
 // What has been lost on it for good.
-pub fn Booking.loss(self) -> Amount { @release?.charge else 0 }
+pub fn Booking.loss(self) -> Int { @amendment_charges() + (@release?.charge else 0) }
 
 // What this comes to in the end.
-pub fn Booking.cost(self) -> Amount { @release?.charge else @confirmation.terms.cost }
+pub fn Booking.cost(self) -> Int {
+  @amendment_charges() + (@release?.charge else @confirmation.terms.cost)
+}
 
-pub fn Booking.charge_on(self, day: Day) -> Amount {
-  claim result
+// All that its supplier will have kept, if it's canceled on `day` or has been already.
+pub fn Booking.charge_on(self, day: Day) -> Int {
+  claim result - @amendment_charges()
     == if @release is some(release) { release.charge } else { @confirmation.charge_on(day) }
   claim result <= @exposure_on(day)
 
-  @release?.charge else @confirmation.charge_on(day)
+  @amendment_charges() + (@release?.charge else @confirmation.charge_on(day))
 }
 
-pub fn Booking.exposure_on(self, day: Day) -> Amount {
-  claim result
+pub fn Booking.exposure_on(self, day: Day) -> Int {
+  claim result - @amendment_charges()
     == if @release is some(release) { release.charge } else { @confirmation.exposure_on(day) }
-  claim if @release is none { result >= @confirmation.deposits_by(day) }
+  claim if @release is none {
+    result >= @amendment_charges() + @confirmation.deposits_by(day)
+  }
+
   claim result <= @cost()
 
-  @release?.charge else @confirmation.exposure_on(day)
+  @amendment_charges() + (@release?.charge else @confirmation.exposure_on(day))
 }
 
 // One reference may be used for several stays, but not twice for one night of a service.

@@ -8,10 +8,10 @@ import ./units { Amount, Day }
 pub data Withdrawal { booking: Int, charge: Amount? = none }
 
 pub fn Withdrawal.is_allowed(self, booking: Booking, today: Day) -> Bool {
-  claim if @charge is some(agreed) and agreed > booking.charge_on(today) { not result }
+  claim if @charge is some(agreed) and agreed > booking.confirmation.charge_on(today) { not result }
   claim if booking.release is not none { not result }
 
-  booking.is_live() and (@charge else 0) <= booking.charge_on(today)
+  booking.is_live() and (@charge else 0) <= booking.confirmation.charge_on(today)
 }
 
 pub type Withdrawals = List<Withdrawal>
@@ -67,7 +67,7 @@ pub fn Change.applied_to(self, booking: Booking, old_lines: [Stay], today: Day) 
   claim result.number == booking.number and result.confirmation == booking.confirmation
   claim result.cost() <= booking.cost()
   claim result == booking
-    or (result.release is some(release) and release.charge <= booking.charge_on(today))
+    or (result.release is some(release) and release.charge <= booking.confirmation.charge_on(today))
 
   // Unless its supplier has agreed to less, a booking that goes loses just what its terms say.
   claim if result != booking and @release.all(asked => asked.charge is none) {
@@ -81,11 +81,11 @@ pub fn Change.applied_to(self, booking: Booking, old_lines: [Stay], today: Day) 
   }
 
   if @release.first_where(asked => asked.booking == booking.number) is some(asked) {
-    return booking.released(today, asked.charge else booking.charge_on(today))
+    return booking.released(today, asked.charge else booking.confirmation.charge_on(today))
   }
 
   if booking.is_live() and @strands(booking, old_lines) {
-    booking.released(today, booking.charge_on(today))
+    booking.released(today, booking.confirmation.charge_on(today))
   } else {
     booking
   }

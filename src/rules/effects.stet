@@ -67,7 +67,7 @@ pub fn released(before: Trip, after: Trip) -> List<Released> {
       .map(at => Released {
         booking: after.bookings[at].number,
         stay: after.bookings[at].confirmation.stay,
-        charge: after.bookings[at].loss(),
+        charge: after.bookings[at].release?.charge else 0,
       })
 
   var listed = List<Released>()
@@ -76,8 +76,8 @@ pub fn released(before: Trip, after: Trip) -> List<Released> {
       == after.bookings[..at].sum(each => each.loss())
         - before.bookings[..at].sum(each => each.loss())
 
-    if before.bookings[at].is_live() and not booking.is_live() {
-      (stay, charge) = (booking.confirmation.stay, booking.loss())
+    if before.bookings[at].is_live() and booking.release is some(release) {
+      (stay, charge) = (booking.confirmation.stay, release.charge)
       listed.push(Released { booking: booking.number, stay, charge })
     }
   }
@@ -108,8 +108,8 @@ fn partly_lost(before: Trip, after: Trip, today: Day) -> List<PartlyLost> {
     .map(booking => PartlyLost {
       booking: booking.number,
       nights: coverage.newly_surplus(before, after, booking.confirmation.stay),
-      cost: booking.cost(),
-      charge_if_released: booking.charge_on(today),
+      cost: booking.confirmation.terms.cost,
+      charge_if_released: booking.confirmation.charge_on(today),
     })
     .filter(each => not each.nights.is_empty())
 }

@@ -99,7 +99,7 @@ pub fn Trip.is_canceled(self) -> Bool { @canceled_on is not none }
 
 pub fn Trip.received(self) -> Amount { @payments.sum(payment => payment.amount) }
 
-// What suppliers have kept of the bookings that were released.
+// What suppliers have kept of the bookings that were amended or released.
 pub fn Trip.lost(self) -> Amount { @bookings.sum(booking => booking.loss()) }
 
 // What's left of the price for nights that aren't confirmed yet.
@@ -121,8 +121,10 @@ pub fn Trip.ends_on(self) -> Day {
 
 // What suppliers keep if everything is canceled on `day`.
 pub fn Trip.charges_on(self, day: Day) -> Amount {
-  claim result
-    == @bookings.sum(booking => booking.release?.charge else booking.confirmation.charge_on(day))
+  claim result == @bookings.sum(
+    booking => booking.amendment_charges()
+      + (booking.release?.charge else booking.confirmation.charge_on(day))
+  )
   claim result <= @exposure_on(day)
 
   @bookings.sum(booking => booking.charge_on(day))
@@ -269,7 +271,11 @@ spec fn can_release(trip: Trip, change: Change, today: Day) -> Bool {
 }
 
 spec fn cost_after(trip: Trip, change: Change, today: Day) -> Int {
-  trip.bookings.sum(booking => kept(change, booking, trip.lines, today) else booking.cost())
+  trip.bookings.sum(booking => if kept(change, booking, trip.lines, today) is some(charge) {
+    booking.loss() + charge
+  } else {
+    booking.cost()
+  })
 }
 
 // The trip as `change` would leave it.
@@ -367,7 +373,7 @@ pub fn Trip.canceled(self, day: Day) -> Trip {
   if day >= @ends_on() { fail Refusal.trip_over }
 
   bookings = @bookings.map(booking => if booking.is_live() {
-    booking.released(day, booking.charge_on(day))
+    booking.released(day, booking.confirmation.charge_on(day))
   } else {
     booking
   })
