@@ -727,6 +727,160 @@ test "a canceled itinerary takes only payments, by the usual rules" {
   })
 }
 
+// ## Amendments
+//
+// Days are in 2030, and are written as "06-01".
+
+fn dates(first: Str, end: Str, guests: Int) -> Text {
+  "\"starts_on\":\"2030-{first}\",\"ends_on\":\"2030-{end}\",\"guests\":{guests}"
+}
+
+fn villa_for(first: Str, end: Str, guests: Int = 2) -> Text {
+  `{"supplier":"Coral Isle","service":"Villa",` + dates(first, end, guests) + "}"
+}
+
+// An entry of `amend`.
+fn revision(
+  booking: Int,
+  first: Str,
+  end: Str,
+  guests: Int = 2,
+  terms: Str? = none,
+  charge: Int? = none,
+) -> Text {
+  var entry = "\{\"booking\":{booking},{dates(first, end, guests)}"
+  if terms is some(given) { entry.add(",\"terms\":{given}") }
+  if charge is some(given) { entry.add(",\"charge\":{given}") }
+  entry + "}"
+}
+
+fn change_of(amend: Str = "", lines: Str? = none, loss: Int? = none, also: Str? = none) -> Text {
+  var body = "\{\"amend\":[{amend}]"
+  if lines is some(given) { body.add(",\"lines\":[{given}]") }
+  if loss is some(given) { body.add(",\"accepted_loss\":{given}") }
+  if also is some(members) { body.add(",{members}") }
+  body + "}"
+}
+
+const week: Text = villa_for("06-01", "06-08")
+
+const week_terms: Str = `{"cost":700000,"deposits":[{"due_on":"2030-02-01","amount":140000}],"charges":[{"from":"2030-03-01","amount":210000},{"from":"2030-05-01","amount":490000}]}`
+
+const week_schedule: List<Text> = [
+  "2030-01-25 140000 overdue",
+  "2030-02-22 70000 overdue",
+  "2030-04-24 280000",
+  "2030-05-25 460000",
+]
+
+// A week at the villa is sold and confirmed on January 1, and only the fee is paid. It's now
+// March 5.
+fn with_villa_week(scene: fn(TestClient, Str)) {
+  with_server(() => {
+    skip_to("2030-01-01")
+    ann = add_planner("ann")
+    trip = sell(ann, sale_of(week).replace("10000", "1000000").replace("500", "50000"))
+    expect pay(ann, trip, "fee", 50_000).status() == 201
+    expect confirm(ann, trip, "CI-881", week, week_terms).status() == 201
+    skip_to("2030-03-05")
+    expect installments(ann, trip) == week_schedule
+    scene(ann, trip)
+  })
+}
+
+test "a booking that its supplier agrees to move keeps what's overdue, and its past" {
+  with_villa_week((ann, trip) => {
+    july = villa_for("07-01", "07-08")
+    terms = `{"cost":770000,"deposits":[],"charges":[{"from":"2030-03-01","amount":231000},{"from":"2030-06-01","amount":539000}]}`
+    moved =
+      revision(1, "07-01", "07-08", terms: terms.replace(`"deposits":[],`, ""), charge: 15_000)
+    preview = ann.post("{trip}/changes/preview", change_of(moved, july))
+    expect preview.int_at("loss") == 15_000 and preview.int_at("uncommitted") == 165_000
+    expect preview.json_at("released") == "[]" and preview.json_at("to_reconfirm") == "[]"
+
+    // A retry doesn't amend it again.
+    retrying = ann.with_header("idempotency-key", "k")
+    for _ in 0..2 {
+      made = retrying.post("{trip}/changes", change_of(moved, july, 15_000))
+      expect made.body == `{"loss":15000,"released":[]}`
+    }
+
+    expect installments(ann, trip) == [
+      "2030-01-25 140000 overdue",
+      "2030-02-22 70000 overdue",
+      "2030-03-05 36000",
+      "2030-05-25 308000",
+      "2030-06-24 396000",
+    ]
+
+    shown = ann.get(trip)
+    expect shown.json_at("bookings.0.confirmation")
+      == `{"reference":"CI-881","stay":` + july + `,"terms":` + terms + "}"
+    expect shown.json_at("bookings.0.amendments")
+      == `[{"on":"2030-03-05","charge":15000,"was":{"stay":`
+        + week
+        + `,"terms":`
+        + week_terms
+        + "}}]"
+  })
+}
+
+test "an amendment's cost and charge have to fit the price that the change leaves" {
+  with_villa_week((ann, trip) => {
+    largest =
+      revision(1, "06-01", "06-08", terms: `{"cost":1000000000000}`, charge: 1_000_000_000_000)
+    expect refusal(ann.post("{trip}/changes/preview", change_of(largest))) == "409 over_price"
+
+    dearer = revision(1, "06-01", "06-08", terms: `{"cost":940000}`, charge: 10_001)
+    expect refusal(ann.post("{trip}/changes", change_of(dearer, loss: 10_001))) == "409 over_price"
+    raised = change_of(dearer, loss: 10_001, also: `"price":1000001`)
+    expect ann.post("{trip}/changes", raised).status() == 200
+    expect ann.get(trip).int_at("uncommitted") == 0
+  })
+}
+
+test "an amendment that makes no sense gets 400, with its field" {
+  with_villa_week((ann, trip) => {
+    shorter = revision(1, "06-01", "06-06", terms: week_terms)
+    too_many = List.filled_by(201, at => revision(at + 1, "06-01", "06-06", terms: week_terms))
+    faults: List<(Text, Text)> = [
+      ("{shorter},{shorter}", "amend"),
+      (too_many.join(","), "amend"),
+      (shorter.replace(`"guests":2`, `"guests":0`), "amend[0].guests"),
+      (shorter.replace("06-06", "06-01"), "amend[0]"),
+      (shorter.replace("06-06", "11-29"), "amend[0]"),  // 181 nights
+      (shorter.replace("2030-06", "0000-06"), "amend[0]"),
+      (shorter.replace("700000", "489999"), "amend[0].terms"),
+      (revision(1, "06-01", "06-06", terms: week_terms, charge: -1), "amend[0].charge"),
+    ]
+
+    for (amend, field) in faults {
+      expect bad_field(ann.post("{trip}/changes/preview", change_of(amend))) == "400 {field}"
+      expect bad_field(ann.post("{trip}/changes", change_of(amend))) == "400 {field}"
+    }
+  })
+}
+
+test "amendments at once are all kept, each with the terms that the one before it left" {
+  with_villa_week((ann, trip) => {
+    statuses = tasks.map_index(3, i => {
+      entry = revision(1, "06-01", "06-08", terms: "\{\"cost\":{i + 1}}", charge: i + 1)
+      ann.post("{trip}/changes", change_of(entry, loss: i + 1)).status()
+    })
+
+    shown = ann.get(trip)
+    expect statuses == [200, 200, 200] and shown.int_at("lost") == 6
+
+    var cost = 700_000
+    for at in 0..3 {
+      expect shown.int_at("bookings.0.amendments.{at}.was.terms.cost") == cost
+      cost = shown.int_at("bookings.0.amendments.{at}.charge")
+    }
+
+    expect shown.int_at("bookings.0.confirmation.terms.cost") == cost
+  })
+}
+
 // ## The database
 
 fn commits(statement: sql.Statement) -> Bool {
@@ -1082,6 +1236,7 @@ fn set_up_planner(name: Str) -> Customer {
 
   _ = planner.post("{trip}/changes", `{"release":[{"booking":4},{"booking":5}]}`)
   _ = planner.post("{trip}/changes/preview", `{"release":[{"booking":1},{"booking":2}]}`)
+  _ = planner.post("{trip}/changes", change_of(revision(3, "06-01", "06-02", terms: boat_terms)))
 
   // Every planner's pages have the same dates. Unless both have been shown one, it's taken for a
   // leak.
@@ -1100,6 +1255,10 @@ test "each route keeps planners apart" {
     :shared_input("POST /itineraries/:id/changes", "booking"),
     // A fee of 1 is accepted and a huge one isn't, which looks like an id that finds something.
     :shared_input("POST /itineraries/:id/changes/preview", "fee"),
+    // So do an amendment's amounts.
+    :shared_input("POST /itineraries/:id/changes/preview", "cost"),
+    :shared_input("POST /itineraries/:id/changes/preview", "amount"),
+    :shared_input("POST /itineraries/:id/changes/preview", "charge"),
   ])
 }
 

@@ -30,6 +30,14 @@ pub fn explain(refusal: Refusal) -> error.Error {
       "Only a live booking can be released, for no more than its terms charge today.",
       code: "bad_release",
     )
+    :bad_amendment => error.conflict(
+      "Only a live booking that the change doesn't release can be amended.",
+      code: "bad_amendment",
+    )
+    :too_many_amendments => error.conflict(
+      "The itinerary would have more amendments than it can hold.",
+      code: "too_many_amendments",
+    )
     :loss_not_accepted => error.conflict(
       "The change's loss isn't accepted_loss. Preview it again.",
       code: "loss_not_accepted",

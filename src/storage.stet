@@ -149,7 +149,20 @@ pub fn change<T: Owned>(
   for at, booking in after.bookings {
     if at >= before.bookings.size {
       tx.insert(access.bookings(planner).under_parent(id), BookingRow.of(booking))
-    } else if before.bookings[at].is_live() and booking.release is some(release) {
+      continue
+    }
+
+    if booking.amendments.size > before.bookings[at].amendments.size {
+      (stay, terms) = (booking.confirmation.stay, booking.confirmation.terms)
+      tx.must_change("""
+        update {access.bookings(planner)}
+        set starts_on = {stay.starts_on}, ends_on = {stay.ends_on}, guests = {stay.guests},
+          terms = {json.AsText(terms)}, amendments = {json.AsText(booking.amendments)}
+        where itinerary_id = {id} and number = {booking.number}
+        """)
+    }
+
+    if before.bookings[at].is_live() and booking.release is some(release) {
       tx.must_change("""
         update {access.bookings(planner)} set released_on = {release.on}, release_charge = {release.charge}
         where itinerary_id = {id} and number = {booking.number}

@@ -1,6 +1,7 @@
 // A change that a planner proposes, and what it does to each booking.
 import json { Json }
 import ./bookings { Booking, Release }
+import ./revisions { Revisions }
 import ./stays { Lines, Stay }
 import ./units { Amount, Day }
 
@@ -27,9 +28,40 @@ pub data Change {
   price: Amount? = none,
   fee: Amount? = none,
   release: Withdrawals = [],
+  amend: Revisions = [],
 }
 
 pub Change is Json
+
+pub fn Change.amends(self, booking: Booking) -> Bool {
+  @amend.any(asked => asked.booking == booking.number)
+}
+
+pub fn Change.can_release(self, bookings: [Booking], today: Day) -> Bool {
+  @release.all(
+    asked => bookings.any(booking => booking.number == asked.booking)
+      and bookings.all(
+        booking => booking.number != asked.booking or asked.is_allowed(booking, today)
+      )
+  )
+}
+
+pub fn Change.can_amend(self, bookings: [Booking]) -> Bool {
+  @amend.all(
+    asked => bookings.any(booking => booking.number == asked.booking)
+      and bookings.all(booking => booking.number != asked.booking or asked.is_allowed(booking))
+      and not @release.any(other => other.booking == asked.booking)
+  )
+}
+
+// Whether a booking that it has amended repeats another. `bookings` are as it leaves them.
+pub fn Change.makes_repeat(self, bookings: [Booking]) -> Bool {
+  any at, amended in bookings {
+    @amends(amended) and any other_at, other in bookings {
+      other_at != at and other.is_repeated_by(amended.confirmation)
+    }
+  }
+}
 
 // Whether the new lines take away the last night that a booking filled. One that never filled any
 // is the planner's to release, since its supplier may yet correct it.
@@ -39,9 +71,10 @@ fn Change.strands(self, booking: Booking, old_lines: [Stay]) -> Bool {
   old_lines.any(line => line.overlaps(stay)) and not lines.any(line => line.overlaps(stay))
 }
 
-// What the booking's supplier keeps if the change releases it, or none if it's left as it is.
+// What the booking's supplier keeps if the change releases it, or none if it doesn't.
 pub spec fn kept(change: Change, booking: Booking, old_lines: [Stay], today: Day) -> Amount? {
   if booking.release is not none { return none }
+  if any asked in change.amend { asked.booking == booking.number } { return none }
 
   (stay, by_terms) = (booking.confirmation.stay, booking.confirmation.charge_on(today))
   if change.release.first_where(asked => asked.booking == booking.number) is some(asked) {
@@ -64,20 +97,32 @@ pub fn Change.applied_to(self, booking: Booking, old_lines: [Stay], today: Day) 
       booking.release
     }
 
-  claim result.number == booking.number and result.confirmation == booking.confirmation
-  claim result.cost() <= booking.cost()
-  claim result == booking
+  claim every asked in @amend {
+    if asked.booking == booking.number { result == asked.applied_to(booking, today) }
+  }
+
+  // Nothing is amended unless the planner asks.
+  spec is_amended = any asked in @amend { asked.booking == booking.number }
+  claim is_amended or result == Booking { ..booking, release: result.release }
+  claim is_amended or result.cost() <= booking.cost()
+  claim is_amended
+    or result == booking
     or (result.release is some(release) and release.charge <= booking.confirmation.charge_on(today))
 
   // Unless its supplier has agreed to less, a booking that goes loses just what its terms say.
-  claim if result != booking and @release.all(asked => asked.charge is none) {
+  claim if result.release != booking.release and @release.all(asked => asked.charge is none) {
     result.loss() == booking.charge_on(today)
   }
 
   // A booking that some line still uses goes only if the planner names it.
-  claim if not @release.any(asked => asked.booking == booking.number)
+  claim if not is_amended
+      and not @release.any(asked => asked.booking == booking.number)
       and (@lines else old_lines).any(line => line.overlaps(booking.confirmation.stay)) {
     result == booking
+  }
+
+  if @amend.first_where(asked => asked.booking == booking.number) is some(asked) {
+    return asked.applied_to(booking, today)
   }
 
   if @release.first_where(asked => asked.booking == booking.number) is some(asked) {

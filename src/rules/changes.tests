@@ -1,3 +1,4 @@
+import ./revisions { Revision }
 import ./samples { boat, trip_of, villa }
 import ./terms { Charge, Terms }
 import ./trip { Refusal, Trip }
@@ -47,4 +48,24 @@ test "a change sets the price and the fee that it names, and starts the schedule
   expect (trip.price, trip.fee, trip.scheduled_on) == (10_000, 4000, 20)
   expect trip.changed(Change { fee: 4001 }, 20) fails Refusal.over_price
   expect trip.changed(Change { price: 6000, fee: 0 }, 20).uncommitted() == 0
+}
+
+fn renewal(booking: Int) -> Revision {
+  Revision { booking, starts_on: 100, ends_on: 104, guests: 2, terms: rising }
+}
+
+test "an itinerary holds 200 amendments in all, counting a released booking's" {
+  var trip = booked()
+  for turn in 0..199 { trip.apply(Change { amend: [renewal(1 + turn % 3)] }, 0, 20) }
+
+  trip.apply(Change { release: [Withdrawal { booking: 3 }] }, 0, 20)
+  expect trip.changed(Change { amend: [renewal(3)] }, 20) fails Refusal.bad_amendment
+  expect trip.changed(
+    Change { amend: [renewal(1), renewal(2)] },
+    20,
+  ) fails Refusal.too_many_amendments
+
+  trip.apply(Change { amend: [renewal(1)] }, 0, 20)
+  expect trip.changed(Change { amend: [renewal(2)] }, 20) fails Refusal.too_many_amendments
+  expect trip.changed(Change { fee: 0 }, 20).fee == 0
 }

@@ -1,5 +1,5 @@
 // All that the rules need to know of one itinerary, and the only ways to change it.
-import ./bookings { Booking, Release }
+import ./bookings { Booking, Release, max_amendments }
 import ./changes { Change, kept }
 import ./dues { Installment, are_in_order, due_by }
 import ./payments { Payment }
@@ -53,6 +53,8 @@ pub type Refusal =
   | too_many_payments
   | balance_out_of_range
   | bad_release
+  | bad_amendment
+  | too_many_amendments
   | loss_not_accepted
   | charges_not_accepted
   | trip_over
@@ -307,20 +309,14 @@ pub fn Trip.changed(self, change: Change, today: Day) -> Trip {
   }
 
   if @is_canceled() { fail Refusal.canceled }
-  for asked in change.release {
-    if not @bookings.any(booking => booking.number == asked.booking) { fail Refusal.bad_release }
+  if not change.can_release(@bookings, today) { fail Refusal.bad_release }
+  if not change.can_amend(@bookings) { fail Refusal.bad_amendment }
+  if @bookings.sum(booking => booking.amendments.size) + change.amend.size > max_amendments {
+    fail Refusal.too_many_amendments
   }
 
-  var bookings = List<Booking>()
-  for booking in @bookings {
-    if not change.release.all(
-      asked => asked.booking != booking.number or asked.is_allowed(booking, today)
-    ) {
-      fail Refusal.bad_release
-    }
-
-    bookings.push(change.applied_to(booking, @lines, today))
-  }
+  bookings = @bookings.map(booking => change.applied_to(booking, @lines, today))
+  if change.makes_repeat(bookings) { fail Refusal.repeated_confirmation }
 
   (price, fee) = (change.price else @price, change.fee else @fee)
   if fee + bookings.sum(booking => booking.cost()) > price { fail Refusal.over_price }
