@@ -13,7 +13,8 @@ import server/test_db
 import server/two_worlds
 import ./rules/changes as change_rules { Change }
 import ./rules/model {
-  Dropped, History, Model, Offer, Proposal, Reference, Span, Step, Transfer, date, refusal_of,
+  Altered, Deal, Dropped, History, Model, Offer, Proposal, Reference, Span, Step, Transfer, date,
+  refusal_of,
 }
 import ./rules/settlement { Settlement }
 import ./rules/trip { Refusal }
@@ -607,7 +608,7 @@ test "a missed installment is still overdue after an empty change" {
     skip_to("2030-03-05")
     expect ann.post("{trip}/changes/preview", `{}`).json_at("installments")
       == `[{"due_on":"2030-02-22","amount":150000},{"due_on":"2030-04-24","amount":300000},{"due_on":"2030-05-25","amount":500000}]`
-    expect ann.post("{trip}/changes", `{}`).body == `{"loss":0,"released":[]}`
+    expect ann.post("{trip}/changes", `{}`).body == `{"loss":0,"released":[],"amended":[]}`
     expect installments(ann, trip)
       == ["2030-02-22 150000 overdue", "2030-04-24 300000", "2030-05-25 500000"]
   })
@@ -676,10 +677,10 @@ test "a change lists the booking that it releases, with no preview, and again on
     retrying = ann.with_header("idempotency-key", "k")
     for _ in 0..2 {
       expect retrying.post("{trip}/changes", change).body
-        == `{"loss":0,"released":[{"booking":1,"stay":` + june_villa + `,"charge":0}]}`
+        == `{"loss":0,"released":[{"booking":1,"stay":` + june_villa + `,"charge":0}],"amended":[]}`
     }
 
-    expect ann.post("{trip}/changes", change).body == `{"loss":0,"released":[]}`
+    expect ann.post("{trip}/changes", change).body == `{"loss":0,"released":[],"amended":[]}`
   })
 }
 
@@ -802,7 +803,12 @@ test "a booking that its supplier agrees to move keeps what's overdue, and its p
     retrying = ann.with_header("idempotency-key", "k")
     for _ in 0..2 {
       made = retrying.post("{trip}/changes", change_of(moved, july, 15_000))
-      expect made.body == `{"loss":15000,"released":[]}`
+      expect made.body
+        == `{"loss":15000,"released":[],"amended":[{"booking":1,"stay":`
+          + july
+          + `,"terms":`
+          + terms
+          + `,"charge":15000}]}`
     }
 
     expect installments(ann, trip) == [
@@ -822,6 +828,157 @@ test "a booking that its supplier agrees to move keeps what's overdue, and its p
         + `,"terms":`
         + week_terms
         + "}}]"
+  })
+}
+
+fn preview_of(planner: TestClient, trip: Str, change: Str) -> Reply {
+  planner.post("{trip}/changes/preview", change)
+}
+
+// The cut that new lines are offered, with its charge and its cost.
+fn offered(planner: TestClient, trip: Str, lines: Str) -> Text {
+  reply = preview_of(planner, trip, change_of(lines: lines))
+  ["cut", "charge_if_cut", "cost_if_cut"]
+    .map(part => reply.json_at("partly_lost.0.{part}"))
+    .join(" ")
+}
+
+test "a villa that's moved by six days can be cut to the night that's still wanted" {
+  with_villa_week((ann, trip) => {
+    (line, cut) = (villa_for("06-07", "06-14"), revision(1, "06-07", "06-08"))
+    uncut = preview_of(ann, trip, change_of(lines: line))
+    expect uncut.int_at("loss") == 0 and uncut.json_at("amended") == "[]"
+    expect offered(ann, trip, line) == "{cut} 180000 100000"
+
+    preview = preview_of(ann, trip, change_of(cut, line))
+    expect preview.int_at("loss") == 180_000
+    expect preview.json_at("released") == "[]" and preview.json_at("partly_lost") == "[]"
+    expect preview.int_at("to_reconfirm.0.nights.size") == 6
+    expect preview.text_at("to_reconfirm.0.nights.0.night") == "2030-06-08"
+    expect preview.json_at("amended.0.terms")
+      == `{"cost":100000,"deposits":[{"due_on":"2030-02-01","amount":20000}],"charges":[{"from":"2030-03-01","amount":30000},{"from":"2030-05-01","amount":70000}]}`
+
+    expect refusal(ann.post("{trip}/changes", change_of(cut, line))) == "409 loss_not_accepted"
+    expect ann.post("{trip}/changes", change_of(cut, line, 180_000)).json_at("amended")
+      == preview.json_at("amended")
+    expect ann.get(trip).int_at("lost") == 180_000
+      and ann.get(trip).int_at("uncommitted") == 670_000
+    expect ann.get("{trip}/cancellation").int_at("charges") == 210_000
+    expect installments(ann, trip) == [
+      "2030-01-25 140000 overdue",
+      "2030-02-22 70000 overdue",
+      "2030-04-24 40000",
+      "2030-05-31 700000",
+    ]
+    expect confirm(ann, trip, "CI-881", villa_for("06-08", "06-14"), `{"cost":600000}`)
+        .int_at("number")
+      == 2
+  })
+}
+
+test "a second cut goes by what the first left, and neither alters today's charges" {
+  with_villa_week((ann, trip) => {
+    terms = `{"cost":100000,"charges":[{"from":"2030-03-01","amount":50000}]}`
+    _ = confirm(ann, trip, "CI-2", villa_for("06-02", "06-03", 3).replace("Villa", "Boat"), terms)
+    expect ann.get("{trip}/cancellation").int_at("charges") == 260_000
+    for (guests, cost, charge) in [(2, 66_666, 33_333), (1, 33_333, 16_666)] {
+      made =
+        ann.post("{trip}/changes", change_of(revision(2, "06-02", "06-03", guests), loss: 16_667))
+      expect made.int_at("amended.0.charge") == 16_667
+        and made.int_at("amended.0.terms.cost") == cost
+      expect made.int_at("amended.0.terms.charges.0.amount") == charge
+      expect ann.get("{trip}/cancellation").int_at("charges") == 260_000
+    }
+
+    shown = ann.get(trip)
+    expect shown.int_at("lost") == 33_334
+    expect [0, 1].map(at => shown.int_at("bookings.1.amendments.{at}.was.terms.cost"))
+      == [100_000, 66_666]
+  })
+}
+
+test "a cut's agreed charge counts in a cancellation, but not again in a release" {
+  with_villa_week((ann, trip) => {
+    preview = preview_of(ann, trip, change_of(revision(1, "06-01", "06-06")))
+    expect preview.int_at("loss") == 60_000
+    expect preview.json_at("to_reconfirm.0.nights")
+      == `[{"night":"2030-06-06","guests":2},{"night":"2030-06-07","guests":2}]`
+
+    agreed = revision(1, "06-01", "06-06", charge: 25_000)
+    expect refusal(preview_of(ann, trip, change_of(agreed.replace("25000", "60001"))))
+      == "409 bad_amendment"
+    expect ann.post("{trip}/changes", change_of(agreed, loss: 25_000)).status() == 200
+    expect installments(ann, trip) == [
+      "2030-01-25 140000 overdue",
+      "2030-02-22 35000 overdue",
+      "2030-04-24 200000",
+      "2030-05-25 575000",
+    ]
+
+    skip_to("2030-05-02")
+    release = preview_of(ann, trip, `{"release":[{"booking":1}]}`)
+    expect release.int_at("loss") == 350_000 and release.int_at("released.0.charge") == 350_000
+    expect refusal(preview_of(ann, trip, `{"release":[{"booking":1,"charge":350001}]}`))
+      == "409 bad_release"
+
+    canceled = cancel(ann, trip, 375_000)
+    expect canceled.int_at("charges") == 375_000
+    expect canceled.json_at("bookings") == `[{"booking":1,"charge":375000}]`
+  })
+}
+
+test "a cut keeps a first night that has come" {
+  with_villa_week((ann, trip) => {
+    for day in ["2030-06-01", "2030-06-03"] {
+      skip_to(day)
+      expect refusal(preview_of(ann, trip, change_of(revision(1, "06-04", "06-08"))))
+        == "409 bad_amendment"
+      expect offered(ann, trip, villa_for("06-02", "06-06"))
+        == "{revision(1, "06-01", "06-06")} 200000 500000"
+    }
+  })
+}
+
+test "the cut that's offered spans the nights that are wanted, for the most guests" {
+  with_villa_week((ann, trip) => {
+    first = villa_for("06-01", "06-03")
+    gapped = preview_of(ann, trip, change_of(lines: "{first},{villa_for("06-05", "06-08")}"))
+    expect gapped.int_at("partly_lost.0.booking") == 1 and not gapped.body.contains("cut")
+    expect offered(ann, trip, "{first},{villa_for("06-05", "06-07", 1)}")
+      == "{revision(1, "06-01", "06-07")} 30000 600000"
+    expect offered(ann, trip, villa_for("06-02", "06-08", 1))
+      == "{revision(1, "06-02", "06-08", 1)} 120000 300000"
+  })
+}
+
+test "a repeated reference is judged on the result of the whole change" {
+  with_villa_week((ann, trip) => {
+    _ = confirm(ann, trip, "ci-881", villa_for("06-08", "06-10"), `{"cost":100000}`)
+    (moved, cut) = (revision(1, "06-02", "06-09", terms: week_terms), revision(2, "06-09", "06-10"))
+    expect refusal(ann.post("{trip}/changes", change_of(moved))) == "409 repeated_confirmation"
+
+    made = ann.post("{trip}/changes", change_of(each("{moved},{cut}", "{cut},{moved}")))
+    expect made.int_at("loss") == 0 and made.int_at("amended.1.terms.cost") == 50_000
+    expect [0, 1].map(at => made.int_at("amended.{at}.booking")) == [1, 2]
+  })
+}
+
+test "a cut that isn't allowed changes nothing" {
+  with_villa_week((ann, trip) => {
+    before = ann.get(trip).body
+    refused = [
+      change_of(revision(1, "06-01", "06-08")),
+      change_of(revision(1, "06-06", "06-09")),
+      change_of(revision(1, "06-01", "06-02", 3)),
+      change_of(revision(2, "06-01", "06-06")),
+      change_of(revision(1, "06-01", "06-06"), also: `"release":[{"booking":1}]`),
+    ]
+
+    for change in refused {
+      expect refusal(ann.post("{trip}/changes", change)) == "409 bad_amendment"
+    }
+
+    expect ann.get(trip).body == before and installments(ann, trip) == week_schedule
   })
 }
 
@@ -1036,7 +1193,7 @@ fn expect_shown(planner: TestClient, path: Str, model: Model) {
 }
 
 fn propose(planner: TestClient, path: Str, edit model: Model, proposal: Proposal) {
-  (before, change) = (copy model, proposal.change())
+  (before, change) = (copy model, proposal.change(model))
   expected = refusal_of(() => model = model.changed(proposal))
   preview = planner.post("{path}/changes/preview", json.encode(change))
   expect is_outcome(preview, 200, expected)
@@ -1051,7 +1208,11 @@ fn propose(planner: TestClient, path: Str, edit model: Model, proposal: Proposal
   expect is_outcome(made, 200, expected)
   if expected is none {
     expect made.body
-      == json.object().put("loss", effects.loss).put("released", effects.released).finish()
+      == json.object()
+        .put("loss", effects.loss)
+        .put("released", effects.released)
+        .put("amended", effects.amended)
+        .finish()
   }
 }
 
@@ -1151,7 +1312,17 @@ test "the server agrees with the model on an eventful history" {
       :confirm(Offer { ..offer, span: late_boat }),
       :wait(2),
       :change(Proposal { fee: 2 }),
-      :change(Proposal { dropped: Dropped { index: 2, agreed: 1 } }),   // 10, and not the terms' 40
+      :change(Proposal {
+        altered: [
+          Altered { index: 2, asked: :trim(true, false, false) },
+          Altered {
+            index: 0,
+            asked: :deal(Deal { span: villa_nights, cost: 1, charge_day: 2 }),
+            agreed: 1,
+          },
+        ],
+      }),
+      :change(Proposal { dropped: Dropped { index: 2, agreed: 1 } }),   // 10, and not the terms' 30
       :pay(Transfer { reference: Reference { number: 2 }, size: 14 }),  // 170 goes back
       :wait(3),
       // This strands the boat, and moves the villa by two nights.

@@ -9,7 +9,7 @@ import ../access { Planner }
 import ../calendar
 import ../refusals { explain }
 import ../rules/changes { Change }
-import ../rules/effects { Effects, Released }
+import ../rules/effects { Amended, Effects, Released }
 import ../rules/units { Amount }
 import ../storage { ItineraryId }
 
@@ -25,15 +25,22 @@ fn preview(planner: Planner, edit tx: Tx, id: ItineraryId, change: Change) -> Ef
 }
 
 data Accepted is Json { change: Flat<Change>, accepted_loss: Amount = 0 }
-data Applied is Json { loss: Amount, released: List<Released> }
+data Applied is Json { loss: Amount, released: List<Released>, amended: List<Amended> }
 
 // A booking is never deleted or given to another planner, so a retry can always be shown these.
-Applied is row_ids.Searchable { skip released }
+Applied is row_ids.Searchable {
+  skip released
+  skip amended
+}
 
 fn apply(planner: Planner, edit tx: Tx, id: ItineraryId, accepted: Accepted) -> Applied {
   storage.change(edit tx, planner, id, (trip, today) => {
     before = copy trip
     trip.apply(accepted.change.value, accepted.accepted_loss, today)
-    Applied { loss: accepted.accepted_loss, released: effects.released(before, trip) }
+    Applied {
+      loss: accepted.accepted_loss,
+      released: effects.released(before, trip),
+      amended: effects.amended(before, trip),
+    }
   })
 }

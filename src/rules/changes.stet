@@ -46,10 +46,12 @@ pub fn Change.can_release(self, bookings: [Booking], today: Day) -> Bool {
   )
 }
 
-pub fn Change.can_amend(self, bookings: [Booking]) -> Bool {
+pub fn Change.can_amend(self, bookings: [Booking], today: Day) -> Bool {
   @amend.all(
     asked => bookings.any(booking => booking.number == asked.booking)
-      and bookings.all(booking => booking.number != asked.booking or asked.is_allowed(booking))
+      and bookings.all(
+        booking => booking.number != asked.booking or asked.is_allowed(booking, today)
+      )
       and not @release.any(other => other.booking == asked.booking)
   )
 }
@@ -101,8 +103,11 @@ pub fn Change.applied_to(self, booking: Booking, old_lines: [Stay], today: Day) 
     if asked.booking == booking.number { result == asked.applied_to(booking, today) }
   }
 
+  claim result.loss() >= booking.loss()
+
   // Nothing is amended unless the planner asks.
   spec is_amended = any asked in @amend { asked.booking == booking.number }
+  claim if is_amended { revisions.is_amended(booking, result, today) }
   claim is_amended or result == Booking { ..booking, release: result.release }
   claim is_amended or result.cost() <= booking.cost()
   claim is_amended

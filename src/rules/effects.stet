@@ -1,22 +1,39 @@
 // What a change would lose, and what it would leave to reconfirm.
 import json { Json }
+import ./bookings { Booking }
 import ./coverage { LineNights, Night }
+import ./cuts
 import ./dues { Installment }
+import ./revisions { Revision }
 import ./schedule
 import ./stays { Stay }
+import ./terms { Terms }
 import ./trip { Trip }
 import ./units { Amount, Day }
 
 pub data Released { booking: Int, stay: Stay, charge: Amount }
 pub Released is Json
 
+// A booking's new stay and terms, and what its supplier keeps for them.
+pub data Amended { booking: Int, stay: Stay, terms: Terms, charge: Amount }
+pub Amended is Json
+
 // A booking that's kept, at its whole cost, though these nights or guests are no longer wanted. The
-// planner can ask its supplier to amend it, or else release it.
-pub data PartlyLost { booking: Int, nights: List<Night>, cost: Amount, charge_if_released: Amount }
+// planner can make the `cut`, if there is one, or ask its supplier to amend it, or release it.
+pub data PartlyLost {
+  booking: Int,
+  nights: List<Night>,
+  cost: Amount,
+  charge_if_released: Amount,
+  cut: Revision? = none,
+  charge_if_cut: Amount? = none,
+  cost_if_cut: Amount? = none,
+}
 
 pub data Effects {
   loss: Amount,
   released: List<Released>,
+  amended: List<Amended>,
   partly_lost: List<PartlyLost>,
   to_reconfirm: List<LineNights>,
   uncommitted: Amount,
@@ -25,16 +42,29 @@ pub data Effects {
 
 pub Effects is Json
 
+spec fn release_loss(was: Booking, now: Booking) -> Int {
+  if was.release is none { now.release?.charge else 0 } else { 0 }
+}
+
+spec fn amendment_loss(was: Booking, now: Booking) -> Int {
+  now.amendments.get(was.amendments.size)?.charge else 0
+}
+
+// Whether all that a booking has newly lost is the charge of its release, or of one amendment.
+pub spec fn is_accounted_for(was: Booking, now: Booking) -> Bool {
+  now.loss() == was.loss() + release_loss(was, now) + amendment_loss(was, now)
+}
+
 // `after` is what a change made of `before`, today.
 pub fn between(before: Trip, after: Trip, today: Day) -> Effects {
   require before.bookings.size == after.bookings.size
-  proved require every at, booking in before.bookings {
-    booking.release is none or after.bookings[at] == booking
-  }
+  proved require every at, was in before.bookings { is_accounted_for(was, after.bookings[at]) }
 
   claim result.loss == after.lost() - before.lost()
-  claim result.loss == result.released.sum(each => each.charge)
+  claim result.loss
+    == result.released.sum(each => each.charge) + result.amended.sum(each => each.charge)
   claim result.released == released(before, after)
+  claim result.amended == amended(before, after)
   claim result.partly_lost == partly_lost(before, after, today)
   claim result.to_reconfirm == coverage.to_reconfirm(before, after)
   claim result.installments == schedule.installments(after)
@@ -44,6 +74,7 @@ pub fn between(before: Trip, after: Trip, today: Day) -> Effects {
   Effects {
     loss: after.lost() - before.lost(),
     released: released(before, after),
+    amended: amended(before, after),
     partly_lost: partly_lost(before, after, today),
     to_reconfirm: coverage.to_reconfirm(before, after),
     uncommitted: after.uncommitted(),
@@ -54,11 +85,9 @@ pub fn between(before: Trip, after: Trip, today: Day) -> Effects {
 // The bookings that a change released, in making `after` of `before`.
 pub fn released(before: Trip, after: Trip) -> List<Released> {
   require before.bookings.size == after.bookings.size
-  proved require every at, booking in before.bookings {
-    booking.release is none or after.bookings[at] == booking
-  }
 
-  claim result.sum(each => each.charge) == after.lost() - before.lost()
+  claim result.sum(each => each.charge) == range_list(0, after.bookings.size)
+    .sum(at => release_loss(before.bookings[at], after.bookings[at]))
 
   // Each booking that goes is listed once, with what its supplier keeps.
   claim result
@@ -73,12 +102,44 @@ pub fn released(before: Trip, after: Trip) -> List<Released> {
   var listed = List<Released>()
   for at, booking in after.bookings {
     invariant listed.sum(each => each.charge)
-      == after.bookings[..at].sum(each => each.loss())
-        - before.bookings[..at].sum(each => each.loss())
+      == range_list(0, at).sum(seen => release_loss(before.bookings[seen], after.bookings[seen]))
 
     if before.bookings[at].is_live() and booking.release is some(release) {
       (stay, charge) = (booking.confirmation.stay, release.charge)
       listed.push(Released { booking: booking.number, stay, charge })
+    }
+  }
+
+  listed
+}
+
+// The bookings that a change amended, in making `after` of `before`.
+pub fn amended(before: Trip, after: Trip) -> List<Amended> {
+  require before.bookings.size == after.bookings.size
+
+  claim result.sum(each => each.charge) == range_list(0, after.bookings.size)
+    .sum(at => amendment_loss(before.bookings[at], after.bookings[at]))
+
+  // Each is listed once, in booking order, as it now stands and with only what it has newly lost.
+  claim result
+    == range_list(0, after.bookings.size)
+      .filter(at => after.bookings[at].amendments.size > before.bookings[at].amendments.size)
+      .map(at => Amended {
+        booking: after.bookings[at].number,
+        stay: after.bookings[at].confirmation.stay,
+        terms: after.bookings[at].confirmation.terms,
+        charge: after.bookings[at].amendments.get(before.bookings[at].amendments.size)?.charge
+          else 0,
+      })
+
+  var listed = List<Amended>()
+  for at, booking in after.bookings {
+    invariant listed.sum(each => each.charge)
+      == range_list(0, at).sum(seen => amendment_loss(before.bookings[seen], after.bookings[seen]))
+
+    if booking.amendments.get(before.bookings[at].amendments.size) is some(added) {
+      (stay, terms) = (booking.confirmation.stay, booking.confirmation.terms)
+      listed.push(Amended { booking: booking.number, stay, terms, charge: added.charge })
     }
   }
 
@@ -105,11 +166,41 @@ fn partly_lost(before: Trip, after: Trip, today: Day) -> List<PartlyLost> {
 
   after.bookings
     .filter(booking => booking.is_live())
-    .map(booking => PartlyLost {
-      booking: booking.number,
-      nights: coverage.newly_surplus(before, after, booking.confirmation.stay),
-      cost: booking.confirmation.terms.cost,
-      charge_if_released: booking.confirmation.charge_on(today),
-    })
+    .map(
+      booking => PartlyLost.of(
+        booking,
+        coverage.newly_surplus(before, after, booking.confirmation.stay),
+        after.lines,
+        today,
+      )
+    )
     .filter(each => not each.nights.is_empty())
+}
+
+fn PartlyLost.of(booking: Booking, nights: [Night], lines: [Stay], today: Day) -> PartlyLost {
+  claim result.booking == booking.number and result.nights == nights
+  claim result.cost == booking.confirmation.terms.cost
+  claim result.charge_if_released == booking.confirmation.charge_on(today)
+
+  confirmed = booking.confirmation
+  uncut = PartlyLost {
+    booking: booking.number,
+    nights,
+    cost: confirmed.terms.cost,
+    charge_if_released: confirmed.charge_on(today),
+  }
+
+  stay = cuts.to_fit(confirmed.stay, lines, today) else return uncut
+  outcome = revisions.cut(confirmed, stay, today)
+  PartlyLost {
+    ..uncut,
+    cut: Revision {
+      booking: booking.number,
+      starts_on: stay.starts_on,
+      ends_on: stay.ends_on,
+      guests: stay.guests,
+    },
+    charge_if_cut: outcome.charge,
+    cost_if_cut: outcome.confirmation.terms.cost,
+  }
 }

@@ -29,6 +29,9 @@ test "moving a trip by a day loses the boat and a night of the villa" {
       nights: [Night { night: 100, guests: 2 }],
       cost: 2000,
       charge_if_released: 300,
+      cut: Revision { booking: 1, starts_on: 101, ends_on: 104, guests: 2 },
+      charge_if_cut: 75,
+      cost_if_cut: 1500,
     },
   ]
 

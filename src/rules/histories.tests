@@ -2,7 +2,9 @@
 import ./coverage
 import ./effects
 import ./exposure
-import ./model { Dropped, History, Model, Offer, Proposal, Reference, Span, Step, date, refusal_of }
+import ./model {
+  Altered, Deal, Dropped, History, Model, Offer, Proposal, Reference, Span, Step, date, refusal_of,
+}
 import ./schedule
 import ./settlement
 import ./trip { Trip }
@@ -34,7 +36,7 @@ fn take_step(edit trip: Trip, edit model: Model, step: Step) {
       expect refusal_of(() => trip.receive(transfer.payment())) == expected
     }
     :change(proposal) => {
-      change = proposal.change()
+      change = proposal.change(model)
       if refusal_of(() => model = model.changed(proposal)) is some(expected) {
         expect refusal_of(() => trip.apply(change, 0, today)) == expected
       } else {
@@ -86,6 +88,53 @@ test "the rules agree with the model on every change to nights that have two boo
     extra_notice: 0,
     plan: [villa_nights(0)],
     steps: [:confirm(villa_offer(1)), :confirm(villa_offer(2)), :change(change)],
+    afterward: [],
+  })
+}
+
+type Amending = List<(model.Pause, Altered)> where it.size <= 6
+
+// Most generated amendments name a booking that isn't there, so here all four are.
+test "the rules agree with the model on amendments of amendments" (
+  span: Span,
+  amending: Amending,
+  last: Proposal,
+) {
+  whole = Span { service: :villa, offset: 0, extra_nights: 3, extra_guests: 2 }
+  var steps = List<Step>()
+  for at, booked in [whole, Span { ..whole, offset: 2 }, whole, span] {
+    reference = Reference { number: max(at, 1) }
+    steps.push(:confirm(Offer {
+      reference,
+      span: booked,
+      deposit_day: 3,
+      deposit: 2,
+      charge_day: 1,
+      charge: 1,
+    }))
+  }
+
+  for (days, altered) in amending {
+    steps.push(:wait(days))
+    steps.push(:change(Proposal { altered: [altered] }))
+  }
+
+  steps.push(:change(last))
+  play(History { extra_notice: 0, plan: [whole], steps, afterward: [] })
+}
+
+test "the rules agree with the model on a change to both a line and its booking" {
+  whole = Span { service: :villa, offset: 0, extra_nights: 3, extra_guests: 1 }
+  moved = Span { ..whole, offset: each(0, 1, 2), skipped: each(0, 1), extra_guests: each(0, 1) }
+  asks: List<model.Asked> = [
+    :trim(false, true, false),
+    :deal(Deal { span: moved, cost: 1, charge_day: 0 }),
+  ]
+  change = Proposal { plan: [moved], altered: [Altered { index: 0, asked: asks[each(0, 1)] }] }
+  play(History {
+    extra_notice: 0,
+    plan: [whole],
+    steps: [:confirm(villa_offer(1)), :wait(5), :wait(5), :wait(each(1, 2)), :change(change)],
     afterward: [],
   })
 }

@@ -1,13 +1,14 @@
 // A slow, plain model of an itinerary, and the histories to try it on. It works a day at a time,
 // and calls none of the rules' functions. It only uses their records, to say what it expects.
-import ./bookings { Booking, Release }
+import ./bookings { Amendment, Booking, Release, Replaced }
 import ./changes { Change, Withdrawal }
 import ./coverage { BookingNights, LineNights, Night }
 import ./dues { Installment }
-import ./effects { Effects, PartlyLost, Released }
+import ./effects { Amended, Effects, PartlyLost, Released }
 import ./exposure { DayExposure }
 import ./names { Name }
 import ./payments { Payment }
+import ./revisions { Revision }
 import ./samples { named }
 import ./settlement { Settlement }
 import ./stays { Lines, Stay }
@@ -28,10 +29,31 @@ pub type Few = Int where 0 <= it <= 3
 pub type Soon = Int where 0 <= it <= 14
 pub type Service = villa | boat
 
-pub data Span { service: Service, offset: Few, extra_nights: Few = 0, extra_guests: Few = 0 }
+// It leaves out `skipped` nights at its start, but never its last.
+pub data Span {
+  service: Service,
+  offset: Few,
+  extra_nights: Few = 0,
+  extra_guests: Few = 0,
+  skipped: Few = 0,
+}
 
-fn Span.first(self) -> Int { 12 + @offset * 2 }
-fn Span.end(self) -> Int { @first() + 1 + @extra_nights }
+fn Span.base(self) -> Int { 12 + @offset * 2 }
+fn Span.first(self) -> Int { @base() + min(@skipped, @extra_nights) }
+fn Span.end(self) -> Int { @base() + 1 + @extra_nights }
+fn Span.nights(self) -> List<Int> { List.filled_by(@end() - @first(), at => @first() + at) }
+fn Span.places(self) -> Int { @nights().sum(night => @guests_on(@service, night)) }
+
+// The same service, from the first of these nights to the last.
+fn Span.over(self, first: Int, last: Int, guests: Int) -> Span {
+  Span {
+    service: @service,
+    offset: @offset,
+    extra_nights: last - @base(),
+    extra_guests: guests - 1,
+    skipped: first - @base(),
+  }
+}
 
 fn Span.guests_on(self, service: Service, night: Int) -> Int {
   if @service == service and @first() <= night < @end() { 1 + @extra_guests } else { 0 }
@@ -113,17 +135,54 @@ pub data Dropped { index: Few, agreed: Few? = none }
 
 fn Dropped.charge(self) -> Int? { @agreed.map(agreed => agreed * 10) }
 
+// What a supplier has agreed to. It has the booking's service, whatever its span says.
+pub data Deal { span: Span, cost: Few, charge_day: Soon }
+
+fn Deal.terms(self) -> Terms {
+  Terms { cost: 41 + @cost * 50, charges: [Charge { from: date(@charge_day), amount: 37 }] }
+}
+
+// A cut either names any nights, or takes some nights and guests off those that the booking has.
+pub type Asked = deal(Deal) | cut(Span) | trim(first: Bool, last: Bool, guest: Bool)
+pub data Altered { index: Few, asked: Asked, agreed: Few? = none }
+pub type Alterations = List<Altered> where it.size <= 2
+
+fn Altered.span(self, was: Span) -> Span {
+  match @asked {
+    :deal(deal) => Span { ..deal.span, service: was.service }
+    :cut(span) => Span { ..span, service: was.service }
+    :trim(first, last, guest) => {
+      var nights = was.nights()
+      if first and nights.size > 1 { _ = nights.remove(0) }
+      if last and nights.size > 1 { _ = nights.pop() }
+      was.over(
+        nights[0],
+        nights[nights.size - 1],
+        if guest { max(was.extra_guests, 1) } else { 1 + was.extra_guests },
+      )
+    }
+  }
+}
+
 pub data Proposal {
   plan: Plan? = none,
   price: Few? = none,
   fee: Few? = none,
   dropped: Dropped? = none,
+  altered: Alterations = [],
+}
+
+// Naming a booking twice is refused as it's read, so the second is left out.
+fn Proposal.alterations(self) -> List<Altered> {
+  var listed: List<Altered> = copy @altered
+  listed.dedup_by(each => each.index)
+  listed
 }
 
 fn Proposal.new_price(self) -> Int? { @price.map(price => 700 - price * 150) }
 fn Proposal.new_fee(self) -> Int? { @fee.map(fee => fee * 50) }
 
-pub fn Proposal.change(self) -> Change {
+pub fn Proposal.change(self, model: Model) -> Change {
   var change = Change {}
   if @plan is some(plan) { change.lines = lines_of(plan).map(line => line.stay()) }
   if @new_price() is some(price) { change.price = price }
@@ -136,6 +195,18 @@ pub fn Proposal.change(self) -> Change {
       },
     ]
   }
+
+  change.amend = @alterations().map(each => {
+    stay = each.span(model.held.get(each.index)?.span else model.spans[0]).stay()
+    Revision {
+      booking: each.index + 1,
+      starts_on: stay.starts_on,
+      ends_on: stay.ends_on,
+      guests: stay.guests,
+      terms: if each.asked is :deal(deal) { deal.terms() } else { none },
+      charge: each.agreed.map(agreed => units.Amount(agreed * 10)),
+    }
+  })
 
   change
 }
@@ -150,21 +221,61 @@ pub data History { extra_notice: Few, plan: Plan, steps: List<Step>, afterward: 
 // ## The model
 
 data Kept { on: Int, charge: Int }
-data Held { offer: Offer, kept: Kept? = none }
+
+data Held {
+  reference: Reference,
+  span: Span,
+  terms: Terms,
+  past: List<Amendment> = [],
+  kept: Kept? = none,
+}
+
+// What its terms say that canceling would lose, besides what's lost already.
+fn Held.penalty(self, day: Int) -> Int {
+  if day >= @span.first() { return @terms.cost }
+  @terms.charges.filter(each => each.from <= date(day)).max_by(each => each.from)?.amount else 0
+}
+
+fn Held.lost(self) -> Int { @past.sum(each => each.charge) + (@kept?.charge else 0) }
 
 fn Held.charge(self, day: Int) -> Int {
-  if @kept is some(kept) { return kept.charge }
-  if day >= @offer.span.first() { return 100 }
-  if day >= @offer.charge_day + 2 { return 60 }
-  if day >= @offer.charge_day { @offer.charge * 20 } else { 0 }
+  @lost() + if @kept is none { @penalty(day) } else { 0 }
 }
 
 fn Held.exposure(self, day: Int) -> Int {
-  is_deposit_out = @kept is none and day >= @offer.deposit_day
-  max(@charge(day), if is_deposit_out { @offer.deposit * 25 } else { 0 })
+  deposits = @terms.deposits.filter(each => @kept is none and each.due_on <= date(day))
+  max(@charge(day), @lost() + deposits.sum(each => each.amount))
 }
 
-fn Held.fills(self, lines: [Span]) -> Bool { lines.any(line => line.meets(@offer.span)) }
+fn Held.fills(self, lines: [Span]) -> Bool { lines.any(line => line.meets(@span)) }
+
+fn Held.amended(self, span: Span, terms: Terms, charge: Int, today: Int) -> Held {
+  was = Replaced { stay: @span.stay(), terms: @terms }
+  Held { ..self, span, terms, past: @past + [Amendment { on: date(today), charge, was }] }
+}
+
+fn Held.share(self, span: Span, amount: Int) -> Int { amount * span.places() / @span.places() }
+
+// It's none if the cut isn't allowed.
+fn Held.cut(self, span: Span, agreed: Int?, today: Int) -> Held? {
+  gained = List.filled_by(
+    horizon,
+    night => span.guests_on(span.service, night) - @span.guests_on(span.service, night),
+  )
+  if gained.any(guests => guests > 0) or gained.sum() == 0 { return none }
+  if today >= @span.first() and span.first() != @span.first() { return none }
+
+  most = @penalty(today) - @share(span, @penalty(today))
+  if (agreed else 0) > most { return none }
+
+  terms = Terms {
+    cost: @share(span, @terms.cost),
+    deposits: @terms.deposits.map(each => Deposit { ..each, amount: @share(span, each.amount) }),
+    charges: @terms.charges.map(each => Charge { ..each, amount: @share(span, each.amount) }),
+  }
+
+  @amended(span, terms, agreed else most, today)
+}
 
 pub type Model {
   pub readonly notice: Int,
@@ -198,7 +309,8 @@ pub fn Model.confirmed(self, offer: Offer) -> Model {
     fail Refusal.repeated_confirmation
   }
 
-  after = Model { ..self, held: @held + [Held { offer }] }
+  added = Held { reference: offer.reference, span: offer.span, terms: offer.confirmation().terms }
+  after = Model { ..self, held: @held + [added] }
   if after.uncommitted() < 0 { fail Refusal.over_price }
   after.rescheduled(self)
 }
@@ -225,14 +337,38 @@ pub fn Model.changed(self, proposal: Proposal) -> Model {
 
   if proposal.dropped is some(dropped) {
     held = @held.get(dropped.index) else fail Refusal.bad_release
-    charge = dropped.charge() else held.charge(@today)
-    if held.kept is not none or charge > held.charge(@today) { fail Refusal.bad_release }
+    charge = dropped.charge() else held.penalty(@today)
+    if held.kept is not none or charge > held.penalty(@today) { fail Refusal.bad_release }
     after.held[dropped.index].kept = Kept { on: @today, charge }
   }
 
-  for edit held in after.held {
-    if held.kept is none and held.fills(@spans) and not held.fills(after.spans) {
-      held.kept = Kept { on: @today, charge: held.charge(@today) }
+  for each in proposal.alterations() {
+    held = after.held.get(each.index) else fail Refusal.bad_amendment
+    if held.kept is not none { fail Refusal.bad_amendment }
+
+    (span, agreed) = (each.span(held.span), each.agreed.map(tens => tens * 10))
+    after.held[each.index] = if each.asked is :deal(deal) {
+      held.amended(span, deal.terms(), agreed else 0, @today)
+    } else {
+      held.cut(span, agreed, @today) else fail Refusal.bad_amendment
+    }
+  }
+
+  for at in 0..@held.size {
+    edit held = after.held[at]
+    if held == @held[at]
+        and held.kept is none
+        and held.fills(@spans)
+        and not held.fills(after.spans) {
+      held.kept = Kept { on: @today, charge: held.penalty(@today) }
+    }
+  }
+
+  for one in after.live() {
+    if after.live().count(
+      other => other.reference.number == one.reference.number and other.span.meets(one.span)
+    ) > 1 {
+      fail Refusal.repeated_confirmation
     }
   }
 
@@ -256,7 +392,7 @@ pub fn Model.canceled(self, day: Int) -> Model {
 
   held = @held.map(each => Held {
     ..each,
-    kept: each.kept else Kept { on: day, charge: each.charge(day) },
+    kept: each.kept else Kept { on: day, charge: each.penalty(day) },
   })
 
   Model { ..self, held, canceled_on: day }
@@ -266,21 +402,28 @@ pub fn Model.waited(self, days: Int) -> Model { Model { ..self, today: @today + 
 
 // ## What it shows
 
-fn Model.live(self) -> List<Offer> {
-  @held.filter(each => each.kept is none).map(each => each.offer)
-}
+fn Model.live(self) -> List<Held> { @held.filter(each => each.kept is none) }
 
 pub fn Model.lines(self) -> Lines { @spans.map(line => line.stay()) }
 pub fn Model.payments(self) -> List<Payment> { @transfers.map(each => each.payment()) }
 pub fn Model.received(self) -> Int { @transfers.sum(each => each.amount()) }
-pub fn Model.lost(self) -> Int { @held.sum(each => each.kept?.charge else 0) }
-pub fn Model.uncommitted(self) -> Int { @price - @fee - @lost() - 100 * @live().size }
+pub fn Model.lost(self) -> Int { @held.sum(each => each.lost()) }
+
+pub fn Model.uncommitted(self) -> Int {
+  @price - @fee - @lost() - @live().sum(each => each.terms.cost)
+}
+
 pub fn Model.charges(self, day: Int) -> List<Int> { @held.map(each => each.charge(day)) }
 
 pub fn Model.bookings(self) -> List<Booking> {
   List.filled_by(@held.size, at => Booking {
     number: at + 1,
-    confirmation: @held[at].offer.confirmation(),
+    confirmation: Confirmation {
+      reference: @held[at].reference.name(),
+      stay: @held[at].span.stay(),
+      terms: @held[at].terms,
+    },
+    amendments: @held[at].past,
     release: @held[at].kept.map(kept => Release { on: date(kept.on), charge: kept.charge }),
   })
 }
@@ -288,7 +431,7 @@ pub fn Model.bookings(self) -> List<Booking> {
 // It's negative if too many guests are confirmed.
 fn Model.shortage(self, service: Service, night: Int) -> Int {
   @spans.sum(line => line.guests_on(service, night))
-    - @live().sum(offer => offer.span.guests_on(service, night))
+    - @live().sum(each => each.span.guests_on(service, night))
 }
 
 fn Model.missing(self, service: Service, night: Int) -> Int { max(@shortage(service, night), 0) }
@@ -313,7 +456,7 @@ pub fn Model.unconfirmed(self) -> List<LineNights> {
 pub fn Model.surplus(self) -> List<BookingNights> {
   var listed = List<BookingNights>()
   for at, held in @held {
-    nights = held.offer.span.nights_with(night => @spare(held.offer.span, night))
+    nights = held.span.nights_with(night => @spare(held.span, night))
     if held.kept is none and not nights.is_empty() {
       listed.push(BookingNights { booking: at + 1, nights })
     }
@@ -333,7 +476,7 @@ pub fn Model.exposure(self, day: Int) -> DayExposure {
 }
 
 pub fn Model.last_day(self) -> Int {
-  (@spans + @live().map(offer => offer.span)).map(span => span.end()).max()
+  (@spans + @live().map(each => each.span)).map(span => span.end()).max()
     else panic("there's a line")
 }
 
@@ -388,7 +531,7 @@ fn Model.wants(self, service: Service, night: Int, place: Int) -> Bool {
 }
 
 fn Model.holds(self, service: Service, night: Int, place: Int) -> Bool {
-  place <= @live().sum(offer => offer.span.guests_on(service, night))
+  place <= @live().sum(each => each.span.guests_on(service, night))
 }
 
 // The places that were wanted, and that `after` still holds for nobody.
@@ -408,24 +551,51 @@ fn Model.newly_lacking(self, after: Model, service: Service, night: Int) -> Int 
   places.count(place => after.lacks(service, night, place) and not @lacks(service, night, place))
 }
 
+// The booking as it would be after the cut that a preview offers.
+fn Model.offered(self, held: Held) -> Held? {
+  span = held.span
+  wanted = span.nights().filter(night => @wants(span.service, night, 1))
+  last = try wanted.last()
+  guests = places.count(
+    place => place <= 1 + span.extra_guests
+      and wanted.any(night => @wants(span.service, night, place))
+  )
+  first = if @today >= span.first() { span.first() } else { wanted[0] }
+  held.cut(span.over(first, last, guests), none, @today)
+}
+
 // The preview of the change that leads to `after`.
 pub fn Model.effects(self, after: Model) -> Effects {
-  var released = List<Released>(), partly_lost = List<PartlyLost>()
+  var released = List<Released>(), amended = List<Amended>(), partly_lost = List<PartlyLost>()
   for at, held in after.held {
-    (booking, span, charge) = (at + 1, held.offer.span, held.charge(@today))
+    (booking, span, charge) = (at + 1, held.span, held.penalty(@today))
     nights = span.nights_with(
       night => min(@wasted(after, span.service, night), span.guests_on(span.service, night))
     )
-    if held != @held[at] {
-      released.push(Released { booking, stay: span.stay(), charge })
+    loss = held.lost() - @held[at].lost()
+    if held.past != @held[at].past {
+      amended.push(Amended { booking, stay: span.stay(), terms: held.terms, charge: loss })
+    }
+
+    if held.kept != @held[at].kept {
+      released.push(Released { booking, stay: span.stay(), charge: loss })
     } else if held.kept is none and not nights.is_empty() {
-      partly_lost.push(PartlyLost { booking, nights, cost: 100, charge_if_released: charge })
+      var entry = PartlyLost { booking, nights, cost: held.terms.cost, charge_if_released: charge }
+      if after.offered(held) is some(cut) {
+        Stay { starts_on, ends_on, guests, .. } = cut.span.stay()
+        entry.cut = Revision { booking, starts_on, ends_on, guests }
+        entry.charge_if_cut = units.Amount(cut.lost() - held.lost())
+        entry.cost_if_cut = cut.terms.cost
+      }
+
+      partly_lost.push(entry)
     }
   }
 
   Effects {
-    loss: released.sum(each => each.charge),
+    loss: released.sum(each => each.charge) + amended.sum(each => each.charge),
     released,
+    amended,
     partly_lost,
     to_reconfirm: after.lines_short_of((service, night) => @newly_lacking(after, service, night)),
     uncommitted: after.uncommitted(),

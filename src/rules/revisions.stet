@@ -1,16 +1,18 @@
 // An amendment that a planner asks for, and what it does to its booking.
 import ./bookings { Amendment, Booking, Replaced, max_amendments }
+import ./cuts { Share, places }
 import ./stays { Guests, Stay, earliest_night, max_nights }
 import ./terms { Confirmation, Terms }
 import ./units { Amount, Day }
 
-// Its dates have a stay's limits.
+// With `terms`, the supplier has agreed to it. Without them it's a cut. Its dates have a stay's
+// limits.
 pub data Revision {
   booking: Int,
   starts_on: Day,
   ends_on: Day,
   guests: Guests,
-  terms: Terms,
+  terms: Terms? = none,
   charge: Amount? = none,
 }
   where starts_on < ends_on <= starts_on + max_nights, "must end 1 to 180 days after it starts",
@@ -30,16 +32,105 @@ pub fn Revision.new_stay(self, was: Stay) -> Stay {
   Stay { ..was, starts_on: @starts_on, ends_on: @ends_on, guests: @guests }
 }
 
-pub fn Revision.is_allowed(self, booking: Booking) -> Bool { booking.is_live() }
+// A confirmation as it's amended, and what its supplier keeps for that.
+pub data Outcome { confirmation: Confirmation, charge: Amount }
+
+// What cutting `was` to `stay` comes to, unless its supplier agrees to keep less.
+pub fn cut(was: Confirmation, stay: Stay, today: Day) -> Outcome {
+  require cuts.is_allowed(was.stay, stay, today)
+
+  spec kept = Share { kept: places(stay), before: places(was.stay) }
+  claim result.confirmation == Confirmation { ..was, stay, terms: kept.of_terms(was.terms) }
+  claim result.charge == was.charge_on(today) - kept.of_amount(was.charge_on(today))
+
+  // Canceling today would cost what it did, and the booking comes to no more in all.
+  claim result.charge + result.confirmation.charge_on(today) == was.charge_on(today)
+  claim result.charge + result.confirmation.terms.cost <= was.terms.cost
+
+  (share, charge) = (Share { kept: places(stay), before: places(was.stay) }, was.charge_on(today))
+  proof cuts.shares_keep_order(share, charge, was.terms.cost)
+  prove every each in was.terms.charges {
+    if each.from <= today { share.of_amount(each.amount) <= share.of_amount(charge) }
+  } by {
+    cuts.shares_keep_order(share, each.amount, charge)
+  }
+
+  Outcome {
+    confirmation: Confirmation { ..was, stay, terms: share.of_terms(was.terms) },
+    charge: charge - share.of_amount(charge),
+  }
+}
+
+// It's none for a cut, or a cut's charge, that isn't allowed.
+pub fn Revision.outcome(self, was: Confirmation, today: Day) -> Outcome? {
+  spec asked = @new_stay(was.stay)
+  claim (result is not none)
+    == (@terms is not none
+      or (cuts.is_allowed(was.stay, asked, today)
+        and (@charge else 0) <= cut(was, asked, today).charge))
+
+  claim if result is some(made) {
+    made.confirmation == Confirmation {
+      ..was,
+      stay: asked,
+      terms: @terms else cut(was, asked, today).confirmation.terms,
+    }
+      and made.charge
+        == (@charge else if @terms is none { cut(was, asked, today).charge } else { 0 })
+  }
+
+  stay = @new_stay(was.stay)
+  if @terms is some(terms) {
+    return Outcome { confirmation: Confirmation { ..was, stay, terms }, charge: @charge else 0 }
+  }
+
+  if not cuts.is_allowed(was.stay, stay, today) { return none }
+
+  by_terms = cut(was, stay, today)
+  charge = @charge else by_terms.charge
+  if charge > by_terms.charge { return none }
+  Outcome { ..by_terms, charge }
+}
+
+pub fn Revision.is_allowed(self, booking: Booking, today: Day) -> Bool {
+  booking.is_live() and @outcome(booking.confirmation, today) is not none
+}
+
+// Whether a live booking has had one amendment today, which has the stay and the terms that it
+// replaced. Its earlier amendments, number, reference, supplier and service are as they were.
+pub spec fn is_amended(was: Booking, now: Booking, today: Day) -> Bool {
+  (before, after, count) = (was.confirmation, now.confirmation, was.amendments.size)
+  was.release is none
+    and now.release is none
+    and now.number == was.number
+    and after.reference == before.reference
+    and after.stay.supplier == before.stay.supplier
+    and after.stay.service == before.stay.service
+    and now.amendments.size == count + 1
+    and now.amendments[..count] == was.amendments
+    and now.amendments[count].on == today
+    and now.amendments[count].was == Replaced { stay: before.stay, terms: before.terms }
+}
 
 pub fn Revision.applied_to(self, booking: Booking, today: Day) -> Booking {
-  require @is_allowed(booking) and booking.amendments.size < max_amendments
+  require @is_allowed(booking, today) and booking.amendments.size < max_amendments
 
-  Confirmation { reference, stay, terms } = booking.confirmation
-  amendment = Amendment { on: today, charge: @charge else 0, was: Replaced { stay, terms } }
+  claim is_amended(booking, result, today)
+  claim @outcome(booking.confirmation, today) is some(made)
+    and result.confirmation == made.confirmation
+    and result.loss() == booking.loss() + made.charge
+
+  // A cut never raises what a booking comes to, and by itself doesn't alter what canceling costs.
+  claim if @terms is none { result.cost() <= booking.cost() }
+  claim if @terms is none and @charge is none {
+    result.charge_on(today) == booking.charge_on(today)
+  }
+
+  outcome = @outcome(booking.confirmation, today) else panic("it's allowed")
+  was = Replaced { stay: booking.confirmation.stay, terms: booking.confirmation.terms }
   Booking {
     number: booking.number,
-    confirmation: Confirmation { reference, stay: @new_stay(stay), terms: @terms },
-    amendments: booking.amendments + [amendment],
+    confirmation: outcome.confirmation,
+    amendments: booking.amendments + [Amendment { on: today, charge: outcome.charge, was }],
   }
 }

@@ -310,7 +310,7 @@ pub fn Trip.changed(self, change: Change, today: Day) -> Trip {
 
   if @is_canceled() { fail Refusal.canceled }
   if not change.can_release(@bookings, today) { fail Refusal.bad_release }
-  if not change.can_amend(@bookings) { fail Refusal.bad_amendment }
+  if not change.can_amend(@bookings, today) { fail Refusal.bad_amendment }
   if @bookings.sum(booking => booking.amendments.size) + change.amend.size > max_amendments {
     fail Refusal.too_many_amendments
   }
