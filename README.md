@@ -2,8 +2,8 @@
 
 A travel planner's HTTP service, on Postgres. It matches suppliers' confirmations to an itinerary,
 finds the unconfirmed nights, works out the planner's exposure on each future day, and sets the
-couple's installments to cover it. It previews changes and settles cancellations. NOTES.md has the
-rules that it follows.
+couple's installments to cover it. It previews changes, amends bookings and settles cancellations.
+NOTES.md has the rules that it follows.
 
 ## Running it
 
@@ -43,6 +43,12 @@ Then ask about it:
     api /itineraries/1/changes/preview --json '{"lines":
       [{"supplier": "Coral Isle", "service": "Villa", "starts_on": "2030-06-04", "ends_on": "2030-06-08", "guests": 2}]}'
 
+That preview offers a `cut` of the booking to the two nights that are still wanted. To see what it
+would do, send it in `amend`:
+
+    api /itineraries/1/changes/preview --json '{"amend":
+      [{"booking": 1, "starts_on": "2030-06-04", "ends_on": "2030-06-06", "guests": 2}]}'
+
 ## Routes
 
 Amounts are whole numbers of the currency's smallest unit, such as cents. A line or a confirmed stay
@@ -53,16 +59,20 @@ has the nights from `starts_on` up to the one before `ends_on`, so a day's boat 
 | `POST /accounts`, `POST /accounts/:id/token` | Staff add a `planner` or `staff`, and replace their token. Account 1 is the admin's, whose only token is `ADMIN_TOKEN` |
 | `POST /itineraries` | Sells one. `price` includes `fee`. Money is due `notice_days` before each rise, 7 unless it's given |
 | `GET /itineraries` | Lists the caller's. Pass a page's `next` as `after` |
-| `GET /itineraries/:id` | Its lines, bookings and payments, what's been `lost`, and how much of the price is `uncommitted` |
+| `GET /itineraries/:id` | Its lines, bookings and payments, what's been `lost`, and how much of the price is `uncommitted`. A booking has its `confirmation` as it now stands, and its `amendments`, oldest first |
 | `POST …/confirmations` | Records a confirmation as a numbered booking. Each charge is the total that the supplier keeps from that day on |
 | `GET …/coverage` | The `unconfirmed` nights and guests of each line, and the `surplus` ones of each booking |
 | `POST …/payments` | Records money from the couple. A negative amount is money that went back, such as a refund. A canceled itinerary takes these too |
 | `GET …/exposure` | Each day's `charges`, `exposure` and what's `uncovered`, up to the trip's end. Pass a page's `next` as `from` |
 | `GET …/schedule` | The installments that are still to pay, and whether each `is_overdue` |
-| `POST …/changes/preview` | For any of new `lines`, `price`, `fee` and `release: [{"booking": 1}]`: the `loss`, the bookings `released` or `partly_lost`, the nights `to_reconfirm` and the new installments |
-| `POST …/changes` | Makes that change. Add `accepted_loss`, which has to be the preview's `loss`, unless that's 0. The reply has the `loss`, and the bookings that were `released` |
+| `POST …/changes/preview` | For any of new `lines`, `price`, `fee`, `release: [{"booking": 1}]` and `amend`: the `loss`, the bookings `released`, `amended` or `partly_lost`, the nights `to_reconfirm` and the new installments. A partly lost booking may offer a `cut`, with its `charge_if_cut` and `cost_if_cut` |
+| `POST …/changes` | Makes that change. Add `accepted_loss`, which has to be the preview's `loss`, unless that's 0. The reply has the `loss`, and the bookings that were `released` or `amended` |
 | `GET …/cancellation` | How the money would be divided today or `?on=` a later day. Once it's canceled, how the money received divides as it now stands |
 | `POST …/cancellation` | Cancels. Send `accepted_charges`, which has to be the quote's `charges` |
+
+An entry of `amend` is `{booking, starts_on, ends_on, guests}`, with optional `terms` and `charge`. With
+`terms`, the supplier has agreed to that stay, and keeps `charge` besides. Without them it's a cut, and
+the booking's amounts shrink with its nights and guests, as NOTES.md says.
 
 A bad value in a body gets 400 with its `field`. A request that a rule refuses gets 409 with a `code`
 from src/refusals.stet. A write that's repeated with the same `Idempotency-Key` header is done once.
@@ -74,8 +84,8 @@ from src/refusals.stet. A write that's repeated with the same `Idempotency-Key` 
 These are proved of the functions in src/rules/, for every call that returns:
 
 - A sale, a confirmation and a change each set the schedule that day. On every later day, the money
-  received and the installments due before that day cover the fee, and each booking's cancellation
-  charge and deposits. What's already in force is due by the day that the schedule is set.
+  received and the installments due before that day cover the fee, what's been lost, and each booking's
+  cancellation charge and deposits. What's already in force is due by the day that the schedule is set.
 - A confirmation or a change leaves what fell due before today with its dates and amounts, paid or
   not, and adds nothing to those days. If less is needed by today, the difference comes off the
   latest. So no money that has fallen due, and is still needed by today, gets a later date.
@@ -89,11 +99,15 @@ These are proved of the functions in src/rules/, for every call that returns:
   into supplier charges, the fee and the refund, in that order. What isn't covered is reported.
   The division is as exact after any later payment.
 - A change sets the lines, price and fee that it names, and keeps those that it doesn't. It releases
-  just the bookings that it names, and those whose last wanted night it takes away. Each goes at the
-  charge that its supplier agreed to, or else at that day's, and the change loses exactly the amount
-  that the planner accepted.
-- The list of released bookings, which a preview and a change's reply both show, has exactly those
-  that the change releases, and their charges add up to its loss.
+  just the bookings in `release`, and those whose last wanted night it takes away and that it doesn't
+  amend. Each goes at the charge that its supplier agreed to, or else at that day's, and the change
+  loses exactly the amount that the planner accepted.
+- A change amends just the bookings in `amend`. Each gets the stay that was asked for, and the terms
+  that were given, or else its old ones with each amount shrunk to its kept share.
+- A cut with no agreed charge leaves what canceling that booking today would cost exactly as it was.
+  No cut raises what a booking comes to in all, counting what's lost.
+- The lists of released and amended bookings, which a preview and a change's reply both show, have
+  exactly those that the change releases or amends, and their charges add up to its loss.
 - A preview lists to reconfirm, once each, exactly the nights that are short after the change and
   that have gained a guest or lost a confirmed place. Its installments are those of the changed
   itinerary.
@@ -108,8 +122,11 @@ An itinerary is saved only by `storage.add` and `storage.change`. The claims in 
 src/rules/history.stet prove that any route keeps these true, from what it loads to what it gives
 those to save:
 
-- No payment or confirmation is removed or rewritten, and a release is final. Once an itinerary is
-  canceled, only its payments change, so its date, its fee and each booking's charge never do.
+- No payment or booking is removed, no payment is rewritten, and a release is final. Once an itinerary
+  is canceled, only its payments change, so its date, its fee and each booking's charge never do.
+- A booking's stay and terms change only by an amendment, which is dated today and keeps the ones that
+  it replaced. No amendment is removed or rewritten. What a booking has lost never shrinks, and grows
+  only by the charge of a new amendment or of its release.
 - No two payments have one reference. No two live bookings have one for the same night of a service.
 - A booking is released only on today's date, and for no more than its terms charge that day. An
   itinerary is canceled only on today's date.
@@ -126,17 +143,18 @@ else.
 ### Checked as it runs
 
 - Lines that overlap, and terms that contradict themselves, are refused as they're read.
-- The database refuses a commit that leaves an itinerary's costs, or what has fallen due, above its
-  price, or the money received below zero or above the largest amount. Each load checks those again.
+- The database refuses a commit that leaves an itinerary's costs and losses, or what has fallen due,
+  above its price, or the money received below zero or above the largest amount. Each load checks those again.
 
 ### Only tested
 
 - **Saving, loading and the replies.** Generated histories of confirmations, payments, money handed
-  back, changes and a cancellation are played on a plain model, on the rules, and on the server with
+  back, changes, amendments and a cancellation are played on a plain model, on the rules, and on the server with
   its database. The server is read back through each of an itinerary's routes after every step.
-- **That an itinerary which was saved without its past installments keeps its schedule,** by an
-  example.
-- **The surplus nights,** by the same model.
+- **That an itinerary which was saved without its past installments keeps its schedule,** and that
+  one from before amendments keeps its figures and can be cut, by an example of each.
+- **The surplus nights, which cuts are allowed, counting a stay's places, and the cut that a preview
+  offers,** by the same model.
 - **Keeping planners apart.** One test tries each route on another planner's data, and notes that it
   can't judge the schedule or the cancellation quote. A second covers those. It compares an
   outsider's replies, byte for byte, with and without another planner's business, apart from the

@@ -1118,6 +1118,31 @@ test "an itinerary that was saved without its past installments keeps its schedu
   })
 }
 
+test "a booking that was saved before there were amendments keeps its figures, and can be cut" {
+  before_amendments = database.Migrations.steps[..15]
+  inserts: List<Sql> = [
+    """
+      insert into itinerary (planner_id, couple, currency, price, fee, scheduled_on)
+      values (1, 'Mia and Noor', 'USD', 10000, 500, '2027-02-10')
+      """,
+    "insert into line values (1, 0, 'Coral Isle', 'Villa', '2030-06-01', '2030-06-05', 2)",
+    `insert into booking values (1, 1, 'CI-1', 'Coral Isle', 'Villa', '2030-06-01', '2030-06-05', 2, '{"cost":900}', '2027-02-10', 70)`,
+    `insert into booking values (1, 2, 'CI-1', 'Coral Isle', 'Villa', '2030-06-01', '2030-06-05', 2, '{"cost":800,"charges":[{"from":"2027-02-20","amount":400}]}')`,
+  ]
+
+  test_db.run(main, before_amendments, inserts: inserts, () => {
+    trip = "/itineraries/1"
+    saved = admin().get(trip)
+    expect saved.int_at("lost") == 70 and saved.int_at("uncommitted") == 8630
+    expect saved.json_at("bookings.1.amendments") == "[]"
+
+    cut = change_of(revision(2, "06-01", "06-04"), loss: 100)
+    expect admin().post("{trip}/changes", cut).status() == 200
+    expect admin().get(trip).int_at("lost") == 170
+    expect installments(admin(), trip)[..2] == ["2027-02-10 570 overdue", "2027-02-13 400 overdue"]
+  })
+}
+
 test "the database refuses a token for the admin's account" {
   with_server(() => {
     _ = add_planner("ann")
@@ -1407,7 +1432,9 @@ fn set_up_planner(name: Str) -> Customer {
 
   _ = planner.post("{trip}/changes", `{"release":[{"booking":4},{"booking":5}]}`)
   _ = planner.post("{trip}/changes/preview", `{"release":[{"booking":1},{"booking":2}]}`)
-  _ = planner.post("{trip}/changes", change_of(revision(3, "06-01", "06-02", terms: boat_terms)))
+  moved = revision(3, "06-01", "06-02", terms: boat_terms, charge: 0)
+  _ = planner.post("{trip}/changes/preview", change_of(moved))
+  _ = planner.post("{trip}/changes", change_of(moved, loss: 0, also: `"price":10000,"fee":500`))
 
   // Every planner's pages have the same dates. Unless both have been shown one, it's taken for a
   // leak.
@@ -1424,9 +1451,11 @@ test "each route keeps planners apart" {
     :untested("/accounts/*"),  // Only staff can call these.
     // A booking's number counts within its itinerary, so every planner has a booking 1.
     :shared_input("POST /itineraries/:id/changes", "booking"),
+    :shared_input("POST /itineraries/:id/changes/preview", "booking"),
     // A fee of 1 is accepted and a huge one isn't, which looks like an id that finds something.
     :shared_input("POST /itineraries/:id/changes/preview", "fee"),
-    // So do an amendment's amounts.
+    // So do an amendment's guests and amounts.
+    :shared_input("POST /itineraries/:id/changes/preview", "guests"),
     :shared_input("POST /itineraries/:id/changes/preview", "cost"),
     :shared_input("POST /itineraries/:id/changes/preview", "amount"),
     :shared_input("POST /itineraries/:id/changes/preview", "charge"),

@@ -116,6 +116,37 @@ def check_late():
     assert len(call("GET", f"{trip}/schedule")["installments"]) == 1
 
 
+def check_amended(has_terms):
+    """One change replaces every line and amends every booking, which is the largest body there is."""
+    sale = {"couple": name(""), "currency": "USD", "price": 10**12, "fee": 0, "lines": [stay(0, 0, 200)]}
+    trip = f"/itineraries/{call('POST', '/itineraries', sale, 201)['id']}"
+    amend = []
+    for number in range(200):
+        confirmed = confirmation(number, 0)
+        terms = confirmed["terms"]
+        terms["cost"] = 4 * 10**9
+        for deposit, charge in zip(terms["deposits"], terms["charges"]):
+            deposit["amount"] += 10**8
+            charge["amount"] += 2 * 10**9
+        call("POST", f"{trip}/confirmations", confirmed, 201)
+        agreed = {"terms": terms, "charge": 10**9} if has_terms else {}
+        amend.append({"booking": number + 1, "starts_on": day(1), "ends_on": day(180), "guests": 1, **agreed})
+
+    change = {"lines": [stay(service, 179, 1000) for service in range(100)], "amend": amend}
+    preview = call("POST", f"{trip}/changes/preview", change)
+    loss = 200 * 10**9 if has_terms else 0
+    assert len(preview["amended"]) == 200 and preview["loss"] == loss
+    assert [each["cut"]["starts_on"] for each in preview["partly_lost"]] == [day(179)] * 200
+    assert call("POST", f"{trip}/changes", {**change, "accepted_loss": loss})["amended"] == preview["amended"]
+    one_more = {"amend": [preview["partly_lost"][0]["cut"]]}
+    assert call("POST", f"{trip}/changes", one_more, 409)["code"] == "too_many_amendments"
+
+    assert [len(each["amendments"]) for each in call("GET", trip)["bookings"]] == [1] * 200
+    assert call("GET", f"{trip}/exposure")["days"][0]["charges"] == loss
+    assert sum(each["amount"] for each in call("GET", f"{trip}/schedule")["installments"]) == 10**12
+    assert call("POST", f"{trip}/cancellation", {"accepted_charges": loss})["unpaid_charges"] == loss
+
+
 server = subprocess.Popen([os.environ["PROGRAM"]], env={**os.environ, "ADMIN_TOKEN": TOKEN},
                           stderr=open("server.log", "w"))
 try:
@@ -128,6 +159,8 @@ try:
     check(services=100, payments=1)
     check(services=1, payments=500)
     check_late()
+    check_amended(has_terms=True)
+    check_amended(has_terms=False)
 finally:
     server.terminate()
     server.wait()

@@ -75,3 +75,50 @@ pub fn Booking.is_repeated_by(self, other: Confirmation) -> Bool {
     and @confirmation.stay.overlaps(other.stay)
     and @confirmation.reference.matches(other.reference)
 }
+
+// Whether no two live bookings have one reference for the same night of a service.
+pub spec fn are_unrepeated(bookings: [Booking]) -> Bool {
+  every later in 0..bookings.size {
+    every earlier in 0..later {
+      (a, b) = (bookings[earlier], bookings[later])
+      a.release is not none
+        or b.release is not none
+        or not a.confirmation.reference.matches(b.confirmation.reference)
+        or not a.confirmation.stay.overlaps(b.confirmation.stay)
+    }
+  }
+}
+
+// ## What a request may do to a booking
+
+// Whether a booking is as it was, or has been released today for no more than its terms charge.
+pub spec fn is_kept_or_released(was: Booking, now: Booking, today: Day) -> Bool {
+  now == was
+    or (was.release is none
+      and now.number == was.number
+      and now.confirmation == was.confirmation
+      and now.amendments == was.amendments
+      and now.release is some(release)
+      and release.on == today
+      and release.charge <= was.confirmation.charge_on(today))
+}
+
+// Whether a live booking has had one amendment today, which has the stay and the terms that it
+// replaced. Its earlier amendments, number, reference, supplier and service are as they were.
+pub spec fn is_amended(was: Booking, now: Booking, today: Day) -> Bool {
+  (before, after, count) = (was.confirmation, now.confirmation, was.amendments.size)
+  was.release is none
+    and now.release is none
+    and now.number == was.number
+    and after.reference == before.reference
+    and after.stay.supplier == before.stay.supplier
+    and after.stay.service == before.stay.service
+    and now.amendments.size == count + 1
+    and now.amendments[..count] == was.amendments
+    and now.amendments[count].on == today
+    and now.amendments[count].was == Replaced { stay: before.stay, terms: before.terms }
+}
+
+pub spec fn is_next(was: Booking, now: Booking, today: Day) -> Bool {
+  is_kept_or_released(was, now, today) or is_amended(was, now, today)
+}

@@ -1,6 +1,6 @@
 // A change that a planner proposes, and what it does to each booking.
 import json { Json }
-import ./bookings { Booking, Release }
+import ./bookings { Booking, Release, are_unrepeated, is_next }
 import ./revisions { Revisions }
 import ./stays { Lines, Stay }
 import ./units { Amount, Day }
@@ -37,7 +37,16 @@ pub fn Change.amends(self, booking: Booking) -> Bool {
   @amend.any(asked => asked.booking == booking.number)
 }
 
+// Whether each booking that it releases is a live one, and isn't to lose more than its terms say.
 pub fn Change.can_release(self, bookings: [Booking], today: Day) -> Bool {
+  claim result == every asked in @release {
+    any booking in bookings { booking.number == asked.booking } and every booking in bookings {
+      if booking.number == asked.booking {
+        booking.release is none and (asked.charge else 0) <= booking.confirmation.charge_on(today)
+      }
+    }
+  }
+
   @release.all(
     asked => bookings.any(booking => booking.number == asked.booking)
       and bookings.all(
@@ -47,6 +56,16 @@ pub fn Change.can_release(self, bookings: [Booking], today: Day) -> Bool {
 }
 
 pub fn Change.can_amend(self, bookings: [Booking], today: Day) -> Bool {
+  claim result == every asked in @amend {
+    any booking in bookings { booking.number == asked.booking }
+      and every other in @release { other.booking != asked.booking }
+      and every booking in bookings {
+        if booking.number == asked.booking {
+          booking.release is none and asked.outcome(booking.confirmation, today) is not none
+        }
+      }
+  }
+
   @amend.all(
     asked => bookings.any(booking => booking.number == asked.booking)
       and bookings.all(
@@ -58,10 +77,49 @@ pub fn Change.can_amend(self, bookings: [Booking], today: Day) -> Bool {
 
 // Whether a booking that it has amended repeats another. `bookings` are as it leaves them.
 pub fn Change.makes_repeat(self, bookings: [Booking]) -> Bool {
+  // It never refuses a change that leaves no repeat.
+  claim if are_unrepeated(bookings)
+      and every each in bookings { each.release is none or not @amends(each) } {
+    not result
+  }
+
+  claim result or every at, amended in bookings {
+    every other_at, other in bookings {
+      other_at == at or not @amends(amended) or not other.is_repeated_by(amended.confirmation)
+    }
+  }
+
   any at, amended in bookings {
     @amends(amended) and any other_at, other in bookings {
       other_at != at and other.is_repeated_by(amended.confirmation)
     }
+  }
+}
+
+// Only an amended booking can come to repeat another, so those are the only ones to look at.
+pub proof fn no_repeat_is_missed(change: Change, was: [Booking], now: [Booking]) {
+  require was.size == now.size and are_unrepeated(was)
+  require every at, each in was {
+    change.amends(now[at]) or now[at].release is not none or now[at] == each
+  }
+
+  require every at, amended in now {
+    every other_at, other in now {
+      other_at == at or not change.amends(amended) or not other.is_repeated_by(amended.confirmation)
+    }
+  }
+
+  claim are_unrepeated(now)
+
+  prove every later in 0..now.size {
+    every earlier in 0..later {
+      now[later].release is not none or not now[earlier].is_repeated_by(now[later].confirmation)
+    }
+  } by {
+    prove now[earlier].release is not none
+      or now[later].release is not none
+      or now[earlier].is_repeated_by(now[later].confirmation)
+        == now[later].is_repeated_by(now[earlier].confirmation)
   }
 }
 
@@ -103,11 +161,10 @@ pub fn Change.applied_to(self, booking: Booking, old_lines: [Stay], today: Day) 
     if asked.booking == booking.number { result == asked.applied_to(booking, today) }
   }
 
-  claim result.loss() >= booking.loss()
+  claim is_next(booking, result, today)
 
   // Nothing is amended unless the planner asks.
   spec is_amended = any asked in @amend { asked.booking == booking.number }
-  claim if is_amended { revisions.is_amended(booking, result, today) }
   claim is_amended or result == Booking { ..booking, release: result.release }
   claim is_amended or result.cost() <= booking.cost()
   claim is_amended

@@ -1,6 +1,6 @@
 // What a change would lose, and what it would leave to reconfirm.
 import json { Json }
-import ./bookings { Booking }
+import ./bookings { Booking, is_next }
 import ./coverage { LineNights, Night }
 import ./cuts
 import ./dues { Installment }
@@ -50,15 +50,30 @@ spec fn amendment_loss(was: Booking, now: Booking) -> Int {
   now.amendments.get(was.amendments.size)?.charge else 0
 }
 
-// Whether all that a booking has newly lost is the charge of its release, or of one amendment.
-pub spec fn is_accounted_for(was: Booking, now: Booking) -> Bool {
-  now.loss() == was.loss() + release_loss(was, now) + amendment_loss(was, now)
+// What's lost never shrinks, and grows only by the charge of one release or one amendment.
+pub proof fn loss_is_counted_once(was: Booking, now: Booking, today: Day) {
+  require is_next(was, now, today)
+  claim now.loss() == was.loss() + release_loss(was, now) + amendment_loss(was, now)
+  claim now.loss() >= was.loss()
+}
+
+proof fn losses_add_up(was: [Booking], now: [Booking], today: Day, count: Int) {
+  require was.size == now.size and 0 <= count <= now.size
+  require every at, each in was { is_next(each, now[at], today) }
+  claim now[..count].sum(each => each.loss()) - was[..count].sum(each => each.loss())
+    == range_list(0, count).sum(at => release_loss(was[at], now[at]))
+      + range_list(0, count).sum(at => amendment_loss(was[at], now[at]))
+
+  if count > 0 {
+    losses_add_up(was, now, today, count - 1)
+    loss_is_counted_once(was[count - 1], now[count - 1], today)
+  }
 }
 
 // `after` is what a change made of `before`, today.
 pub fn between(before: Trip, after: Trip, today: Day) -> Effects {
   require before.bookings.size == after.bookings.size
-  proved require every at, was in before.bookings { is_accounted_for(was, after.bookings[at]) }
+  proved require every at, was in before.bookings { is_next(was, after.bookings[at], today) }
 
   claim result.loss == after.lost() - before.lost()
   claim result.loss
@@ -71,6 +86,7 @@ pub fn between(before: Trip, after: Trip, today: Day) -> Effects {
   claim result.uncommitted
     == after.price - after.fee - after.bookings.sum(booking => booking.cost())
 
+  proof losses_add_up(before.bookings, after.bookings, today, after.bookings.size)
   Effects {
     loss: after.lost() - before.lost(),
     released: released(before, after),

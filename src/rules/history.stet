@@ -1,6 +1,6 @@
 // What any request may do to a saved trip. `storage.change` runs each route's rule through here, so
 // these claims are proved for every route, including one that's added later.
-import ./bookings { Booking }
+import ./bookings { Booking, are_unrepeated, is_kept_or_released, is_next }
 import ./payments { Payment }
 import ./schedule { is_rescheduled }
 import ./trip { Refusal, Trip, is_same_but_for_payments }
@@ -14,32 +14,8 @@ spec fn are_distinct(payments: [Payment]) -> Bool {
   }
 }
 
-// Whether no two live bookings have one reference for the same night of a service.
-spec fn are_unrepeated(bookings: [Booking]) -> Bool {
-  every later in 0..bookings.size {
-    every earlier in 0..later {
-      (a, b) = (bookings[earlier], bookings[later])
-      a.release is not none
-        or b.release is not none
-        or not a.confirmation.reference.matches(b.confirmation.reference)
-        or not a.confirmation.stay.overlaps(b.confirmation.stay)
-    }
-  }
-}
-
 spec fn are_numbered(bookings: [Booking]) -> Bool {
   every at, booking in bookings { booking.number == at + 1 }
-}
-
-// Whether a booking is as it was, or has been released today for no more than its terms charge.
-spec fn is_kept_or_released(was: Booking, now: Booking, today: Day) -> Bool {
-  now == was
-    or (was.release is none
-      and now.number == was.number
-      and now.confirmation == was.confirmation
-      and now.release is some(release)
-      and release.on == today
-      and release.charge <= was.confirmation.charge_on(today))
 }
 
 // Whether the installments were set on the same day, and for the same costs and dates.
@@ -57,13 +33,13 @@ pub fn advance<T: Owned>(
   today: Day,
   rule: pure fn(edit Trip, Day) -> T fails Refusal,
 ) -> T {
-  // Nothing that's recorded is removed or rewritten. `storage.change` relies on that, since it
-  // saves only new rows and releases.
+  // Nothing that's recorded is lost. `storage.change` relies on that, since it saves only new
+  // rows, amendments and releases.
   claim trip.notice_days == (old trip).notice_days
   claim trip.payments.size >= (old trip).payments.size
     and trip.payments[..(old trip).payments.size] == (old trip).payments
   claim trip.bookings.size >= (old trip).bookings.size
-  claim every at, was in (old trip).bookings { is_kept_or_released(was, trip.bookings[at], today) }
+  claim every at, was in (old trip).bookings { is_next(was, trip.bookings[at], today) }
 
   // A cancellation fixes all but the payments, so its date, fee and charges never change.
   claim if (old trip).is_canceled() { is_same_but_for_payments(old trip, trip) }

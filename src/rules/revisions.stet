@@ -1,5 +1,5 @@
 // An amendment that a planner asks for, and what it does to its booking.
-import ./bookings { Amendment, Booking, Replaced, max_amendments }
+import ./bookings { Amendment, Booking, Replaced, is_amended, max_amendments }
 import ./cuts { Share, places }
 import ./stays { Guests, Stay, earliest_night, max_nights }
 import ./terms { Confirmation, Terms }
@@ -96,26 +96,13 @@ pub fn Revision.is_allowed(self, booking: Booking, today: Day) -> Bool {
   booking.is_live() and @outcome(booking.confirmation, today) is not none
 }
 
-// Whether a live booking has had one amendment today, which has the stay and the terms that it
-// replaced. Its earlier amendments, number, reference, supplier and service are as they were.
-pub spec fn is_amended(was: Booking, now: Booking, today: Day) -> Bool {
-  (before, after, count) = (was.confirmation, now.confirmation, was.amendments.size)
-  was.release is none
-    and now.release is none
-    and now.number == was.number
-    and after.reference == before.reference
-    and after.stay.supplier == before.stay.supplier
-    and after.stay.service == before.stay.service
-    and now.amendments.size == count + 1
-    and now.amendments[..count] == was.amendments
-    and now.amendments[count].on == today
-    and now.amendments[count].was == Replaced { stay: before.stay, terms: before.terms }
-}
-
 pub fn Revision.applied_to(self, booking: Booking, today: Day) -> Booking {
   require @is_allowed(booking, today) and booking.amendments.size < max_amendments
 
   claim is_amended(booking, result, today)
+  claim result.confirmation.stay.starts_on == @starts_on
+    and result.confirmation.stay.ends_on == @ends_on
+    and result.confirmation.stay.guests == @guests
   claim @outcome(booking.confirmation, today) is some(made)
     and result.confirmation == made.confirmation
     and result.loss() == booking.loss() + made.charge

@@ -1,6 +1,6 @@
 // All that the rules need to know of one itinerary, and the only ways to change it.
-import ./bookings { Booking, Release, max_amendments }
-import ./changes { Change, kept }
+import ./bookings { Booking, Release, are_unrepeated, is_next, max_amendments }
+import ./changes { Change }
 import ./dues { Installment, are_in_order, due_by }
 import ./payments { Payment }
 import ./schedule { is_rescheduled, owed_by, required }
@@ -259,33 +259,47 @@ pub fn Trip.receive(edit self, take payment: Payment) {
   @payments.push(payment)
 }
 
-// Whether each booking that the change names is a live one, and isn't to lose more than its terms
-// say.
-spec fn can_release(trip: Trip, change: Change, today: Day) -> Bool {
-  every asked in change.release {
-    any booking in trip.bookings { booking.number == asked.booking }
-      and every booking in trip.bookings {
-        if booking.number == asked.booking {
-          booking.release is none and (asked.charge else 0) <= booking.confirmation.charge_on(today)
-        }
-      }
-  }
-}
+// The bookings as `change` would leave them.
+fn Trip.bookings_after(self, change: Change, today: Day) -> List<Booking> {
+  claim fails
+    == (not change.can_release(@bookings, today)
+      or not change.can_amend(@bookings, today)
+      or @bookings.sum(booking => booking.amendments.size) + change.amend.size > max_amendments)
 
-spec fn cost_after(trip: Trip, change: Change, today: Day) -> Int {
-  trip.bookings.sum(booking => if kept(change, booking, trip.lines, today) is some(charge) {
-    booking.loss() + charge
-  } else {
-    booking.cost()
-  })
+  claim if succeeds { result.size == @bookings.size }
+  claim if succeeds {
+    every at in 0..@bookings.size {
+      result[at] == change.applied_to(@bookings[at], @lines, today)
+    }
+  }
+
+  claim if succeeds {
+    every at, was in @bookings { is_next(was, result[at], today) }
+  }
+
+  claim if succeeds {
+    every at, was in @bookings {
+      change.amends(result[at]) or result[at].release is not none or result[at] == was
+    }
+  }
+
+  if not change.can_release(@bookings, today) { fail Refusal.bad_release }
+  if not change.can_amend(@bookings, today) { fail Refusal.bad_amendment }
+  if @bookings.sum(booking => booking.amendments.size) + change.amend.size > max_amendments {
+    fail Refusal.too_many_amendments
+  }
+
+  @bookings.map(booking => change.applied_to(booking, @lines, today))
 }
 
 // The trip as `change` would leave it.
 pub fn Trip.changed(self, change: Change, today: Day) -> Trip {
-  claim fails
-    == (@is_canceled()
-      or not can_release(self, change, today)
-      or (change.fee else @fee) + cost_after(self, change, today) > (change.price else @price))
+  claim succeeds
+    == (not @is_canceled()
+      and @bookings_after(change, today) succeeds
+      and not change.makes_repeat(@bookings_after(change, today))
+      and (change.fee else @fee) + @bookings_after(change, today).sum(booking => booking.cost())
+        <= (change.price else @price))
 
   // What the change leaves out stays as it is, and the schedule starts again from today.
   claim if succeeds {
@@ -308,15 +322,19 @@ pub fn Trip.changed(self, change: Change, today: Day) -> Trip {
     }
   }
 
-  if @is_canceled() { fail Refusal.canceled }
-  if not change.can_release(@bookings, today) { fail Refusal.bad_release }
-  if not change.can_amend(@bookings, today) { fail Refusal.bad_amendment }
-  if @bookings.sum(booking => booking.amendments.size) + change.amend.size > max_amendments {
-    fail Refusal.too_many_amendments
+  claim if succeeds {
+    every at, was in @bookings { is_next(was, result.bookings[at], today) }
   }
 
-  bookings = @bookings.map(booking => change.applied_to(booking, @lines, today))
+  claim if succeeds and are_unrepeated(@bookings) { are_unrepeated(result.bookings) }
+
+  if @is_canceled() { fail Refusal.canceled }
+
+  bookings = @bookings_after(change, today)
   if change.makes_repeat(bookings) { fail Refusal.repeated_confirmation }
+  prove if are_unrepeated(@bookings) { are_unrepeated(bookings) } by {
+    changes.no_repeat_is_missed(change, @bookings, bookings)
+  }
 
   (price, fee) = (change.price else @price, change.fee else @fee)
   if fee + bookings.sum(booking => booking.cost()) > price { fail Refusal.over_price }
