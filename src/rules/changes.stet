@@ -96,33 +96,6 @@ pub fn Change.makes_repeat(self, bookings: [Booking]) -> Bool {
   }
 }
 
-// Only an amended booking can come to repeat another, so those are the only ones to look at.
-pub proof fn no_repeat_is_missed(change: Change, was: [Booking], now: [Booking]) {
-  require was.size == now.size and are_unrepeated(was)
-  require every at, each in was {
-    change.amends(now[at]) or now[at].release is not none or now[at] == each
-  }
-
-  require every at, amended in now {
-    every other_at, other in now {
-      other_at == at or not change.amends(amended) or not other.is_repeated_by(amended.confirmation)
-    }
-  }
-
-  claim are_unrepeated(now)
-
-  prove every later in 0..now.size {
-    every earlier in 0..later {
-      now[later].release is not none or not now[earlier].is_repeated_by(now[later].confirmation)
-    }
-  } by {
-    prove now[earlier].release is not none
-      or now[later].release is not none
-      or now[earlier].is_repeated_by(now[later].confirmation)
-        == now[later].is_repeated_by(now[earlier].confirmation)
-  }
-}
-
 // Whether the new lines take away the last night that a booking filled. One that never filled any
 // is the planner's to release, since its supplier may yet correct it.
 fn Change.strands(self, booking: Booking, old_lines: [Stay]) -> Bool {

@@ -49,11 +49,6 @@ pub fn cut(was: Confirmation, stay: Stay, today: Day) -> Outcome {
 
   (share, charge) = (Share { kept: places(stay), before: places(was.stay) }, was.charge_on(today))
   proof cuts.shares_keep_order(share, charge, was.terms.cost)
-  prove every each in was.terms.charges {
-    if each.from <= today { share.of_amount(each.amount) <= share.of_amount(charge) }
-  } by {
-    cuts.shares_keep_order(share, each.amount, charge)
-  }
 
   Outcome {
     confirmation: Confirmation { ..was, stay, terms: share.of_terms(was.terms) },

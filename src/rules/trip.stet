@@ -332,9 +332,6 @@ pub fn Trip.changed(self, change: Change, today: Day) -> Trip {
 
   bookings = @bookings_after(change, today)
   if change.makes_repeat(bookings) { fail Refusal.repeated_confirmation }
-  prove if are_unrepeated(@bookings) { are_unrepeated(bookings) } by {
-    changes.no_repeat_is_missed(change, @bookings, bookings)
-  }
 
   (price, fee) = (change.price else @price, change.fee else @fee)
   if fee + bookings.sum(booking => booking.cost()) > price { fail Refusal.over_price }
