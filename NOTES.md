@@ -52,9 +52,9 @@ None.
   of those installments first. That's for good, so what's added later is new money.
 - Money above the price is recorded, and shown as `overpaid`. No more can go back than has come in.
 - A change releases a booking when it takes away the last night that the booking filled, unless it
-  amends that booking. One that's kept with places that the change drops is shown as partly lost, and
-  isn't cut unless the planner asks. If several bookings have such a place, each is shown, since any
-  of them could be amended.
+  amends that booking. One that's kept with places that the change drops is shown as partly lost,
+  and isn't cut unless the planner asks. If several bookings have such a place, each is shown, since
+  any of them could be amended.
 - A change has to match only its preview's `loss`, so it can release a free booking that was recorded
   since. Its reply lists exactly the bookings that it released, in the preview's form.
 - A preview's `to_reconfirm` counts only the guests that the change adds and the places that it
@@ -67,21 +67,22 @@ None.
   supplier keeps the `charge` besides, which is 0 unless it's given.
 - Without `terms` it's a cut, which gives up at least one place (one guest for one night), and adds
   no night or guest. Once the first night has come, a cut can't move it.
-- A cut shrinks the cost, each deposit and each charge to its kept share: the amount times the places
-  kept, divided by the places before, rounded down. Their dates stay. The supplier keeps today's
-  charge less its kept share, or a lower `charge` that they've agreed to.
-- What a supplier keeps for an amendment is lost for good. It counts in the change's `loss`, in `lost`,
-  in every day's charges and exposure, against the price, and in that booking's `charge` in a
-  cancellation. All else goes by the amended stay and terms. So the `charge` of a later cut or release
-  is only what's newly lost, and a partly lost booking's figures leave out what's lost already.
-- A partly lost booking's `cut` runs, among its nights, from the first that the new lines want (or its
-  own first, if that has come) to the last that they want. It's for the most guests that any of those
-  nights wants, up to its own. Other bookings make no difference. It's left out if it isn't an allowed
-  cut. If the same change amends the booking, it's a further cut of the amended stay, for a later
-  change.
+- A cut shrinks the cost, each deposit and each charge to its kept share: the amount times the
+  places kept, divided by the places before, rounded down. Their dates stay. The supplier keeps
+  today's charge less its kept share, or a lower `charge` that they've agreed to.
+- What a supplier keeps for an amendment is lost for good. It counts in the change's `loss`, in
+  `lost`, in every day's charges and exposure, against the price, and in that booking's `charge` in
+  a cancellation. All else goes by the amended stay and terms. So the `charge` of a later cut or
+  release is only what's newly lost, and a partly lost booking's figures leave out what's lost
+  already.
+- A partly lost booking's `cut` runs, among its nights, from the first that the new lines want (or
+  its own first, if that has come) to the last that they want. It's for the most guests that any of
+  those nights wants, up to its own. Other bookings make no difference. It's left out if it isn't an
+  allowed cut. If the same change amends the booking, it's a further cut of the amended stay, for a
+  later change.
 - Repeated references and the price are judged on the result of the whole change. A change with
-  several faults gets the first of `canceled`, `bad_release`, `bad_amendment`, `too_many_amendments`,
-  `repeated_confirmation`, `over_price` and `loss_not_accepted`.
+  several faults gets the first of `canceled`, `bad_release`, `bad_amendment`,
+  `too_many_amendments`, `repeated_confirmation`, `over_price` and `loss_not_accepted`.
 - An itinerary can be canceled until its last line ends. Afterward it takes no confirmations,
   changes or second cancellation, and has no installments or unconfirmed nights. The cancellation's
   date, `is_final`, fee and each booking's charge never change.
@@ -96,6 +97,6 @@ None.
   were sold.
 - Every amount of an itinerary is in its one currency, and nothing is converted.
 - An itinerary holds up to 100 lines, 200 confirmations, 200 amendments and 500 payments. A stay has
-  up to 180 nights and 1,000 guests, terms have up to 12 deposits and 12 charges, a name has up to 100
-  characters, and an amount is at most 10^12.
+  up to 180 nights and 1,000 guests, terms have up to 12 deposits and 12 charges, a name has up to
+  100 characters, and an amount is at most 10^12.
 - A name can't be blank or have a NUL in it, and a stay can't start before the year 1.

@@ -70,9 +70,9 @@ has the nights from `starts_on` up to the one before `ends_on`, so a day's boat 
 | `GET …/cancellation` | How the money would be divided today or `?on=` a later day. Once it's canceled, how the money received divides as it now stands |
 | `POST …/cancellation` | Cancels. Send `accepted_charges`, which has to be the quote's `charges` |
 
-An entry of `amend` is `{booking, starts_on, ends_on, guests}`, with optional `terms` and `charge`. With
-`terms`, the supplier has agreed to that stay, and keeps `charge` besides. Without them it's a cut, and
-the booking's amounts shrink with its nights and guests, as NOTES.md says.
+An entry of `amend` is `{booking, starts_on, ends_on, guests}`, with optional `terms` and `charge`.
+With `terms`, the supplier has agreed to that stay, and keeps `charge` besides. Without them it's a
+cut, and the booking's amounts shrink with its nights and guests, as NOTES.md says.
 
 A bad value in a body gets 400 with its `field`. A request that a rule refuses gets 409 with a `code`
 from src/refusals.stet. A write that's repeated with the same `Idempotency-Key` header is done once.
@@ -84,8 +84,9 @@ from src/refusals.stet. A write that's repeated with the same `Idempotency-Key` 
 These are proved of the functions in src/rules/, for every call that returns:
 
 - A sale, a confirmation and a change each set the schedule that day. On every later day, the money
-  received and the installments due before that day cover the fee, what's been lost, and each booking's
-  cancellation charge and deposits. What's already in force is due by the day that the schedule is set.
+  received and the installments due before that day cover the fee, what's been lost, and each
+  booking's cancellation charge and deposits. What's already in force is due by the day that the
+  schedule is set.
 - A confirmation or a change leaves what fell due before today with its dates and amounts, paid or
   not, and adds nothing to those days. If less is needed by today, the difference comes off the
   latest. So no money that has fallen due, and is still needed by today, gets a later date.
@@ -99,9 +100,9 @@ These are proved of the functions in src/rules/, for every call that returns:
   into supplier charges, the fee and the refund, in that order. What isn't covered is reported.
   The division is as exact after any later payment.
 - A change sets the lines, price and fee that it names, and keeps those that it doesn't. It releases
-  just the bookings in `release`, and those whose last wanted night it takes away and that it doesn't
-  amend. Each goes at the charge that its supplier agreed to, or else at that day's, and the change
-  loses exactly the amount that the planner accepted.
+  just the bookings in `release`, and those whose last wanted night it takes away and that it
+  doesn't amend. Each goes at the charge that its supplier agreed to, or else at that day's, and the
+  change loses exactly the amount that the planner accepted.
 - A change amends just the bookings in `amend`. Each gets the stay that was asked for, and the terms
   that were given, or else its old ones with each amount shrunk to its kept share.
 - A cut with no agreed charge leaves what canceling that booking today would cost exactly as it was.
@@ -122,11 +123,12 @@ An itinerary is saved only by `storage.add` and `storage.change`. The claims in 
 src/rules/history.stet prove that any route keeps these true, from what it loads to what it gives
 those to save:
 
-- No payment or booking is removed, no payment is rewritten, and a release is final. Once an itinerary
-  is canceled, only its payments change, so its date, its fee and each booking's charge never do.
-- A booking's stay and terms change only by an amendment, which is dated today and keeps the ones that
-  it replaced. No amendment is removed or rewritten. What a booking has lost never shrinks, and grows
-  only by the charge of a new amendment or of its release.
+- No payment or booking is removed, no payment is rewritten, and a release is final. Once an
+  itinerary is canceled, only its payments change, so its date, its fee and each booking's charge
+  never do.
+- A booking's stay and terms change only by an amendment, which is dated today and keeps the ones
+  that it replaced. No amendment is removed or rewritten. What a booking has lost never shrinks, and
+  grows only by the charge of a new amendment or of its release.
 - No two payments have one reference. No two live bookings have one for the same night of a service.
 - A booking is released only on today's date, and for no more than its terms charge that day. An
   itinerary is canceled only on today's date.
@@ -144,13 +146,15 @@ else.
 
 - Lines that overlap, and terms that contradict themselves, are refused as they're read.
 - The database refuses a commit that leaves an itinerary's costs and losses, or what has fallen due,
-  above its price, or the money received below zero or above the largest amount. Each load checks those again.
+  above its price, or the money received below zero or above the largest amount. Each load checks
+  those again.
 
 ### Only tested
 
 - **Saving, loading and the replies.** Generated histories of confirmations, payments, money handed
-  back, changes, amendments and a cancellation are played on a plain model, on the rules, and on the server with
-  its database. The server is read back through each of an itinerary's routes after every step.
+  back, changes, amendments and a cancellation are played on a plain model, on the rules, and on the
+  server with its database. The server is read back through each of an itinerary's routes after
+  every step.
 - **That an itinerary which was saved without its past installments keeps its schedule,** and that
   one from before amendments keeps its figures and can be cut, by an example of each.
 - **The surplus nights, which cuts are allowed, counting a stay's places, and the cut that a preview
