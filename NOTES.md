@@ -2,7 +2,11 @@
 
 ## Open questions
 
-None.
+- Should a rename be able to join two lines? The ticket allows a new name that's already in use, and
+  lists no refusal for that. But if two lines then had the same night of a service, one confirmation
+  would fill both, against rule 3. And if two live bookings then had one reference for such a night,
+  a confirmation would count twice, against rule 6. For now those renames get 409
+  `overlapping_lines` and 409 `repeated_confirmation`.
 
 ## What must always hold
 
@@ -22,6 +26,9 @@ None.
    raises what a booking comes to in all, counting what's lost.
 10. No amendment erases the past. Every earlier stay and its terms stay on record, and money that's
     lost is counted once and never shrinks.
+11. A rename moves no money. It releases nothing, and every amount and date in the schedule, the
+    exposure and a cancellation stays as it was.
+12. A night that was confirmed before a rename is still confirmed after it.
 
 ## Other rules
 
@@ -83,9 +90,17 @@ None.
 - Repeated references and the price are judged on the result of the whole change. A change with
   several faults gets the first of `canceled`, `bad_release`, `bad_amendment`,
   `too_many_amendments`, `repeated_confirmation`, `over_price` and `loss_not_accepted`.
+- A rename applies to each line and live booking of one itinerary that has its `supplier`, and its
+  `service` if it gives one. They get the new names as typed, and are counted in the reply even if
+  they were spelled that way already. `new_service` needs `service`.
+- Released bookings, and the earlier stays in `amendments`, keep the names that they had. A rename
+  isn't an amendment, and doesn't count toward that limit. The old names aren't remembered, so a
+  later confirmation or change that uses them is for another service.
+- A rename with several faults gets the first of 400, `canceled`, `no_such_name` (it applies to
+  nothing), `overlapping_lines` and `repeated_confirmation`.
 - An itinerary can be canceled until its last line ends. Afterward it takes no confirmations,
-  changes or second cancellation, and has no installments or unconfirmed nights. The cancellation's
-  date, `is_final`, fee and each booking's charge never change.
+  changes, renames or second cancellation, and has no installments or unconfirmed nights. The
+  cancellation's date, `is_final`, fee and each booking's charge never change.
 - A canceled itinerary takes payments, in or out, on any day, by the same rules and limits as a live
   one. Its cancellation divides the money received as it now stands. A refund that has been sent is
   recorded as a negative payment, so `refund` is what's still to go back.
