@@ -42,6 +42,12 @@ pub fn explain(refusal: Refusal) -> error.Error {
       "The change's loss isn't accepted_loss. Preview it again.",
       code: "loss_not_accepted",
     )
+    :no_such_name =>
+      error.conflict("No line or live booking has that name.", code: "no_such_name")
+    :overlapping_lines => error.conflict(
+      "Two lines would have the same night of the same service.",
+      code: "overlapping_lines",
+    )
     :charges_not_accepted => error.conflict(
       "Today's charges aren't accepted_charges. Get a new quote.",
       code: "charges_not_accepted",

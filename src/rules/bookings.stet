@@ -89,6 +89,12 @@ pub spec fn are_unrepeated(bookings: [Booking]) -> Bool {
   }
 }
 
+pub fn has_repeat(bookings: [Booking]) -> Bool {
+  any at, later in bookings {
+    later.is_live() and bookings[..at].any(earlier => earlier.is_repeated_by(later.confirmation))
+  }
+}
+
 // ## What a request may do to a booking
 
 // Whether a booking is as it was, or has been released today for no more than its terms charge.

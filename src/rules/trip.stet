@@ -1,8 +1,9 @@
 // All that the rules need to know of one itinerary, and the only ways to change it.
-import ./bookings { Booking, Release, are_unrepeated, is_next, max_amendments }
+import ./bookings { Booking, Release, are_unrepeated, has_repeat, is_next, max_amendments }
 import ./changes { Change }
 import ./dues { Installment, are_in_order, due_by }
 import ./payments { Payment }
+import ./renames { Rename, Renamed }
 import ./schedule { is_rescheduled, owed_by, required }
 import ./stays { Lines }
 import ./terms { Confirmation }
@@ -19,7 +20,8 @@ pub type Trip {
   // The part of the price that the planner keeps if the couple cancels.
   pub readonly fee: Amount,
   pub readonly notice_days: NoticeDays,
-  // When the installments were last set, which is whenever the lines, price or bookings change.
+  // When the installments were last set, which is whenever the lines, price or bookings change
+  // in more than their names.
   pub readonly scheduled_on: Day,
   // The installments from before that day, paid or not. The later ones follow from the other
   // fields.
@@ -56,6 +58,8 @@ pub type Refusal =
   | bad_amendment
   | too_many_amendments
   | loss_not_accepted
+  | no_such_name
+  | overlapping_lines
   | charges_not_accepted
   | trip_over
   | canceled
@@ -355,6 +359,28 @@ pub fn Trip.apply(edit self, change: Change, accepted_loss: Amount, today: Day) 
   if after.lost() - @lost() != accepted_loss { fail Refusal.loss_not_accepted }
 
   self = after
+}
+
+// No money depends on a name, so the schedule isn't set again. A new name may be in use already,
+// unless one confirmation would then fill two lines, or be recorded twice.
+pub fn Trip.rename(edit self, asked: Rename) -> Renamed {
+  if @is_canceled() { fail Refusal.canceled }
+
+  found = Renamed {
+    lines: @lines.count(line => asked.finds(line)),
+    bookings: @bookings
+      .filter(booking => asked.finds_booking(booking))
+      .map(booking => booking.number),
+  }
+
+  if found.lines == 0 and found.bookings.is_empty() { fail Refusal.no_such_name }
+
+  lines = Lines.of(@lines.map(line => asked.stay_after(line))) else fail Refusal.overlapping_lines
+  bookings = @bookings.map(booking => asked.booking_after(booking))
+  if has_repeat(bookings) { fail Refusal.repeated_confirmation }
+
+  self = Trip { ..self, lines, bookings }
+  found
 }
 
 // The trip as canceling on `day` would leave it, with every booking released at that day's charge.
