@@ -2,8 +2,8 @@
 
 A travel planner's HTTP service, on Postgres. It matches suppliers' confirmations to an itinerary,
 finds the unconfirmed nights, works out the planner's exposure on each future day, and sets the
-couple's installments to cover it. It previews changes, amends bookings and settles cancellations.
-NOTES.md has the rules that it follows.
+couple's installments to cover it. It previews changes, amends bookings, corrects names and settles
+cancellations. NOTES.md has the rules that it follows.
 
 ## Running it
 
@@ -67,6 +67,7 @@ has the nights from `starts_on` up to the one before `ends_on`, so a day's boat 
 | `GET …/schedule` | The installments that are still to pay, and whether each `is_overdue` |
 | `POST …/changes/preview` | For any of new `lines`, `price`, `fee`, `release: [{"booking": 1}]` and `amend`: the `loss`, the bookings `released`, `amended` or `partly_lost`, the nights `to_reconfirm` and the new installments. A partly lost booking may offer a `cut`, with its `charge_if_cut` and `cost_if_cut` |
 | `POST …/changes` | Makes that change. Add `accepted_loss`, which has to be the preview's `loss`, unless that's 0. The reply has the `loss`, and the bookings that were `released` or `amended` |
+| `POST …/renames` | Gives `new_supplier`, `new_service` or both to each line and live booking that has `supplier`, and `service` if that's given. The reply has how many `lines` it applied to, and the numbers of the `bookings` |
 | `GET …/cancellation` | How the money would be divided today or `?on=` a later day. Once it's canceled, how the money received divides as it now stands |
 | `POST …/cancellation` | Cancels. Send `accepted_charges`, which has to be the quote's `charges` |
 
@@ -74,7 +75,8 @@ An entry of `amend` is `{booking, starts_on, ends_on, guests}`, with optional `t
 With `terms`, the supplier has agreed to that stay, and keeps `charge` besides. Without them it's a
 cut, and the booking's amounts shrink with its nights and guests, as NOTES.md says.
 
-A bad value in a body gets 400 with its `field`. A request that a rule refuses gets 409 with a `code`
+A bad value in a body gets 400 with its `field`. A rename that lacks a new name, or has `new_service`
+without `service`, gets 400 with no `field`. A request that a rule refuses gets 409 with a `code`
 from src/refusals.stet. A write that's repeated with the same `Idempotency-Key` header is done once.
 
 ## What's proved and what's tested

@@ -17,6 +17,7 @@ import ./routes/changes
 import ./routes/confirmations
 import ./routes/itineraries
 import ./routes/money
+import ./routes/renames
 import ./storage
 
 // So whatever is done to a saved itinerary keeps the claims in src/rules/history.stet.
@@ -43,6 +44,7 @@ fn add_routes(edit router: http.Router<Text>) {
   confirmations.add_routes(edit router)
   money.add_routes(edit router)
   changes.add_routes(edit router)
+  renames.add_routes(edit router)
   cancellation.add_routes(edit router)
   router.health("/healthz", () => true)
 }

@@ -42,8 +42,7 @@ pub fn explain(refusal: Refusal) -> error.Error {
       "The change's loss isn't accepted_loss. Preview it again.",
       code: "loss_not_accepted",
     )
-    :no_such_name =>
-      error.conflict("No line or live booking has that name.", code: "no_such_name")
+    :no_such_name => error.conflict("No line or live booking has that name.", code: "no_such_name")
     :overlapping_lines => error.conflict(
       "Two lines would have the same night of the same service.",
       code: "overlapping_lines",

@@ -152,11 +152,13 @@ pub fn change<T: Owned>(
       continue
     }
 
-    if booking.amendments.size > before.bookings[at].amendments.size {
-      (stay, terms) = (booking.confirmation.stay, booking.confirmation.terms)
+    (stay, terms) = (booking.confirmation.stay, booking.confirmation.terms)
+    if booking.amendments.size > before.bookings[at].amendments.size
+        or stay != before.bookings[at].confirmation.stay {
       tx.must_change("""
         update {access.bookings(planner)}
-        set starts_on = {stay.starts_on}, ends_on = {stay.ends_on}, guests = {stay.guests},
+        set supplier = {stay.supplier}, service = {stay.service},
+          starts_on = {stay.starts_on}, ends_on = {stay.ends_on}, guests = {stay.guests},
           terms = {json.AsText(terms)}, amendments = {json.AsText(booking.amendments)}
         where itinerary_id = {id} and number = {booking.number}
         """)
