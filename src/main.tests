@@ -13,8 +13,8 @@ import server/test_db
 import server/two_worlds
 import ./rules/changes as change_rules { Change }
 import ./rules/model {
-  Altered, Deal, Dropped, History, Model, Offer, Proposal, Reference, Span, Step, Transfer, date,
-  refusal_of,
+  Altered, Correction, Deal, Dropped, History, Model, Offer, Proposal, Reference, Span, Step,
+  Transfer, date, refusal_of,
 }
 import ./rules/settlement { Settlement }
 import ./rules/trip { Refusal }
@@ -1472,6 +1472,13 @@ fn take_step(planner: TestClient, path: Str, edit model: Model, step: Step) {
       expect is_outcome(reply, 201, refusal_of(() => model = model.paid(transfer)))
     }
     :change(proposal) => propose(planner, path, edit model, proposal)
+    :rename(asked) => {
+      reply = rename(planner, path, json.encode(asked.rename()))
+      var body = ""
+      expected = refusal_of(() => body = json.encode(model.rename(asked)))
+      expect is_outcome(reply, 200, expected)
+      if expected is none { expect reply.body == body }
+    }
     :wait(days) => {
       skip_days(days)
       model = model.waited(days)
@@ -1563,6 +1570,8 @@ test "the server agrees with the model on an eventful history" {
       :wait(3),
       // This strands the boat, and moves the villa by two nights.
       :change(Proposal { plan: [Span { ..villa_nights, offset: 1 }], price: 2 }),
+      :rename(Correction { supplier: 1, new_supplier: 3 }),
+      :rename(Correction { supplier: 3, service: :villa, new_service: :boat }),
       :pay(Transfer { ..transfer, reference: Reference { number: 3 } }),
       :pay(Transfer { ..transfer, reference: Reference { number: 4 } }),  // more than the price
       :wait(1),
@@ -1571,6 +1580,7 @@ test "the server agrees with the model on an eventful history" {
       :wait(5),
       :confirm(offer),
       :change(Proposal { fee: 0 }),
+      :rename(Correction { supplier: 3, new_supplier: 0 }),
       :pay(Transfer { reference: Reference { number: 5 }, size: 14 }),
     ],
   })

@@ -3,7 +3,8 @@ import ./coverage
 import ./effects
 import ./exposure
 import ./model {
-  Altered, Deal, Dropped, History, Model, Offer, Proposal, Reference, Span, Step, date, refusal_of,
+  Altered, Correction, Deal, Dropped, History, Model, Offer, Proposal, Reference, Span, Step, date,
+  refusal_of,
 }
 import ./schedule
 import ./settlement
@@ -44,6 +45,12 @@ fn take_step(edit trip: Trip, edit model: Model, step: Step) {
         expect preview == before.effects(model)
         trip.apply(change, preview.loss, today)
       }
+    }
+    :rename(correction) => {
+      var expected = "", reply = ""
+      refusal = refusal_of(() => expected = "{model.rename(correction)}")
+      expect refusal_of(() => reply = "{trip.rename(correction.rename())}") == refusal
+      expect reply == expected
     }
     :wait(days) => model = model.waited(days)
   }
@@ -135,6 +142,48 @@ test "the rules agree with the model on a change to both a line and its booking"
     extra_notice: 0,
     plan: [whole],
     steps: [:confirm(villa_offer(1)), :wait(5), :wait(5), :wait(each(1, 2)), :change(change)],
+    afterward: [],
+  })
+}
+
+type Corrections = List<Correction> where it.size <= 4
+
+// A generated history seldom has two names to bring together. Here there's a line and a booking
+// under each, with one reference, and a booking that's amended and another that's released.
+test "the rules agree with the model on renames that bring names together" (
+  corrections: Corrections,
+  line: Span,
+  booked: Span,
+  last: Proposal,
+) {
+  whole = Span { service: :villa, offset: 0, extra_nights: 3, extra_guests: 1 }
+  offer = Offer {
+    reference: Reference { number: 1 },
+    span: whole,
+    deposit_day: 3,
+    deposit: 2,
+    charge_day: 1,
+    charge: 1,
+  }
+
+  var steps: List<Step> = [
+    :confirm(offer),
+    :confirm(Offer { ..offer, span: Span { ..whole, service: :boat } }),
+    :confirm(Offer { ..offer, span: Span { ..booked, supplier: 3 } }),
+    :change(Proposal {
+      dropped: Dropped { index: 1 },
+      altered: [Altered { index: 0, asked: :trim(false, true, false) }],
+    }),
+    :wait(5),
+  ]
+
+  for correction in corrections { steps.push(:rename(correction)) }
+
+  steps.push(:change(last))
+  play(History {
+    extra_notice: 0,
+    plan: [whole, Span { ..line, supplier: 3 }],
+    steps,
     afterward: [],
   })
 }

@@ -8,6 +8,7 @@ import ./effects { Amended, Effects, PartlyLost, Released }
 import ./exposure { DayExposure }
 import ./names { Name }
 import ./payments { Payment }
+import ./renames { Rename, Renamed }
 import ./revisions { Revision }
 import ./samples { named }
 import ./settlement { Settlement }
@@ -29,6 +30,16 @@ pub type Few = Int where 0 <= it <= 3
 pub type Soon = Int where 0 <= it <= 14
 pub type Service = villa | boat
 
+// Three of the four ways to type a supplier name the same one, so that spans often meet.
+fn supplier_name(typed: Few) -> Name {
+  named(["Coral Isle", "CORAL ISLE", " coral isle", "Corral Isle"][typed])
+}
+
+fn is_mistyped(typed: Few) -> Bool { typed == 3 }
+
+// One service of one supplier, however it's typed.
+data Product { is_mistyped: Bool, service: Service }
+
 // It leaves out `skipped` nights at its start, but never its last.
 pub data Span {
   service: Service,
@@ -36,31 +47,30 @@ pub data Span {
   extra_nights: Few = 0,
   extra_guests: Few = 0,
   skipped: Few = 0,
+  supplier: Few = 0,
+}
+
+fn Span.product(self) -> Product {
+  Product { is_mistyped: is_mistyped(@supplier), service: @service }
 }
 
 fn Span.base(self) -> Int { 12 + @offset * 2 }
 fn Span.first(self) -> Int { @base() + min(@skipped, @extra_nights) }
 fn Span.end(self) -> Int { @base() + 1 + @extra_nights }
 fn Span.nights(self) -> List<Int> { List.filled_by(@end() - @first(), at => @first() + at) }
-fn Span.places(self) -> Int { @nights().sum(night => @guests_on(@service, night)) }
+fn Span.places(self) -> Int { @nights().sum(night => @guests_on(@product(), night)) }
 
 // The same service, from the first of these nights to the last.
 fn Span.over(self, first: Int, last: Int, guests: Int) -> Span {
-  Span {
-    service: @service,
-    offset: @offset,
-    extra_nights: last - @base(),
-    extra_guests: guests - 1,
-    skipped: first - @base(),
-  }
+  Span { ..self, extra_nights: last - @base(), extra_guests: guests - 1, skipped: first - @base() }
 }
 
-fn Span.guests_on(self, service: Service, night: Int) -> Int {
-  if @service == service and @first() <= night < @end() { 1 + @extra_guests } else { 0 }
+fn Span.guests_on(self, product: Product, night: Int) -> Int {
+  if @product() == product and @first() <= night < @end() { 1 + @extra_guests } else { 0 }
 }
 
 fn Span.meets(self, other: Span) -> Bool {
-  not @nights_with(night => other.guests_on(@service, night)).is_empty()
+  not @nights_with(night => other.guests_on(@product(), night)).is_empty()
 }
 
 fn Span.nights_with(self, guests: fn(Int) -> Int) -> List<Night> {
@@ -73,7 +83,7 @@ fn Span.nights_with(self, guests: fn(Int) -> Int) -> List<Night> {
 
 fn Span.stay(self) -> Stay {
   Stay {
-    supplier: named("Coral Isle"),
+    supplier: supplier_name(@supplier),
     service: named(@service.name),
     starts_on: date(@first()),
     ends_on: date(@end()),
@@ -135,7 +145,7 @@ pub data Dropped { index: Few, agreed: Few? = none }
 
 fn Dropped.charge(self) -> Int? { @agreed.map(agreed => agreed * 10) }
 
-// What a supplier has agreed to. It has the booking's service, whatever its span says.
+// What a supplier has agreed to. It has the booking's names, whatever its span says.
 pub data Deal { span: Span, cost: Few, charge_day: Soon }
 
 fn Deal.terms(self) -> Terms {
@@ -149,8 +159,8 @@ pub type Alterations = List<Altered> where it.size <= 2
 
 fn Altered.span(self, was: Span) -> Span {
   match @asked {
-    :deal(deal) => Span { ..deal.span, service: was.service }
-    :cut(span) => Span { ..span, service: was.service }
+    :deal(deal) => Span { ..deal.span, supplier: was.supplier, service: was.service }
+    :cut(span) => Span { ..span, supplier: was.supplier, service: was.service }
     :trim(first, last, guest) => {
       var nights = was.nights()
       if first and nights.size > 1 { _ = nights.remove(0) }
@@ -211,12 +221,40 @@ pub fn Proposal.change(self, model: Model) -> Change {
   change
 }
 
+// Without a service it's for all of the supplier's.
+pub data Correction {
+  supplier: Few,
+  service: Service? = none,
+  new_supplier: Few? = none,
+  new_service: Service? = none,
+} where if new_service is none { new_supplier is not none } else { service is not none }
+
+pub fn Correction.rename(self) -> Rename {
+  Rename {
+    supplier: supplier_name(@supplier),
+    service: @service.map(service => named(service.name.upper_ascii())),
+    new_supplier: @new_supplier.map(typed => supplier_name(typed)),
+    new_service: @new_service.map(service => named(service.name)),
+  }
+}
+
+// It's none if the correction doesn't apply to the span.
+fn Correction.of(self, span: Span) -> Span? {
+  if is_mistyped(span.supplier) != is_mistyped(@supplier) { return none }
+  if @service is some(service) and span.service != service { return none }
+  Span {
+    ..span,
+    supplier: @new_supplier else span.supplier,
+    service: @new_service else span.service,
+  }
+}
+
 pub type Pause = Int where 0 <= it <= 5
-pub type Step = confirm(Offer) | pay(Transfer) | change(Proposal) | wait(Pause)
+pub type Step = confirm(Offer) | pay(Transfer) | change(Proposal) | rename(Correction) | wait(Pause)
 
 // The couple cancels after `steps`, unless the trip is over by then.
 pub data History { extra_notice: Few, plan: Plan, steps: List<Step>, afterward: List<Step> }
-  where steps.size <= 24 and afterward.size <= 4
+  where steps.size <= 24 and afterward.size <= 5
 
 // ## The model
 
@@ -260,7 +298,7 @@ fn Held.share(self, span: Span, amount: Int) -> Int { amount * span.places() / @
 fn Held.cut(self, span: Span, agreed: Int?, today: Int) -> Held? {
   gained = List.filled_by(
     horizon,
-    night => span.guests_on(span.service, night) - @span.guests_on(span.service, night),
+    night => span.guests_on(span.product(), night) - @span.guests_on(span.product(), night),
   )
   if gained.any(guests => guests > 0) or gained.sum() == 0 { return none }
   if today >= @span.first() and span.first() != @span.first() { return none }
@@ -364,16 +402,41 @@ pub fn Model.changed(self, proposal: Proposal) -> Model {
     }
   }
 
-  for one in after.live() {
-    if after.live().count(
-      other => other.reference.number == one.reference.number and other.span.meets(one.span)
-    ) > 1 {
-      fail Refusal.repeated_confirmation
-    }
-  }
-
+  if after.counts_twice() { fail Refusal.repeated_confirmation }
   if after.uncommitted() < 0 { fail Refusal.over_price }
   after.rescheduled(self)
+}
+
+fn Model.counts_twice(self) -> Bool {
+  @live().any(
+    one => @live().count(
+      other => other.reference.number == one.reference.number and other.span.meets(one.span)
+    ) > 1
+  )
+}
+
+// This one changes the model, and returns the reply.
+pub fn Model.rename(edit self, correction: Correction) -> Renamed {
+  if @canceled_on is not none { fail Refusal.canceled }
+
+  var after = copy self, reply = Renamed { lines: 0, bookings: [] }
+  for at, span in @spans {
+    after.spans[at] = correction.of(span) else continue
+    reply.lines += 1
+  }
+
+  for at, held in @held {
+    if held.kept is not none { continue }
+    after.held[at].span = correction.of(held.span) else continue
+    reply.bookings.push(at + 1)
+  }
+
+  if reply == Renamed { lines: 0, bookings: [] } { fail Refusal.no_such_name }
+  if lines_of(after.spans) != after.spans { fail Refusal.overlapping_lines }
+  if after.counts_twice() { fail Refusal.repeated_confirmation }
+
+  self = after
+  reply
 }
 
 // All that fell due before today stays. If that's more than is now needed, the latest goes first.
@@ -429,28 +492,28 @@ pub fn Model.bookings(self) -> List<Booking> {
 }
 
 // It's negative if too many guests are confirmed.
-fn Model.shortage(self, service: Service, night: Int) -> Int {
-  @spans.sum(line => line.guests_on(service, night))
-    - @live().sum(each => each.span.guests_on(service, night))
+fn Model.shortage(self, product: Product, night: Int) -> Int {
+  @spans.sum(line => line.guests_on(product, night))
+    - @live().sum(each => each.span.guests_on(product, night))
 }
 
-fn Model.missing(self, service: Service, night: Int) -> Int { max(@shortage(service, night), 0) }
+fn Model.missing(self, product: Product, night: Int) -> Int { max(@shortage(product, night), 0) }
 
 fn Model.spare(self, span: Span, night: Int) -> Int {
-  min(max(-@shortage(span.service, night), 0), span.guests_on(span.service, night))
+  min(max(-@shortage(span.product(), night), 0), span.guests_on(span.product(), night))
 }
 
-fn Model.lines_short_of(self, guests: fn(Service, Int) -> Int) -> List<LineNights> {
+fn Model.lines_short_of(self, guests: fn(Product, Int) -> Int) -> List<LineNights> {
   @spans
     .map(line => LineNights {
       line: line.stay(),
-      nights: line.nights_with(night => guests(line.service, night)),
+      nights: line.nights_with(night => guests(line.product(), night)),
     })
     .filter(each => not each.nights.is_empty())
 }
 
 pub fn Model.unconfirmed(self) -> List<LineNights> {
-  @lines_short_of((service, night) => @missing(service, night))
+  @lines_short_of((product, night) => @missing(product, night))
 }
 
 pub fn Model.surplus(self) -> List<BookingNights> {
@@ -526,39 +589,39 @@ pub fn Model.settlement(self, day: Int) -> Settlement {
 // history has more guests on a night than this lists.
 const places = [1, 2, 3, 4]
 
-fn Model.wants(self, service: Service, night: Int, place: Int) -> Bool {
-  place <= @spans.sum(line => line.guests_on(service, night))
+fn Model.wants(self, product: Product, night: Int, place: Int) -> Bool {
+  place <= @spans.sum(line => line.guests_on(product, night))
 }
 
-fn Model.holds(self, service: Service, night: Int, place: Int) -> Bool {
-  place <= @live().sum(each => each.span.guests_on(service, night))
+fn Model.holds(self, product: Product, night: Int, place: Int) -> Bool {
+  place <= @live().sum(each => each.span.guests_on(product, night))
 }
 
 // The places that were wanted, and that `after` still holds for nobody.
-fn Model.wasted(self, after: Model, service: Service, night: Int) -> Int {
+fn Model.wasted(self, after: Model, product: Product, night: Int) -> Int {
   places.count(
-    place => @wants(service, night, place)
-      and not after.wants(service, night, place)
-      and after.holds(service, night, place)
+    place => @wants(product, night, place)
+      and not after.wants(product, night, place)
+      and after.holds(product, night, place)
   )
 }
 
-fn Model.lacks(self, service: Service, night: Int, place: Int) -> Bool {
-  @wants(service, night, place) and not @holds(service, night, place)
+fn Model.lacks(self, product: Product, night: Int, place: Int) -> Bool {
+  @wants(product, night, place) and not @holds(product, night, place)
 }
 
-fn Model.newly_lacking(self, after: Model, service: Service, night: Int) -> Int {
-  places.count(place => after.lacks(service, night, place) and not @lacks(service, night, place))
+fn Model.newly_lacking(self, after: Model, product: Product, night: Int) -> Int {
+  places.count(place => after.lacks(product, night, place) and not @lacks(product, night, place))
 }
 
 // The booking as it would be after the cut that a preview offers.
 fn Model.offered(self, held: Held) -> Held? {
   span = held.span
-  wanted = span.nights().filter(night => @wants(span.service, night, 1))
+  wanted = span.nights().filter(night => @wants(span.product(), night, 1))
   last = try wanted.last()
   guests = places.count(
     place => place <= 1 + span.extra_guests
-      and wanted.any(night => @wants(span.service, night, place))
+      and wanted.any(night => @wants(span.product(), night, place))
   )
   first = if @today >= span.first() { span.first() } else { wanted[0] }
   held.cut(span.over(first, last, guests), none, @today)
@@ -570,7 +633,7 @@ pub fn Model.effects(self, after: Model) -> Effects {
   for at, held in after.held {
     (booking, span, charge) = (at + 1, held.span, held.penalty(@today))
     nights = span.nights_with(
-      night => min(@wasted(after, span.service, night), span.guests_on(span.service, night))
+      night => min(@wasted(after, span.product(), night), span.guests_on(span.product(), night))
     )
     loss = held.lost() - @held[at].lost()
     if held.past != @held[at].past {
@@ -597,7 +660,7 @@ pub fn Model.effects(self, after: Model) -> Effects {
     released,
     amended,
     partly_lost,
-    to_reconfirm: after.lines_short_of((service, night) => @newly_lacking(after, service, night)),
+    to_reconfirm: after.lines_short_of((product, night) => @newly_lacking(after, product, night)),
     uncommitted: after.uncommitted(),
     installments: after.installments(),
   }
