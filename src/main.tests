@@ -1646,17 +1646,23 @@ test "no reply depends on another planner's itineraries" {
 fn set_up_planner(name: Str) -> Customer {
   planner = add_planner(name)
   trip = sell(planner, sale.replace("Mia", name).replace("Boat", name))
-  _ = confirm(planner, trip, name, villa, villa_terms)
+  _ = confirm(planner, trip, name, villa, villa_terms.replace("04-01", "02-01"))
   _ = pay(planner, trip, name, 2000)
   for spare in 1..=4 {
     _ = confirm(planner, trip, "{name} {spare}", boat.replace("Dhoni", name), boat_terms)
   }
 
   _ = planner.post("{trip}/changes", `{"release":[{"booking":4},{"booking":5}]}`)
-  _ = planner.post("{trip}/changes/preview", `{"release":[{"booking":1},{"booking":2}]}`)
+  _ = planner.post("{trip}/changes/preview", `{"release":[{"booking":1,"charge":1},{"booking":2}]}`)
   moved = revision(3, "06-01", "06-02", terms: boat_terms, charge: 0)
   _ = planner.post("{trip}/changes/preview", change_of(moved))
   _ = planner.post("{trip}/changes", change_of(moved, loss: 0, also: `"price":10000,"fee":500`))
+
+  lines = `{"lines":[` + "{villa},{boat.replace("Boat", name)}" + "]}"
+  expect planner.post("{trip}/changes/preview", lines).status() == 200
+  expect planner.post("{trip}/changes", lines).status() == 200
+  respelling = `{"supplier":"Coral Isle","service":"Water villa","new_supplier":"CORAL ISLE","new_service":"Water Villa"}`
+  expect rename(planner, trip, respelling).status() == 200
 
   // Every planner's pages have the same dates. Unless both have been shown one, it's taken for a
   // leak.
@@ -1666,22 +1672,19 @@ fn set_up_planner(name: Str) -> Customer {
   Customer { people: [planner] }
 }
 
+// The access test tries another planner's id in each number that a request has. These ids are above
+// any amount, party or booking's number, so it can't take a caller's own figure for one.
+fn with_large_ids(scene: fn()) {
+  inserts: List<Sql> = ["alter sequence itinerary_id_seq restart with 2000000000000"]
+  test_db.run(main, database.Migrations.steps, inserts: inserts, scene)
+}
+
 // This finds each route by itself, and fails if one planner can see or change another's data.
 test "each route keeps planners apart" {
   set_time_limit(5m)
-  access_test.run(with_server, set_up_planner, [
-    :untested("/accounts/*"),  // Only staff can call these.
-    // A booking's number counts within its itinerary, so every planner has a booking 1.
-    :shared_input("POST /itineraries/:id/changes", "booking"),
-    :shared_input("POST /itineraries/:id/changes/preview", "booking"),
-    // A fee of 1 is accepted and a huge one isn't, which looks like an id that finds something.
-    :shared_input("POST /itineraries/:id/changes/preview", "fee"),
-    // So do an amendment's guests and amounts.
-    :shared_input("POST /itineraries/:id/changes/preview", "guests"),
-    :shared_input("POST /itineraries/:id/changes/preview", "cost"),
-    :shared_input("POST /itineraries/:id/changes/preview", "amount"),
-    :shared_input("POST /itineraries/:id/changes/preview", "charge"),
-  ])
+
+  // Only staff can call the routes for accounts.
+  access_test.run(with_large_ids, set_up_planner, [:untested("/accounts/*")])
 }
 
 test "no sequence of requests gets a 500" (seed: request_search.Seed) {
