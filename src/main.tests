@@ -1643,6 +1643,96 @@ test "no reply depends on another planner's itineraries" {
   )
 }
 
+// Booking 1 is the villa, whose charge is in force, and 2 and 3 are boats.
+fn sell_three_bookings(planner: TestClient) -> Text {
+  trip = sell(planner, sale_of("{week},{boat}"))
+  terms = `{"cost":1400,"charges":[{"from":"2027-02-01","amount":700}]}`
+  expect confirm(planner, trip, "CI-1", week, terms).status() == 201
+  for reference in ["DT-1", "DT-2"] {
+    expect confirm(planner, trip, reference, boat, boat_terms).status() == 201
+  }
+
+  trip
+}
+
+// Changes of each kind, with the status and the loss that each has in turn on that itinerary.
+const probes: List<(Text, Int, Int)> = [
+  (change_of(lines: "{villa_for("06-02", "06-10", 3)},{boat}"), 200, 0),
+  (change_of(revision(1, "06-02", "06-08", 1)), 200, 400),
+  (change_of(revision(1, "06-02", "06-08", 2)), 409, 0),
+  (change_of(revision(1, "06-03", "06-08", 1, charge: 7)), 200, 7),
+  (change_of(revision(2, "06-01", "06-02", terms: boat_terms, charge: 20)), 200, 20),
+  (change_of(revision(3, "06-01", "06-02", terms: `{"cost":9000}`)), 409, 0),
+  (change_of(revision(4, "06-01", "06-02", terms: boat_terms)), 409, 0),
+  (`{"release":[{"booking":4}]}`, 409, 0),
+  (`{"release":[{"booking":2,"charge":1}]}`, 409, 0),
+  (`{"release":[{"booking":2}]}`, 200, 0),
+  (
+    change_of(
+      revision(3, "06-01", "06-02", terms: boat_terms),
+      week,
+      also: `"release":[{"booking":1,"charge":9}]`,
+    ),
+    200,
+    9,
+  ),
+]
+
+// Previews and makes each of them, and returns the replies' bodies.
+fn probe(planner: TestClient, trip: Str, is_own: Bool) -> List<Text> {
+  probes.flat_map(((change, status, loss)) => {
+    accepted = "\{\"accepted_loss\":{loss},{change[1..]}"
+    [preview_of(planner, trip, change), planner.post("{trip}/changes", accepted)].map(reply => {
+      expect reply.status() == if is_own { status } else { 404 }
+      copy reply.body
+    })
+  })
+}
+
+// All that Bo and the admin are sent, for their own itineraries and for the ids that Ann's have or
+// would have.
+fn outsiders_replies(has_business: Bool) -> List<Text> {
+  var replies = List<Text>()
+  with_server(() => {
+    (ann, outsiders) = (add_planner("ann"), [add_planner("bo"), admin()])
+    trips = outsiders.map(outsider => sell_three_bookings(outsider))
+    if has_business {
+      // Her bookings have the same numbers, references and nights, and only she has a fourth.
+      trip = sell_three_bookings(ann)
+      expect trip == "/itineraries/3"
+      expect confirm(ann, trip, "CI-2", week, `{"cost":100}`).status() == 201
+      moved = revision(1, "06-02", "06-09", 4, `{"cost":200}`, 30)
+      expect ann.post(
+        "{trip}/changes",
+        change_of(moved, loss: 30, also: `"release":[{"booking":2}]`),
+      ).status() == 200
+      expect rename(ann, trip, `{"supplier":"Dhoni Tours","new_supplier":"Reef"}`).status() == 200
+      expect pay(ann, trip, "wire 1", 2300).status() == 201
+      expect cancel(ann, sell_three_bookings(ann), 700).status() == 200
+    }
+
+    for at, outsider in outsiders {
+      for path in ["/itineraries/3", "/itineraries/4", trips[at]] {
+        replies.append(probe(outsider, path, path == trips[at]))
+        for supplier in ["Reef", "Dhoni Tours"] {
+          replies.push(rename(outsider, path, correction.replace(" CORRAL isle", supplier)).body)
+        }
+      }
+    }
+  })
+
+  replies
+}
+
+// A change's inputs have to agree with each other, and the tests around this one vary one at a
+// time. These aren't in the scene above, which would go on to try every date in them on every
+// route.
+test "no reply to a preview, a change or a rename depends on another planner's business" {
+  (alone, beside_ann) = (outsiders_replies(false), outsiders_replies(true))
+  expect alone.size == beside_ann.size
+  for at, reply in alone { expect beside_ann[at] == reply }
+}
+
 fn set_up_planner(name: Str) -> Customer {
   planner = add_planner(name)
   trip = sell(planner, sale.replace("Mia", name).replace("Boat", name))
