@@ -116,8 +116,13 @@ These are proved of the functions in src/rules/, for every call that returns:
   itinerary.
 - A preview shows a kept booking's night as partly lost exactly when the change takes guests off that
   night, and leaves more confirmed than are wanted.
-- The rules refuse a sale, a confirmation, a payment, a change or a cancellation only for the reasons
-  that their claims list, so they accept every valid one.
+- A rename gives the new names, as typed, to just the lines and live bookings that it names, and
+  changes nothing else. Its answer counts those lines and lists those bookings. One that's refused
+  changes nothing.
+- A rename releases nothing. It leaves what's due by each day, each day's exposure, and each day's
+  cancellation as they were. No line is then short of a night or a guest that it had confirmed.
+- The rules refuse a sale, a confirmation, a payment, a change, a rename or a cancellation only for
+  the reasons that their claims list, so they accept every valid one.
 
 ### Proved of every route
 
@@ -128,14 +133,17 @@ those to save:
 - No payment or booking is removed, no payment is rewritten, and a release is final. Once an
   itinerary is canceled, only its payments change, so its date, its fee and each booking's charge
   never do.
-- A booking's stay and terms change only by an amendment, which is dated today and keeps the ones
-  that it replaced. No amendment is removed or rewritten. What a booking has lost never shrinks, and
-  grows only by the charge of a new amendment or of its release.
+- A booking's dates, guests and terms change only by an amendment, which is dated today and keeps
+  the ones that it replaced. No amendment is removed or rewritten. What a booking has lost never
+  shrinks, and grows only by the charge of a new amendment or of its release.
+- A booking's supplier and service change only while it's live, and in a request that changes nothing
+  but names.
 - No two payments have one reference. No two live bookings have one for the same night of a service.
 - A booking is released only on today's date, and for no more than its terms charge that day. An
   itinerary is canceled only on today's date.
-- A sale, and anything but a cancellation that alters the price, the fee, the lines or the bookings,
-  sets the schedule from today, and keeps what has fallen due as described above.
+- A sale, and anything but a cancellation that alters the price, the fee, or more than the names of
+  the lines or the bookings, sets the schedule from today, and keeps what has fallen due as described
+  above.
 
 ### Where the proofs stop
 
@@ -146,7 +154,8 @@ else.
 
 ### Checked as it runs
 
-- Lines that overlap, and terms that contradict themselves, are refused as they're read.
+- Lines that overlap, and terms that contradict themselves, are refused as they're read. The lines
+  that a rename would leave get the same check.
 - The database refuses a commit that leaves an itinerary's costs and losses, or what has fallen due,
   above its price, or the money received below zero or above the largest amount. Each load checks
   those again.
@@ -154,17 +163,18 @@ else.
 ### Only tested
 
 - **Saving, loading and the replies.** Generated histories of confirmations, payments, money handed
-  back, changes, amendments and a cancellation are played on a plain model, on the rules, and on the
-  server with its database. The server is read back through each of an itinerary's routes after
-  every step.
+  back, changes, amendments, renames and a cancellation are played on a plain model, on the rules,
+  and on the server with its database. The server is read back through each of an itinerary's routes
+  after every step.
 - **That an itinerary which was saved without its past installments keeps its schedule,** and that
   one from before amendments keeps its figures and can be cut, by an example of each.
 - **The surplus nights, which cuts are allowed, counting a stay's places, and the cut that a preview
   offers,** by the same model.
 - **Keeping planners apart.** One test tries each route on another planner's data, and notes that it
-  can't judge the schedule or the cancellation quote. A second covers those. It compares an
-  outsider's replies, byte for byte, with and without another planner's business, apart from the
-  reply to a sale, whose id shows how many there have been.
+  can't judge the schedule, the cancellation quote or a change's `charge`. Two more cover those. They
+  compare an outsider's replies, byte for byte, with and without another planner's business. One
+  tries every route but a sale, whose id shows how many there have been. The other sends a fixed
+  list of renames, and of previews and changes with `lines`, `release` and `amend`.
 - **That a preview accepts only names and dates that can be saved,** on generated ones.
 - **Replacing tokens, matching names, today's date, retries and simultaneous requests,** by
   examples.

@@ -1,6 +1,6 @@
 // A booking is a confirmation that an itinerary has recorded.
 import json { Json }
-import ./stays { Stay }
+import ./stays { Stay, has_same_places }
 import ./terms { Confirmation, Terms }
 import ./units { Amount, Day }
 
@@ -90,6 +90,8 @@ pub spec fn are_unrepeated(bookings: [Booking]) -> Bool {
 }
 
 pub fn has_repeat(bookings: [Booking]) -> Bool {
+  claim result == not are_unrepeated(bookings)
+
   any at, later in bookings {
     later.is_live() and bookings[..at].any(earlier => earlier.is_repeated_by(later.confirmation))
   }
@@ -127,4 +129,16 @@ pub spec fn is_amended(was: Booking, now: Booking, today: Day) -> Bool {
 
 pub spec fn is_next(was: Booking, now: Booking, today: Day) -> Bool {
   is_kept_or_released(was, now, today) or is_amended(was, now, today)
+}
+
+// Whether a booking is as it was, or is live and differs only in its stay's supplier and service.
+pub spec fn is_kept_or_renamed(was: Booking, now: Booking) -> Bool {
+  now == was
+    or (was.release is none
+      and now.release is none
+      and now.number == was.number
+      and now.amendments == was.amendments
+      and now.confirmation.reference == was.confirmation.reference
+      and now.confirmation.terms == was.confirmation.terms
+      and has_same_places(was.confirmation.stay, now.confirmation.stay))
 }

@@ -15,7 +15,7 @@ pub data BookingNights { booking: Int, nights: List<Night> }
 pub BookingNights is Json
 
 // How many guests the live bookings name for that night of the line's service.
-spec fn named_guests(bookings: [Booking], line: Stay, night: Day) -> Int {
+pub spec fn named_guests(bookings: [Booking], line: Stay, night: Day) -> Int {
   bookings.sum(booking => {
     stay = booking.confirmation.stay
     is_named = stay.is_same_service(line) and stay.starts_on <= night < stay.ends_on

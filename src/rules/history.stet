@@ -3,7 +3,7 @@
 import ./bookings { Booking, are_unrepeated, is_kept_or_released, is_next }
 import ./payments { Payment }
 import ./schedule { is_rescheduled }
-import ./trip { Refusal, Trip, is_same_but_for_payments }
+import ./trip { Refusal, Trip, is_same_but_for_names, is_same_but_for_payments }
 import ./units { Day }
 
 spec fn are_distinct(payments: [Payment]) -> Bool {
@@ -24,8 +24,8 @@ spec fn has_same_schedule(was: Trip, now: Trip) -> Bool {
     and now.fallen_due == was.fallen_due
     and now.price == was.price
     and now.fee == was.fee
-    and now.lines == was.lines
-    and now.bookings == was.bookings
+    and ((now.lines == was.lines and now.bookings == was.bookings)
+      or is_same_but_for_names(was, now))
 }
 
 pub fn advance<T: Owned>(
@@ -34,12 +34,15 @@ pub fn advance<T: Owned>(
   rule: pure fn(edit Trip, Day) -> T fails Refusal,
 ) -> T {
   // Nothing that's recorded is lost. `storage.change` relies on that, since it saves only new
-  // rows, amendments and releases.
+  // rows, amendments, releases and names.
   claim trip.notice_days == (old trip).notice_days
   claim trip.payments.size >= (old trip).payments.size
     and trip.payments[..(old trip).payments.size] == (old trip).payments
   claim trip.bookings.size >= (old trip).bookings.size
-  claim every at, was in (old trip).bookings { is_next(was, trip.bookings[at], today) }
+
+  // A request that renames a booking changes nothing but names.
+  claim is_same_but_for_names(old trip, trip)
+    or every at, was in (old trip).bookings { is_next(was, trip.bookings[at], today) }
 
   // A cancellation fixes all but the payments, so its date, fee and charges never change.
   claim if (old trip).is_canceled() { is_same_but_for_payments(old trip, trip) }

@@ -37,6 +37,10 @@ pub fn Stay.overlaps(self, other: Stay) -> Bool {
   @starts_on < other.ends_on and other.starts_on < @ends_on and @is_same_service(other)
 }
 
+pub spec fn has_same_places(was: Stay, now: Stay) -> Bool {
+  now.starts_on == was.starts_on and now.ends_on == was.ends_on and now.guests == was.guests
+}
+
 // If two lines overlapped, one confirmation would fill both.
 pub type Lines = List<Stay>
   where 1 <= it.size <= 100 and are_apart(it),

@@ -1,11 +1,13 @@
 // All that the rules need to know of one itinerary, and the only ways to change it.
-import ./bookings { Booking, Release, are_unrepeated, has_repeat, is_next, max_amendments }
+import ./bookings {
+  Booking, Release, are_unrepeated, has_repeat, is_kept_or_renamed, is_next, max_amendments,
+}
 import ./changes { Change }
 import ./dues { Installment, are_in_order, due_by }
 import ./payments { Payment }
 import ./renames { Rename, Renamed }
 import ./schedule { is_rescheduled, owed_by, required }
-import ./stays { Lines }
+import ./stays { Lines, has_same_places }
 import ./terms { Confirmation }
 import ./units { Amount, Day, max_amount }
 
@@ -45,6 +47,15 @@ pub type Trip {
 
 pub spec fn is_same_but_for_payments(was: Trip, now: Trip) -> Bool {
   now == Trip { ..was, payments: now.payments }
+}
+
+// Whether the two differ only in the suppliers and services of their lines and live bookings.
+pub spec fn is_same_but_for_names(was: Trip, now: Trip) -> Bool {
+  now == Trip { ..was, lines: now.lines, bookings: now.bookings }
+    and now.lines.size == was.lines.size
+    and now.bookings.size == was.bookings.size
+    and every at, line in was.lines { has_same_places(line, now.lines[at]) }
+    and every at, booking in was.bookings { is_kept_or_renamed(booking, now.bookings[at]) }
 }
 
 pub type Refusal =
@@ -364,6 +375,32 @@ pub fn Trip.apply(edit self, change: Change, accepted_loss: Amount, today: Day) 
 // No money depends on a name, so the schedule isn't set again. A new name may be in use already,
 // unless one confirmation would then fill two lines, or be recorded twice.
 pub fn Trip.rename(edit self, asked: Rename) -> Renamed {
+  spec was = old self
+  claim fails
+    == (was.is_canceled()
+      or not (was.lines.any(line => asked.finds(line))
+        or was.bookings.any(
+          booking => booking.release is none and asked.finds(booking.confirmation.stay)
+        ))
+      or any later in 0..was.lines.size {
+        any earlier in 0..later {
+          asked.stay_after(was.lines[later]).overlaps(asked.stay_after(was.lines[earlier]))
+        }
+      }
+      or not are_unrepeated(was.bookings.map(booking => asked.booking_after(booking))))
+
+  claim if fails { self == was }
+  claim is_same_but_for_names(was, self)
+  claim if succeeds { are_unrepeated(@bookings) }
+  claim if succeeds { renames.is_renamed(asked, was, self) }
+  claim if succeeds {
+    result.lines == was.lines.count(line => asked.finds(line))
+      and result.bookings
+        == was.bookings
+          .filter(booking => booking.release is none and asked.finds(booking.confirmation.stay))
+          .map(booking => booking.number)
+  }
+
   if @is_canceled() { fail Refusal.canceled }
 
   found = Renamed {
