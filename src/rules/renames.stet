@@ -85,15 +85,11 @@ proof fn same_is_required(was: Trip, now: Trip, day: Day) {
   require is_same_but_for_names(was, now)
   claim required(now, day) == required(was, day)
 
-  prove now.starts_on() == was.starts_on()
-
   ahead = Int(day) + was.notice_days
   if ahead < Int(was.starts_on()) {
     prove every at, booking in was.bookings {
       now.bookings[at].exposure_on(Day(ahead)) == booking.exposure_on(Day(ahead))
     }
-
-    prove trip.exposure(now, Day(ahead)) == trip.exposure(was, Day(ahead))
   }
 }
 
