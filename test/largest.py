@@ -52,6 +52,18 @@ def confirmation(number, service, earliest=-9000):
         "charges": [{"from": day(first + 2 * n + 1), "amount": 20 * n + 30} for n in range(12)]}}
 
 
+def rename_and_back(trip, lines):
+    """Every line and all 200 bookings have the one supplier."""
+    views = [trip, f"{trip}/schedule", f"{trip}/exposure", f"{trip}/cancellation"]
+    before = [call("GET", view) for view in views]
+    renamed = {"lines": lines, "bookings": list(range(1, 201))}
+    assert call("POST", f"{trip}/renames", {"supplier": name(""), "new_supplier": name("new")}) == renamed
+    assert {each["confirmation"]["stay"]["supplier"] for each in call("GET", trip)["bookings"]} == {name("new")}
+    assert [call("GET", view) for view in views[1:]] == before[1:]
+    assert call("POST", f"{trip}/renames", {"supplier": name("new"), "new_supplier": name("")}) == renamed
+    assert call("GET", trip) == before[0]
+
+
 def check(services, payments):
     """The 200 confirmations, each for one guest, are spread over this many of the 100 lines."""
     sale = {"couple": name(""), "currency": "USD", "price": 10**12, "fee": 1000,
@@ -71,6 +83,7 @@ def check(services, payments):
     assert len(call("GET", f"{trip}/exposure")["days"]) == 1000
     installments = call("GET", f"{trip}/schedule")["installments"]
     assert len(installments) == 4802 and sum(each["amount"] for each in installments) == 10**12 - 500
+    rename_and_back(trip, lines=100)
 
     change = {"lines": [stay(service, 179, 1000) for service in range(100)]}
     preview = call("POST", f"{trip}/changes/preview", change)
@@ -140,6 +153,7 @@ def check_amended(has_terms):
     assert call("POST", f"{trip}/changes", {**change, "accepted_loss": loss})["amended"] == preview["amended"]
     one_more = {"amend": [preview["partly_lost"][0]["cut"]]}
     assert call("POST", f"{trip}/changes", one_more, 409)["code"] == "too_many_amendments"
+    rename_and_back(trip, lines=100)
 
     assert [len(each["amendments"]) for each in call("GET", trip)["bookings"]] == [1] * 200
     assert call("GET", f"{trip}/exposure")["days"][0]["charges"] == loss
