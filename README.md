@@ -75,9 +75,10 @@ An entry of `amend` is `{booking, starts_on, ends_on, guests}`, with optional `t
 With `terms`, the supplier has agreed to that stay, and keeps `charge` besides. Without them it's a
 cut, and the booking's amounts shrink with its nights and guests, as NOTES.md says.
 
-A bad value in a body gets 400 with its `field`. A rename that lacks a new name, or has `new_service`
-without `service`, gets 400 with no `field`. A request that a rule refuses gets 409 with a `code`
-from src/refusals.stet. A write that's repeated with the same `Idempotency-Key` header is done once.
+A bad value in a body gets 400 with its `field`. A rename that lacks a new name, or has
+`new_service` without `service`, gets 400 with no `field`. A request that a rule refuses gets 409
+with a `code` from src/refusals.stet. A write that's repeated with the same `Idempotency-Key` header
+is done once.
 
 ## What's proved and what's tested
 
@@ -136,14 +137,14 @@ those to save:
 - A booking's dates, guests and terms change only by an amendment, which is dated today and keeps
   the ones that it replaced. No amendment is removed or rewritten. What a booking has lost never
   shrinks, and grows only by the charge of a new amendment or of its release.
-- A booking's supplier and service change only while it's live, and in a request that changes nothing
-  but names.
+- A booking's supplier and service change only while it's live, and in a request that changes
+  nothing but names.
 - No two payments have one reference. No two live bookings have one for the same night of a service.
 - A booking is released only on today's date, and for no more than its terms charge that day. An
   itinerary is canceled only on today's date.
 - A sale, and anything but a cancellation that alters the price, the fee, or more than the names of
-  the lines or the bookings, sets the schedule from today, and keeps what has fallen due as described
-  above.
+  the lines or the bookings, sets the schedule from today, and keeps what has fallen due as
+  described above.
 
 ### Where the proofs stop
 
@@ -171,9 +172,9 @@ else.
 - **The surplus nights, which cuts are allowed, counting a stay's places, and the cut that a preview
   offers,** by the same model.
 - **Keeping planners apart.** One test tries each route on another planner's data, and notes that it
-  can't judge the schedule, the cancellation quote or a change's `charge`. Two more cover those. They
-  compare an outsider's replies, byte for byte, with and without another planner's business. One
-  tries every route but a sale, whose id shows how many there have been. The other sends a fixed
+  can't judge the schedule, the cancellation quote or a change's `charge`. Two more cover those.
+  They compare an outsider's replies, byte for byte, with and without another planner's business.
+  One tries every route but a sale, whose id shows how many there have been. The other sends a fixed
   list of renames, and of previews and changes with `lines`, `release` and `amend`.
 - **That a preview accepts only names and dates that can be saved,** on generated ones.
 - **Replacing tokens, matching names, today's date, retries and simultaneous requests,** by
