@@ -78,58 +78,81 @@ cut, and the booking's amounts shrink with its nights and guests, as NOTES.md sa
 A bad value in a body gets 400 with its `field`. A rename that lacks a new name, or has
 `new_service` without `service`, gets 400 with no `field`. A request that a rule refuses gets 409
 with a `code` from src/refusals.stet. A write that's repeated with the same `Idempotency-Key` header
-is done once.
+within a day is done once.
 
 ## What's proved and what's tested
 
 ### Proved of the rules
 
-These are proved of the functions in src/rules/, for every call that returns:
+These are proved of the functions in src/rules/. "Where the proofs stop" has the gaps that they
+share.
 
-- A sale, a confirmation and a change each set the schedule that day. On every later day, the money
-  received and the installments due before that day cover the fee, what's been lost, and each
-  booking's cancellation charge and deposits. What's already in force is due by the day that the
-  schedule is set.
-- A confirmation or a change leaves what fell due before today with its dates and amounts, paid or
-  not, and adds nothing to those days. If less is needed by today, the difference comes off the
-  latest. So no money that has fallen due, and is still needed by today, gets a later date.
+**The schedule**
+
+- A sale, a confirmation and a change each set the schedule that day. If the couple keeps to it, then
+  before each later day they've paid enough for the fee and that day's exposure. The exposure is
+  what's been lost, plus each live booking's cancellation charge or its deposits that are due,
+  whichever is more. What's already in force is due by the day that the schedule is set.
+- What fell due before today keeps its dates and amounts through a confirmation or a change, paid or
+  not. Nothing new is dated in the past. If less is now needed by today, the difference comes off the
+  latest of those installments.
 - Payments go to the earliest installments.
 - The installments add up to what's left of the price. The fee, the bookings and the losses never
   come to more than the price.
-- A line's night is listed as unconfirmed, once and with the number of guests that it's short,
-  exactly when the live confirmations that name that night and service are for too few.
-- No day has more exposure than the last day of the exposure list.
-- Canceling releases every live booking at that day's charge, and divides the money received exactly
-  into supplier charges, the fee and the refund, in that order. What isn't covered is reported.
-  The division is as exact after any later payment.
-- A change sets the lines, price and fee that it names, and keeps those that it doesn't. It releases
-  just the bookings in `release`, and those whose last wanted night it takes away and that it
-  doesn't amend. Each goes at the charge that its supplier agreed to, or else at that day's, and the
-  change loses exactly the amount that the planner accepted.
-- A change amends just the bookings in `amend`. Each gets the stay that was asked for, and the terms
-  that were given, or else its old ones with each amount shrunk to its kept share.
+- The exposure rises no further once every line and live booking has ended.
+
+**Unconfirmed nights**
+
+- A line's night is listed as unconfirmed exactly when the live bookings for that night and service
+  are for too few guests. It's listed once, with the number that it's short.
+
+**Canceling**
+
+- Canceling releases every live booking at that day's charge. It divides the money received exactly
+  into supplier charges, the fee and the refund, in that order, and reports what isn't covered.
+  The division stays exact after any later payment.
+
+**Changes**
+
+- A change sets the lines, price and fee that it names, and keeps those that it doesn't. It loses
+  exactly the amount that the planner accepted.
+- It releases the bookings in `release`. It also releases a booking whose last wanted night it takes
+  away, unless it amends that booking. It releases no other. Each goes at the charge that its
+  supplier agreed to, or else at that day's.
+- It amends just the bookings in `amend`. Each gets the stay that was asked for, and any terms that
+  were given. A cut shrinks the cost, the deposits and the charges by one share, rounded down. That
+  it's the right share for the nights and guests kept is only tested.
 - A cut with no agreed charge leaves what canceling that booking today would cost exactly as it was.
   No cut raises what a booking comes to in all, counting what's lost.
-- The lists of released and amended bookings, which a preview and a change's reply both show, have
-  exactly those that the change releases or amends, and their charges add up to its loss.
-- A preview lists to reconfirm, once each, exactly the nights that are short after the change and
-  that have gained a guest or lost a confirmed place. Its installments are those of the changed
-  itinerary.
-- A preview shows a kept booking's night as partly lost exactly when the change takes guests off that
-  night, and leaves more confirmed than are wanted.
-- A rename gives the new names, as typed, to just the lines and live bookings that it names, and
-  changes nothing else. Its answer counts those lines and lists those bookings. One that's refused
-  changes nothing.
-- A rename releases nothing. It leaves what's due by each day, each day's exposure, and each day's
-  cancellation as they were. No line is then short of a night or a guest that it had confirmed.
-- The rules refuse a sale, a confirmation, a payment, a change, a rename or a cancellation only for
-  the reasons that their claims list, so they accept every valid one.
+
+**Previews**
+
+- A preview and a change's reply list exactly the bookings that the change releases or amends, and
+  their charges add up to its loss. A preview's installments are those of the changed itinerary.
+- A night is listed to reconfirm, once, exactly when the change leaves it short, and with either more
+  guests or fewer confirmed places than it had.
+- A kept booking's night is shown as partly lost exactly when the change takes guests off that night,
+  and leaves more confirmed than are wanted.
+
+**Renames**
+
+- A rename gives the new names, as typed, to just the lines and live bookings that it names. Its
+  answer counts those lines and lists those bookings. One that's refused changes nothing.
+- A rename changes nothing but names. It releases nothing, and what's due by each day, each day's
+  exposure and each day's cancellation stay as they were. No line loses a night or a guest that it
+  had confirmed.
+
+**Refusals**
+
+- A sale, a confirmation, a payment, a change, a rename or a cancellation is refused exactly when it
+  breaks one of its rules, such as a repeated reference or a limit. Two of those rules are only
+  tested: which cuts are allowed, and that a booking takes up no more of the price than it should.
+  So is the `code` that a refusal gets.
 
 ### Proved of every route
 
 An itinerary is saved only by `storage.add` and `storage.change`. The claims in src/main.stet and
-src/rules/history.stet prove that any route keeps these true, from what it loads to what it gives
-those to save:
+src/rules/history.stet prove these of whatever any route gives them to save:
 
 - No payment or booking is removed, no payment is rewritten, and a release is final. Once an
   itinerary is canceled, only its payments change, so its date, its fee and each booking's charge
@@ -139,19 +162,23 @@ those to save:
   shrinks, and grows only by the charge of a new amendment or of its release.
 - A booking's supplier and service change only while it's live, and in a request that changes
   nothing but names.
-- No two payments have one reference. No two live bookings have one for the same night of a service.
+- No two of an itinerary's payments have the same reference. No two of its live bookings have the
+  same reference for the same night of a service.
 - A booking is released only on today's date, and for no more than its terms charge that day. An
   itinerary is canceled only on today's date.
-- A sale, and anything but a cancellation that alters the price, the fee, or more than the names of
-  the lines or the bookings, sets the schedule from today, and keeps what has fallen due as
-  described above.
+- A request that alters the price, the fee, the lines or the bookings sets the schedule from today,
+  and keeps what has fallen due as described above. The exceptions are a rename and a cancellation.
 
 ### Where the proofs stop
 
-They don't see the SQL that saves and loads an itinerary, or how a handler passes a request to the
-rules and their answer to the reply. They take as given what today's date is, and when two names, or
-two stays' services, are the same. The two functions that write accounts are trusted to write nothing
-else.
+- They don't see the SQL that saves and loads an itinerary, or how a handler reads a request and
+  writes its reply. That includes marking an installment as overdue.
+- They take as given what today's date is, and when two names, or two stays' services, are the same.
+- They don't rule out a crash, which would get a 500.
+- They don't catch every repeat. A confirmation can be recorded again once its booking has been
+  renamed, moved to other nights or released. An amendment with `terms` that's sent twice loses its
+  `charge` twice, unless both have the same `Idempotency-Key`.
+- The two functions that write accounts are trusted to write nothing else.
 
 ### Checked as it runs
 
@@ -169,8 +196,8 @@ else.
   after every step.
 - **That an itinerary which was saved without its past installments keeps its schedule,** and that
   one from before amendments keeps its figures and can be cut, by an example of each.
-- **The surplus nights, which cuts are allowed, counting a stay's places, and the cut that a preview
-  offers,** by the same model.
+- **The surplus nights, which cuts are allowed, the share that a cut keeps, the cut that a preview
+  offers, and how much of the price is `uncommitted`,** by the same model.
 - **Keeping planners apart.** One test tries each route on another planner's data, and notes that it
   can't judge the schedule, the cancellation quote or a change's `charge`. Two more cover those.
   They compare an outsider's replies, byte for byte, with and without another planner's business.
