@@ -1249,6 +1249,60 @@ test "a cut and two renames at once leave the booking with its line's name" {
   })
 }
 
+// ## Counting once
+
+const paid_terms: Str = `{"cost":400000,"charges":[{"from":"2030-03-01","amount":150000}]}`
+
+// It's March 5. A week at the villa is sold, confirmed and partly paid that day.
+fn with_paid_villa(line: Str = week, booked: Str = week, scene: fn(TestClient, Str)) {
+  with_server(() => {
+    skip_to("2030-03-05")
+    ann = add_planner("ann")
+    trip = sell(ann, sale_of(line).replace("10000", "1000000").replace("500", "50000"))
+    expect confirm(ann, trip, "CI-881", booked, paid_terms).status() == 201
+    expect pay(ann, trip, "Yılmaz 1", 250_000).status() == 201
+    expect charges_and_refund(ann, trip) == (150_000, 50_000)
+    scene(ann, trip)
+  })
+}
+
+fn charges_and_refund(planner: TestClient, trip: Str) -> (Int, Int) {
+  quote = planner.get("{trip}/cancellation")
+  (quote.int_at("charges"), quote.int_at("refund"))
+}
+
+// Puts the line and booking 1 in July.
+fn move_of(terms: Str = paid_terms, charge: Int? = 15_000, loss: Int? = 15_000) -> Text {
+  change_of(revision(1, "07-01", "07-08", 2, terms, charge), villa_for("07-01", "07-08"), loss)
+}
+
+test "an amendment that's sent twice loses its charge once" {
+  with_paid_villa((ann, trip) => {
+    retrying = ann.with_header("idempotency-key", "k")
+    first = retrying.post("{trip}/changes", move_of())
+    expect first.status() == 200 and charges_and_refund(ann, trip) == (165_000, 35_000)
+    expect retrying.post("{trip}/changes", move_of()).body == first.body
+
+    expect refusal(ann.post("{trip}/changes", move_of())) == "409 bad_amendment"
+    expect refusal(preview_of(ann, trip, move_of(loss: none))) == "409 bad_amendment"
+    shown = ann.get(trip)
+    expect shown.int_at("lost") == 15_000 and shown.int_at("bookings.0.amendments.size") == 1
+
+    expect ann.post("{trip}/changes", move_of(charge: each(none, 0), loss: none)).int_at("loss")
+      == 0
+    expect ann.post("{trip}/changes", move_of(paid_terms.replace("400", "410"))).status() == 200
+    expect ann.get(trip).int_at("lost") == 30_000
+  })
+}
+
+test "an amendment that's sent twice at once loses its charge once" {
+  with_paid_villa((ann, trip) => {
+    replies = tasks.map_index(2, _ => ann.post("{trip}/changes", move_of()))
+    expect replies.filter(reply => reply.status() != 200).map(refusal) == ["409 bad_amendment"]
+    expect charges_and_refund(ann, trip) == (165_000, 35_000)
+  })
+}
+
 // ## The database
 
 fn commits(statement: sql.Statement) -> Bool {
