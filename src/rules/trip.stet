@@ -372,6 +372,16 @@ pub fn Trip.apply(edit self, change: Change, accepted_loss: Amount, today: Day) 
   self = after
 }
 
+// A change that's sent twice running is refused the second time or loses nothing more, whatever it
+// asks for and however many days lie between.
+pub proof fn nothing_is_lost_twice(trip: Trip, change: Change, first: Day, second: Day) {
+  require trip.changed(change, first) succeeds
+  spec once = trip.changed(change, first)
+  claim if once.changed(change, second) succeeds {
+    once.changed(change, second).lost() == once.lost()
+  }
+}
+
 // No money depends on a name, so the schedule isn't set again. A new name may be in use already,
 // unless one confirmation would then fill two lines, or be recorded twice.
 pub fn Trip.rename(edit self, asked: Rename) -> Renamed {
