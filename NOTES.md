@@ -18,7 +18,8 @@
    refund. That stays so as money moves afterward, and what the suppliers keep never changes.
 5. A change loses just the money that its preview showed, and the preview names every night that
    needs reconfirming.
-6. No payment or confirmation is counted twice.
+6. No payment or confirmation is counted twice. Sending a payment, a confirmation or an amendment
+   twice running never counts its money twice.
 7. A planner never sees or changes another planner's itineraries.
 8. No confirmation or change gives a later date to money that has fallen due and is still needed by
    today.
@@ -72,6 +73,8 @@
 - An amendment gives a live booking other dates or guests. It keeps its number, reference, supplier
   and service. With `terms`, any stay is allowed, those terms replace the old ones whole, and the
   supplier keeps the `charge` besides, which is 0 unless it's given.
+- An amendment with `terms` and a `charge` above 0 gets `bad_amendment` if the booking already has
+  those dates, guests and terms. Terms are the same whatever the order of their deposits and charges.
 - Without `terms` it's a cut, which gives up at least one place (one guest for one night), and adds
   no night or guest. Once the first night has come, a cut can't move it.
 - A cut shrinks the cost, each deposit and each charge to its kept share: the amount times the

@@ -124,6 +124,7 @@ share.
   it's the right share for the nights and guests kept is only tested.
 - A cut with no agreed charge leaves what canceling that booking today would cost exactly as it was.
   No cut raises what a booking comes to in all, counting what's lost.
+- A change that's sent twice running is refused the second time, or else loses nothing more.
 
 **Previews**
 
@@ -176,8 +177,7 @@ src/rules/history.stet prove these of whatever any route gives them to save:
 - They take as given what today's date is, and when two names, or two stays' services, are the same.
 - They don't rule out a crash, which would get a 500.
 - They don't catch every repeat. A confirmation can be recorded again once its booking has been
-  renamed, moved to other nights or released. An amendment with `terms` that's sent twice loses its
-  `charge` twice, unless both have the same `Idempotency-Key`.
+  renamed, moved to other nights or released.
 - The two functions that write accounts are trusted to write nothing else.
 
 ### Checked as it runs

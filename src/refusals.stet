@@ -31,7 +31,7 @@ pub fn explain(refusal: Refusal) -> error.Error {
       code: "bad_release",
     )
     :bad_amendment => error.conflict(
-      "Only a live booking that isn't being released can be amended. A cut has to give up a place, add none, keep a first night that has come, and lose no more than its terms say.",
+      "Only a live booking that isn't being released can be amended. With terms and a charge, it has to get other dates, guests or terms. A cut has to give up a place, add none, keep a first night that has come, and lose no more than its terms say.",
       code: "bad_amendment",
     )
     :too_many_amendments => error.conflict(

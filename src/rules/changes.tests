@@ -1,6 +1,6 @@
 import ./revisions { Revision }
 import ./samples { boat, trip_of, villa }
-import ./terms { Charge, Terms }
+import ./terms { Charge, Deposit, Terms }
 import ./trip { Refusal, Trip }
 
 const rising = Terms { cost: 2000, charges: [Charge { from: 50, amount: 300 }] }
@@ -68,4 +68,28 @@ test "an itinerary holds 200 amendments in all, counting a released booking's" {
   trip.apply(Change { amend: [renewal(1)] }, 0, 20)
   expect trip.changed(Change { amend: [renewal(2)] }, 20) fails Refusal.too_many_amendments
   expect trip.changed(Change { fee: 0 }, 20).fee == 0
+}
+
+test "a charge is refused with the booking's own terms, in whatever order, but not with others" {
+  (early, late) = (Deposit { due_on: 10, amount: 100 }, Deposit { due_on: 20, amount: 100 })
+  charges = [Charge { from: 50, amount: 300 }, Charge { from: 60, amount: 400 }]
+  terms = Terms { cost: 2000, deposits: [early, early, late], charges }
+  trip = trip_of([villa(100, 104)], [(villa(100, 104), terms)])
+  reordered = Terms { ..terms, deposits: [late, early, early], charges: charges.reversed() }
+  same = Revision { ..renewal(1), terms: each(terms, reordered), charge: 1 }
+  expect trip.changed(Change { amend: [same] }, 20) fails Refusal.bad_amendment
+
+  others = [
+    Revision { ..same, starts_on: 101 },
+    Revision { ..same, ends_on: 105 },
+    Revision { ..same, guests: 3 },
+    Revision { ..same, terms: Terms { ..terms, cost: 2001 } },
+    Revision { ..same, terms: Terms { ..terms, deposits: [early, late, late] } },
+    Revision { ..same, terms: Terms { ..terms, deposits: [early, early] } },
+    Revision { ..same, terms: Terms { ..terms, charges: [charges[0]] } },
+  ]
+
+  for other in others {
+    expect trip.changed(Change { amend: [other] }, 20).lost() == 1
+  }
 }

@@ -72,6 +72,18 @@ fn play(history: History) {
 
 test "the rules agree with a plain model" (history: History) { play(history) }
 
+// A generated history seldom has the same request twice.
+test "the rules agree with the model when each request is sent twice running" (
+  history: History,
+  deal: Deal,
+  agreed: model.Few,
+) {
+  amended = Altered { index: 0, asked: :deal(deal), agreed }
+  once: List<Step> = copy history.steps.first_items(11)
+  steps = (once + [:change(Proposal { altered: [amended] })]).flat_map(step => [step, step])
+  play(History { ..history, steps })
+}
+
 // A test that calls this is run for a party of each size from one to three.
 fn villa_nights(offset: model.Few) -> Span {
   Span { service: :villa, offset, extra_nights: 3, extra_guests: each(0, 1, 2) }

@@ -386,6 +386,8 @@ pub fn Model.changed(self, proposal: Proposal) -> Model {
 
     (span, agreed) = (each.span(held.span), each.agreed.map(tens => tens * 10))
     after.held[each.index] = if each.asked is :deal(deal) {
+      is_resent = span.stay() == held.span.stay() and deal.terms() == held.terms
+      if is_resent and (agreed else 0) > 0 { fail Refusal.bad_amendment }
       held.amended(span, deal.terms(), agreed else 0, @today)
     } else {
       held.cut(span, agreed, @today) else fail Refusal.bad_amendment

@@ -1,7 +1,7 @@
 // An amendment that a planner asks for, and what it does to its booking.
 import ./bookings { Amendment, Booking, Replaced, is_amended, max_amendments }
 import ./cuts { Share, places }
-import ./stays { Guests, Stay, earliest_night, max_nights }
+import ./stays { Guests, Stay, earliest_night, has_same_places, max_nights }
 import ./terms { Confirmation, Terms }
 import ./units { Amount, Day }
 
@@ -56,13 +56,16 @@ pub fn cut(was: Confirmation, stay: Stay, today: Day) -> Outcome {
   }
 }
 
-// It's none for a cut, or a cut's charge, that isn't allowed.
+// It's none for a cut, or a cut's charge, that isn't allowed. It's none too for a charge that comes
+// with the stay and terms that the booking has already, as when an amendment is sent twice.
 pub fn Revision.outcome(self, was: Confirmation, today: Day) -> Outcome? {
   spec asked = @new_stay(was.stay)
   claim (result is not none)
-    == (@terms is not none
-      or (cuts.is_allowed(was.stay, asked, today)
-        and (@charge else 0) <= cut(was, asked, today).charge))
+    == if @terms is some(terms) {
+      (@charge else 0) == 0 or asked != was.stay or not terms.matches(was.terms)
+    } else {
+      cuts.is_allowed(was.stay, asked, today) and (@charge else 0) <= cut(was, asked, today).charge
+    }
 
   claim if result is some(made) {
     made.confirmation == Confirmation {
@@ -76,7 +79,9 @@ pub fn Revision.outcome(self, was: Confirmation, today: Day) -> Outcome? {
 
   stay = @new_stay(was.stay)
   if @terms is some(terms) {
-    return Outcome { confirmation: Confirmation { ..was, stay, terms }, charge: @charge else 0 }
+    charge = @charge else 0
+    if charge > 0 and has_same_places(was.stay, stay) and terms.matches(was.terms) { return none }
+    return Outcome { confirmation: Confirmation { ..was, stay, terms }, charge }
   }
 
   if not cuts.is_allowed(was.stay, stay, today) { return none }

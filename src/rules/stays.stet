@@ -37,7 +37,7 @@ pub fn Stay.overlaps(self, other: Stay) -> Bool {
   @starts_on < other.ends_on and other.starts_on < @ends_on and @is_same_service(other)
 }
 
-pub spec fn has_same_places(was: Stay, now: Stay) -> Bool {
+pub fn has_same_places(was: Stay, now: Stay) -> Bool {
   now.starts_on == was.starts_on and now.ends_on == was.ends_on and now.guests == was.guests
 }
 

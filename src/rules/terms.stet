@@ -27,6 +27,22 @@ pub data Terms { cost: Amount, deposits: Deposits = [], charges: Charges = [] }
 
 pub Terms is Json { is_saved = true }
 
+// The order of deposits and charges makes no difference.
+pub fn Terms.matches(self, other: Terms) -> Bool {
+  claim result
+    == (@cost == other.cost
+      and is_permutation(@deposits, other.deposits)
+      and is_permutation(@charges, other.charges))
+
+  @cost == other.cost
+    and has_same_items(@deposits, other.deposits)
+    and has_same_items(@charges, other.charges)
+}
+
+fn has_same_items<T: Equal + Copy>(one: [T], other: [T]) -> Bool {
+  (one + other).all(item => one.count(each => each == item) == other.count(each => each == item))
+}
+
 pub data Confirmation { reference: Name, stay: Stay, terms: Terms }
 pub Confirmation is Json
 

@@ -376,9 +376,26 @@ pub fn Trip.apply(edit self, change: Change, accepted_loss: Amount, today: Day) 
 // asks for and however many days lie between.
 pub proof fn nothing_is_lost_twice(trip: Trip, change: Change, first: Day, second: Day) {
   require trip.changed(change, first) succeeds
+  require trip.changed(change, first).changed(change, second) succeeds
+
   spec once = trip.changed(change, first)
-  claim if once.changed(change, second) succeeds {
-    once.changed(change, second).lost() == once.lost()
+  spec twice = once.changed(change, second)
+  claim twice.bookings.size == once.bookings.size
+  claim every at in 0..once.bookings.size {
+    twice.bookings[at].loss() == once.bookings[at].loss()
+  } by {
+    (was, now) = (trip.bookings[at], once.bookings[at])
+    prove now.number == was.number
+    prove every asked in change.release { asked.booking != was.number }
+    if change.amend.first_where(asked => asked.booking == was.number) is some(asked) {
+      prove now == asked.applied_to(was, first)
+      prove twice.bookings[at] == asked.applied_to(now, second)
+      prove asked.new_stay(now.confirmation.stay) == now.confirmation.stay
+      prove asked.terms is some(terms) and terms.matches(now.confirmation.terms)
+      prove (asked.charge else 0) == 0
+    } else {
+      prove twice.bookings[at] == now
+    }
   }
 }
 
