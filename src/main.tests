@@ -1303,6 +1303,51 @@ test "an amendment that's sent twice at once loses its charge once" {
   })
 }
 
+test "a payment counts once, however its reference is spelled" {
+  with_paid_villa((ann, trip) => {
+    for reference in ["YILMAZ 1", "yilmaz  1", "Yılmaz\u{a0}1", "Yılmaz 1\u{200b}"] {
+      expect refusal(pay(ann, trip, reference, 250_000)) == "409 repeated_payment"
+    }
+
+    expect charges_and_refund(ann, trip) == (150_000, 50_000)
+    for reference in ["Yılmaz1", "Yılmaz 2"] {
+      expect pay(ann, trip, reference, 250_000).status() == 201
+    }
+  })
+}
+
+test "a confirmation fills its line, however its supplier is spelled" {
+  (first, second) = each(
+    ("Çırağan Sarayı", "ÇIRAĞAN SARAYI"),
+    ("Kaş Yat Kiralama", "KAŞ YAT KİRALAMA"),
+    ("Σαντορίνη", "ΣΑΝΤΟΡΙΝΗ"),
+    ("L'Isle", "L’Isle"),
+  )
+
+  with_paid_villa(isle_villa(first), isle_villa(second), (ann, trip) => {
+    shown = ann.get(trip)
+    expect shown.text_at("lines.0.supplier") == first
+    expect shown.text_at("bookings.0.confirmation.stay.supplier") == second
+    expect ann.get("{trip}/coverage").body == `{"unconfirmed":[],"surplus":[]}`
+
+    preview = preview_of(ann, trip, change_of(lines: stay_of(first, "Villa", "07-01", "07-08")))
+    expect preview.int_at("released.0.booking") == 1 and preview.int_at("loss") == 150_000
+
+    respelling = json.object().text("supplier", first).text("new_supplier", second).finish()
+    for _ in 0..2 {
+      expect rename(ann, trip, respelling).body == `{"lines":1,"bookings":[1]}`
+    }
+  })
+}
+
+test "an accent on a Latin letter makes another name" {
+  with_paid_villa(isle_villa("Hôtel"), isle_villa("Hotel"), (ann, trip) => {
+    coverage = ann.get("{trip}/coverage")
+    expect coverage.int_at("unconfirmed.0.nights.size") == 7
+    expect coverage.int_at("surplus.0.nights.size") == 7
+  })
+}
+
 // ## The database
 
 fn commits(statement: sql.Statement) -> Bool {
