@@ -2,11 +2,7 @@
 
 ## Open questions
 
-- Should a rename be able to join two lines? The ticket allows a new name that's already in use, and
-  lists no refusal for that. But if two lines then had the same night of a service, one confirmation
-  would fill both, against rule 3. And if two live bookings then had one reference for such a night,
-  a confirmation would count twice, against rule 6. For now those renames get 409
-  `overlapping_lines` and 409 `repeated_confirmation`.
+None.
 
 ## What must always hold
 
@@ -36,7 +32,8 @@
 - A confirmation matches lines by supplier and service. Names and references are compared without
   regard to case or outer spaces.
 - Confirmations for the same night add up, so two for one guest each fill a line for two.
-- Two lines can't have the same night of the same service. The whole party goes on one line.
+- No request can give two lines the same night of the same service. The whole party goes on one line.
+  README.md says how lines that were saved like that are treated.
 - A payment's reference is used once in an itinerary. A confirmation's can be used again, but not
   for a night and service that a live booking has under it.
 - A confirmation that would take the fee, the bookings and the losses past the price is refused,
@@ -100,7 +97,8 @@
   isn't an amendment, and doesn't count toward that limit. The old names aren't remembered, so a
   later confirmation or change that uses them is for another service.
 - A rename with several faults gets the first of 400, `canceled`, `no_such_name` (it applies to
-  nothing), `overlapping_lines` and `repeated_confirmation`.
+  nothing), `overlapping_lines` (two lines would come to share a night) and `repeated_confirmation`
+  (two live bookings would come to have one reference for a night of a service).
 - An itinerary can be canceled until its last line ends. Afterward it takes no confirmations,
   changes, renames or second cancellation, and has no installments or unconfirmed nights. The
   cancellation's date, `is_final`, fee and each booking's charge never change.

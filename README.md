@@ -80,6 +80,13 @@ A bad value in a body gets 400 with its `field`. A rename that lacks a new name,
 with a `code` from src/refusals.stet. A write that's repeated with the same `Idempotency-Key` header
 within a day is done once.
 
+## Upgrading
+
+Two saved lines can share a night of a service, if their names used to count as different. Both are
+kept, and their guests add up, so two lines for 2 need 4 confirmed places. The earlier line is filled
+first. A change that leaves out `lines` keeps both. One that gives `lines` gets 400 if they share a
+night, so drop one, or put the whole party on one line.
+
 ## What's proved and what's tested
 
 ### Proved of the rules
@@ -104,7 +111,8 @@ share.
 **Unconfirmed nights**
 
 - A line's night is listed as unconfirmed exactly when the live bookings for that night and service
-  are for too few guests. It's listed once, with the number that it's short.
+  are for too few guests. It's listed once, with the number that it's short. Where saved lines share
+  a night, each gets only the places that the earlier ones leave.
 
 **Canceling**
 
@@ -131,7 +139,8 @@ share.
 - A preview and a change's reply list exactly the bookings that the change releases or amends, and
   their charges add up to its loss. A preview's installments are those of the changed itinerary.
 - A night is listed to reconfirm, once, exactly when the change leaves it short, and with either more
-  guests or fewer confirmed places than it had.
+  guests or fewer confirmed places than it had. Where saved lines share a night, it's listed for
+  each that has a share of that.
 - A kept booking's night is shown as partly lost exactly when the change takes guests off that night,
   and leaves more confirmed than are wanted.
 
@@ -165,6 +174,7 @@ src/rules/history.stet prove these of whatever any route gives them to save:
   nothing but names.
 - No two of an itinerary's payments have the same reference. No two of its live bookings have the
   same reference for the same night of a service.
+- No two lines come to share a night of a service.
 - A booking is released only on today's date, and for no more than its terms charge that day. An
   itinerary is canceled only on today's date.
 - A request that alters the price, the fee, the lines or the bookings sets the schedule from today,

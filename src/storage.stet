@@ -13,7 +13,7 @@ import ./rules/dues { Installment }
 import ./rules/history
 import ./rules/names { Name }
 import ./rules/payments { Payment }
-import ./rules/stays { Lines, Stay }
+import ./rules/stays { SavedLines, Stay }
 import ./rules/terms { Confirmation, Terms }
 import ./rules/trip { NoticeDays, Refusal, Trip }
 import ./rules/units { Amount, Day }
@@ -91,7 +91,7 @@ pub fn load(edit tx: Tx, planner: Planner, id: ItineraryId) -> Itinerary {
     "select * from {access.payments(planner)} where itinerary_id = {id} order by id"
   )
 
-  lines = Lines.of(stays) else panic("only valid lines are saved")
+  lines = SavedLines.of(stays) else panic("only valid lines are saved")
   trip = Trip.restore(
     found.price,
     found.fee,

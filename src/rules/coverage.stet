@@ -32,6 +32,30 @@ spec fn wanted_guests(lines: [Stay], like: Stay, night: Day) -> Int {
   })
 }
 
+// Where saved lines share a night, its confirmed places go to the earliest first. This is how many
+// guests come before those of the line `at`.
+pub spec fn guests_ahead(trip: Trip, at: Int, night: Day) -> Int {
+  require 0 <= at < trip.lines.size
+
+  wanted_guests(trip.lines[..at], trip.lines[at], night)
+}
+
+// How many of the line's guests have no place that night. It's negative if places are left over.
+spec fn short_guests(trip: Trip, at: Int, night: Day) -> Int {
+  require 0 <= at < trip.lines.size
+
+  line = trip.lines[at]
+  line.guests - max(named_guests(trip.bookings, line, night) - guests_ahead(trip, at, night), 0)
+}
+
+// So a line that shares no night is short of just what the bookings don't name.
+pub proof fn nobody_is_ahead(trip: Trip, at: Int, night: Day) {
+  require 0 <= at < trip.lines.size and trip.lines[at].has_night(night)
+  require stays.are_apart(trip.lines)
+  claim guests_ahead(trip, at, night) == 0
+  claim short_guests(trip, at, night) == missing_guests(trip, trip.lines[at], night)
+}
+
 // What a trip wants of one service, and what's confirmed of it.
 data Service { wanted: List<Stay>, confirmed: List<Stay> }
 
@@ -89,42 +113,61 @@ fn nights_with(stay: Stay, count: fn(Day) -> Int) -> List<Night> {
   nights
 }
 
+// The earlier lines for the same service as the line `at`.
+fn lines_ahead(trip: Trip, at: Int) -> List<Stay> {
+  require 0 <= at < trip.lines.size
+  claim every night: Day { guests_on(result, night) == guests_ahead(trip, at, night) }
+
+  trip.lines[..at].filter(line => line.is_same_service(trip.lines[at]))
+}
+
 // The line's nights that aren't confirmed for its whole party, and how many guests each is short.
-pub fn unconfirmed_nights(trip: Trip, line: Stay) -> List<Night> {
+pub fn unconfirmed_nights(trip: Trip, at: Int) -> List<Night> {
+  require 0 <= at < trip.lines.size
+
   // Every night is listed unless confirmations name it, for enough guests.
-  claim every night in line.starts_on..line.ends_on {
-    named_guests(trip.bookings, line, night) >= line.guests
-      or any short in result { short.night == night }
+  claim every night in trip.lines[at].starts_on..trip.lines[at].ends_on {
+    short_guests(trip, at, night) <= 0 or any short in result { short.night == night }
   }
 
   claim every short in result {
-    line.starts_on <= short.night < line.ends_on
+    trip.lines[at].has_night(short.night)
       and short.guests > 0
-      and short.guests == line.guests - named_guests(trip.bookings, line, short.night)
+      and short.guests == short_guests(trip, at, short.night)
   }
 
   claim is_in_order(result)
 
-  confirmed = Service.of(trip, line).confirmed
-  nights_with(line, night => line.guests - guests_on(confirmed, night))
+  line = trip.lines[at]
+  (confirmed, ahead) = (Service.of(trip, line).confirmed, lines_ahead(trip, at))
+  nights_with(
+    line,
+    night => line.guests - max(guests_on(confirmed, night) - guests_on(ahead, night), 0),
+  )
 }
 
 pub fn unconfirmed(trip: Trip) -> List<LineNights> {
   claim every short in result {
-    trip.lines.has(short.line)
-      and short.nights == unconfirmed_nights(trip, short.line)
-      and not short.nights.is_empty()
+    not short.nights.is_empty() and any at, line in trip.lines {
+      short.line == line and short.nights == unconfirmed_nights(trip, at)
+    }
   }
 
-  claim every line in trip.lines {
-    unconfirmed_nights(trip, line).is_empty() or any short in result { short.line == line }
+  claim every at, line in trip.lines {
+    unconfirmed_nights(trip, at).is_empty() or any short in result {
+      short.line == line and short.nights == unconfirmed_nights(trip, at)
+    }
   }
 
-  claim are_apart(result)
+  claim if stays.are_apart(trip.lines) { are_apart(result) }
 
-  trip.lines
-    .map(line => LineNights { line, nights: unconfirmed_nights(trip, line) })
-    .filter(short => not short.nights.is_empty())
+  var listed = List<LineNights>()
+  for at, line in trip.lines {
+    nights = unconfirmed_nights(trip, at)
+    if not nights.is_empty() { listed.push(LineNights { line, nights }) }
+  }
+
+  listed
 }
 
 // What's confirmed and not wanted, such as the wrong dates or too large a party. If two bookings
@@ -188,49 +231,70 @@ pub fn newly_surplus(before: Trip, after: Trip, stay: Stay) -> List<Night> {
   })
 }
 
+// The guests that a change adds to a line's night and the places that it releases, less those that
+// fall to earlier lines.
+spec fn unsettled_guests(before: Trip, after: Trip, at: Int, night: Day) -> Int {
+  require 0 <= at < after.lines.size
+
+  line = after.lines[at]
+  max(-dropped_guests(before, after, line, night), 0)
+    + max(released_places(before, after, line, night), 0)
+    - max(guests_ahead(after, at, night) - named_guests(after.bookings, line, night), 0)
+}
+
 // The nights of a line that a change leaves short, by adding guests or by releasing their places.
-fn newly_unconfirmed(before: Trip, after: Trip, line: Stay) -> List<Night> {
+fn newly_unconfirmed(before: Trip, after: Trip, at: Int) -> List<Night> {
+  require 0 <= at < after.lines.size
+
   // A night that's short is left out only if it has gained no guest and lost no place.
-  claim every night in line.starts_on..line.ends_on {
-    missing_guests(after, line, night) <= 0
-      or (dropped_guests(before, after, line, night) >= 0
-        and released_places(before, after, line, night) <= 0)
+  claim every night in after.lines[at].starts_on..after.lines[at].ends_on {
+    short_guests(after, at, night) <= 0
+      or unsettled_guests(before, after, at, night) <= 0
       or any short in result { short.night == night }
   }
 
   // Each new guest and each released place counts, up to the number that the night is short.
   claim every short in result {
-    added = max(-dropped_guests(before, after, line, short.night), 0)
-    released = max(released_places(before, after, line, short.night), 0)
-    line.starts_on <= short.night < line.ends_on
+    after.lines[at].has_night(short.night)
       and short.guests > 0
-      and short.guests == min(missing_guests(after, line, short.night), added + released)
+      and short.guests == min(
+        short_guests(after, at, short.night),
+        unsettled_guests(before, after, at, short.night),
+      )
   }
 
   claim is_in_order(result)
 
-  (was, now) = (Service.of(before, line), Service.of(after, line))
+  line = after.lines[at]
+  (was, now, ahead) = (Service.of(before, line), Service.of(after, line), lines_ahead(after, at))
   nights_with(line, night => {
     added = max(guests_on(now.wanted, night) - guests_on(was.wanted, night), 0)
     released = max(guests_on(was.confirmed, night) - guests_on(now.confirmed, night), 0)
-    min(now.shortage(night), added + released)
+    left = guests_on(now.confirmed, night) - guests_on(ahead, night)
+    min(line.guests - max(left, 0), added + released - max(-left, 0))
   })
 }
 
 pub fn to_reconfirm(before: Trip, after: Trip) -> List<LineNights> {
   claim every short in result {
-    after.lines.has(short.line)
-      and short.nights == newly_unconfirmed(before, after, short.line)
-      and not short.nights.is_empty()
+    not short.nights.is_empty() and any at, line in after.lines {
+      short.line == line and short.nights == newly_unconfirmed(before, after, at)
+    }
   }
 
-  claim every line in after.lines {
-    newly_unconfirmed(before, after, line).is_empty() or any short in result { short.line == line }
+  claim every at, line in after.lines {
+    newly_unconfirmed(before, after, at).is_empty() or any short in result {
+      short.line == line and short.nights == newly_unconfirmed(before, after, at)
+    }
   }
 
-  claim are_apart(result)
+  claim if stays.are_apart(after.lines) { are_apart(result) }
 
-  after.lines
-    .map(line => LineNights { line, nights: newly_unconfirmed(before, after, line) })
-    .filter(short => not short.nights.is_empty())
+  var listed = List<LineNights>()
+  for at, line in after.lines {
+    nights = newly_unconfirmed(before, after, at)
+    if not nights.is_empty() { listed.push(LineNights { line, nights }) }
+  }
+
+  listed
 }

@@ -8,7 +8,7 @@ fn pairs(nights: [Night]) -> List<(Int, Int)> { nights.map(each => (Int(each.nig
 // What a villa for two, on nights 100 to 102, still lacks.
 fn short_after(confirmed: [Stay]) -> List<(Int, Int)> {
   trip = trip_of([villa(100, 103)], confirmed.map(stay => (stay, free)))
-  pairs(unconfirmed_nights(trip, trip.lines[0]))
+  pairs(unconfirmed_nights(trip, 0))
 }
 
 const every_night: List<(Int, Int)> = [(100, 2), (101, 2), (102, 2)]
@@ -46,4 +46,13 @@ test "nights and guests that no line wants are surplus" {
   trip = trip_of([villa(100, 103)], [(villa(101, 104), free), (villa(100, 102, 1), free)])
   expect surplus(trip).map(spare => (spare.booking, pairs(spare.nights)))
     == [(1, [(101, 1), (103, 2)]), (2, [(101, 1)])]
+}
+
+test "saved lines that share a night add up, and the earlier is filled first" {
+  guests = each(1..=6)
+  trip =
+    trip_of([villa(100, 101), boat(100), villa(100, 101, 3)], [(villa(100, 101, guests), free)])
+  short = [0, 2].map(at => unconfirmed_nights(trip, at).sum(each => each.guests))
+  expect short == [[1, 3], [0, 3], [0, 2], [0, 1], [0, 0], [0, 0]][guests - 1]
+  expect surplus(trip).is_empty() == (guests <= 5)
 }

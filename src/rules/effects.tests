@@ -68,3 +68,11 @@ test "a released booking's nights need reconfirming even if the party shrinks to
   expect to_reconfirm(between(before, before.changed(change, 50), 50))
     == [(villa(100, 102), [(100, 2), (101, 2)])]
 }
+
+test "where saved lines share a night, a released place is listed once, for the line that had it" {
+  lines = [villa(100, 101), villa(100, 101, 3)]
+  before = trip_of(lines, [(villa(100, 101, 1), rising), (villa(100, 101), rising)])
+  after = before.changed(Change { release: [Withdrawal { booking: 2 }] }, 50)
+  expect to_reconfirm(between(before, after, 50))
+    == [(lines[0], [(100, 1)]), (lines[1], [(100, 1)])]
+}

@@ -3,6 +3,7 @@
 import ./bookings { Booking, are_unrepeated, is_kept_or_released, is_next }
 import ./payments { Payment }
 import ./schedule { is_rescheduled }
+import ./stays { has_new_overlap }
 import ./trip { Refusal, Trip, is_same_but_for_names, is_same_but_for_payments }
 import ./units { Day }
 
@@ -53,6 +54,8 @@ pub fn advance<T: Owned>(
   }
 
   claim trip.canceled_on == (old trip).canceled_on or trip.canceled_on == today
+
+  claim not has_new_overlap((old trip).lines, trip.lines)
 
   // Nothing is counted twice.
   claim if are_distinct((old trip).payments) { are_distinct(trip.payments) }

@@ -1,13 +1,13 @@
 // A correction of a supplier's or a service's name, and what it does to each line and booking.
 import json { Json }
 import ./bookings { Booking, is_kept_or_renamed }
-import ./coverage { named_guests, unconfirmed_nights }
+import ./coverage { guests_ahead, named_guests, unconfirmed_nights }
 import ./dues { due_by }
 import ./exposure
 import ./names { Name }
 import ./schedule { installments, owed_by, required }
 import ./settlement
-import ./stays { Stay, has_same_places }
+import ./stays { Stay, has_new_overlap, has_same_places }
 import ./terms { Confirmation }
 import ./trip { Trip, is_same_but_for_names }
 import ./units { Day }
@@ -112,8 +112,9 @@ pub proof fn no_money_moves(was: Trip, now: Trip, day: Day) {
 // A line is short of no night, and of no guest, that it wasn't short of before.
 pub proof fn no_night_is_lost(asked: Rename, was: Trip, now: Trip, at: Int) {
   require is_renamed(asked, was, now) and 0 <= at < was.lines.size
-  claim every short in unconfirmed_nights(now, now.lines[at]) {
-    any earlier in unconfirmed_nights(was, was.lines[at]) {
+  require not has_new_overlap(was.lines, now.lines)
+  claim every short in unconfirmed_nights(now, at) {
+    any earlier in unconfirmed_nights(was, at) {
       earlier.night == short.night and earlier.guests >= short.guests
     }
   }
@@ -128,5 +129,9 @@ pub proof fn no_night_is_lost(asked: Rename, was: Trip, now: Trip, at: Int) {
 
   prove every night: Day {
     named_guests(now.bookings, renamed, night) >= named_guests(was.bookings, line, night)
+  }
+
+  prove every night: Day {
+    if line.has_night(night) { guests_ahead(now, at, night) <= guests_ahead(was, at, night) }
   }
 }

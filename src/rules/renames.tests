@@ -56,3 +56,11 @@ test "a rename doesn't count toward the limit on amendments, and isn't stopped b
 
   expect trip.bookings[0].amendments.size == 200
 }
+
+test "saved lines that already share a night don't stop a rename, unless a third would join them" {
+  var trip = trip_of([villa(100, 104), villa(103, 106), mistyped(villa(105, 107))])
+  expect trip.rename(correction) fails Refusal.overlapping_lines
+  expect trip.rename(Rename { ..correction, new_supplier: named("Reef") }).lines == 1
+  expect trip.rename(Rename { supplier: named("Coral Isle"), new_supplier: named("Palm") }).lines
+    == 2
+}

@@ -1,6 +1,6 @@
 // Values for the rules' tests.
 import ./names { Name }
-import ./stays { Guests, Lines, Stay }
+import ./stays { Guests, SavedLines, Stay }
 import ./terms { Confirmation, Terms }
 import ./trip { Trip }
 import ./units { Day }
@@ -21,9 +21,10 @@ pub fn boat(on: Day) -> Stay {
   }
 }
 
-// It's sold on day 0 for 10,000, of which 500 is the fee, with 7 days of notice.
-pub fn trip_of(take lines: Lines, confirmed: [(Stay, Terms)] = []) -> Trip {
-  var trip = Trip(10_000, 500, 7, lines, 0)
+// It's sold on day 0 for 10,000, of which 500 is the fee, with 7 days of notice. Its lines may
+// share a night, as saved ones can.
+pub fn trip_of(take lines: SavedLines, confirmed: [(Stay, Terms)] = []) -> Trip {
+  var trip = Trip.restore(10_000, 500, 7, 0, [], lines, [], [], none)
   for at, (stay, terms) in confirmed {
     _ = trip.confirm(Confirmation { reference: named("R{at}"), stay, terms }, 0)
   }

@@ -41,13 +41,26 @@ pub fn has_same_places(was: Stay, now: Stay) -> Bool {
   now.starts_on == was.starts_on and now.ends_on == was.ends_on and now.guests == was.guests
 }
 
-// If two lines overlapped, one confirmation would fill both.
+// The lines of a sale or a change. A night's whole party goes on one of them.
 pub type Lines = List<Stay>
   where 1 <= it.size <= 100 and are_apart(it),
     "must be 1 to 100 lines, of which no two have the same night of the same service"
 
-fn are_apart(lines: [Stay]) -> Bool {
+pub fn are_apart(lines: [Stay]) -> Bool {
   every i in 0..lines.size {
     every j in 0..i { not lines[i].overlaps(lines[j]) }
+  }
+}
+
+// Two of these can share a night, if they were saved when their names counted as different.
+pub type SavedLines = List<Stay> where 1 <= it.size <= 100
+
+// Whether two lines share a night of a service `now`, and didn't before.
+pub fn has_new_overlap(was: [Stay], now: [Stay]) -> Bool {
+  any later in 0..now.size {
+    any earlier in 0..later {
+      now[later].overlaps(now[earlier])
+        and not (later < was.size and was[later].overlaps(was[earlier]))
+    }
   }
 }

@@ -7,7 +7,7 @@ import ./dues { Installment, are_in_order, due_by }
 import ./payments { Payment }
 import ./renames { Rename, Renamed }
 import ./schedule { is_rescheduled, owed_by, required }
-import ./stays { Lines, has_same_places }
+import ./stays { Lines, SavedLines, has_new_overlap, has_same_places }
 import ./terms { Confirmation }
 import ./units { Amount, Day, max_amount }
 
@@ -28,7 +28,7 @@ pub type Trip {
   // The installments from before that day, paid or not. The later ones follow from the other
   // fields.
   pub readonly fallen_due: List<Installment> = [],
-  pub readonly lines: Lines,
+  pub readonly lines: SavedLines,
   pub readonly bookings: List<Booking> = [],
   pub readonly payments: List<Payment> = [],
   pub readonly canceled_on: Day? = none,
@@ -98,7 +98,7 @@ pub fn Trip.restore(
   notice_days: NoticeDays,
   scheduled_on: Day,
   take fallen_due: List<Installment>,
-  take lines: Lines,
+  take lines: SavedLines,
   take bookings: List<Booking>,
   take payments: List<Payment>,
   canceled_on: Day?,
@@ -400,7 +400,7 @@ pub proof fn nothing_is_lost_twice(trip: Trip, change: Change, first: Day, secon
 }
 
 // No money depends on a name, so the schedule isn't set again. A new name may be in use already,
-// unless one confirmation would then fill two lines, or be recorded twice.
+// unless two lines would come to share a night, or a confirmation to be recorded twice.
 pub fn Trip.rename(edit self, asked: Rename) -> Renamed {
   spec was = old self
   claim fails
@@ -412,6 +412,7 @@ pub fn Trip.rename(edit self, asked: Rename) -> Renamed {
       or any later in 0..was.lines.size {
         any earlier in 0..later {
           asked.stay_after(was.lines[later]).overlaps(asked.stay_after(was.lines[earlier]))
+            and not was.lines[later].overlaps(was.lines[earlier])
         }
       }
       or not are_unrepeated(was.bookings.map(booking => asked.booking_after(booking))))
@@ -419,6 +420,7 @@ pub fn Trip.rename(edit self, asked: Rename) -> Renamed {
   claim if fails { self == was }
   claim is_same_but_for_names(was, self)
   claim if succeeds { are_unrepeated(@bookings) }
+  claim not has_new_overlap(was.lines, @lines)
   claim if succeeds { renames.is_renamed(asked, was, self) }
   claim if succeeds {
     result.lines == was.lines.count(line => asked.finds(line))
@@ -439,7 +441,9 @@ pub fn Trip.rename(edit self, asked: Rename) -> Renamed {
 
   if found.lines == 0 and found.bookings.is_empty() { fail Refusal.no_such_name }
 
-  lines = Lines.of(@lines.map(line => asked.stay_after(line))) else fail Refusal.overlapping_lines
+  lines = @lines.map(line => asked.stay_after(line))
+  if has_new_overlap(@lines, lines) { fail Refusal.overlapping_lines }
+
   bookings = @bookings.map(booking => asked.booking_after(booking))
   if has_repeat(bookings) { fail Refusal.repeated_confirmation }
 
