@@ -87,6 +87,10 @@ kept, and their guests add up, so two lines for 2 need 4 confirmed places. The e
 first. A change that leaves out `lines` keeps both. One that gives `lines` gets 400 if they share a
 night, so drop one, or put the whole party on one line.
 
+Saved payments and bookings whose references now match all still count, and such bookings can be
+amended and renamed. Undo a payment that was entered twice with a negative one, and a booking by
+releasing it at a `charge` of 0.
+
 ## What's proved and what's tested
 
 ### Proved of the rules
@@ -172,9 +176,8 @@ src/rules/history.stet prove these of whatever any route gives them to save:
   shrinks, and grows only by the charge of a new amendment or of its release.
 - A booking's supplier and service change only while it's live, and in a request that changes
   nothing but names.
-- No two of an itinerary's payments have the same reference. No two of its live bookings have the
-  same reference for the same night of a service.
-- No two lines come to share a night of a service.
+- No payment is added with an earlier one's reference. No two live bookings come to have the same
+  reference for the same night of a service, and no two lines come to share such a night.
 - A booking is released only on today's date, and for no more than its terms charge that day. An
   itinerary is canceled only on today's date.
 - A request that alters the price, the fee, the lines or the bookings sets the schedule from today,

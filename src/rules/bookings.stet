@@ -76,25 +76,38 @@ pub fn Booking.is_repeated_by(self, other: Confirmation) -> Bool {
     and @confirmation.reference.matches(other.reference)
 }
 
-// Whether no two live bookings have one reference for the same night of a service.
-pub spec fn are_unrepeated(bookings: [Booking]) -> Bool {
-  every later in 0..bookings.size {
+// Whether both are live, and have one reference for the same night of a service.
+spec fn are_repeats(a: Booking, b: Booking) -> Bool {
+  a.release is none
+    and b.release is none
+    and a.confirmation.reference.matches(b.confirmation.reference)
+    and a.confirmation.stay.overlaps(b.confirmation.stay)
+}
+
+// Whether any two bookings that repeat each other `now` did so before. Two can, if they were saved
+// when their names counted as different.
+pub spec fn adds_no_repeat(was: [Booking], now: [Booking]) -> Bool {
+  every later in 0..now.size {
     every earlier in 0..later {
-      (a, b) = (bookings[earlier], bookings[later])
-      a.release is not none
-        or b.release is not none
-        or not a.confirmation.reference.matches(b.confirmation.reference)
-        or not a.confirmation.stay.overlaps(b.confirmation.stay)
+      not are_repeats(now[earlier], now[later])
+        or (later < was.size and are_repeats(was[earlier], was[later]))
     }
   }
 }
 
-pub fn has_repeat(bookings: [Booking]) -> Bool {
-  claim result == not are_unrepeated(bookings)
+pub fn has_new_repeat(was: [Booking], now: [Booking]) -> Bool {
+  require was.size == now.size
+  claim result == not adds_no_repeat(was, now)
 
-  any at, later in bookings {
-    later.is_live() and bookings[..at].any(earlier => earlier.is_repeated_by(later.confirmation))
+  any later in 0..now.size {
+    any earlier in 0..later {
+      now[later].repeats(now[earlier]) and not was[later].repeats(was[earlier])
+    }
   }
+}
+
+fn Booking.repeats(self, other: Booking) -> Bool {
+  @is_live() and other.is_repeated_by(@confirmation)
 }
 
 // ## What a request may do to a booking

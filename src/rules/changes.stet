@@ -1,6 +1,6 @@
 // A change that a planner proposes, and what it does to each booking.
 import json { Json }
-import ./bookings { Booking, Release, are_unrepeated, is_next }
+import ./bookings { Booking, Release, is_next }
 import ./revisions { Revisions }
 import ./stays { Lines, Stay }
 import ./units { Amount, Day }
@@ -32,10 +32,6 @@ pub data Change {
 }
 
 pub Change is Json
-
-pub fn Change.amends(self, booking: Booking) -> Bool {
-  @amend.any(asked => asked.booking == booking.number)
-}
 
 // Whether each booking that it releases is a live one, and isn't to lose more than its terms say.
 pub fn Change.can_release(self, bookings: [Booking], today: Day) -> Bool {
@@ -73,27 +69,6 @@ pub fn Change.can_amend(self, bookings: [Booking], today: Day) -> Bool {
       )
       and not @release.any(other => other.booking == asked.booking)
   )
-}
-
-// Whether a booking that it has amended repeats another. `bookings` are as it leaves them.
-pub fn Change.makes_repeat(self, bookings: [Booking]) -> Bool {
-  // It never refuses a change that leaves no repeat.
-  claim if are_unrepeated(bookings)
-      and every each in bookings { each.release is none or not @amends(each) } {
-    not result
-  }
-
-  claim result or every at, amended in bookings {
-    every other_at, other in bookings {
-      other_at == at or not @amends(amended) or not other.is_repeated_by(amended.confirmation)
-    }
-  }
-
-  any at, amended in bookings {
-    @amends(amended) and any other_at, other in bookings {
-      other_at != at and other.is_repeated_by(amended.confirmation)
-    }
-  }
 }
 
 // Whether the new lines take away the last night that a booking filled. One that never filled any

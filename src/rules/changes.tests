@@ -1,6 +1,7 @@
+import ./renames { Rename }
 import ./revisions { Revision }
-import ./samples { boat, trip_of, villa }
-import ./terms { Charge, Deposit, Terms }
+import ./samples { boat, named, trip_of, villa }
+import ./terms { Charge, Confirmation, Deposit, Terms }
 import ./trip { Refusal, Trip }
 
 const rising = Terms { cost: 2000, charges: [Charge { from: 50, amount: 300 }] }
@@ -92,4 +93,18 @@ test "a charge is refused with the booking's own terms, in whatever order, but n
   for other in others {
     expect trip.changed(Change { amend: [other] }, 20).lost() == 1
   }
+}
+
+test "saved bookings that repeat each other can be cut and renamed, but no third can join them" {
+  stays = [villa(100, 104), villa(102, 106), villa(106, 108)]
+  bookings = List.filled_by(3, at => Booking {
+    number: at + 1,
+    confirmation: Confirmation { reference: named("R"), stay: stays[at], terms: rising },
+  })
+
+  var trip = Trip.restore(10_000, 500, 7, 0, [], [villa(100, 108)], bookings, [], none)
+  trip.apply(Change { amend: [Revision { ..renewal(1), guests: 1, terms: none }] }, 0, 20)
+  renamed = trip.rename(Rename { supplier: named("Coral Isle"), new_supplier: named("Palm Isle") })
+  expect renamed.bookings == [1, 2, 3]
+  expect trip.changed(Change { amend: [renewal(3)] }, 20) fails Refusal.repeated_confirmation
 }

@@ -1,14 +1,15 @@
 // What any request may do to a saved trip. `storage.change` runs each route's rule through here, so
 // these claims are proved for every route, including one that's added later.
-import ./bookings { Booking, are_unrepeated, is_kept_or_released, is_next }
+import ./bookings { Booking, adds_no_repeat, is_kept_or_released, is_next }
 import ./payments { Payment }
 import ./schedule { is_rescheduled }
 import ./stays { has_new_overlap }
 import ./trip { Refusal, Trip, is_same_but_for_names, is_same_but_for_payments }
 import ./units { Day }
 
-spec fn are_distinct(payments: [Payment]) -> Bool {
-  every later in 0..payments.size {
+// Whether each payment from `first` on has a reference that no earlier one has.
+spec fn are_distinct(payments: [Payment], first: Size) -> Bool {
+  every later in first..payments.size {
     every earlier in 0..later {
       not payments[earlier].reference.matches(payments[later].reference)
     }
@@ -58,8 +59,8 @@ pub fn advance<T: Owned>(
   claim not has_new_overlap((old trip).lines, trip.lines)
 
   // Nothing is counted twice.
-  claim if are_distinct((old trip).payments) { are_distinct(trip.payments) }
-  claim if are_unrepeated((old trip).bookings) { are_unrepeated(trip.bookings) }
+  claim are_distinct(trip.payments, (old trip).payments.size)
+  claim adds_no_repeat((old trip).bookings, trip.bookings)
   claim if are_numbered((old trip).bookings) { are_numbered(trip.bookings) }
 
   // The schedule covers each day after `scheduled_on`. That moves only to today, and does so

@@ -1,6 +1,6 @@
 // All that the rules need to know of one itinerary, and the only ways to change it.
 import ./bookings {
-  Booking, Release, are_unrepeated, has_repeat, is_kept_or_renamed, is_next, max_amendments,
+  Booking, Release, adds_no_repeat, has_new_repeat, is_kept_or_renamed, is_next, max_amendments,
 }
 import ./changes { Change }
 import ./dues { Installment, are_in_order, due_by }
@@ -292,12 +292,6 @@ fn Trip.bookings_after(self, change: Change, today: Day) -> List<Booking> {
     every at, was in @bookings { is_next(was, result[at], today) }
   }
 
-  claim if succeeds {
-    every at, was in @bookings {
-      change.amends(result[at]) or result[at].release is not none or result[at] == was
-    }
-  }
-
   if not change.can_release(@bookings, today) { fail Refusal.bad_release }
   if not change.can_amend(@bookings, today) { fail Refusal.bad_amendment }
   if @bookings.sum(booking => booking.amendments.size) + change.amend.size > max_amendments {
@@ -312,7 +306,7 @@ pub fn Trip.changed(self, change: Change, today: Day) -> Trip {
   claim succeeds
     == (not @is_canceled()
       and @bookings_after(change, today) succeeds
-      and not change.makes_repeat(@bookings_after(change, today))
+      and adds_no_repeat(@bookings, @bookings_after(change, today))
       and (change.fee else @fee) + @bookings_after(change, today).sum(booking => booking.cost())
         <= (change.price else @price))
 
@@ -341,12 +335,12 @@ pub fn Trip.changed(self, change: Change, today: Day) -> Trip {
     every at, was in @bookings { is_next(was, result.bookings[at], today) }
   }
 
-  claim if succeeds and are_unrepeated(@bookings) { are_unrepeated(result.bookings) }
+  claim if succeeds { adds_no_repeat(@bookings, result.bookings) }
 
   if @is_canceled() { fail Refusal.canceled }
 
   bookings = @bookings_after(change, today)
-  if change.makes_repeat(bookings) { fail Refusal.repeated_confirmation }
+  if has_new_repeat(@bookings, bookings) { fail Refusal.repeated_confirmation }
 
   (price, fee) = (change.price else @price, change.fee else @fee)
   if fee + bookings.sum(booking => booking.cost()) > price { fail Refusal.over_price }
@@ -415,11 +409,14 @@ pub fn Trip.rename(edit self, asked: Rename) -> Renamed {
             and not was.lines[later].overlaps(was.lines[earlier])
         }
       }
-      or not are_unrepeated(was.bookings.map(booking => asked.booking_after(booking))))
+      or not adds_no_repeat(
+        was.bookings,
+        was.bookings.map(booking => asked.booking_after(booking)),
+      ))
 
   claim if fails { self == was }
   claim is_same_but_for_names(was, self)
-  claim if succeeds { are_unrepeated(@bookings) }
+  claim adds_no_repeat(was.bookings, @bookings)
   claim not has_new_overlap(was.lines, @lines)
   claim if succeeds { renames.is_renamed(asked, was, self) }
   claim if succeeds {
@@ -445,7 +442,7 @@ pub fn Trip.rename(edit self, asked: Rename) -> Renamed {
   if has_new_overlap(@lines, lines) { fail Refusal.overlapping_lines }
 
   bookings = @bookings.map(booking => asked.booking_after(booking))
-  if has_repeat(bookings) { fail Refusal.repeated_confirmation }
+  if has_new_repeat(@bookings, bookings) { fail Refusal.repeated_confirmation }
 
   self = Trip { ..self, lines, bookings }
   found
