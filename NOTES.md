@@ -29,8 +29,11 @@ None.
 
 ## Other rules
 
-- A confirmation matches lines by supplier and service. Names and references are compared without
-  regard to case or outer spaces.
+- A confirmation matches lines by supplier and service.
+- Names and references are shown as typed, and compared without regard to case, outer spaces,
+  accents on Greek letters, or invisible characters, such as a zero-width space or a control
+  character. ı, I, i and İ are one letter, and ' and ’ are one mark. Any run of spaces inside a name,
+  of any kind, is one space. Other differences count, so "Hôtel" isn't "Hotel".
 - Confirmations for the same night add up, so two for one guest each fill a line for two.
 - No request can give two lines the same night of the same service. The whole party goes on one line.
   README.md says how lines that were saved like that are treated.

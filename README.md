@@ -217,7 +217,9 @@ src/rules/history.stet prove these of whatever any route gives them to save:
   One tries every route but a sale, whose id shows how many there have been. The other sends a fixed
   list of renames, and of previews and changes with `lines`, `release` and `amend`.
 - **That a preview accepts only names and dates that can be saved,** on generated ones.
-- **Replacing tokens, matching names, today's date, retries and simultaneous requests,** by
+- **Which names match,** on generated spellings, and on every character's other cases. That an
+  itinerary which was saved with two spellings still works is tested by examples.
+- **Replacing tokens, today's date, retries and simultaneous requests,** by
   examples.
 - **That no request gets a 500,** by a search, and the largest itinerary, by test/largest.py, which needs
   `psql`.
