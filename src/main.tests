@@ -1348,6 +1348,69 @@ test "an accent on a Latin letter makes another name" {
   })
 }
 
+const to_island: Str = `{"supplier":"Coral Isle","new_supplier":"Coral Island"}`
+const release_of_villa: Str = `{"release":[{"booking":1}],"accepted_loss":150000}`
+
+test "a confirmation counts once after its booking is renamed, moved or released" {
+  with_paid_villa((ann, trip) => {
+    steps: List<(Text, Text, Int)> = [
+      ("renames", to_island, 150_000),
+      ("changes", move_of(), 165_000),
+      ("changes", release_of_villa, 150_000),
+    ]
+
+    (route, body, charges) = steps[each(0..3)]
+    expect ann.post("{trip}/{route}", body).status() == 200
+    expect refusal(confirm(ann, trip, "CI-881", week, paid_terms)) == "409 repeated_confirmation"
+    expect ann.get("{trip}/cancellation").int_at("charges") == charges
+  })
+}
+
+test "a booking that's moved and renamed has no copy under either name, but can move back" {
+  with_paid_villa((ann, trip) => {
+    expect ann.post("{trip}/changes", move_of()).status() == 200
+    expect rename(ann, trip, to_island).status() == 200
+    for stay in [week, villa_for("07-01", "07-08")] {
+      for supplier in ["Coral Isle", "Coral Island"] {
+        expect refusal(
+          confirm(ann, trip, "CI-881", stay.replace("Coral Isle", supplier), paid_terms)
+        ) == "409 repeated_confirmation"
+      }
+    }
+
+    back = change_of(revision(1, "06-01", "06-08", terms: paid_terms))
+    expect ann.post("{trip}/changes", back).status() == 200
+  })
+}
+
+test "a released booking can be confirmed afresh with any one difference" {
+  with_paid_villa((ann, trip) => {
+    expect ann.post("{trip}/changes", release_of_villa).status() == 200
+    others: List<(Text, Text, Text)> = [
+      ("CI-881", week, paid_terms.replace("400", "390")),
+      ("CI-881 b", week, paid_terms),
+      ("CI-881", week.replace("Villa", "Boat"), paid_terms),
+    ]
+
+    (reference, stay, terms) = others[each(0..3)]
+    expect confirm(ann, trip, reference, stay, terms).status() == 201
+  })
+}
+
+test "a confirmation that's sent again during a rename counts once, whichever comes first" {
+  with_paid_villa((ann, trip) => {
+    renamer = each(0, 1)
+    replies = tasks.map_index(2, i => if i == renamer {
+      rename(ann, trip, to_island)
+    } else {
+      confirm(ann, trip, "CI-881", week, paid_terms)
+    })
+
+    expect replies[renamer].status() == 200
+    expect refusal(replies[1 - renamer]) == "409 repeated_confirmation"
+  })
+}
+
 // ## The database
 
 fn commits(statement: sql.Statement) -> Bool {
