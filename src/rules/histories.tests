@@ -8,7 +8,8 @@ import ./model {
 }
 import ./schedule
 import ./settlement
-import ./trip { Trip }
+import ./terms { Confirmation }
+import ./trip { Refusal, Trip }
 
 fn expect_agreement(trip: Trip, model: Model) {
   expect trip.price == model.price and trip.fee == model.fee and trip.lines == model.lines()
@@ -61,7 +62,16 @@ fn take_step(edit trip: Trip, edit model: Model, step: Step) {
 fn play(history: History) {
   var model = Model(history)
   var trip = Trip(model.price, model.fee, model.notice, model.lines(), date(0))
-  for step in history.steps { take_step(edit trip, edit model, step) }
+  var recorded = List<Confirmation>()
+  for step in history.steps {
+    take_step(edit trip, edit model, step)
+    for booking in trip.bookings { recorded.push_unique(booking.confirmation) }
+
+    // Whatever has happened since, nothing that a booking has ever shown can be recorded again.
+    for confirmation in recorded {
+      expect trip.confirm(confirmation, date(model.today)) fails Refusal.repeated_confirmation
+    }
+  }
 
   expected = refusal_of(() => model = model.canceled(model.today))
   charges = model.charges(model.today).sum()

@@ -61,6 +61,7 @@ pub fn advance<T: Owned>(
   // Nothing is counted twice.
   claim are_distinct(trip.payments, (old trip).payments.size)
   claim adds_no_repeat((old trip).bookings, trip.bookings)
+  claim every at, was in (old trip).bookings { trip.bookings[at].is_repeated_by(was.confirmation) }
   claim if are_numbered((old trip).bookings) { are_numbered(trip.bookings) }
 
   // The schedule covers each day after `scheduled_on`. That moves only to today, and does so
