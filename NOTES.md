@@ -39,6 +39,10 @@ None.
   README.md says how lines that were saved like that are treated.
 - A payment's reference is used once in an itinerary. A confirmation's can be used again, but not
   for a night and service that a live booking has under it.
+- A new confirmation also gets `repeated_confirmation` if it's a copy of a booking, live or released.
+  A copy has that booking's reference, a supplier and service that it has or has had as a pair, and
+  dates, guests and terms that it has or once had together. An amendment or a rename is never
+  refused as a copy, so a booking can go back to what it was.
 - A confirmation that would take the fee, the bookings and the losses past the price is refused,
   until the planner raises the price or releases another booking. So what a change loses comes out
   of the price too.
@@ -97,8 +101,9 @@ None.
   `service` if it gives one. They get the new names as typed, and are counted in the reply even if
   they were spelled that way already. `new_service` needs `service`.
 - Released bookings, and the earlier stays in `amendments`, keep the names that they had. A rename
-  isn't an amendment, and doesn't count toward that limit. The old names aren't remembered, so a
-  later confirmation or change that uses them is for another service.
+  isn't an amendment, and doesn't count toward that limit. The old names are remembered only to
+  refuse a copy, and aren't shown. Any other confirmation or change that uses them is for another
+  service.
 - A rename with several faults gets the first of 400, `canceled`, `no_such_name` (it applies to
   nothing), `overlapping_lines` (two lines would come to share a night) and `repeated_confirmation`
   (two live bookings would come to have one reference for a night of a service).

@@ -80,6 +80,21 @@ A bad value in a body gets 400 with its `field`. A rename that lacks a new name,
 with a `code` from src/refusals.stet. A write that's repeated with the same `Idempotency-Key` header
 within a day is done once.
 
+## Repeats
+
+Sending a payment, a confirmation or an amendment twice running never counts its money twice, and a
+copy of any booking is refused. To book the very same thing afresh, give another reference. These
+repeats still aren't caught:
+
+- A payment or a confirmation under another reference, or a confirmation under a supplier or service
+  that its booking never had.
+- A confirmation with other dates, guests or terms than its booking ever had, unless a live booking
+  has one of its nights under that reference.
+- A confirmation under names that were replaced before this version, which didn't remember them.
+- An amendment with a `charge` that's sent again after another has altered that booking. It moves the
+  booking back and loses its charge again, unless it has the first one's `Idempotency-Key` and comes
+  within a day.
+
 ## Upgrading
 
 Two saved lines can share a night of a service, if their names used to count as different. Both are
@@ -178,6 +193,8 @@ src/rules/history.stet prove these of whatever any route gives them to save:
   nothing but names.
 - No payment is added with an earlier one's reference. No two live bookings come to have the same
   reference for the same night of a service, and no two lines come to share such a night.
+- A confirmation that a booking has ever had stays a copy of it, however the booking is renamed,
+  amended or released, and so is refused. What else counts as a copy is only tested.
 - A booking is released only on today's date, and for no more than its terms charge that day. An
   itinerary is canceled only on today's date.
 - A request that alters the price, the fee, the lines or the bookings sets the schedule from today,
@@ -189,8 +206,7 @@ src/rules/history.stet prove these of whatever any route gives them to save:
   writes its reply. That includes marking an installment as overdue.
 - They take as given what today's date is, and when two names, or two stays' services, are the same.
 - They don't rule out a crash, which would get a 500.
-- They don't catch every repeat. A confirmation can be recorded again once its booking has been
-  renamed, moved to other nights or released.
+- They don't catch every repeat, as "Repeats" says.
 - The two functions that write accounts are trusted to write nothing else.
 
 ### Checked as it runs

@@ -153,5 +153,8 @@ pub Migrations is db.Schema {
           from booking where itinerary_id = itinerary.id)
         """,
     ),
+    // An older build would rename a booking and forget the names that it had.
+    db.step("add_former_names", "alter table booking add former_names jsonb not null default '[]'")
+      .block_rollback(),
   ]
 }

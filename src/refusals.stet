@@ -9,7 +9,7 @@ pub fn explain(refusal: Refusal) -> error.Error {
       code: "over_price",
     )
     :repeated_confirmation => error.conflict(
-      "That reference is already recorded for some of those nights.",
+      "That reference is already recorded for some of those nights, or a booking has had that very stay and those terms under it.",
       code: "repeated_confirmation",
     )
     :too_many_confirmations => error.conflict(

@@ -8,7 +8,7 @@ import server/row_ids { Id }
 import ./access { Itineraries, Planner }
 import ./calendar
 import ./refusals
-import ./rules/bookings { Amendment, Booking, Release }
+import ./rules/bookings { Amendment, Booking, FormerNames, Release }
 import ./rules/dues { Installment }
 import ./rules/history
 import ./rules/names { Name }
@@ -47,6 +47,7 @@ data BookingRow is Row {
   amendments: json.AsText<List<Amendment>>,
   released_on: Day?,
   release_charge: Amount?,
+  former_names: json.AsText<List<FormerNames>>,
 }
 
 fn BookingRow.of(booking: Booking) -> BookingRow {
@@ -59,6 +60,7 @@ fn BookingRow.of(booking: Booking) -> BookingRow {
     amendments: json.AsText(booking.amendments),
     released_on: booking.release?.on,
     release_charge: booking.release?.charge,
+    former_names: json.AsText(booking.former_names),
   }
 }
 
@@ -69,7 +71,13 @@ fn BookingRow.booking(self) -> Booking {
     charge: @release_charge else panic("a constraint pairs them"),
   })
 
-  Booking { number: @number, confirmation, amendments: @amendments.value, release }
+  Booking {
+    number: @number,
+    confirmation,
+    amendments: @amendments.value,
+    release,
+    former_names: @former_names.value,
+  }
 }
 
 pub fn list(planner: Planner, wanted: db.PageRequest) -> Page<Heading> {
@@ -159,7 +167,8 @@ pub fn change<T: Owned>(
         update {access.bookings(planner)}
         set supplier = {stay.supplier}, service = {stay.service},
           starts_on = {stay.starts_on}, ends_on = {stay.ends_on}, guests = {stay.guests},
-          terms = {json.AsText(terms)}, amendments = {json.AsText(booking.amendments)}
+          terms = {json.AsText(terms)}, amendments = {json.AsText(booking.amendments)},
+          former_names = {json.AsText(booking.former_names)}
         where itinerary_id = {id} and number = {booking.number}
         """)
     }

@@ -1,4 +1,5 @@
 // Compares the rules with the plain model, over generated histories.
+import ./bookings { Booking }
 import ./coverage
 import ./effects
 import ./exposure
@@ -13,7 +14,8 @@ import ./trip { Refusal, Trip }
 
 fn expect_agreement(trip: Trip, model: Model) {
   expect trip.price == model.price and trip.fee == model.fee and trip.lines == model.lines()
-  expect trip.bookings == model.bookings() and trip.payments == model.payments()
+  expect trip.bookings.map(booking => Booking { ..booking, former_names: [] }) == model.bookings()
+  expect trip.payments == model.payments()
   expect trip.lost() == model.lost() and trip.uncommitted() == model.uncommitted()
   expect schedule.installments(trip) == model.installments()
   expect coverage.unconfirmed(trip) == model.unconfirmed()
@@ -200,6 +202,13 @@ test "the rules agree with the model on renames that bring names together" (
   ]
 
   for correction in corrections { steps.push(:rename(correction)) }
+
+  // Former names aren't shown, so these find out which ones are remembered.
+  for supplier in [0, 3] {
+    for service in model.Service.all {
+      steps.push(:confirm(Offer { ..offer, span: Span { ..whole, supplier, service } }))
+    }
+  }
 
   steps.push(:change(last))
   play(History {

@@ -4,6 +4,7 @@ import ./bookings { Booking, adds_no_repeat, is_kept_or_released, is_next }
 import ./payments { Payment }
 import ./schedule { is_rescheduled }
 import ./stays { has_new_overlap }
+import ./terms { Confirmation }
 import ./trip { Refusal, Trip, is_same_but_for_names, is_same_but_for_payments }
 import ./units { Day }
 
@@ -61,8 +62,15 @@ pub fn advance<T: Owned>(
   // Nothing is counted twice.
   claim are_distinct(trip.payments, (old trip).payments.size)
   claim adds_no_repeat((old trip).bookings, trip.bookings)
-  claim every at, was in (old trip).bookings { trip.bookings[at].is_repeated_by(was.confirmation) }
   claim if are_numbered((old trip).bookings) { are_numbered(trip.bookings) }
+
+  // A booking's confirmation is a copy of it, and a copy stays one through every later request.
+  claim every at, was in (old trip).bookings { trip.bookings[at].is_copied_by(was.confirmation) }
+  claim every at, was in (old trip).bookings {
+    every sent: Confirmation {
+      if was.is_copied_by(sent) { trip.bookings[at].is_copied_by(sent) }
+    }
+  }
 
   // The schedule covers each day after `scheduled_on`. That moves only to today, and does so
   // whenever what's owed has changed.

@@ -266,6 +266,9 @@ data Held {
   terms: Terms,
   past: List<Amendment> = [],
   kept: Kept? = none,
+  // Each that a rename or an amendment has replaced.
+  products: List<Product> = [],
+  deals: List<(List<Int>, Int, Terms)> = [],
 }
 
 // What its terms say that canceling would lose, besides what's lost already.
@@ -289,7 +292,17 @@ fn Held.fills(self, lines: [Span]) -> Bool { lines.any(line => line.meets(@span)
 
 fn Held.amended(self, span: Span, terms: Terms, charge: Int, today: Int) -> Held {
   was = Replaced { stay: @span.stay(), terms: @terms }
-  Held { ..self, span, terms, past: @past + [Amendment { on: date(today), charge, was }] }
+  past = @past + [Amendment { on: date(today), charge, was }]
+  Held { ..self, span, terms, past, deals: @deals + [@deal()] }
+}
+
+// Its nights, guests and terms. The model never lists the same charges in another order.
+fn Held.deal(self) -> (List<Int>, Int, Terms) { (@span.nights(), 1 + @span.extra_guests, @terms) }
+
+fn Held.is_copy_of(self, earlier: Held) -> Bool {
+  @reference.number == earlier.reference.number
+    and (earlier.products + [earlier.span.product()]).has(@span.product())
+    and (earlier.deals + [earlier.deal()]).has(@deal())
 }
 
 fn Held.share(self, span: Span, amount: Int) -> Int { amount * span.places() / @span.places() }
@@ -348,6 +361,8 @@ pub fn Model.confirmed(self, offer: Offer) -> Model {
   }
 
   added = Held { reference: offer.reference, span: offer.span, terms: offer.confirmation().terms }
+  if @held.any(earlier => added.is_copy_of(earlier)) { fail Refusal.repeated_confirmation }
+
   after = Model { ..self, held: @held + [added] }
   if after.uncommitted() < 0 { fail Refusal.over_price }
   after.rescheduled(self)
@@ -430,6 +445,7 @@ pub fn Model.rename(edit self, correction: Correction) -> Renamed {
   for at, held in @held {
     if held.kept is not none { continue }
     after.held[at].span = correction.of(held.span) else continue
+    after.held[at].products.push(held.span.product())
     reply.bookings.push(at + 1)
   }
 

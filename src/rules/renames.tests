@@ -2,7 +2,7 @@ import ./changes { Change, Withdrawal }
 import ./coverage
 import ./revisions { Revision }
 import ./samples { boat, named, trip_of, villa }
-import ./terms { Terms }
+import ./terms { Confirmation, Terms }
 import ./trip { Refusal }
 
 const free = Terms { cost: 2000 }

@@ -1,7 +1,7 @@
 // An amendment that a planner asks for, and what it does to its booking.
 import ./bookings { Amendment, Booking, Replaced, is_amended, max_amendments }
 import ./cuts { Share, places }
-import ./stays { Guests, Stay, earliest_night, has_same_places, max_nights }
+import ./stays { Guests, Stay, earliest_night, max_nights }
 import ./terms { Confirmation, Terms }
 import ./units { Amount, Day }
 
@@ -80,7 +80,7 @@ pub fn Revision.outcome(self, was: Confirmation, today: Day) -> Outcome? {
   stay = @new_stay(was.stay)
   if @terms is some(terms) {
     charge = @charge else 0
-    if charge > 0 and has_same_places(was.stay, stay) and terms.matches(was.terms) { return none }
+    if charge > 0 and was.has_deal(stay, terms) { return none }
     return Outcome { confirmation: Confirmation { ..was, stay, terms }, charge }
   }
 
@@ -116,7 +116,7 @@ pub fn Revision.applied_to(self, booking: Booking, today: Day) -> Booking {
   outcome = @outcome(booking.confirmation, today) else panic("it's allowed")
   was = Replaced { stay: booking.confirmation.stay, terms: booking.confirmation.terms }
   Booking {
-    number: booking.number,
+    ..booking,
     confirmation: outcome.confirmation,
     amendments: booking.amendments + [Amendment { on: today, charge: outcome.charge, was }],
   }

@@ -227,6 +227,7 @@ pub fn Trip.confirm(edit self, take confirmation: Confirmation, today: Day) -> I
           and booking.confirmation.reference.matches(confirmation.reference)
           and booking.confirmation.stay.overlaps(confirmation.stay)
       )
+      or (old @bookings).any(booking => booking.is_copied_by(confirmation))
       or (old @bookings).size >= max_bookings
       or confirmation.terms.cost > (old self).uncommitted())
   claim if fails { self == old self }
