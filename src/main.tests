@@ -1411,6 +1411,46 @@ test "a confirmation that's sent again during a rename counts once, whichever co
   })
 }
 
+// ## A late bounce
+
+test "a payment can bounce after the refund was sent, and the couple then owes that too" {
+  with_paid_villa((ann, trip) => {
+    expect refusal(pay(ann, trip, "too much", -250_001)) == "409 balance_out_of_range"
+    expect cancel(ann, trip, 150_000).status() == 200
+    expect pay(ann, trip, "refund", -50_000).status() == 201
+    expect pay(ann, trip, "bounce", -250_000).int_at("received") == -50_000
+    expect division(ann, trip) == [-50_000, 0, 0, -50_000, 150_000, 50_000]
+    expect ann.get("{trip}/exposure").int_at("days.0.uncovered") == 200_000
+    expect ann.get(trip).int_at("received") == -50_000
+
+    expect refusal(pay(ann, trip, "too much", -200_001)) == "409 balance_out_of_range"
+    expect pay(ann, trip, "wire 2", 250_000).status() == 201
+    expect division(ann, trip) == [200_000, 150_000, 50_000, 0, 0, 0]
+  })
+}
+
+test "of two bounces at once, only one can take the money below zero" {
+  with_paid_villa((ann, trip) => {
+    expect cancel(ann, trip, 150_000).status() == 200
+    statuses = tasks.map_index(2, i => pay(ann, trip, "bounce {i}", -300_000).status())
+    expect statuses.sorted() == [201, 409] and ann.get(trip).int_at("received") == -50_000
+  })
+}
+
+test "the money received can fall to minus the largest amount, and no further" {
+  with_paid_villa((ann, trip) => {
+    largest = 1_000_000_000_000
+    expect cancel(ann, trip, 150_000).status() == 200
+    for at, amount in [-250_000, largest, -largest, -largest] {
+      expect pay(ann, trip, "wire {at}", amount).status() == 201
+    }
+
+    expect refusal(pay(ann, trip, "more", -1)) == "409 balance_out_of_range"
+    expect division(ann, trip) == [-largest, 0, 0, -largest, 150_000, 50_000]
+    expect ann.get("{trip}/exposure").int_at("days.0.uncovered") == largest + 150_000
+  })
+}
+
 // ## The database
 
 fn commits(statement: sql.Statement) -> Bool {
