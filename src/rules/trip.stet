@@ -263,6 +263,14 @@ pub fn Trip.receive(edit self, take payment: Payment) {
       or (old @payments).size >= max_payments
       or not (0 <= (old self).received() + payment.amount <= max_amount))
 
+  // Once a trip is canceled, any payment that came in can be recorded as bounced, whatever has been
+  // sent back of the money that was there.
+  claim if (old self).is_canceled()
+      and (old self).received() >= 0
+      and (old @payments).any(earlier => earlier.amount > 0 and earlier.amount == -payment.amount) {
+    not fails Refusal.balance_out_of_range
+  }
+
   claim if fails { self == old self }
   claim if succeeds {
     self == Trip { ..old self, payments: old @payments + [payment] }
