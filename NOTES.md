@@ -11,7 +11,8 @@ None.
    they agreed to.
 3. A confirmation fills only the dates and party size that it names.
 4. Canceling divides the money received exactly into supplier charges, the planner's fee and the
-   refund. That stays so as money moves afterward, and what the suppliers keep never changes.
+   refund. That stays so as money moves afterward, even below zero, and what the suppliers keep never
+   changes.
 5. A change loses just the money that its preview showed, and the preview names every night that
    needs reconfirming.
 6. No payment or confirmation is counted twice. Sending a payment, a confirmation or an amendment
@@ -62,7 +63,8 @@ None.
   Whatever more is needed by today is due today, and nothing new is dated in the past.
 - If less is then needed by the end of today than had fallen due, the difference comes off the latest
   of those installments first. That's for good, so what's added later is new money.
-- Money above the price is recorded, and shown as `overpaid`. No more can go back than has come in.
+- Money above the price is recorded, and shown as `overpaid`. On a live itinerary, no more can go
+  back than has come in.
 - A change releases a booking when it takes away the last night that the booking filled, unless it
   amends that booking. One that's kept with places that the change drops is shown as partly lost,
   and isn't cut unless the planner asks. If several bookings have such a place, each is shown, since
@@ -110,9 +112,13 @@ None.
 - An itinerary can be canceled until its last line ends. Afterward it takes no confirmations,
   changes, renames or second cancellation, and has no installments or unconfirmed nights. The
   cancellation's date, `is_final`, fee and each booking's charge never change.
-- A canceled itinerary takes payments, in or out, on any day, by the same rules and limits as a live
-  one. Its cancellation divides the money received as it now stands. A refund that has been sent is
-  recorded as a negative payment, so `refund` is what's still to go back.
+- A canceled itinerary takes payments, in or out, on any day. Its cancellation divides the money
+  received as it now stands. A refund that has been sent is recorded as a negative payment, so
+  `refund` is what's still to go back.
+- On a canceled itinerary, the money received can go below zero, down to minus the sum of its positive
+  payments, and within the largest amount. Then `supplier_charges` and `fee` are 0, all of both is
+  unpaid, and `refund` is that negative amount, which the couple has to return. A day's `uncovered`
+  includes it, and so can be above the largest amount.
 - On canceling, the money received goes to the suppliers first and then to the fee. What's missing
   is reported beside it.
 - Staff are trusted with every account but the admin's. They see only their own itineraries, but can

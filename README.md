@@ -62,7 +62,7 @@ has the nights from `starts_on` up to the one before `ends_on`, so a day's boat 
 | `GET /itineraries/:id` | Its lines, bookings and payments, what's been `lost`, and how much of the price is `uncommitted`. A booking has its `confirmation` as it now stands, and its `amendments`, oldest first |
 | `POST …/confirmations` | Records a confirmation as a numbered booking. Each charge is the total that the supplier keeps from that day on |
 | `GET …/coverage` | The `unconfirmed` nights and guests of each line, and the `surplus` ones of each booking |
-| `POST …/payments` | Records money from the couple. A negative amount is money that went back, such as a refund. A canceled itinerary takes these too |
+| `POST …/payments` | Records money from the couple. A negative amount is money that went back, such as a refund. A canceled itinerary takes these too, even one that bounces after the refund and leaves the money received below zero |
 | `GET …/exposure` | Each day's `charges`, `exposure` and what's `uncovered`, up to the trip's end. Pass a page's `next` as `from` |
 | `GET …/schedule` | The installments that are still to pay, and whether each `is_overdue` |
 | `POST …/changes/preview` | For any of new `lines`, `price`, `fee`, `release: [{"booking": 1}]` and `amend`: the `loss`, the bookings `released`, `amended` or `partly_lost`, the nights `to_reconfirm` and the new installments. A partly lost booking may offer a `cut`, with its `charge_if_cut` and `cost_if_cut` |
@@ -137,7 +137,10 @@ share.
 
 - Canceling releases every live booking at that day's charge. It divides the money received exactly
   into supplier charges, the fee and the refund, in that order, and reports what isn't covered.
-  The division stays exact after any later payment.
+  The division stays exact after any later payment, even below zero. Then nobody is shown as paid,
+  and the refund is what the couple has to return.
+- The money received is below zero only on a canceled itinerary, and by no more than has come in.
+  Until it's below zero, that limit never stops a payment from being recorded as bounced.
 
 **Changes**
 
@@ -214,8 +217,7 @@ src/rules/history.stet prove these of whatever any route gives them to save:
 - Lines that overlap, and terms that contradict themselves, are refused as they're read. The lines
   that a rename would leave get the same check.
 - The database refuses a commit that leaves an itinerary's costs and losses, or what has fallen due,
-  above its price, or the money received below zero or above the largest amount. Each load checks
-  those again.
+  above its price, or the money received outside its limits. Each load checks those again.
 
 ### Only tested
 

@@ -156,5 +156,18 @@ pub Migrations is db.Schema {
     // An older build would rename a booking and forget the names that it had.
     db.step("add_former_names", "alter table booking add former_names jsonb not null default '[]'")
       .block_rollback(),
+    // An older build can't load an itinerary whose money received is below zero.
+    db_rules.always(
+      "balance_within_limits",
+      "itinerary",
+      """
+        (select coalesce(sum(amount), 0) between
+            case when itinerary.canceled_on is null then 0
+              else -least(coalesce(sum(greatest(amount, 0)), 0), 1000000000000) end
+            and 1000000000000
+          from payment where itinerary_id = itinerary.id)
+        """,
+    ).block_rollback(),
+    db_rules.drop("balance_in_range"),
   ]
 }

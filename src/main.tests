@@ -717,11 +717,11 @@ fn division(planner: TestClient, trip: Str) -> List<Int> {
   )
 }
 
-test "a canceled itinerary takes only payments, by the usual rules" {
+test "a canceled itinerary takes only payments, each of them once and within its limit" {
   with_honeymoon((ann, trip) => {
     expect cancel(ann, trip, 0).status() == 200
     expect refusal(pay(ann, trip, "FEE", 1)) == "409 repeated_payment"
-    expect refusal(pay(ann, trip, "return", -50_001)) == "409 balance_out_of_range"
+    expect refusal(pay(ann, trip, "return", -100_001)) == "409 balance_out_of_range"
     expect refusal(confirm(ann, trip, "DT-1", boat, boat_terms)) == "409 canceled"
     expect refusal(ann.post("{trip}/changes", `{}`)) == "409 canceled"
     expect refusal(cancel(ann, trip, 0)) == "409 canceled"
@@ -1479,6 +1479,26 @@ test "the database refuses costs above the price, and a balance below zero" {
     expect not commits("update payment set amount = 499 where amount > 0")
     expect commits("update payment set amount = 500 where amount > 0")
     expect ann.get(trip).int_at("uncommitted") == 0 and ann.get(trip).int_at("received") == 0
+  })
+}
+
+test "the database lets only a canceled itinerary's balance fall below zero, by what came in" {
+  with_server(() => {
+    ann = add_planner("ann")
+    trip = sell(ann)
+    _ = pay(ann, trip, "wire 1", 2000)
+    _ = pay(ann, trip, "return", -500)
+    _ = cancel(ann, trip, 0)
+
+    expect not commits("update payment set amount = -4001 where amount < 0")
+    expect commits("update payment set amount = -4000 where amount < 0")
+    expect not commits("update itinerary set canceled_on = null")
+    expect ann.get(trip).int_at("received") == -2000
+
+    expect not commits("update payment set amount = 1000000004001 where amount > 0")
+    expect not commits(
+      "update payment set amount = case when amount > 0 then 2000000000000 else -3000000000001 end"
+    )
   })
 }
 

@@ -23,7 +23,7 @@ pub fn explain(refusal: Refusal) -> error.Error {
       code: "too_many_payments",
     )
     :balance_out_of_range => error.conflict(
-      "The money received would be below zero, or above the largest amount.",
+      "The money received would be beyond the largest amount, or below zero. Once an itinerary is canceled, it can be below zero by as much as has come in.",
       code: "balance_out_of_range",
     )
     :bad_release => error.conflict(

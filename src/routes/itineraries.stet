@@ -13,7 +13,7 @@ import ../rules/names { Name }
 import ../rules/payments { Payment }
 import ../rules/stays { Lines, Stay }
 import ../rules/trip { NoticeDays, Trip }
-import ../rules/units { Amount, Currency, Day }
+import ../rules/units { Amount, Currency, Day, SignedAmount }
 import ../storage { Heading, Itinerary, ItineraryId }
 
 pub fn add_routes(edit router: http.Router<Text>) {
@@ -51,7 +51,7 @@ data Details is Json {
   canceled_on: Day?,
   lost: Amount,
   uncommitted: Amount,
-  received: Amount,
+  received: SignedAmount,
   lines: List<Stay>,
   bookings: List<Booking>,
   payments: List<Payment>,

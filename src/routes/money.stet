@@ -9,7 +9,7 @@ import ../rules/dues { Installment }
 import ../rules/exposure { DayExposure }
 import ../rules/payments { Payment }
 import ../rules/schedule
-import ../rules/units { Amount, Day }
+import ../rules/units { Amount, Day, SignedAmount }
 import ../storage { ItineraryId }
 
 pub fn add_routes(edit router: http.Router<Text>) {
@@ -18,7 +18,7 @@ pub fn add_routes(edit router: http.Router<Text>) {
   router.query("GET /itineraries/:id/schedule", show_schedule)
 }
 
-data Balance is Json { received: Amount }
+data Balance is Json { received: SignedAmount }
 
 fn receive(planner: Planner, edit tx: Tx, id: ItineraryId, payment: Payment) -> Created<Balance> {
   Created(storage.change(edit tx, planner, id, (trip, _) => {
@@ -46,7 +46,13 @@ fn show_exposure(planner: Planner, edit tx: Tx, id: ItineraryId, window: Window)
 }
 
 data Due { due_on: Day, amount: Amount, is_overdue: Bool }
-data Schedule is Json { price: Amount, received: Amount, overpaid: Amount, installments: List<Due> }
+
+data Schedule is Json {
+  price: Amount,
+  received: SignedAmount,
+  overpaid: Amount,
+  installments: List<Due>,
+}
 
 fn show_schedule(planner: Planner, edit tx: Tx, id: ItineraryId) -> Schedule {
   (trip, today) = (storage.load(edit tx, planner, id).trip, calendar.today())

@@ -73,6 +73,7 @@ proof fn losses_add_up(was: [Booking], now: [Booking], today: Day, count: Int) {
 // `after` is what a change made of `before`, today.
 pub fn between(before: Trip, after: Trip, today: Day) -> Effects {
   require before.bookings.size == after.bookings.size
+  proved require not after.is_canceled()
   proved require every at, was in before.bookings { is_next(was, after.bookings[at], today) }
 
   claim result.loss == after.lost() - before.lost()

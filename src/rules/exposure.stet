@@ -8,8 +8,9 @@ pub data DayExposure {
   // What suppliers would keep if everything were canceled that day.
   charges: Amount,
   exposure: Amount,
-  // The part of the exposure that the money received so far doesn't cover.
-  uncovered: Amount,
+  // The part of the exposure that the money received so far doesn't cover, plus any of that
+  // money that's below zero. So it can be above the largest amount.
+  uncovered: Size,
 }
 
 pub DayExposure is Json

@@ -374,7 +374,11 @@ pub fn Model.paid(self, transfer: Transfer) -> Model {
   }
 
   after = Model { ..self, transfers: @transfers + [transfer] }
-  if after.received() < 0 { fail Refusal.balance_out_of_range }
+  came_in = after.transfers.filter(each => each.amount() > 0).sum(each => each.amount())
+  if after.received() < if @canceled_on is none { 0 } else { -came_in } {
+    fail Refusal.balance_out_of_range
+  }
+
   after
 }
 
@@ -590,6 +594,17 @@ pub fn Model.installments(self) -> List<Installment> {
 
 pub fn Model.settlement(self, day: Int) -> Settlement {
   (received, charges) = (@received(), @charges(day).sum())
+  if received < 0 {
+    return Settlement {
+      received,
+      supplier_charges: 0,
+      fee: 0,
+      refund: received,
+      unpaid_charges: charges,
+      unpaid_fee: @fee,
+    }
+  }
+
   refund = max(received - charges - @fee, 0)
   unpaid_charges = max(charges - received, 0)
   unpaid_fee = max(charges + @fee - received, 0) - unpaid_charges

@@ -63,6 +63,8 @@ pub spec fn is_rescheduled(was: Trip, now: Trip, today: Day) -> Bool {
 
 // What's still to pay, earliest first.
 pub fn installments(trip: Trip) -> List<Installment> {
+  proved require trip.received() >= 0  // It's less only on a canceled trip, which has no schedule.
+
   // On every later day, the money due before that day covers the fee, the charges and the deposits.
   claim every day: Day {
     if day > trip.scheduled_on {
@@ -86,6 +88,7 @@ pub fn installments(trip: Trip) -> List<Installment> {
 // A couple who are behind stay behind. By any day up to today, they're asked for as much as they
 // were before, unless that's more than is now required.
 pub proof fn nothing_is_put_off(was: Trip, now: Trip, today: Day, day: Day) {
+  require not was.is_canceled()
   require is_rescheduled(was, now, today) and now.payments == was.payments and day <= today
   claim paid_by(now, installments(now), day)
     >= min(paid_by(was, installments(was), day), required(now, today))

@@ -1,13 +1,14 @@
 // Divides the money received when a couple cancels.
 import json { Json }
 import ./trip { Trip }
-import ./units { Amount, Day }
+import ./units { Amount, Day, SignedAmount }
 
 pub data Settlement {
-  received: Amount,
+  received: SignedAmount,
   supplier_charges: Amount,
   fee: Amount,
-  refund: Amount,
+  // If it's negative, the couple has to return it.
+  refund: SignedAmount,
   // What the money received didn't stretch to.
   unpaid_charges: Amount,
   unpaid_fee: Amount,
@@ -26,12 +27,18 @@ pub fn on(trip: Trip, day: Day) -> Settlement {
   claim result.fee + result.unpaid_fee == trip.fee
 
   // Nobody is paid while someone ahead of them is short.
-  claim if result.unpaid_charges > 0 { result.fee == 0 and result.refund == 0 }
-  claim if result.unpaid_fee > 0 { result.refund == 0 }
+  claim if result.unpaid_charges > 0 { result.fee == 0 and result.refund <= 0 }
+  claim if result.unpaid_fee > 0 { result.refund <= 0 }
+
+  // The couple returns just what they've had beyond what they paid, and none of that is shown as
+  // paid to anyone.
+  claim min(result.refund, 0) == min(result.received, 0)
+  claim if result.received < 0 { result.supplier_charges == 0 and result.fee == 0 }
 
   (received, charges) = (trip.received(), trip.charges_on(day))
-  supplier_charges = min(charges, received)
-  fee = min(trip.fee, received - supplier_charges)
+  in_hand = max(received, 0)
+  supplier_charges = min(charges, in_hand)
+  fee = min(trip.fee, in_hand - supplier_charges)
   Settlement {
     received,
     supplier_charges,

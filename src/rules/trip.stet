@@ -4,12 +4,12 @@ import ./bookings {
 }
 import ./changes { Change }
 import ./dues { Installment, are_in_order, due_by }
-import ./payments { Payment }
+import ./payments { Payment, lowest_balance }
 import ./renames { Rename, Renamed }
 import ./schedule { is_rescheduled, owed_by, required }
 import ./stays { Lines, SavedLines, has_new_overlap, has_same_places }
 import ./terms { Confirmation }
-import ./units { Amount, Day, max_amount }
+import ./units { Amount, Day, SignedAmount, max_amount }
 
 pub const max_bookings = 200
 pub const max_payments = 500
@@ -38,7 +38,12 @@ pub type Trip {
   claim @fallen_due.sum(each => each.amount) <= @price
   claim are_in_order(@fallen_due) and every each in @fallen_due { each.due_on < @scheduled_on }
   claim @bookings.size <= max_bookings and @payments.size <= max_payments
-  claim 0 <= @payments.sum(payment => payment.amount) <= max_amount
+  claim -max_amount <= @payments.sum(payment => payment.amount) <= max_amount
+
+  // The money received is below zero only once it's canceled, and by no more than has come in.
+  claim @canceled_on is not none or @payments.sum(payment => payment.amount) >= 0
+  claim -@payments.sum(payment => payment.amount)
+    <= @payments.sum(payment => max(payment.amount, 0))
 
   // Canceling is final, though money may still move.
   claim every method {
@@ -105,7 +110,9 @@ pub fn Trip.restore(
 ) -> Trip {
   require bookings.size <= max_bookings and payments.size <= max_payments
   require fee + bookings.sum(booking => booking.cost()) <= price
-  require 0 <= payments.sum(payment => payment.amount) <= max_amount
+  require lowest_balance(payments, canceled_on is not none)
+    <= payments.sum(payment => payment.amount)
+    <= max_amount
   require fallen_due.sum(each => each.amount) <= price
   require are_in_order(fallen_due) and fallen_due.all(each => each.due_on < scheduled_on)
 
@@ -114,7 +121,7 @@ pub fn Trip.restore(
 
 pub fn Trip.is_canceled(self) -> Bool { @canceled_on is not none }
 
-pub fn Trip.received(self) -> Amount { @payments.sum(payment => payment.amount) }
+pub fn Trip.received(self) -> SignedAmount { @payments.sum(payment => payment.amount) }
 
 // What suppliers have kept of the bookings that were amended or released.
 pub fn Trip.lost(self) -> Amount { @bookings.sum(booking => booking.loss()) }
@@ -258,17 +265,20 @@ pub fn Trip.confirm(edit self, take confirmation: Confirmation, today: Day) -> I
 
 // Money that has arrived is recorded even if it's more than the price, or the trip is canceled.
 pub fn Trip.receive(edit self, take payment: Payment) {
+  spec balance = (old self).received() + (old payment).amount
+  spec came_in = (old @payments).sum(earlier => max(earlier.amount, 0))
   claim fails
     == ((old @payments).any(earlier => earlier.reference.matches(payment.reference))
       or (old @payments).size >= max_payments
-      or not (0 <= (old self).received() + payment.amount <= max_amount))
+      or not (-max_amount <= balance <= max_amount)
+      or balance < if (old self).is_canceled() { -came_in } else { 0 })
 
   // Once a trip is canceled, any payment that came in can be recorded as bounced, whatever has been
   // sent back of the money that was there.
   claim if (old self).is_canceled()
       and (old self).received() >= 0
       and (old @payments).any(earlier => earlier.amount > 0 and earlier.amount == -payment.amount) {
-    not fails Refusal.balance_out_of_range
+    never fails Refusal.balance_out_of_range
   }
 
   claim if fails { self == old self }
@@ -278,7 +288,9 @@ pub fn Trip.receive(edit self, take payment: Payment) {
 
   if @payments.any(earlier => earlier.is_repeated_by(payment)) { fail Refusal.repeated_payment }
   if @payments.size >= max_payments { fail Refusal.too_many_payments }
-  if Amount.of(@received() + payment.amount) is none { fail Refusal.balance_out_of_range }
+  if not (lowest_balance(@payments, @is_canceled()) <= @received() + payment.amount <= max_amount) {
+    fail Refusal.balance_out_of_range
+  }
 
   @payments.push(payment)
 }

@@ -7,6 +7,9 @@ pub const max_amount = 1_000_000_000_000
 // Money, in the smallest unit of the itinerary's currency, such as cents.
 pub type Amount = Int where 0 <= it <= max_amount
 
+// Money that may be owed either way.
+pub type SignedAmount = Int where -max_amount <= it <= max_amount
+
 pub type Currency = Text
   where it.size == 3 and it.bytes.all(letter => letter is 'A'..='Z'),
     "must be three capital letters, such as USD"
