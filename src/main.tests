@@ -1451,6 +1451,43 @@ test "the money received can fall to minus the largest amount, and no further" {
   })
 }
 
+// ## What a change leaves unwanted
+
+test "a preview shows a booking for the wrong day, unless the change releases it" {
+  with_paid_villa((ann, trip) => {
+    both = change_of(lines: "{week},{isle_boat("Coral Isle")}")
+    expect ann.post("{trip}/changes", both).status() == 200
+    terms = `{"cost":80000,"charges":[{"from":"2030-03-01","amount":20000}]}`
+    _ = confirm(ann, trip, "CI-900", stay_of("Coral Isle", "Boat", "06-03", "06-04"), terms)
+
+    kept = preview_of(ann, trip, change_of(lines: week))
+    expect kept.int_at("loss") == 0
+    expect kept.json_at("released") == "[]" and kept.json_at("partly_lost") == "[]"
+    expect kept.json_at("surplus") == `[{"booking":2,"nights":[{"night":"2030-06-03","guests":2}]}]`
+
+    released = preview_of(ann, trip, change_of(lines: week, also: `"release":[{"booking":2}]`))
+    expect released.int_at("loss") == 20_000 and released.json_at("surplus") == "[]"
+  })
+}
+
+test "a preview shows the nights that an amendment books twice" {
+  with_paid_villa((ann, trip) => {
+    shorter = change_of(revision(1, "06-01", "06-05", terms: paid_terms))
+    expect ann.post("{trip}/changes", shorter).status() == 200
+    _ = confirm(ann, trip, "CI-882", villa_for("06-05", "06-08"), `{"cost":150000}`)
+
+    back = change_of(revision(1, "06-01", "06-08", terms: paid_terms))
+    preview = preview_of(ann, trip, back)
+    nights = [5, 6, 7].map(day => "\{\"night\":\"2030-06-0{day}\",\"guests\":2}").join(",")
+    expect preview.int_at("loss") == 0
+    expect preview.json_at("surplus")
+      == "[\{\"booking\":1,\"nights\":[{nights}]},\{\"booking\":2,\"nights\":[{nights}]}]"
+
+    expect ann.post("{trip}/changes", back).status() == 200
+    expect ann.get("{trip}/coverage").json_at("surplus") == preview.json_at("surplus")
+  })
+}
+
 // ## The database
 
 fn commits(statement: sql.Statement) -> Bool {
