@@ -1768,6 +1768,9 @@ fn propose(planner: TestClient, path: Str, edit model: Model, proposal: Proposal
         .put("released", effects.released)
         .put("amended", effects.amended)
         .finish()
+
+    // Nothing that's unwanted after a change comes as a surprise.
+    expect planner.get("{path}/coverage").json_at("surplus") == preview.json_at("surplus")
   }
 }
 
