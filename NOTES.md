@@ -14,7 +14,7 @@ None.
    refund. That stays so as money moves afterward, even below zero, and what the suppliers keep never
    changes.
 5. A change loses just the money that its preview showed, and the preview names every night that
-   needs reconfirming.
+   needs reconfirming. Its `surplus` is the coverage's after that change.
 6. No payment or confirmation is counted twice. Sending a payment, a confirmation or an amendment
    twice running never counts its money twice.
 7. A planner never sees or changes another planner's itineraries.

@@ -65,7 +65,7 @@ has the nights from `starts_on` up to the one before `ends_on`, so a day's boat 
 | `POST …/payments` | Records money from the couple. A negative amount is money that went back, such as a refund. A canceled itinerary takes these too, even one that bounces after the refund and leaves the money received below zero |
 | `GET …/exposure` | Each day's `charges`, `exposure` and what's `uncovered`, up to the trip's end. Pass a page's `next` as `from` |
 | `GET …/schedule` | The installments that are still to pay, and whether each `is_overdue` |
-| `POST …/changes/preview` | For any of new `lines`, `price`, `fee`, `release: [{"booking": 1}]` and `amend`: the `loss`, the bookings `released`, `amended` or `partly_lost`, the nights `to_reconfirm` and the new installments. A partly lost booking may offer a `cut`, with its `charge_if_cut` and `cost_if_cut` |
+| `POST …/changes/preview` | For any of new `lines`, `price`, `fee`, `release: [{"booking": 1}]` and `amend`: the `loss`, the bookings `released`, `amended` or `partly_lost`, the nights `to_reconfirm`, the new installments, and the `surplus` that the coverage will then have. A partly lost booking may offer a `cut`, with its `charge_if_cut` and `cost_if_cut` |
 | `POST …/changes` | Makes that change. Add `accepted_loss`, which has to be the preview's `loss`, unless that's 0. The reply has the `loss`, and the bookings that were `released` or `amended` |
 | `POST …/renames` | Gives `new_supplier`, `new_service` or both to each line and live booking that has `supplier`, and `service` if that's given. The reply has how many `lines` it applied to, and the numbers of the `bookings` |
 | `GET …/cancellation` | How the money would be divided today or `?on=` a later day. Once it's canceled, how the money received divides as it now stands |
@@ -160,6 +160,8 @@ share.
 
 - A preview and a change's reply list exactly the bookings that the change releases or amends, and
   their charges add up to its loss. A preview's installments are those of the changed itinerary.
+- A preview's `surplus` is that of the changed itinerary. It has every night of a live booking on
+  which more guests are confirmed than wanted.
 - A night is listed to reconfirm, once, exactly when the change leaves it short, and with either more
   guests or fewer confirmed places than it had. Where saved lines share a night, it's listed for
   each that has a share of that.
@@ -227,8 +229,9 @@ src/rules/history.stet prove these of whatever any route gives them to save:
   after every step.
 - **That an itinerary which was saved without its past installments keeps its schedule,** and that
   one from before amendments keeps its figures and can be cut, by an example of each.
-- **The surplus nights, which cuts are allowed, the share that a cut keeps, the cut that a preview
-  offers, and how much of the price is `uncommitted`,** by the same model.
+- **That the surplus has no other nights, its numbers of guests, which cuts are allowed, the share
+  that a cut keeps, the cut that a preview offers, and how much of the price is `uncommitted`,** by
+  the same model.
 - **Keeping planners apart.** One test tries each route on another planner's data, and notes that it
   can't judge the schedule, the cancellation quote or a change's `charge`. Two more cover those.
   They compare an outsider's replies, byte for byte, with and without another planner's business.

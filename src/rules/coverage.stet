@@ -173,6 +173,13 @@ pub fn unconfirmed(trip: Trip) -> List<LineNights> {
 // What's confirmed and not wanted, such as the wrong dates or too large a party. If two bookings
 // are for the same place, both are listed, since either could go.
 pub fn surplus(trip: Trip) -> List<BookingNights> {
+  claim every booking in trip.bookings {
+    nights = surplus_nights(trip, booking.confirmation.stay)
+    booking.release is not none
+      or nights.is_empty()
+      or any spare in result { spare.booking == booking.number and spare.nights == nights }
+  }
+
   trip.bookings
     .filter(booking => booking.is_live())
     .map(booking => BookingNights {
@@ -183,6 +190,11 @@ pub fn surplus(trip: Trip) -> List<BookingNights> {
 }
 
 fn surplus_nights(trip: Trip, stay: Stay) -> List<Night> {
+  // No night with a place that nobody wants goes unlisted.
+  claim every night in stay.starts_on..stay.ends_on {
+    missing_guests(trip, stay, night) >= 0 or any spare in result { spare.night == night }
+  }
+
   service = Service.of(trip, stay)
   nights_with(stay, night => service.spare(stay, night))
 }

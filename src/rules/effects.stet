@@ -1,7 +1,7 @@
 // What a change would lose, and what it would leave to reconfirm.
 import json { Json }
 import ./bookings { Booking, is_next }
-import ./coverage { LineNights, Night }
+import ./coverage { BookingNights, LineNights, Night }
 import ./cuts
 import ./dues { Installment }
 import ./revisions { Revision }
@@ -38,6 +38,8 @@ pub data Effects {
   to_reconfirm: List<LineNights>,
   uncommitted: Amount,
   installments: List<Installment>,
+  // All that's confirmed and not wanted afterward, whether or not the change is the cause.
+  surplus: List<BookingNights>,
 }
 
 pub Effects is Json
@@ -83,6 +85,7 @@ pub fn between(before: Trip, after: Trip, today: Day) -> Effects {
   claim result.amended == amended(before, after)
   claim result.partly_lost == partly_lost(before, after, today)
   claim result.to_reconfirm == coverage.to_reconfirm(before, after)
+  claim result.surplus == coverage.surplus(after)
   claim result.installments == schedule.installments(after)
   claim result.uncommitted
     == after.price - after.fee - after.bookings.sum(booking => booking.cost())
@@ -96,6 +99,7 @@ pub fn between(before: Trip, after: Trip, today: Day) -> Effects {
     to_reconfirm: coverage.to_reconfirm(before, after),
     uncommitted: after.uncommitted(),
     installments: schedule.installments(after),
+    surplus: coverage.surplus(after),
   }
 }
 

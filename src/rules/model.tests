@@ -696,5 +696,6 @@ pub fn Model.effects(self, after: Model) -> Effects {
     to_reconfirm: after.lines_short_of((product, night) => @newly_lacking(after, product, night)),
     uncommitted: after.uncommitted(),
     installments: after.installments(),
+    surplus: after.surplus(),
   }
 }
