@@ -154,8 +154,10 @@ pub Migrations is db.Schema {
         """,
     ),
     // An older build would rename a booking and forget the names that it had.
-    db.step("add_former_names", "alter table booking add former_names jsonb not null default '[]'")
-      .block_rollback(),
+    db.step(
+      "add_former_names",
+      "alter table itinerary add former_names jsonb not null default '[]'",
+    ).block_rollback(),
     // An older build can't load an itinerary whose money received is below zero.
     db_rules.always(
       "balance_within_limits",

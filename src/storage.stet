@@ -8,7 +8,8 @@ import server/row_ids { Id }
 import ./access { Itineraries, Planner }
 import ./calendar
 import ./refusals
-import ./rules/bookings { Amendment, Booking, FormerNames, Release }
+import ./rules/bookings { Amendment, Booking, Release }
+import ./rules/copies { FormerNames }
 import ./rules/dues { Installment }
 import ./rules/history
 import ./rules/names { Name }
@@ -35,6 +36,7 @@ data ItineraryRow is Row {
   scheduled_on: Day,
   fallen_due: json.AsText<List<Installment>>,
   canceled_on: Day?,
+  former_names: json.AsText<List<FormerNames>>,
 }
 
 data LineRow is Row { position: Int, stay: Stay }
@@ -47,7 +49,6 @@ data BookingRow is Row {
   amendments: json.AsText<List<Amendment>>,
   released_on: Day?,
   release_charge: Amount?,
-  former_names: json.AsText<List<FormerNames>>,
 }
 
 fn BookingRow.of(booking: Booking) -> BookingRow {
@@ -60,7 +61,6 @@ fn BookingRow.of(booking: Booking) -> BookingRow {
     amendments: json.AsText(booking.amendments),
     released_on: booking.release?.on,
     release_charge: booking.release?.charge,
-    former_names: json.AsText(booking.former_names),
   }
 }
 
@@ -71,13 +71,7 @@ fn BookingRow.booking(self) -> Booking {
     charge: @release_charge else panic("a constraint pairs them"),
   })
 
-  Booking {
-    number: @number,
-    confirmation,
-    amendments: @amendments.value,
-    release,
-    former_names: @former_names.value,
-  }
+  Booking { number: @number, confirmation, amendments: @amendments.value, release }
 }
 
 pub fn list(planner: Planner, wanted: db.PageRequest) -> Page<Heading> {
@@ -110,6 +104,7 @@ pub fn load(edit tx: Tx, planner: Planner, id: ItineraryId) -> Itinerary {
     bookings.map(saved => saved.booking()),
     payments,
     found.canceled_on,
+    found.former_names.value,
   )
   Itinerary { heading: found.heading, trip }
 }
@@ -149,6 +144,13 @@ pub fn change<T: Owned>(
     where id = {id}
     """)
 
+  if after.former_names != before.former_names {
+    tx.must_change("""
+      update {access.itineraries(planner)} set former_names = {json.AsText(after.former_names)}
+      where id = {id}
+      """)
+  }
+
   if after.lines != before.lines {
     tx.execute("delete from {access.lines(planner)} where itinerary_id = {id}")
     add_lines(edit tx, planner, id, after.lines)
@@ -167,8 +169,7 @@ pub fn change<T: Owned>(
         update {access.bookings(planner)}
         set supplier = {stay.supplier}, service = {stay.service},
           starts_on = {stay.starts_on}, ends_on = {stay.ends_on}, guests = {stay.guests},
-          terms = {json.AsText(terms)}, amendments = {json.AsText(booking.amendments)},
-          former_names = {json.AsText(booking.former_names)}
+          terms = {json.AsText(terms)}, amendments = {json.AsText(booking.amendments)}
         where itinerary_id = {id} and number = {booking.number}
         """)
     }

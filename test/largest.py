@@ -89,7 +89,8 @@ def check(services, payments):
     preview = call("POST", f"{trip}/changes/preview", change)
     assert len(preview["partly_lost"]) == 200 and len(preview["to_reconfirm"]) == 100
     assert call("POST", f"{trip}/changes", change)["released"] == []
-    assert len(call("GET", f"{trip}/coverage")["surplus"]) == 200
+    assert len(preview["surplus"]) == 200
+    assert call("GET", f"{trip}/coverage")["surplus"] == preview["surplus"]
 
     everything = {"release": [{"booking": number + 1} for number in range(200)]}
     assert len(call("POST", f"{trip}/changes/preview", everything)["released"]) == 200
@@ -101,6 +102,9 @@ def check(services, payments):
     else:
         call("POST", f"{trip}/payments", refund, 201)
         assert call("GET", f"{trip}/cancellation")["unpaid_fee"] == 600
+        call("POST", f"{trip}/payments", {"reference": "bounce", "amount": -500}, 201)
+        assert call("GET", f"{trip}/cancellation")["refund"] == -100
+        assert call("GET", f"{trip}/exposure")["days"][0]["uncovered"] == 100
 
 
 def check_late():
@@ -161,6 +165,25 @@ def check_amended(has_terms):
     assert call("POST", f"{trip}/cancellation", {"accepted_charges": loss})["unpaid_charges"] == loss
 
 
+def check_copies(renames):
+    """Renames have no limit, and each of these replaces a name in all 200 bookings."""
+    sale = {"couple": name(""), "currency": "USD", "price": 10**12, "fee": 0, "lines": [stay(0, 0, 200)]}
+    trip = f"/itineraries/{call('POST', '/itineraries', sale, 201)['id']}"
+    for number in range(200):
+        call("POST", f"{trip}/confirmations", confirmation(number, 0), 201)
+
+    suppliers = [name("")] + [name(turn) for turn in range(renames)]
+    for was, now in zip(suppliers, suppliers[1:]):
+        call("POST", f"{trip}/renames", {"supplier": was, "new_supplier": now})
+    for supplier in [suppliers[0], suppliers[-2]]:
+        copy = confirmation(199, 0)
+        copy["stay"]["supplier"] = supplier
+        assert call("POST", f"{trip}/confirmations", copy, 409)["code"] == "repeated_confirmation"
+    call("POST", f"{trip}/changes/preview", {})
+    call("POST", f"{trip}/changes", {})
+    call("POST", f"{trip}/cancellation", {"accepted_charges": 0})
+
+
 server = subprocess.Popen([os.environ["PROGRAM"]], env={**os.environ, "ADMIN_TOKEN": TOKEN},
                           stderr=open("server.log", "w"))
 try:
@@ -175,6 +198,7 @@ try:
     check_late()
     check_amended(has_terms=True)
     check_amended(has_terms=False)
+    check_copies(renames=300)
 finally:
     server.terminate()
     server.wait()

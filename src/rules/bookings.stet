@@ -1,6 +1,5 @@
 // A booking is a confirmation that an itinerary has recorded.
 import json { Json }
-import ./names { Name }
 import ./stays { Stay, has_same_places }
 import ./terms { Confirmation, Terms }
 import ./units { Amount, Day }
@@ -19,20 +18,19 @@ pub Amendment is Json { is_saved = true }
 pub const max_amendments = 200
 pub type Amendments = List<Amendment> where it.size <= max_amendments
 
-// A supplier and a service that a rename replaced.
-pub data FormerNames { supplier: Name, service: Name }
-pub FormerNames is Json { is_saved = true }
-
 // An itinerary's bookings are numbered from 1, in the order that they were recorded.
 pub data Booking {
   number: Int,
   confirmation: Confirmation,   // as it now stands
   amendments: Amendments = [],  // oldest first
   release: Release? = none,
-  former_names: List<FormerNames> = [],
 }
 
-pub Booking is Json { skip former_names }
+pub Booking is Json
+
+pub spec fn are_numbered(bookings: [Booking]) -> Bool {
+  every at, booking in bookings { booking.number == at + 1 }
+}
 
 pub fn Booking.is_live(self) -> Bool { @release is none }
 
@@ -75,42 +73,14 @@ pub fn Booking.exposure_on(self, day: Day) -> Int {
   @amendment_charges() + (@release?.charge else @confirmation.exposure_on(day))
 }
 
-pub fn Booking.is_repeated_by(self, other: Confirmation) -> Bool {
-  @is_overlapped_by(other) or @is_copied_by(other)
-}
-
-// A copy may pair any names that the booking has had with any stay and terms that it has had.
-pub fn Booking.is_copied_by(self, other: Confirmation) -> Bool {
-  @confirmation.reference.matches(other.reference)
-    and @has_had_names_of(other.stay)
-    and (other.has_deal(@confirmation.stay, @confirmation.terms)
-      or @amendments.any(each => other.has_deal(each.was.stay, each.was.terms)))
-}
-
-pub fn Booking.has_had_names_of(self, stay: Stay) -> Bool {
-  @confirmation.stay.is_same_service(stay)
-    or @former_names.any(
-      was => was.supplier.matches(stay.supplier) and was.service.matches(stay.service)
-    )
-}
-
-// `stay` is the booking's own, with other names.
-pub fn Booking.renamed(self, stay: Stay) -> Booking {
-  claim every like: Stay {
-    result.has_had_names_of(like) == (@has_had_names_of(like) or stay.is_same_service(like))
-  }
-
-  was = @confirmation.stay
-  var after = Booking { ..self, confirmation: Confirmation { ..@confirmation, stay } }
-  if not after.has_had_names_of(was) {
-    after.former_names.push(FormerNames { supplier: was.supplier, service: was.service })
-  }
-
-  after
+// Whether it has, or once had together, the dates, guests and terms of `other`.
+pub fn Booking.has_had_deal_of(self, other: Confirmation) -> Bool {
+  other.has_deal(@confirmation.stay, @confirmation.terms)
+    or @amendments.any(each => other.has_deal(each.was.stay, each.was.terms))
 }
 
 // One reference may be used for several stays, but not twice for one night of a service.
-fn Booking.is_overlapped_by(self, other: Confirmation) -> Bool {
+pub fn Booking.is_repeated_by(self, other: Confirmation) -> Bool {
   @is_live()
     and @confirmation.stay.overlaps(other.stay)
     and @confirmation.reference.matches(other.reference)
@@ -147,7 +117,7 @@ pub fn has_new_repeat(was: [Booking], now: [Booking]) -> Bool {
 }
 
 fn Booking.repeats(self, other: Booking) -> Bool {
-  @is_live() and other.is_overlapped_by(@confirmation)
+  @is_live() and other.is_repeated_by(@confirmation)
 }
 
 // ## What a request may do to a booking
@@ -158,7 +128,6 @@ pub spec fn is_kept_or_released(was: Booking, now: Booking, today: Day) -> Bool 
     or (was.release is none
       and now.number == was.number
       and now.confirmation == was.confirmation
-      and now.former_names == was.former_names
       and now.amendments == was.amendments
       and now.release is some(release)
       and release.on == today
@@ -172,7 +141,6 @@ pub spec fn is_amended(was: Booking, now: Booking, today: Day) -> Bool {
   was.release is none
     and now.release is none
     and now.number == was.number
-    and now.former_names == was.former_names
     and after.reference == before.reference
     and after.stay.supplier == before.stay.supplier
     and after.stay.service == before.stay.service
@@ -186,8 +154,7 @@ pub spec fn is_next(was: Booking, now: Booking, today: Day) -> Bool {
   is_kept_or_released(was, now, today) or is_amended(was, now, today)
 }
 
-// Whether a booking is as it was, or is live and differs only in its stay's supplier and service,
-// and still knows each that it has had.
+// Whether a booking is as it was, or is live and differs only in its stay's supplier and service.
 pub spec fn is_kept_or_renamed(was: Booking, now: Booking) -> Bool {
   now == was
     or (was.release is none
@@ -196,6 +163,5 @@ pub spec fn is_kept_or_renamed(was: Booking, now: Booking) -> Bool {
       and now.amendments == was.amendments
       and now.confirmation.reference == was.confirmation.reference
       and now.confirmation.terms == was.confirmation.terms
-      and has_same_places(was.confirmation.stay, now.confirmation.stay)
-      and every like: Stay { not was.has_had_names_of(like) or now.has_had_names_of(like) })
+      and has_same_places(was.confirmation.stay, now.confirmation.stay))
 }

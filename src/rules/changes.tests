@@ -102,7 +102,7 @@ test "saved bookings that repeat each other can be cut and renamed, but no third
     confirmation: Confirmation { reference: named("R"), stay: stays[at], terms: rising },
   })
 
-  var trip = Trip.restore(10_000, 500, 7, 0, [], [villa(100, 108)], bookings, [], none)
+  var trip = Trip.restore(10_000, 500, 7, 0, [], [villa(100, 108)], bookings, [], none, [])
   trip.apply(Change { amend: [Revision { ..renewal(1), guests: 1, terms: none }] }, 0, 20)
   renamed = trip.rename(Rename { supplier: named("Coral Isle"), new_supplier: named("Palm Isle") })
   expect renamed.bookings == [1, 2, 3]

@@ -1,5 +1,4 @@
 // Compares the rules with the plain model, over generated histories.
-import ./bookings { Booking }
 import ./coverage
 import ./effects
 import ./exposure
@@ -14,8 +13,7 @@ import ./trip { Refusal, Trip }
 
 fn expect_agreement(trip: Trip, model: Model) {
   expect trip.price == model.price and trip.fee == model.fee and trip.lines == model.lines()
-  expect trip.bookings.map(booking => Booking { ..booking, former_names: [] }) == model.bookings()
-  expect trip.payments == model.payments()
+  expect trip.bookings == model.bookings() and trip.payments == model.payments()
   expect trip.lost() == model.lost() and trip.uncommitted() == model.uncommitted()
   if model.received() >= 0 { expect schedule.installments(trip) == model.installments() }
 

@@ -1,6 +1,7 @@
 // What any request may do to a saved trip. `storage.change` runs each route's rule through here, so
 // these claims are proved for every route, including one that's added later.
-import ./bookings { Booking, adds_no_repeat, is_kept_or_released, is_next }
+import ./bookings { Booking, adds_no_repeat, are_numbered, is_kept_or_released, is_next }
+import ./copies { is_copy }
 import ./payments { Payment }
 import ./schedule { is_rescheduled }
 import ./stays { has_new_overlap }
@@ -15,10 +16,6 @@ spec fn are_distinct(payments: [Payment], first: Size) -> Bool {
       not payments[earlier].reference.matches(payments[later].reference)
     }
   }
-}
-
-spec fn are_numbered(bookings: [Booking]) -> Bool {
-  every at, booking in bookings { booking.number == at + 1 }
 }
 
 // Whether the installments were set on the same day, and for the same costs and dates.
@@ -65,10 +62,14 @@ pub fn advance<T: Owned>(
   claim if are_numbered((old trip).bookings) { are_numbered(trip.bookings) }
 
   // A booking's confirmation is a copy of it, and a copy stays one through every later request.
-  claim every at, was in (old trip).bookings { trip.bookings[at].is_copied_by(was.confirmation) }
-  claim every at, was in (old trip).bookings {
-    every sent: Confirmation {
-      if was.is_copied_by(sent) { trip.bookings[at].is_copied_by(sent) }
+  claim every booking in trip.bookings { is_copy(booking.confirmation, booking, trip.former_names) }
+  claim if are_numbered((old trip).bookings) {
+    every at, was in (old trip).bookings {
+      every sent: Confirmation {
+        if is_copy(sent, was, (old trip).former_names) {
+          is_copy(sent, trip.bookings[at], trip.former_names)
+        }
+      }
     }
   }
 

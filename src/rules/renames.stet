@@ -8,6 +8,7 @@ import ./names { Name }
 import ./schedule { installments, owed_by, required }
 import ./settlement
 import ./stays { Stay, has_new_overlap, has_same_places }
+import ./terms { Confirmation }
 import ./trip { Trip, is_same_but_for_names }
 import ./units { Day }
 
@@ -64,7 +65,9 @@ pub fn Rename.booking_after(self, booking: Booking) -> Booking {
   }
 
   if not @finds_booking(booking) { return booking }
-  booking.renamed(@stay_after(booking.confirmation.stay))
+
+  stay = @stay_after(booking.confirmation.stay)
+  Booking { ..booking, confirmation: Confirmation { ..booking.confirmation, stay } }
 }
 
 // ## What a rename mustn't harm
@@ -75,15 +78,7 @@ pub spec fn is_renamed(asked: Rename, was: Trip, now: Trip) -> Bool {
   now.lines.size == was.lines.size
     and now.bookings.size == was.bookings.size
     and every at, line in was.lines { now.lines[at] == asked.stay_after(line) }
-    and every at, booking in was.bookings {
-      now.bookings[at].release == booking.release
-        and now.bookings[at].confirmation.stay
-          == if booking.release is none {
-            asked.stay_after(booking.confirmation.stay)
-          } else {
-            booking.confirmation.stay
-          }
-    }
+    and every at, booking in was.bookings { now.bookings[at] == asked.booking_after(booking) }
 }
 
 proof fn same_is_required(was: Trip, now: Trip, day: Day) {

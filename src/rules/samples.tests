@@ -24,7 +24,7 @@ pub fn boat(on: Day) -> Stay {
 // It's sold on day 0 for 10,000, of which 500 is the fee, with 7 days of notice. Its lines may
 // share a night, as saved ones can.
 pub fn trip_of(take lines: SavedLines, confirmed: [(Stay, Terms)] = []) -> Trip {
-  var trip = Trip.restore(10_000, 500, 7, 0, [], lines, [], [], none)
+  var trip = Trip.restore(10_000, 500, 7, 0, [], lines, [], [], none, [])
   for at, (stay, terms) in confirmed {
     _ = trip.confirm(Confirmation { reference: named("R{at}"), stay, terms }, 0)
   }

@@ -1,13 +1,15 @@
 // All that the rules need to know of one itinerary, and the only ways to change it.
 import ./bookings {
-  Booking, Release, adds_no_repeat, has_new_repeat, is_kept_or_renamed, is_next, max_amendments,
+  Booking, Release, adds_no_repeat, are_numbered, has_new_repeat, is_kept_or_renamed, is_next,
+  max_amendments,
 }
 import ./changes { Change }
+import ./copies { FormerNames, has_had_names, is_copy }
 import ./dues { Installment, are_in_order, due_by }
 import ./payments { Payment, lowest_balance }
 import ./renames { Rename, Renamed }
 import ./schedule { is_rescheduled, owed_by, required }
-import ./stays { Lines, SavedLines, has_new_overlap, has_same_places }
+import ./stays { Lines, SavedLines, Stay, has_new_overlap, has_same_places }
 import ./terms { Confirmation }
 import ./units { Amount, Day, SignedAmount, max_amount }
 
@@ -32,6 +34,7 @@ pub type Trip {
   pub readonly bookings: List<Booking> = [],
   pub readonly payments: List<Payment> = [],
   pub readonly canceled_on: Day? = none,
+  pub readonly former_names: List<FormerNames> = [],
 }
   // The price covers everything, so no schedule has to ask for more.
   claim @fee + @bookings.sum(booking => booking.cost()) <= @price
@@ -56,7 +59,7 @@ pub spec fn is_same_but_for_payments(was: Trip, now: Trip) -> Bool {
 
 // Whether the two differ only in the suppliers and services of their lines and live bookings.
 pub spec fn is_same_but_for_names(was: Trip, now: Trip) -> Bool {
-  now == Trip { ..was, lines: now.lines, bookings: now.bookings }
+  now == Trip { ..was, lines: now.lines, bookings: now.bookings, former_names: now.former_names }
     and now.lines.size == was.lines.size
     and now.bookings.size == was.bookings.size
     and every at, line in was.lines { has_same_places(line, now.lines[at]) }
@@ -107,6 +110,7 @@ pub fn Trip.restore(
   take bookings: List<Booking>,
   take payments: List<Payment>,
   canceled_on: Day?,
+  take former_names: List<FormerNames>,
 ) -> Trip {
   require bookings.size <= max_bookings and payments.size <= max_payments
   require fee + bookings.sum(booking => booking.cost()) <= price
@@ -116,7 +120,18 @@ pub fn Trip.restore(
   require fallen_due.sum(each => each.amount) <= price
   require are_in_order(fallen_due) and fallen_due.all(each => each.due_on < scheduled_on)
 
-  Trip { price, fee, notice_days, scheduled_on, fallen_due, lines, bookings, payments, canceled_on }
+  Trip {
+    price,
+    fee,
+    notice_days,
+    scheduled_on,
+    fallen_due,
+    lines,
+    bookings,
+    payments,
+    canceled_on,
+    former_names,
+  }
 }
 
 pub fn Trip.is_canceled(self) -> Bool { @canceled_on is not none }
@@ -234,7 +249,7 @@ pub fn Trip.confirm(edit self, take confirmation: Confirmation, today: Day) -> I
           and booking.confirmation.reference.matches(confirmation.reference)
           and booking.confirmation.stay.overlaps(confirmation.stay)
       )
-      or (old @bookings).any(booking => booking.is_copied_by(confirmation))
+      or (old @bookings).any(booking => is_copy(confirmation, booking, old @former_names))
       or (old @bookings).size >= max_bookings
       or confirmation.terms.cost > (old self).uncommitted())
   claim if fails { self == old self }
@@ -250,7 +265,9 @@ pub fn Trip.confirm(edit self, take confirmation: Confirmation, today: Day) -> I
   claim if succeeds { is_rescheduled(old self, self, today) }
 
   if @is_canceled() { fail Refusal.canceled }
-  if @bookings.any(booking => booking.is_repeated_by(confirmation)) {
+  if @bookings.any(
+    booking => booking.is_repeated_by(confirmation) or is_copy(confirmation, booking, @former_names)
+  ) {
     fail Refusal.repeated_confirmation
   }
 
@@ -439,6 +456,16 @@ pub fn Trip.rename(edit self, asked: Rename) -> Renamed {
   claim is_same_but_for_names(was, self)
   claim adds_no_repeat(was.bookings, @bookings)
   claim not has_new_overlap(was.lines, @lines)
+  claim if are_numbered(was.bookings) {
+    every at, booking in was.bookings {
+      every like: Stay {
+        has_had_names(@bookings[at], @former_names, like)
+          == (has_had_names(booking, was.former_names, like)
+            or @bookings[at].confirmation.stay.is_same_service(like))
+      }
+    }
+  }
+
   claim if succeeds { renames.is_renamed(asked, was, self) }
   claim if succeeds {
     result.lines == was.lines.count(line => asked.finds(line))
@@ -465,7 +492,13 @@ pub fn Trip.rename(edit self, asked: Rename) -> Renamed {
   bookings = @bookings.map(booking => asked.booking_after(booking))
   if has_new_repeat(@bookings, bookings) { fail Refusal.repeated_confirmation }
 
-  self = Trip { ..self, lines, bookings }
+  former = FormerNames {
+    supplier: asked.supplier,
+    service: asked.service,
+    bookings: found.bookings,
+  }
+
+  self = Trip { ..self, lines, bookings, former_names: @former_names + [former] }
   found
 }
 
