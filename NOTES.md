@@ -11,8 +11,8 @@ None.
    they agreed to.
 3. A confirmation fills only the dates and party size that it names.
 4. Canceling divides the money received exactly into supplier charges, the planner's fee and the
-   refund. That stays so as money moves afterward, even below zero, and what the suppliers keep never
-   changes.
+   refund. That stays so as money moves afterward, even below zero, and what the suppliers keep
+   never changes.
 5. A change loses just the money that its preview showed, and the preview names every night that
    needs reconfirming. Its `surplus` is the coverage's after that change.
 6. No payment or confirmation is counted twice. Sending a payment, a confirmation or an amendment
@@ -33,17 +33,17 @@ None.
 - A confirmation matches lines by supplier and service.
 - Names and references are shown as typed, and compared without regard to case, outer spaces,
   accents on Greek letters, or invisible characters, such as a zero-width space or a control
-  character. ı, I, i and İ are one letter, and ' and ’ are one mark. Any run of spaces inside a name,
-  of any kind, is one space. Other differences count, so "Hôtel" isn't "Hotel".
+  character. ı, I, i and İ are one letter, and ' and ’ are one mark. Any run of spaces inside a
+  name, of any kind, is one space. Other differences count, so "Hôtel" isn't "Hotel".
 - Confirmations for the same night add up, so two for one guest each fill a line for two.
-- No request can give two lines the same night of the same service. The whole party goes on one line.
-  README.md says how lines that were saved like that are treated.
+- No request can give two lines the same night of the same service. The whole party goes on one
+  line. README.md says how lines that were saved like that are treated.
 - A payment's reference is used once in an itinerary. A confirmation's can be used again, but not
   for a night and service that a live booking has under it.
-- A new confirmation also gets `repeated_confirmation` if it's a copy of a booking, live or released.
-  A copy has that booking's reference, a supplier and service that it has or has had as a pair, and
-  dates, guests and terms that it has or once had together. An amendment or a rename is never
-  refused as a copy, so a booking can go back to what it was.
+- A new confirmation also gets `repeated_confirmation` if it's a copy of a booking, live or
+  released. A copy has that booking's reference, a supplier and service that it has or has had as a
+  pair, and dates, guests and terms that it has or once had together. An amendment or a rename is
+  never refused as a copy, so a booking can go back to what it was.
 - A confirmation that would take the fee, the bookings and the losses past the price is refused,
   until the planner raises the price or releases another booking. So what a change loses comes out
   of the price too.
@@ -80,7 +80,8 @@ None.
   and service. With `terms`, any stay is allowed, those terms replace the old ones whole, and the
   supplier keeps the `charge` besides, which is 0 unless it's given.
 - An amendment with `terms` and a `charge` above 0 gets `bad_amendment` if the booking already has
-  those dates, guests and terms. Terms are the same whatever the order of their deposits and charges.
+  those dates, guests and terms. Terms are the same whatever the order of their deposits and
+  charges.
 - Without `terms` it's a cut, which gives up at least one place (one guest for one night), and adds
   no night or guest. Once the first night has come, a cut can't move it.
 - A cut shrinks the cost, each deposit and each charge to its kept share: the amount times the
@@ -115,10 +116,10 @@ None.
 - A canceled itinerary takes payments, in or out, on any day. Its cancellation divides the money
   received as it now stands. A refund that has been sent is recorded as a negative payment, so
   `refund` is what's still to go back.
-- On a canceled itinerary, the money received can go below zero, down to minus the sum of its positive
-  payments, and within the largest amount. Then `supplier_charges` and `fee` are 0, all of both is
-  unpaid, and `refund` is that negative amount, which the couple has to return. A day's `uncovered`
-  includes it, and so can be above the largest amount.
+- On a canceled itinerary, the money received can go below zero, down to minus the sum of its
+  positive payments, and within the largest amount. Then `supplier_charges` and `fee` are 0, all of
+  both is unpaid, and `refund` is that negative amount, which the couple has to return. A day's
+  `uncovered` includes it, and so can be above the largest amount.
 - On canceling, the money received goes to the suppliers first and then to the fee. What's missing
   is reported beside it.
 - Staff are trusted with every account but the admin's. They see only their own itineraries, but can
@@ -129,4 +130,5 @@ None.
 - An itinerary holds up to 100 lines, 200 confirmations, 200 amendments and 500 payments. A stay has
   up to 180 nights and 1,000 guests, terms have up to 12 deposits and 12 charges, a name has up to
   100 characters, and an amount is at most 10^12.
-- A name can't be blank or have a NUL in it, and a stay can't start before the year 1.
+- A name can't be blank or have a NUL in it, and a stay can't start before the year 1. A name that
+  has only invisible characters isn't blank, and matches any other like it.

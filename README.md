@@ -80,6 +80,10 @@ A bad value in a body gets 400 with its `field`. A rename that lacks a new name,
 with a `code` from src/refusals.stet. A write that's repeated with the same `Idempotency-Key` header
 within a day is done once.
 
+A name in a query that the route doesn't know is ignored, so `?date=` in place of `?on=` gets
+today's quote. An itinerary holds at most 500 payments, counting refunds and bounces. After that
+each gets 409 `too_many_payments`, even once it's canceled.
+
 ## Repeats
 
 Sending a payment, a confirmation or an amendment twice running never counts its money twice, and a
@@ -91,16 +95,20 @@ repeats still aren't caught:
 - A confirmation with other dates, guests or terms than its booking ever had, unless a live booking
   has one of its nights under that reference.
 - A confirmation under names that were replaced before this version, which didn't remember them.
-- An amendment with a `charge` that's sent again after another has altered that booking. It moves the
-  booking back and loses its charge again, unless it has the first one's `Idempotency-Key` and comes
+- An amendment that's sent again after another has altered that booking. It can undo that one and
+  lose its charge again, unless it has the first one's `Idempotency-Key` and comes
   within a day.
 
 ## Upgrading
 
+**Stop every older copy before you start a newer one.** An older build won't start on the upgraded
+database, but one that's running goes on by its own rules. It can count a repeat twice, forget a
+name that it replaces, or offer too large a refund.
+
 Two saved lines can share a night of a service, if their names used to count as different. Both are
-kept, and their guests add up, so two lines for 2 need 4 confirmed places. The earlier line is filled
-first. A change that leaves out `lines` keeps both. One that gives `lines` gets 400 if they share a
-night, so drop one, or put the whole party on one line.
+kept, and their guests add up, so two lines for 2 need 4 confirmed places. The earlier line is
+filled first. A change that leaves out `lines` keeps both. One that gives `lines` gets 400 if they
+share a night, so drop one, or put the whole party on one line.
 
 Saved payments and bookings whose references now match all still count, and such bookings can be
 amended and renamed. Undo a payment that was entered twice with a negative one, and a booking by
@@ -140,7 +148,8 @@ share.
   The division stays exact after any later payment, even below zero. Then nobody is shown as paid,
   and the refund is what the couple has to return.
 - The money received is below zero only on a canceled itinerary, and by no more than has come in.
-  Until it's below zero, that limit never stops a payment from being recorded as bounced.
+  Once it's canceled, and until that money is below zero, the limit never stops a payment from being
+  recorded as bounced.
 
 **Changes**
 
@@ -179,8 +188,9 @@ share.
 **Refusals**
 
 - A sale, a confirmation, a payment, a change, a rename or a cancellation is refused exactly when it
-  breaks one of its rules, such as a repeated reference or a limit. Two of those rules are only
-  tested: which cuts are allowed, and that a booking takes up no more of the price than it should.
+  breaks one of its rules, such as a repeated reference or a limit. Three of those rules are only
+  tested: which cuts are allowed, what counts as a copy of a booking, and that a booking takes up no
+  more of the price than it should.
   So is the `code` that a refusal gets.
 
 ### Proved of every route
