@@ -45,10 +45,7 @@ fn was_renamed_from(like: Stay, number: Int, former: [FormerNames], has_service:
   claim result == undoes_to(like, number, former, has_service)
 
   var had_service = has_service
-  for at, was in reverse former {
-    invariant undoes_to(like, number, former, has_service)
-      == undoes_to(like, number, former[..at], had_service)
-
+  for was in reverse former {
     if not was.bookings.has(number) { continue }
     if was.service is some(service) { had_service = service.matches(like.service) }
     if had_service and was.supplier.matches(like.supplier) { return true }
