@@ -1,10 +1,8 @@
 import ./renames { Rename }
 import ./revisions { Revision }
-import ./samples { boat, named, trip_of, villa }
+import ./samples { boat, named, rising, trip_of, villa }
 import ./terms { Charge, Confirmation, Deposit, Terms }
 import ./trip { Refusal, Trip }
-
-const rising = Terms { cost: 2000, charges: [Charge { from: 50, amount: 300 }] }
 
 // The third booking is for the wrong day.
 fn booked() -> Trip {

@@ -1,9 +1,7 @@
-import ./samples { boat, named, trip_of, villa }
+import ./samples { boat, named, pairs, trip_of, villa }
 import ./terms { Terms }
 
 const free = Terms { cost: 0 }
-
-fn pairs(nights: [Night]) -> List<(Int, Int)> { nights.map(each => (Int(each.night), each.guests)) }
 
 // What a villa for two, on nights 100 to 102, still lacks.
 fn short_after(confirmed: [Stay]) -> List<(Int, Int)> {

@@ -1,8 +1,5 @@
 import ./changes { Change, Withdrawal }
-import ./samples { boat, trip_of, villa }
-import ./terms { Charge, Terms }
-
-const rising = Terms { cost: 2000, charges: [Charge { from: 50, amount: 300 }] }
+import ./samples { boat, pairs, rising, trip_of, villa }
 
 // The boat on day 101 is confirmed, and the one on day 103 isn't.
 fn effects_of(change: Change) -> Effects {
@@ -12,8 +9,6 @@ fn effects_of(change: Change) -> Effects {
   )
   between(before, before.changed(change, 50), 50)
 }
-
-fn pairs(nights: [Night]) -> List<(Int, Int)> { nights.map(each => (Int(each.night), each.guests)) }
 
 fn to_reconfirm(effects: Effects) -> List<(Stay, List<(Int, Int)>)> {
   effects.to_reconfirm.map(each => (each.line, pairs(each.nights)))

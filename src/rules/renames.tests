@@ -5,13 +5,14 @@ import ./samples { boat, named, trip_of, villa }
 import ./terms { Confirmation, Terms }
 import ./trip { Refusal }
 
-const free = Terms { cost: 2000 }
+const cost_only = Terms { cost: 2000 }
 const correction = Rename { supplier: named("Corral Isle"), new_supplier: named("coral isle") }
 
 fn mistyped(stay: Stay) -> Stay { Stay { ..stay, supplier: named("Corral Isle") } }
 
 test "a mistyped confirmation comes to fill its line" {
-  var trip = trip_of([villa(100, 104)], [(boat(101), free), (mistyped(villa(100, 104)), free)])
+  var trip =
+    trip_of([villa(100, 104)], [(boat(101), cost_only), (mistyped(villa(100, 104)), cost_only)])
   expect coverage.unconfirmed(trip).size == 1
   expect trip.rename(correction) == Renamed { lines: 0, bookings: [2] }
   expect coverage.unconfirmed(trip).is_empty()
@@ -29,9 +30,9 @@ test "a rename can bring two lines together, unless they share a night" {
 }
 
 test "a confirmation that was recorded under both spellings can't come to count twice" {
-  var trip = trip_of([villa(100, 104, 4)], [(villa(100, 104), free)])
+  var trip = trip_of([villa(100, 104, 4)], [(villa(100, 104), cost_only)])
   _ = trip.confirm(
-    Confirmation { reference: named("r0"), stay: mistyped(villa(103, 104)), terms: free },
+    Confirmation { reference: named("r0"), stay: mistyped(villa(103, 104)), terms: cost_only },
     0,
   )
   before = copy trip
@@ -43,9 +44,9 @@ test "a confirmation that was recorded under both spellings can't come to count 
 }
 
 test "a rename doesn't count toward the limit on amendments, and isn't stopped by it" {
-  var trip = trip_of([villa(100, 104)], [(villa(100, 104), free)])
+  var trip = trip_of([villa(100, 104)], [(villa(100, 104), cost_only)])
   renewal = Change {
-    amend: [Revision { booking: 1, starts_on: 100, ends_on: 104, guests: 2, terms: free }],
+    amend: [Revision { booking: 1, starts_on: 100, ends_on: 104, guests: 2, terms: cost_only }],
   }
 
   respelling = Rename { supplier: named("Coral Isle"), new_supplier: named("CORAL ISLE") }

@@ -1,7 +1,8 @@
 // Values for the rules' tests.
+import ./coverage { Night }
 import ./names { Name }
 import ./stays { Guests, SavedLines, Stay }
-import ./terms { Confirmation, Terms }
+import ./terms { Charge, Confirmation, Terms }
 import ./trip { Trip }
 import ./units { Day }
 
@@ -21,6 +22,8 @@ pub fn boat(on: Day) -> Stay {
   }
 }
 
+pub const rising = Terms { cost: 2000, charges: [Charge { from: 50, amount: 300 }] }
+
 // It's sold on day 0 for 10,000, of which 500 is the fee, with 7 days of notice. Its lines may
 // share a night, as saved ones can.
 pub fn trip_of(take lines: SavedLines, confirmed: [(Stay, Terms)] = []) -> Trip {
@@ -30,4 +33,9 @@ pub fn trip_of(take lines: SavedLines, confirmed: [(Stay, Terms)] = []) -> Trip 
   }
 
   trip
+}
+
+// Each night, with its number of guests.
+pub fn pairs(nights: [Night]) -> List<(Int, Int)> {
+  nights.map(each => (Int(each.night), each.guests))
 }

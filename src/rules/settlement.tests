@@ -1,16 +1,11 @@
 import ./payments { Payment }
-import ./samples { named, trip_of, villa }
-import ./terms { Charge, Deposit, Terms }
+import ./samples { named, rising, trip_of, villa }
+import ./terms { Deposit, Terms }
 import ./trip { Refusal }
 
 fn paid(amount: Amount) -> Trip {
-  rising = Terms {
-    cost: 2000,
-    deposits: [Deposit { due_on: 10, amount: 1000 }],
-    charges: [Charge { from: 50, amount: 300 }],
-  }
-
-  var trip = trip_of([villa(100, 104)], [(villa(100, 104), rising)])
+  terms = Terms { ..rising, deposits: [Deposit { due_on: 10, amount: 1000 }] }
+  var trip = trip_of([villa(100, 104)], [(villa(100, 104), terms)])
   if amount > 0 { trip.receive(Payment { reference: named("wire"), amount }) }
 
   trip
