@@ -19,6 +19,10 @@ import ./rules/model {
 import ./rules/settlement { Settlement }
 import ./rules/trip { Refusal }
 import ./rules/units { Day }
+import ./scenes/helpers/bodies {
+  amendment_of, boat, boat_terms, change_of, isle_boat, isle_villa, june_villa, paid_terms,
+  reef_boat, sale_of, stay_of, villa, villa_terms, week, week_terms,
+}
 
 with scenarios
 
@@ -49,29 +53,19 @@ fn bad_field(reply: Reply) -> Text { "{reply.status()} {reply.text_at("field")}"
 
 // ## Itineraries
 
-const villa: Str = `{"supplier":"Coral Isle","service":"Water villa","starts_on":"2027-06-01","ends_on":"2027-06-05","guests":2}`
-
-const boat: Str = `{"supplier":"Dhoni Tours","service":"Boat","starts_on":"2027-06-03","ends_on":"2027-06-04","guests":2}`
-
-fn sale_of(lines: Str) -> Text {
-  `{"couple":"Mia and Noor","currency":"USD","price":10000,"fee":500,"lines":[` + lines + "]}"
-}
-
-const sale: Text = sale_of("{villa},{boat}")
-
 // Returns the new itinerary's path.
-fn sell(planner: TestClient, body: Str = sale) -> Text {
+fn sell(planner: TestClient, body: Str = sale_of()) -> Text {
   "/itineraries/{planner.post("/itineraries", body).int_at("id")}"
 }
 
 test "only staff hand out tokens, and a new token ends the last one" {
   with_server(() => {
     ann = add_planner("ann")
-    expect ann.post("/itineraries", sale).status() == 201
-    expect anonymous().post("/itineraries", sale).status() == 401
+    expect ann.post("/itineraries", sale_of()).status() == 201
+    expect anonymous().post("/itineraries", sale_of()).status() == 401
     expect ann.post("/accounts/2/token", "").status() == 403
     expect admin().post("/accounts/2/token", "").status() == 201
-    expect ann.post("/itineraries", sale).status() == 401
+    expect ann.post("/itineraries", sale_of()).status() == 401
   })
 }
 
@@ -114,23 +108,24 @@ test "an account needs a name that can be saved" {
 test "a sale that makes no sense is refused" {
   with_server(() => {
     ann = add_planner("ann")
-    expect refusal(ann.post("/itineraries", sale.replace("10000", "499"))) == "409 over_price"
-    expect bad_field(ann.post("/itineraries", sale.replace("500", "-1"))) == "400 fee"
-    expect bad_field(ann.post("/itineraries", sale.replace("USD", "usd"))) == "400 currency"
-    expect bad_field(ann.post("/itineraries", sale.replace("Mia and Noor", " "))) == "400 couple"
+    expect refusal(ann.post("/itineraries", sale_of(price: 499))) == "409 over_price"
+    expect bad_field(ann.post("/itineraries", sale_of(fee: -1))) == "400 fee"
+    expect bad_field(ann.post("/itineraries", sale_of(currency: "usd"))) == "400 currency"
+    expect bad_field(ann.post("/itineraries", sale_of(couple: " "))) == "400 couple"
   })
 }
 
 test "an itinerary has lines of some nights each, and never two for one night of a service" {
   with_server(() => {
     ann = add_planner("ann")
-    no_nights = villa.replace("06-05", "06-01")
-    again = villa.replace("Coral Isle", "coral isle ").replace("06-01", "06-04")
-    for lines in ["", no_nights, "{villa},{again}", villa.replace(":2}", ":0}")] {
+    no_nights = stay_of("2027-06-01", "2027-06-01")
+    no_guests = stay_of("2027-06-01", "2027-06-05", 0)
+    again = stay_of("2027-06-04", "2027-06-05", supplier: "coral isle ", service: "Water villa")
+    for lines in ["", no_nights, "{villa},{again}", no_guests] {
       expect ann.post("/itineraries", sale_of(lines)).status() == 400
     }
 
-    next = villa.replace("06-05", "06-09").replace("06-01", "06-05")
+    next = stay_of("2027-06-05", "2027-06-09", service: "Water villa")
     expect ann.post("/itineraries", sale_of("{villa},{next}")).status() == 201
   })
 }
@@ -148,10 +143,6 @@ test "an itinerary outlasts a restart, and only its planner sees it" {
 }
 
 // ## Confirmations
-
-const villa_terms: Str = `{"cost":6000,"deposits":[{"due_on":"2027-03-20","amount":1000}],"charges":[{"from":"2027-04-01","amount":1500},{"from":"2027-05-01","amount":4500}]}`
-
-const boat_terms: Str = `{"cost":800,"charges":[{"from":"2027-05-01","amount":400}]}`
 
 fn confirm(planner: TestClient, trip: Str, reference: Str, stay: Str, terms: Str) -> Reply {
   body = "\{\"reference\":\"{reference}\",\"stay\":{stay},\"terms\":{terms}}"
@@ -200,8 +191,8 @@ test "terms can name the year 0, though a stay can't" {
   with_server(() => {
     ann = add_planner("ann")
     trip = sell(ann)
-    expect bad_field(confirm(ann, trip, "DT-1", boat.replace("2027", "0000"), boat_terms))
-      == "400 stay"
+    in_year_zero = stay_of("0000-06-03", "0000-06-04")
+    expect bad_field(confirm(ann, trip, "DT-1", in_year_zero, boat_terms)) == "400 stay"
     expect confirm(ann, trip, "DT-1", boat, boat_terms.replace("2027", "0000")).status() == 201
     expect ann.get("{trip}/cancellation").int_at("charges") == 400
   })
@@ -211,7 +202,7 @@ test "a confirmation for other dates leaves a night unconfirmed, and another to 
   with_server(() => {
     ann = add_planner("ann")
     trip = sell(ann)
-    a_day_late = villa.replace("06-01", "06-02").replace("06-05", "06-06")
+    a_day_late = stay_of("2027-06-02", "2027-06-06", service: "Water villa")
     _ = confirm(ann, trip, "CI-1", a_day_late, villa_terms)
     _ = confirm(ann, trip, "DT-1", boat, boat_terms)
 
@@ -358,10 +349,9 @@ test "an installment keeps its date when it's overdue, even if the bookings chan
 test "a planner chooses the days of notice, which can't be none" {
   with_server(() => {
     ann = add_planner("ann")
-    trip = sell(ann, sale.replace(`"fee"`, `"notice_days":31,"fee"`))
+    trip = sell(ann, sale_of(notice_days: 31))
     expect installments(ann, trip) == ["2027-03-01 500", "2027-05-01 9500"]
-    expect bad_field(ann.post("/itineraries", sale.replace(`"fee"`, `"notice_days":0,"fee"`)))
-      == "400 notice_days"
+    expect bad_field(ann.post("/itineraries", sale_of(notice_days: 0))) == "400 notice_days"
   })
 }
 
@@ -464,7 +454,7 @@ test "a preview saves nothing, and goes stale when a charge rises" {
   with_server(() => {
     ann = add_planner("ann")
     trip = sell_and_confirm(ann)
-    moved = boat.replace("06-04", "06-05").replace("06-03", "06-04")
+    moved = stay_of("2027-06-04", "2027-06-05", supplier: "Dhoni Tours", service: "Boat")
     change = `{"lines":[` + "{villa},{moved}" + "]}"
     before = ann.get(trip).body
 
@@ -484,9 +474,9 @@ test "a stay that can't be saved is refused in a preview too, with its field" {
   with_server(() => {
     ann = add_planner("ann")
     (trip, route) = (sell(ann), each("changes/preview", "changes"))
-    with_nul = `{"lines":[` + boat.replace("Boat", `Boat\u0000`) + "]}"
+    with_nul = `{"lines":[` + stay_of("2027-06-03", "2027-06-04", service: "Boat\0") + "]}"
     expect bad_field(ann.post("{trip}/{route}", with_nul)) == "400 lines[0].service"
-    in_year_zero = `{"lines":[` + boat.replace("2027", "0000") + "]}"
+    in_year_zero = `{"lines":[` + stay_of("0000-06-03", "0000-06-04") + "]}"
     expect bad_field(ann.post("{trip}/{route}", in_year_zero)) == "400 lines[0]"
   })
 }
@@ -502,9 +492,8 @@ test "any name and date is either saved as it was sent, or refused by its field"
     for (name, night) in tries {
       // The last day has none after it, so that stay has no nights.
       next = Day.of(Int(night) + 1) else night
-      dated =
-        boat.replace("2027-06-04", "END").replace("2027-06-03", "{night}").replace("END", "{next}")
-      for line in [boat.replace(`"Boat"`, json.quote(name)), dated] {
+      named = stay_of("2027-06-03", "2027-06-04", service: name)
+      for line in [named, stay_of("{night}", "{next}")] {
         change = `{"lines":[` + line + "]}"
         preview = ann.post("{trip}/changes/preview", change)
         made = ann.post("{trip}/changes", change)
@@ -586,14 +575,12 @@ fn skip_to(day: Str) {
   skip_days(Int(Day.read(day) else panic("not a date")) - Int(calendar.today()))
 }
 
-const june_villa: Str = `{"supplier":"Coral Isle","service":"Villa","starts_on":"2030-06-01","ends_on":"2030-06-05","guests":2}`
-
 // It's sold on January 1, when the fee is paid and the villa is confirmed.
 fn with_honeymoon(scene: fn(TestClient, Str)) {
   with_server(() => {
     skip_to("2030-01-01")
     ann = add_planner("ann")
-    trip = sell(ann, sale_of(june_villa).replace("10000", "1000000").replace("500", "50000"))
+    trip = sell(ann, sale_of(june_villa, price: 1_000_000, fee: 50_000))
     expect pay(ann, trip, "fee", 50_000).status() == 201
     terms = `{"cost":600000,"charges":[{"from":"2030-03-01","amount":150000},{"from":"2030-05-01","amount":450000}]}`
     expect confirm(ann, trip, "CI-1", june_villa, terms).status() == 201
@@ -617,8 +604,7 @@ test "a missed installment is still overdue after an empty change" {
 test "what a confirmation adds is due that day, and is paid after what was missed" {
   with_honeymoon((ann, trip) => {
     skip_to("2030-03-05")
-    june_boat =
-      june_villa.replace("Villa", "Boat").replace("06-01", "06-02").replace("06-05", "06-03")
+    june_boat = stay_of("2030-06-02", "2030-06-03", service: "Boat")
     terms = `{"cost":80000,"charges":[{"from":"2030-03-01","amount":20000}]}`
     expect confirm(ann, trip, "CI-2", june_boat, terms).status() == 201
     expect installments(ann, trip)
@@ -673,7 +659,7 @@ test "a price cut comes off the last installment, even once that's overdue" {
 
 test "a change lists the booking that it releases, with no preview, and again on a retry" {
   with_honeymoon((ann, trip) => {
-    change = `{"lines":[` + june_villa.replace("2030-06", "2030-07") + "]}"
+    change = `{"lines":[` + stay_of("2030-07-01", "2030-07-05") + "]}"
     retrying = ann.with_header("idempotency-key", "k")
     for _ in 0..2 {
       expect retrying.post("{trip}/changes", change).body
@@ -729,43 +715,6 @@ test "a canceled itinerary takes only payments, each of them once and within its
 }
 
 // ## Amendments
-//
-// Days are in 2030, and are written as "06-01".
-
-fn dates(first: Str, end: Str, guests: Int) -> Text {
-  "\"starts_on\":\"2030-{first}\",\"ends_on\":\"2030-{end}\",\"guests\":{guests}"
-}
-
-fn villa_for(first: Str, end: Str, guests: Int = 2) -> Text {
-  `{"supplier":"Coral Isle","service":"Villa",` + dates(first, end, guests) + "}"
-}
-
-// An entry of `amend`.
-fn revision(
-  booking: Int,
-  first: Str,
-  end: Str,
-  guests: Int = 2,
-  terms: Str? = none,
-  charge: Int? = none,
-) -> Text {
-  var entry = "\{\"booking\":{booking},{dates(first, end, guests)}"
-  if terms is some(given) { entry.add(",\"terms\":{given}") }
-  if charge is some(given) { entry.add(",\"charge\":{given}") }
-  entry + "}"
-}
-
-fn change_of(amend: Str = "", lines: Str? = none, loss: Int? = none, also: Str? = none) -> Text {
-  var body = "\{\"amend\":[{amend}]"
-  if lines is some(given) { body.add(",\"lines\":[{given}]") }
-  if loss is some(given) { body.add(",\"accepted_loss\":{given}") }
-  if also is some(members) { body.add(",{members}") }
-  body + "}"
-}
-
-const week: Text = villa_for("06-01", "06-08")
-
-const week_terms: Str = `{"cost":700000,"deposits":[{"due_on":"2030-02-01","amount":140000}],"charges":[{"from":"2030-03-01","amount":210000},{"from":"2030-05-01","amount":490000}]}`
 
 const week_schedule: List<Text> = [
   "2030-01-25 140000 overdue",
@@ -780,7 +729,7 @@ fn with_villa_week(scene: fn(TestClient, Str)) {
   with_server(() => {
     skip_to("2030-01-01")
     ann = add_planner("ann")
-    trip = sell(ann, sale_of(week).replace("10000", "1000000").replace("500", "50000"))
+    trip = sell(ann, sale_of(week, price: 1_000_000, fee: 50_000))
     expect pay(ann, trip, "fee", 50_000).status() == 201
     expect confirm(ann, trip, "CI-881", week, week_terms).status() == 201
     skip_to("2030-03-05")
@@ -791,10 +740,15 @@ fn with_villa_week(scene: fn(TestClient, Str)) {
 
 test "a booking that its supplier agrees to move keeps what's overdue, and its past" {
   with_villa_week((ann, trip) => {
-    july = villa_for("07-01", "07-08")
+    july = stay_of("2030-07-01", "2030-07-08")
     terms = `{"cost":770000,"deposits":[],"charges":[{"from":"2030-03-01","amount":231000},{"from":"2030-06-01","amount":539000}]}`
-    moved =
-      revision(1, "07-01", "07-08", terms: terms.replace(`"deposits":[],`, ""), charge: 15_000)
+    moved = amendment_of(
+      1,
+      "2030-07-01",
+      "2030-07-08",
+      terms: terms.replace(`"deposits":[],`, ""),
+      charge: 15_000,
+    )
     preview = ann.post("{trip}/changes/preview", change_of(moved, july))
     expect preview.int_at("loss") == 15_000 and preview.int_at("uncommitted") == 165_000
     expect preview.json_at("released") == "[]" and preview.json_at("to_reconfirm") == "[]"
@@ -845,7 +799,7 @@ fn offered(planner: TestClient, trip: Str, lines: Str) -> Text {
 
 test "a villa that's moved by six days can be cut to the night that's still wanted" {
   with_villa_week((ann, trip) => {
-    (line, cut) = (villa_for("06-07", "06-14"), revision(1, "06-07", "06-08"))
+    (line, cut) = (stay_of("2030-06-07", "2030-06-14"), amendment_of(1, "2030-06-07", "2030-06-08"))
     uncut = preview_of(ann, trip, change_of(lines: line))
     expect uncut.int_at("loss") == 0 and uncut.json_at("amended") == "[]"
     expect offered(ann, trip, line) == "{cut} 180000 100000"
@@ -870,7 +824,7 @@ test "a villa that's moved by six days can be cut to the night that's still want
       "2030-04-24 40000",
       "2030-05-31 700000",
     ]
-    expect confirm(ann, trip, "CI-881", villa_for("06-08", "06-14"), `{"cost":600000}`)
+    expect confirm(ann, trip, "CI-881", stay_of("2030-06-08", "2030-06-14"), `{"cost":600000}`)
         .int_at("number")
       == 2
   })
@@ -879,11 +833,13 @@ test "a villa that's moved by six days can be cut to the night that's still want
 test "a second cut goes by what the first left, and neither alters today's charges" {
   with_villa_week((ann, trip) => {
     terms = `{"cost":100000,"charges":[{"from":"2030-03-01","amount":50000}]}`
-    _ = confirm(ann, trip, "CI-2", villa_for("06-02", "06-03", 3).replace("Villa", "Boat"), terms)
+    _ = confirm(ann, trip, "CI-2", stay_of("2030-06-02", "2030-06-03", 3, service: "Boat"), terms)
     expect ann.get("{trip}/cancellation").int_at("charges") == 260_000
     for (guests, cost, charge) in [(2, 66_666, 33_333), (1, 33_333, 16_666)] {
-      made =
-        ann.post("{trip}/changes", change_of(revision(2, "06-02", "06-03", guests), loss: 16_667))
+      made = ann.post(
+        "{trip}/changes",
+        change_of(amendment_of(2, "2030-06-02", "2030-06-03", guests), loss: 16_667),
+      )
       expect made.int_at("amended.0.charge") == 16_667
         and made.int_at("amended.0.terms.cost") == cost
       expect made.int_at("amended.0.terms.charges.0.amount") == charge
@@ -899,12 +855,12 @@ test "a second cut goes by what the first left, and neither alters today's charg
 
 test "a cut's agreed charge counts in a cancellation, but not again in a release" {
   with_villa_week((ann, trip) => {
-    preview = preview_of(ann, trip, change_of(revision(1, "06-01", "06-06")))
+    preview = preview_of(ann, trip, change_of(amendment_of(1, "2030-06-01", "2030-06-06")))
     expect preview.int_at("loss") == 60_000
     expect preview.json_at("to_reconfirm.0.nights")
       == `[{"night":"2030-06-06","guests":2},{"night":"2030-06-07","guests":2}]`
 
-    agreed = revision(1, "06-01", "06-06", charge: 25_000)
+    agreed = amendment_of(1, "2030-06-01", "2030-06-06", charge: 25_000)
     expect refusal(preview_of(ann, trip, change_of(agreed.replace("25000", "60001"))))
       == "409 bad_amendment"
     expect ann.post("{trip}/changes", change_of(agreed, loss: 25_000)).status() == 200
@@ -931,30 +887,34 @@ test "a cut keeps a first night that has come" {
   with_villa_week((ann, trip) => {
     for day in ["2030-06-01", "2030-06-03"] {
       skip_to(day)
-      expect refusal(preview_of(ann, trip, change_of(revision(1, "06-04", "06-08"))))
+      expect refusal(preview_of(ann, trip, change_of(amendment_of(1, "2030-06-04", "2030-06-08"))))
         == "409 bad_amendment"
-      expect offered(ann, trip, villa_for("06-02", "06-06"))
-        == "{revision(1, "06-01", "06-06")} 200000 500000"
+      expect offered(ann, trip, stay_of("2030-06-02", "2030-06-06"))
+        == "{amendment_of(1, "2030-06-01", "2030-06-06")} 200000 500000"
     }
   })
 }
 
 test "the cut that's offered spans the nights that are wanted, for the most guests" {
   with_villa_week((ann, trip) => {
-    first = villa_for("06-01", "06-03")
-    gapped = preview_of(ann, trip, change_of(lines: "{first},{villa_for("06-05", "06-08")}"))
+    first = stay_of("2030-06-01", "2030-06-03")
+    gapped =
+      preview_of(ann, trip, change_of(lines: "{first},{stay_of("2030-06-05", "2030-06-08")}"))
     expect gapped.int_at("partly_lost.0.booking") == 1 and not gapped.body.contains("cut")
-    expect offered(ann, trip, "{first},{villa_for("06-05", "06-07", 1)}")
-      == "{revision(1, "06-01", "06-07")} 30000 600000"
-    expect offered(ann, trip, villa_for("06-02", "06-08", 1))
-      == "{revision(1, "06-02", "06-08", 1)} 120000 300000"
+    expect offered(ann, trip, "{first},{stay_of("2030-06-05", "2030-06-07", 1)}")
+      == "{amendment_of(1, "2030-06-01", "2030-06-07")} 30000 600000"
+    expect offered(ann, trip, stay_of("2030-06-02", "2030-06-08", 1))
+      == "{amendment_of(1, "2030-06-02", "2030-06-08", 1)} 120000 300000"
   })
 }
 
 test "a repeated reference is judged on the result of the whole change" {
   with_villa_week((ann, trip) => {
-    _ = confirm(ann, trip, "ci-881", villa_for("06-08", "06-10"), `{"cost":100000}`)
-    (moved, cut) = (revision(1, "06-02", "06-09", terms: week_terms), revision(2, "06-09", "06-10"))
+    _ = confirm(ann, trip, "ci-881", stay_of("2030-06-08", "2030-06-10"), `{"cost":100000}`)
+    (moved, cut) = (
+      amendment_of(1, "2030-06-02", "2030-06-09", terms: week_terms),
+      amendment_of(2, "2030-06-09", "2030-06-10"),
+    )
     expect refusal(ann.post("{trip}/changes", change_of(moved))) == "409 repeated_confirmation"
 
     made = ann.post("{trip}/changes", change_of(each("{moved},{cut}", "{cut},{moved}")))
@@ -967,11 +927,11 @@ test "a cut that isn't allowed changes nothing" {
   with_villa_week((ann, trip) => {
     before = ann.get(trip).body
     refused = [
-      change_of(revision(1, "06-01", "06-08")),
-      change_of(revision(1, "06-06", "06-09")),
-      change_of(revision(1, "06-01", "06-02", 3)),
-      change_of(revision(2, "06-01", "06-06")),
-      change_of(revision(1, "06-01", "06-06"), also: `"release":[{"booking":1}]`),
+      change_of(amendment_of(1, "2030-06-01", "2030-06-08")),
+      change_of(amendment_of(1, "2030-06-06", "2030-06-09")),
+      change_of(amendment_of(1, "2030-06-01", "2030-06-02", 3)),
+      change_of(amendment_of(2, "2030-06-01", "2030-06-06")),
+      change_of(amendment_of(1, "2030-06-01", "2030-06-06"), also: `"release":[{"booking":1}]`),
     ]
 
     for change in refused {
@@ -984,11 +944,16 @@ test "a cut that isn't allowed changes nothing" {
 
 test "an amendment's cost and charge have to fit the price that the change leaves" {
   with_villa_week((ann, trip) => {
-    largest =
-      revision(1, "06-01", "06-08", terms: `{"cost":1000000000000}`, charge: 1_000_000_000_000)
+    largest = amendment_of(
+      1,
+      "2030-06-01",
+      "2030-06-08",
+      terms: `{"cost":1000000000000}`,
+      charge: 1_000_000_000_000,
+    )
     expect refusal(ann.post("{trip}/changes/preview", change_of(largest))) == "409 over_price"
 
-    dearer = revision(1, "06-01", "06-08", terms: `{"cost":940000}`, charge: 10_001)
+    dearer = amendment_of(1, "2030-06-01", "2030-06-08", terms: `{"cost":940000}`, charge: 10_001)
     expect refusal(ann.post("{trip}/changes", change_of(dearer, loss: 10_001))) == "409 over_price"
     raised = change_of(dearer, loss: 10_001, also: `"price":1000001`)
     expect ann.post("{trip}/changes", raised).status() == 200
@@ -998,8 +963,9 @@ test "an amendment's cost and charge have to fit the price that the change leave
 
 test "an amendment that makes no sense gets 400, with its field" {
   with_villa_week((ann, trip) => {
-    shorter = revision(1, "06-01", "06-06", terms: week_terms)
-    too_many = List.filled_by(201, at => revision(at + 1, "06-01", "06-06", terms: week_terms))
+    shorter = amendment_of(1, "2030-06-01", "2030-06-06", terms: week_terms)
+    too_many =
+      List.filled_by(201, at => amendment_of(at + 1, "2030-06-01", "2030-06-06", terms: week_terms))
     faults: List<(Text, Text)> = [
       ("{shorter},{shorter}", "amend"),
       (too_many.join(","), "amend"),
@@ -1008,7 +974,10 @@ test "an amendment that makes no sense gets 400, with its field" {
       (shorter.replace("06-06", "11-29"), "amend[0]"),  // 181 nights
       (shorter.replace("2030-06", "0000-06"), "amend[0]"),
       (shorter.replace("700000", "489999"), "amend[0].terms"),
-      (revision(1, "06-01", "06-06", terms: week_terms, charge: -1), "amend[0].charge"),
+      (
+        amendment_of(1, "2030-06-01", "2030-06-06", terms: week_terms, charge: -1),
+        "amend[0].charge",
+      ),
     ]
 
     for (amend, field) in faults {
@@ -1021,7 +990,8 @@ test "an amendment that makes no sense gets 400, with its field" {
 test "amendments at once are all kept, each with the terms that the one before it left" {
   with_villa_week((ann, trip) => {
     statuses = tasks.map_index(3, i => {
-      entry = revision(1, "06-01", "06-08", terms: "\{\"cost\":{i + 1}}", charge: i + 1)
+      entry =
+        amendment_of(1, "2030-06-01", "2030-06-08", terms: "\{\"cost\":{i + 1}}", charge: i + 1)
       ann.post("{trip}/changes", change_of(entry, loss: i + 1)).status()
     })
 
@@ -1044,13 +1014,6 @@ fn rename(planner: TestClient, trip: Str, body: Str) -> Reply {
   planner.post("{trip}/renames", body)
 }
 
-fn stay_of(supplier: Str, service: Str, first: Str, end: Str) -> Text {
-  "\{\"supplier\":\"{supplier}\",\"service\":\"{service}\",{dates(first, end, 2)}}"
-}
-
-fn isle_villa(isle: Str) -> Text { stay_of(isle, "Villa", "06-01", "06-08") }
-fn isle_boat(isle: Str) -> Text { stay_of(isle, "Boat", "06-02", "06-03") }
-const reef_boat: Text = stay_of("Reef Guides", "Boat", "06-04", "06-05")
 fn three_lines(isle: Str) -> Text { "{isle_villa(isle)},{isle_boat(isle)},{reef_boat}" }
 
 const correction: Str = `{"supplier":" CORRAL isle","new_supplier":"Coral Isle"}`
@@ -1060,7 +1023,7 @@ fn with_typo(scene: fn(TestClient, Str)) {
   with_server(() => {
     skip_to("2030-01-01")
     ann = add_planner("ann")
-    sold = sale_of(three_lines("Corral Isle")).replace("10000", "1000000").replace("500", "50000")
+    sold = sale_of(three_lines("Corral Isle"), price: 1_000_000, fee: 50_000)
     trip = sell(ann, sold)
     expect pay(ann, trip, "fee", 50_000).status() == 201
     expect confirm(ann, trip, "CI-881", isle_villa("corral isle"), week_terms).status() == 201
@@ -1108,7 +1071,8 @@ test "a rename that's retried under its key gets the first reply" {
 
 test "a mistyped confirmation fills its line once it's renamed" {
   with_typo((ann, trip) => {
-    _ = confirm(ann, trip, "RG-1", reef_boat.replace("Guides", "Gides"), `{"cost":40000}`)
+    mistyped = stay_of("2030-06-04", "2030-06-05", supplier: "Reef Gides", service: "Boat")
+    _ = confirm(ann, trip, "RG-1", mistyped, `{"cost":40000}`)
     expect ann.get("{trip}/coverage").json_at("surplus")
       == `[{"booking":2,"nights":[{"night":"2030-06-04","guests":2}]}]`
 
@@ -1126,8 +1090,8 @@ test "a rename of one service leaves the supplier's others, and other suppliers'
     of_villa = `{"supplier":"Corral Isle","service":"Villa","new_supplier":"Coral Isle","new_service":"Water Villa"}`
     expect rename(ann, trip, of_villa).body == `{"lines":1,"bookings":[1]}`
 
-    water_villa = week.replace("Villa", "Water Villa")
-    dhoni = isle_boat("Corral Isle").replace("Boat", "Sunset Dhoni")
+    water_villa = stay_of("2030-06-01", "2030-06-08", service: "Water Villa")
+    dhoni = stay_of("2030-06-02", "2030-06-03", supplier: "Corral Isle", service: "Sunset Dhoni")
     expect ann.get(trip).json_at("lines") == "[{water_villa},{dhoni},{reef_boat}]"
     expect ann.get(trip).json_at("bookings.0.confirmation.stay") == water_villa
     expect unconfirmed_lines(ann, trip) == [dhoni, reef_boat]
@@ -1147,7 +1111,7 @@ test "a rename can correct capitals alone" {
 
 test "released bookings and earlier stays keep the names that they had" {
   with_typo((ann, trip) => {
-    cut = change_of(revision(1, "06-01", "06-06"), loss: 60_000)
+    cut = change_of(amendment_of(1, "2030-06-01", "2030-06-06"), loss: 60_000)
     expect ann.post("{trip}/changes", cut).status() == 200
     _ = confirm(ann, trip, "CI-900", isle_boat("Corral Isle"), `{"cost":30000}`)
     expect ann.post("{trip}/changes", `{"release":[{"booking":2}]}`).status() == 200
@@ -1159,7 +1123,7 @@ test "released bookings and earlier stays keep the names that they had" {
     expect shown.text_at("bookings.0.amendments.0.was.stay.supplier") == "corral isle"
     expect refusal(rename(ann, trip, correction)) == "409 no_such_name"
 
-    again = change_of(revision(1, "06-01", "06-05"), loss: 30_000)
+    again = change_of(amendment_of(1, "2030-06-01", "2030-06-05"), loss: 30_000)
     expect ann.post("{trip}/changes", again).int_at("loss") == 30_000
     expect ann.get(trip).text_at("bookings.0.amendments.1.was.stay.supplier") == "Coral Isle"
   })
@@ -1234,7 +1198,10 @@ test "a cut and two renames at once leave the booking with its line's name" {
   with_typo((ann, trip) => {
     (names, cutter) = (["A", "B", "C"], each(0..3))
     statuses = tasks.map_index(3, i => if i == cutter {
-      ann.post("{trip}/changes", change_of(revision(1, "06-01", "06-06"), loss: 60_000)).status()
+      ann.post(
+        "{trip}/changes",
+        change_of(amendment_of(1, "2030-06-01", "2030-06-06"), loss: 60_000),
+      ).status()
     } else {
       rename(ann, trip, correction.replace("Coral Isle", names[i])).status()
     })
@@ -1245,20 +1212,18 @@ test "a cut and two renames at once leave the booking with its line's name" {
     shown = ann.get(trip)
     expect shown.json_at("lines") == "[{three_lines(winner)}]" and shown.int_at("lost") == 60_000
     expect shown.json_at("bookings.0.confirmation.stay")
-      == stay_of(winner, "Villa", "06-01", "06-06")
+      == stay_of("2030-06-01", "2030-06-06", supplier: winner)
   })
 }
 
 // ## Counting once
-
-const paid_terms: Str = `{"cost":400000,"charges":[{"from":"2030-03-01","amount":150000}]}`
 
 // It's March 5. A week at the villa is sold, confirmed and partly paid that day.
 fn with_paid_villa(line: Str = week, booked: Str = week, scene: fn(TestClient, Str)) {
   with_server(() => {
     skip_to("2030-03-05")
     ann = add_planner("ann")
-    trip = sell(ann, sale_of(line).replace("10000", "1000000").replace("500", "50000"))
+    trip = sell(ann, sale_of(line, price: 1_000_000, fee: 50_000))
     expect confirm(ann, trip, "CI-881", booked, paid_terms).status() == 201
     expect pay(ann, trip, "Yılmaz 1", 250_000).status() == 201
     expect charges_and_refund(ann, trip) == (150_000, 50_000)
@@ -1273,7 +1238,11 @@ fn charges_and_refund(planner: TestClient, trip: Str) -> (Int, Int) {
 
 // Puts the line and booking 1 in July.
 fn move_of(terms: Str = paid_terms, charge: Int? = 15_000, loss: Int? = 15_000) -> Text {
-  change_of(revision(1, "07-01", "07-08", 2, terms, charge), villa_for("07-01", "07-08"), loss)
+  change_of(
+    amendment_of(1, "2030-07-01", "2030-07-08", 2, terms, charge),
+    stay_of("2030-07-01", "2030-07-08"),
+    loss,
+  )
 }
 
 test "an amendment that's sent twice loses its charge once" {
@@ -1330,7 +1299,8 @@ test "a confirmation fills its line, however its supplier is spelled" {
     expect shown.text_at("bookings.0.confirmation.stay.supplier") == second
     expect ann.get("{trip}/coverage").body == `{"unconfirmed":[],"surplus":[]}`
 
-    preview = preview_of(ann, trip, change_of(lines: stay_of(first, "Villa", "07-01", "07-08")))
+    preview =
+      preview_of(ann, trip, change_of(lines: stay_of("2030-07-01", "2030-07-08", supplier: first)))
     expect preview.int_at("released.0.booking") == 1 and preview.int_at("loss") == 150_000
 
     respelling = json.object().text("supplier", first).text("new_supplier", second).finish()
@@ -1370,15 +1340,15 @@ test "a booking that's moved and renamed has no copy under either name, but can 
   with_paid_villa((ann, trip) => {
     expect ann.post("{trip}/changes", move_of()).status() == 200
     expect rename(ann, trip, to_island).status() == 200
-    for stay in [week, villa_for("07-01", "07-08")] {
+    for month in ["2030-06", "2030-07"] {
       for supplier in ["Coral Isle", "Coral Island"] {
-        expect refusal(
-          confirm(ann, trip, "CI-881", stay.replace("Coral Isle", supplier), paid_terms)
-        ) == "409 repeated_confirmation"
+        stay = stay_of("{month}-01", "{month}-08", 2, supplier)
+        expect refusal(confirm(ann, trip, "CI-881", stay, paid_terms))
+          == "409 repeated_confirmation"
       }
     }
 
-    back = change_of(revision(1, "06-01", "06-08", terms: paid_terms))
+    back = change_of(amendment_of(1, "2030-06-01", "2030-06-08", terms: paid_terms))
     expect ann.post("{trip}/changes", back).status() == 200
   })
 }
@@ -1389,7 +1359,7 @@ test "a released booking can be confirmed afresh with any one difference" {
     others: List<(Text, Text, Text)> = [
       ("CI-881", week, paid_terms.replace("400", "390")),
       ("CI-881 b", week, paid_terms),
-      ("CI-881", week.replace("Villa", "Boat"), paid_terms),
+      ("CI-881", stay_of("2030-06-01", "2030-06-08", service: "Boat"), paid_terms),
     ]
 
     (reference, stay, terms) = others[each(0..3)]
@@ -1458,7 +1428,7 @@ test "a preview shows a booking for the wrong day, unless the change releases it
     both = change_of(lines: "{week},{isle_boat("Coral Isle")}")
     expect ann.post("{trip}/changes", both).status() == 200
     terms = `{"cost":80000,"charges":[{"from":"2030-03-01","amount":20000}]}`
-    _ = confirm(ann, trip, "CI-900", stay_of("Coral Isle", "Boat", "06-03", "06-04"), terms)
+    _ = confirm(ann, trip, "CI-900", stay_of("2030-06-03", "2030-06-04", service: "Boat"), terms)
 
     kept = preview_of(ann, trip, change_of(lines: week))
     expect kept.int_at("loss") == 0
@@ -1472,11 +1442,11 @@ test "a preview shows a booking for the wrong day, unless the change releases it
 
 test "a preview shows the nights that an amendment books twice" {
   with_paid_villa((ann, trip) => {
-    shorter = change_of(revision(1, "06-01", "06-05", terms: paid_terms))
+    shorter = change_of(amendment_of(1, "2030-06-01", "2030-06-05", terms: paid_terms))
     expect ann.post("{trip}/changes", shorter).status() == 200
-    _ = confirm(ann, trip, "CI-882", villa_for("06-05", "06-08"), `{"cost":150000}`)
+    _ = confirm(ann, trip, "CI-882", stay_of("2030-06-05", "2030-06-08"), `{"cost":150000}`)
 
-    back = change_of(revision(1, "06-01", "06-08", terms: paid_terms))
+    back = change_of(amendment_of(1, "2030-06-01", "2030-06-08", terms: paid_terms))
     preview = preview_of(ann, trip, back)
     nights = [5, 6, 7].map(day => "\{\"night\":\"2030-06-0{day}\",\"guests\":2}").join(",")
     expect preview.int_at("loss") == 0
@@ -1606,7 +1576,7 @@ test "a booking that was saved before there were amendments keeps its figures, a
     expect saved.int_at("lost") == 70 and saved.int_at("uncommitted") == 8630
     expect saved.json_at("bookings.1.amendments") == "[]"
 
-    cut = change_of(revision(2, "06-01", "06-04"), loss: 100)
+    cut = change_of(amendment_of(2, "2030-06-01", "2030-06-04"), loss: 100)
     expect admin().post("{trip}/changes", cut).status() == 200
     expect admin().get(trip).int_at("lost") == 170
     expect installments(admin(), trip)[..2] == ["2027-02-10 570 overdue", "2027-02-13 400 overdue"]
@@ -1661,7 +1631,8 @@ test "an itinerary that was saved with two spellings keeps its figures, and can 
 test "saved lines that now share a night stay until a change gives other lines" {
   with_two_spellings((planner, trip) => {
     lines = planner.get(trip).json_at("lines")
-    expect planner.post("{trip}/changes", change_of(revision(3, "06-02", "06-03", 1))).status()
+    expect planner.post("{trip}/changes", change_of(amendment_of(3, "2030-06-02", "2030-06-03", 1)))
+        .status()
       == 200
     expect planner.post("{trip}/changes", `{"release":[{"booking":3}]}`).status() == 200
     expect unconfirmed_lines(planner, trip) == [isle_boat("L’Isle")]
@@ -1936,7 +1907,7 @@ fn do_business(planner: TestClient, trip: Str) -> Reply {
   expect planner.post("{trip}/changes", `{"price":9000,"fee":700,"lines":[` + villa + "]}").status()
     == 200
 
-  sold = planner.post("/itineraries", sale)
+  sold = planner.post("/itineraries", sale_of())
   expect cancel(planner, "/itineraries/{sold.int_at("id")}", 0).status() == 200
   sold
 }
@@ -1979,19 +1950,19 @@ fn sell_three_bookings(planner: TestClient) -> Text {
 
 // Changes of each kind, with the status and the loss that each has in turn on that itinerary.
 const probes: List<(Text, Int, Int)> = [
-  (change_of(lines: "{villa_for("06-02", "06-10", 3)},{boat}"), 200, 0),
-  (change_of(revision(1, "06-02", "06-08", 1)), 200, 400),
-  (change_of(revision(1, "06-02", "06-08", 2)), 409, 0),
-  (change_of(revision(1, "06-03", "06-08", 1, charge: 7)), 200, 7),
-  (change_of(revision(2, "06-01", "06-02", terms: boat_terms, charge: 20)), 200, 20),
-  (change_of(revision(3, "06-01", "06-02", terms: `{"cost":9000}`)), 409, 0),
-  (change_of(revision(4, "06-01", "06-02", terms: boat_terms)), 409, 0),
+  (change_of(lines: "{stay_of("2030-06-02", "2030-06-10", 3)},{boat}"), 200, 0),
+  (change_of(amendment_of(1, "2030-06-02", "2030-06-08", 1)), 200, 400),
+  (change_of(amendment_of(1, "2030-06-02", "2030-06-08", 2)), 409, 0),
+  (change_of(amendment_of(1, "2030-06-03", "2030-06-08", 1, charge: 7)), 200, 7),
+  (change_of(amendment_of(2, "2030-06-01", "2030-06-02", terms: boat_terms, charge: 20)), 200, 20),
+  (change_of(amendment_of(3, "2030-06-01", "2030-06-02", terms: `{"cost":9000}`)), 409, 0),
+  (change_of(amendment_of(4, "2030-06-01", "2030-06-02", terms: boat_terms)), 409, 0),
   (`{"release":[{"booking":4}]}`, 409, 0),
   (`{"release":[{"booking":2,"charge":1}]}`, 409, 0),
   (`{"release":[{"booking":2}]}`, 200, 0),
   (
     change_of(
-      revision(3, "06-01", "06-02", terms: boat_terms),
+      amendment_of(3, "2030-06-01", "2030-06-02", terms: boat_terms),
       week,
       also: `"release":[{"booking":1,"charge":9}]`,
     ),
@@ -2023,7 +1994,7 @@ fn outsiders_replies(has_business: Bool) -> List<Text> {
       trip = sell_three_bookings(ann)
       expect trip == "/itineraries/3"
       expect confirm(ann, trip, "CI-2", week, `{"cost":100}`).status() == 201
-      moved = revision(1, "06-02", "06-09", 4, `{"cost":200}`, 30)
+      moved = amendment_of(1, "2030-06-02", "2030-06-09", 4, `{"cost":200}`, 30)
       expect ann.post(
         "{trip}/changes",
         change_of(moved, loss: 30, also: `"release":[{"booking":2}]`),
@@ -2057,20 +2028,22 @@ test "no reply to a preview, a change or a rename depends on another planner's b
 
 fn set_up_planner(name: Str) -> Customer {
   planner = add_planner(name)
-  trip = sell(planner, sale.replace("Mia", name).replace("Boat", name))
+  own_service = stay_of("2027-06-03", "2027-06-04", supplier: "Dhoni Tours", service: name)
+  own_supplier = stay_of("2027-06-03", "2027-06-04", supplier: "{name} Tours", service: "Boat")
+  trip = sell(planner, sale_of("{villa},{own_service}", couple: "{name} and Noor"))
   _ = confirm(planner, trip, name, villa, villa_terms.replace("04-01", "02-01"))
   _ = pay(planner, trip, name, 2000)
   for spare in 1..=4 {
-    _ = confirm(planner, trip, "{name} {spare}", boat.replace("Dhoni", name), boat_terms)
+    _ = confirm(planner, trip, "{name} {spare}", own_supplier, boat_terms)
   }
 
   _ = planner.post("{trip}/changes", `{"release":[{"booking":4},{"booking":5}]}`)
   _ = planner.post("{trip}/changes/preview", `{"release":[{"booking":1,"charge":1},{"booking":2}]}`)
-  moved = revision(3, "06-01", "06-02", terms: boat_terms, charge: 0)
+  moved = amendment_of(3, "2030-06-01", "2030-06-02", terms: boat_terms, charge: 0)
   _ = planner.post("{trip}/changes/preview", change_of(moved))
   _ = planner.post("{trip}/changes", change_of(moved, loss: 0, also: `"price":10000,"fee":500`))
 
-  lines = `{"lines":[` + "{villa},{boat.replace("Boat", name)}" + "]}"
+  lines = `{"lines":[` + "{villa},{own_service}" + "]}"
   expect planner.post("{trip}/changes/preview", lines).status() == 200
   expect planner.post("{trip}/changes", lines).status() == 200
   respelling = `{"supplier":"Coral Isle","service":"Water villa","new_supplier":"CORAL ISLE","new_service":"Water Villa"}`
@@ -2079,7 +2052,7 @@ fn set_up_planner(name: Str) -> Customer {
   // Every planner's pages have the same dates. Unless both have been shown one, it's taken for a
   // leak.
   _ = planner.get("{trip}/exposure?from={planner.get("{trip}/exposure?limit=1").text_at("next")}")
-  _ = cancel(planner, sell(planner, sale.replace("Noor", name)), 0)
+  _ = cancel(planner, sell(planner, sale_of(couple: "Mia and {name}")), 0)
   _ = planner.get("/itineraries?after={planner.get("/itineraries?limit=1").text_at("next")}")
   Customer { people: [planner] }
 }
