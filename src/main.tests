@@ -23,40 +23,26 @@ import ./scenes/helpers/bodies {
   amendment_of, boat, boat_terms, change_of, isle_boat, isle_villa, june_villa, paid_terms,
   reef_boat, sale_of, stay_of, villa, villa_terms, week, week_terms,
 }
+import ./scenes/helpers/callers { add_account, add_planner, admin, with_token }
+import ./scenes/helpers/days { skip_days, skip_to }
+import ./scenes/helpers/replies {
+  bad_field, charges_and_refund, installments, installments_in, refusal, unconfirmed_lines,
+}
+import ./scenes/helpers/requests {
+  cancel, confirm, pay, preview_of, rename, sell, sell_and_confirm,
+}
 
 with scenarios
 
-const admin_token: Str = "the admin's token for tests"
+pub const admin_token: Str = "the admin's token for tests"
 
 // The test database accepts any client, so its password is empty.
 with Keys, KeyChecks =
   FakeKeys.with_keys([("DATABASE_URL", "".bytes), ("ADMIN_TOKEN", admin_token.bytes)])
 
-fn with_server(scene: fn()) { test_db.run(main, database.Migrations.steps, scene) }
-
-fn with_token(name: Str, token: Str) -> TestClient {
-  as_user(name).with_header("authorization", "Bearer {token}")
-}
-
-fn admin() -> TestClient { with_token("admin", admin_token) }
-
-fn add_account(name: Str, role: Role) -> TestClient {
-  body = json.object().text("name", name).text("role", role.name).finish()
-  id = admin().post("/accounts", body).int_at("id")
-  with_token(name, admin().post("/accounts/{id}/token", "").text_at("token"))
-}
-
-fn add_planner(name: Str) -> TestClient { add_account(name, :planner) }
-
-fn refusal(reply: Reply) -> Text { "{reply.status()} {reply.text_at("code")}" }
-fn bad_field(reply: Reply) -> Text { "{reply.status()} {reply.text_at("field")}" }
+pub fn with_server(scene: fn()) { test_db.run(main, database.Migrations.steps, scene) }
 
 // ## Itineraries
-
-// Returns the new itinerary's path.
-fn sell(planner: TestClient, body: Str = sale_of()) -> Text {
-  "/itineraries/{planner.post("/itineraries", body).int_at("id")}"
-}
 
 test "only staff hand out tokens, and a new token ends the last one" {
   with_server(() => {
@@ -144,11 +130,6 @@ test "an itinerary outlasts a restart, and only its planner sees it" {
 
 // ## Confirmations
 
-fn confirm(planner: TestClient, trip: Str, reference: Str, stay: Str, terms: Str) -> Reply {
-  body = "\{\"reference\":\"{reference}\",\"stay\":{stay},\"terms\":{terms}}"
-  planner.post("{trip}/confirmations", body)
-}
-
 test "a confirmation is recorded once, and only if the price covers it" {
   with_server(() => {
     ann = add_planner("ann")
@@ -217,13 +198,6 @@ test "a confirmation for other dates leaves a night unconfirmed, and another to 
 
 // ## Money
 
-fn pay(planner: TestClient, trip: Str, reference: Str, amount: Int) -> Reply {
-  planner.post(
-    "{trip}/payments",
-    json.object().text("reference", reference).int("amount", amount).finish(),
-  )
-}
-
 test "a payment counts once, and no more can go back than has come in" {
   with_server(() => {
     ann = add_planner("ann")
@@ -270,14 +244,6 @@ test "a retry gets the first reply, even if that was lost" {
   })
 }
 
-// A trip whose villa and boat are both confirmed.
-fn sell_and_confirm(planner: TestClient) -> Text {
-  trip = sell(planner)
-  expect confirm(planner, trip, "CI-1", villa, villa_terms).status() == 201
-  expect confirm(planner, trip, "DT-1", boat, boat_terms).status() == 201
-  trip
-}
-
 test "exposure is listed for each day from today to the end of the trip" {
   with_server(() => {
     ann = add_planner("ann")
@@ -297,25 +263,6 @@ test "exposure is listed for each day from today to the end of the trip" {
     expect page.int_at("days.size") == 2 and page.text_at("next") == "2027-05-02"
     expect ann.get("{trip}/exposure?from=9999-12-31").int_at("days.0.exposure") == 6800
     expect bad_field(ann.get("{trip}/exposure?from=2027-02-28")) == "400 from"
-  })
-}
-
-// The clock starts on 2027-03-01. Time passes quickest while the server is off.
-fn skip_days(days: Int) {
-  kill()
-  wait(scenarios.day * days)
-  start([])
-}
-
-fn installments(planner: TestClient, trip: Str) -> List<Text> {
-  installments_in(planner.get("{trip}/schedule"))
-}
-
-fn installments_in(reply: Reply) -> List<Text> {
-  List.filled_by(reply.int_at("installments.size"), at => {
-    each = "installments.{at}"
-    late = if reply.json_at("{each}.is_overdue") == "true" { " overdue" } else { "" }
-    "{reply.text_at("{each}.due_on")} {reply.int_at("{each}.amount")}{late}"
   })
 }
 
@@ -509,10 +456,6 @@ test "any name and date is either saved as it was sent, or refused by its field"
 
 // ## Canceling
 
-fn cancel(planner: TestClient, trip: Str, charges: Int) -> Reply {
-  planner.post("{trip}/cancellation", json.object().int("accepted_charges", charges).finish())
-}
-
 test "canceling divides the money as quoted, and is final" {
   with_server(() => {
     ann = add_planner("ann")
@@ -570,10 +513,6 @@ test "a payment that races a cancellation is divided, whichever comes first" {
 }
 
 // ## One couple's honeymoon in 2030
-
-fn skip_to(day: Str) {
-  skip_days(Int(Day.read(day) else panic("not a date")) - Int(calendar.today()))
-}
 
 // It's sold on January 1, when the fee is paid and the villa is confirmed.
 fn with_honeymoon(scene: fn(TestClient, Str)) {
@@ -783,10 +722,6 @@ test "a booking that its supplier agrees to move keeps what's overdue, and its p
         + week_terms
         + "}}]"
   })
-}
-
-fn preview_of(planner: TestClient, trip: Str, change: Str) -> Reply {
-  planner.post("{trip}/changes/preview", change)
 }
 
 // The cut that new lines are offered, with its charge and its cost.
@@ -1010,10 +945,6 @@ test "amendments at once are all kept, each with the terms that the one before i
 
 // ## Renames
 
-fn rename(planner: TestClient, trip: Str, body: Str) -> Reply {
-  planner.post("{trip}/renames", body)
-}
-
 fn three_lines(isle: Str) -> Text { "{isle_villa(isle)},{isle_boat(isle)},{reef_boat}" }
 
 const correction: Str = `{"supplier":" CORRAL isle","new_supplier":"Coral Isle"}`
@@ -1030,11 +961,6 @@ fn with_typo(scene: fn(TestClient, Str)) {
     skip_to("2030-03-05")
     scene(ann, trip)
   })
-}
-
-fn unconfirmed_lines(planner: TestClient, trip: Str) -> List<Text> {
-  shown = planner.get("{trip}/coverage")
-  List.filled_by(shown.int_at("unconfirmed.size"), at => shown.json_at("unconfirmed.{at}.line"))
 }
 
 fn money_shown(planner: TestClient, trip: Str) -> List<Text> {
@@ -1229,11 +1155,6 @@ fn with_paid_villa(line: Str = week, booked: Str = week, scene: fn(TestClient, S
     expect charges_and_refund(ann, trip) == (150_000, 50_000)
     scene(ann, trip)
   })
-}
-
-fn charges_and_refund(planner: TestClient, trip: Str) -> (Int, Int) {
-  quote = planner.get("{trip}/cancellation")
-  (quote.int_at("charges"), quote.int_at("refund"))
 }
 
 // Puts the line and booking 1 in July.
