@@ -25,8 +25,13 @@ import ./scenes/helpers/bodies {
 }
 import ./scenes/helpers/callers { add_account, add_planner, admin, with_token }
 import ./scenes/helpers/days { skip_days, skip_to }
+import ./scenes/helpers/honeymoons {
+  Honeymoon, four_nights, mistyped_isle, paid_villa, three_lines, villa_week, week_schedule,
+  with_honeymoon,
+}
 import ./scenes/helpers/replies {
-  bad_field, charges_and_refund, installments, installments_in, refusal, unconfirmed_lines,
+  final_division, bad_field, charges_and_refund, installments, installments_in, refusal,
+  unconfirmed_lines,
 }
 import ./scenes/helpers/requests {
   cancel, confirm, pay, preview_of, rename, sell, sell_and_confirm,
@@ -514,23 +519,25 @@ test "a payment that races a cancellation is divided, whichever comes first" {
 
 // ## One couple's honeymoon in 2030
 
-// It's sold on January 1, when the fee is paid and the villa is confirmed.
-fn with_honeymoon(scene: fn(TestClient, Str)) {
-  with_server(() => {
-    skip_to("2030-01-01")
-    ann = add_planner("ann")
-    trip = sell(ann, sale_of(june_villa, price: 1_000_000, fee: 50_000))
-    expect pay(ann, trip, "fee", 50_000).status() == 201
-    terms = `{"cost":600000,"charges":[{"from":"2030-03-01","amount":150000},{"from":"2030-05-01","amount":450000}]}`
-    expect confirm(ann, trip, "CI-1", june_villa, terms).status() == 201
+test "a schedule collects each rise a week ahead, and the rest a week before the trip" {
+  with_honeymoon(four_nights, (ann, trip) => {
     expect installments(ann, trip)
       == ["2030-02-22 150000", "2030-04-24 300000", "2030-05-25 500000"]
-    scene(ann, trip)
+  })
+}
+
+test "a deposit and a charge that weren't paid for are overdue" {
+  with_honeymoon(villa_week, (ann, trip) => { expect installments(ann, trip) == week_schedule })
+}
+
+test "a quote refunds what's left after the charge in force and the fee" {
+  with_honeymoon(paid_villa, (ann, trip) => {
+    expect charges_and_refund(ann, trip) == (150_000, 50_000)
   })
 }
 
 test "a missed installment is still overdue after an empty change" {
-  with_honeymoon((ann, trip) => {
+  with_honeymoon(four_nights, (ann, trip) => {
     skip_to("2030-03-05")
     expect ann.post("{trip}/changes/preview", `{}`).json_at("installments")
       == `[{"due_on":"2030-02-22","amount":150000},{"due_on":"2030-04-24","amount":300000},{"due_on":"2030-05-25","amount":500000}]`
@@ -541,7 +548,7 @@ test "a missed installment is still overdue after an empty change" {
 }
 
 test "what a confirmation adds is due that day, and is paid after what was missed" {
-  with_honeymoon((ann, trip) => {
+  with_honeymoon(four_nights, (ann, trip) => {
     skip_to("2030-03-05")
     june_boat = stay_of("2030-06-02", "2030-06-03", service: "Boat")
     terms = `{"cost":80000,"charges":[{"from":"2030-03-01","amount":20000}]}`
@@ -558,7 +565,7 @@ test "what a confirmation adds is due that day, and is paid after what was misse
 }
 
 test "what's no longer needed comes off the latest missed installments, for good" {
-  with_honeymoon((ann, trip) => {
+  with_honeymoon(four_nights, (ann, trip) => {
     skip_to("2030-04-28")
     release = `{"release":[{"booking":1,"charge":100000}],"accepted_loss":100000}`
     expect ann.post("{trip}/changes", release).status() == 200
@@ -572,7 +579,7 @@ test "what's no longer needed comes off the latest missed installments, for good
 }
 
 test "a payment that bounces brings back its installment's first date" {
-  with_honeymoon((ann, trip) => {
+  with_honeymoon(four_nights, (ann, trip) => {
     skip_to("2030-02-20")
     expect pay(ann, trip, "wire", 150_000).status() == 201
 
@@ -588,7 +595,7 @@ test "a payment that bounces brings back its installment's first date" {
 }
 
 test "a price cut comes off the last installment, even once that's overdue" {
-  with_honeymoon((ann, trip) => {
+  with_honeymoon(four_nights, (ann, trip) => {
     skip_to("2030-05-27")
     expect ann.post("{trip}/changes", `{"price":900000}`).status() == 200
     expect installments(ann, trip)
@@ -597,7 +604,7 @@ test "a price cut comes off the last installment, even once that's overdue" {
 }
 
 test "a change lists the booking that it releases, with no preview, and again on a retry" {
-  with_honeymoon((ann, trip) => {
+  with_honeymoon(four_nights, (ann, trip) => {
     change = `{"lines":[` + stay_of("2030-07-01", "2030-07-05") + "]}"
     retrying = ann.with_header("idempotency-key", "k")
     for _ in 0..2 {
@@ -610,40 +617,30 @@ test "a change lists the booking that it releases, with no preview, and again on
 }
 
 test "a cancellation divides the money as it now stands" {
-  with_honeymoon((ann, trip) => {
+  with_honeymoon(four_nights, (ann, trip) => {
     expect pay(ann, trip, "wire 1", 200_000).status() == 201
     skip_to("2030-03-05")
     expect cancel(ann, trip, 150_000).status() == 200
-    expect division(ann, trip) == [250_000, 150_000, 50_000, 50_000, 0, 0]
+    expect final_division(ann, trip, on: "2030-03-05", charge: 150_000)
+      == [250_000, 150_000, 50_000, 50_000, 0, 0]
 
     skip_to("2030-03-06")
     expect pay(ann, trip, "bounce", -200_000).status() == 201
-    expect division(ann, trip) == [50_000, 50_000, 0, 0, 100_000, 50_000]
+    expect final_division(ann, trip, on: "2030-03-05", charge: 150_000)
+      == [50_000, 50_000, 0, 0, 100_000, 50_000]
 
     skip_to("2030-06-10")
     expect pay(ann, trip, "wire 2", 170_000).status() == 201
-    expect division(ann, trip) == [220_000, 150_000, 50_000, 20_000, 0, 0]
+    expect final_division(ann, trip, on: "2030-03-05", charge: 150_000)
+      == [220_000, 150_000, 50_000, 20_000, 0, 0]
     expect pay(ann, trip, "refund", -20_000).status() == 201
-    expect division(ann, trip) == [200_000, 150_000, 50_000, 0, 0, 0]
+    expect final_division(ann, trip, on: "2030-03-05", charge: 150_000)
+      == [200_000, 150_000, 50_000, 0, 0, 0]
   })
 }
 
-// The money received and its parts, for the honeymoon that was canceled on March 5. It checks that
-// the rest is as it was then.
-fn division(planner: TestClient, trip: Str) -> List<Int> {
-  shown = planner.get("{trip}/cancellation")
-  expect shown.text_at("on") == "2030-03-05" and shown.json_at("is_final") == "true"
-  expect shown.int_at("charges") == 150_000
-  expect shown.json_at("bookings") == `[{"booking":1,"charge":150000}]`
-  expect installments(planner, trip) == []
-
-  ["received", "supplier_charges", "fee", "refund", "unpaid_charges", "unpaid_fee"].map(
-    part => shown.int_at(part)
-  )
-}
-
 test "a canceled itinerary takes only payments, each of them once and within its limit" {
-  with_honeymoon((ann, trip) => {
+  with_honeymoon(four_nights, (ann, trip) => {
     expect cancel(ann, trip, 0).status() == 200
     expect refusal(pay(ann, trip, "FEE", 1)) == "409 repeated_payment"
     expect refusal(pay(ann, trip, "return", -100_001)) == "409 balance_out_of_range"
@@ -655,30 +652,8 @@ test "a canceled itinerary takes only payments, each of them once and within its
 
 // ## Amendments
 
-const week_schedule: List<Text> = [
-  "2030-01-25 140000 overdue",
-  "2030-02-22 70000 overdue",
-  "2030-04-24 280000",
-  "2030-05-25 460000",
-]
-
-// A week at the villa is sold and confirmed on January 1, and only the fee is paid. It's now
-// March 5.
-fn with_villa_week(scene: fn(TestClient, Str)) {
-  with_server(() => {
-    skip_to("2030-01-01")
-    ann = add_planner("ann")
-    trip = sell(ann, sale_of(week, price: 1_000_000, fee: 50_000))
-    expect pay(ann, trip, "fee", 50_000).status() == 201
-    expect confirm(ann, trip, "CI-881", week, week_terms).status() == 201
-    skip_to("2030-03-05")
-    expect installments(ann, trip) == week_schedule
-    scene(ann, trip)
-  })
-}
-
 test "a booking that its supplier agrees to move keeps what's overdue, and its past" {
-  with_villa_week((ann, trip) => {
+  with_honeymoon(villa_week, (ann, trip) => {
     july = stay_of("2030-07-01", "2030-07-08")
     terms = `{"cost":770000,"deposits":[],"charges":[{"from":"2030-03-01","amount":231000},{"from":"2030-06-01","amount":539000}]}`
     moved = amendment_of(
@@ -733,7 +708,7 @@ fn offered(planner: TestClient, trip: Str, lines: Str) -> Text {
 }
 
 test "a villa that's moved by six days can be cut to the night that's still wanted" {
-  with_villa_week((ann, trip) => {
+  with_honeymoon(villa_week, (ann, trip) => {
     (line, cut) = (stay_of("2030-06-07", "2030-06-14"), amendment_of(1, "2030-06-07", "2030-06-08"))
     uncut = preview_of(ann, trip, change_of(lines: line))
     expect uncut.int_at("loss") == 0 and uncut.json_at("amended") == "[]"
@@ -766,7 +741,7 @@ test "a villa that's moved by six days can be cut to the night that's still want
 }
 
 test "a second cut goes by what the first left, and neither alters today's charges" {
-  with_villa_week((ann, trip) => {
+  with_honeymoon(villa_week, (ann, trip) => {
     terms = `{"cost":100000,"charges":[{"from":"2030-03-01","amount":50000}]}`
     _ = confirm(ann, trip, "CI-2", stay_of("2030-06-02", "2030-06-03", 3, service: "Boat"), terms)
     expect ann.get("{trip}/cancellation").int_at("charges") == 260_000
@@ -789,7 +764,7 @@ test "a second cut goes by what the first left, and neither alters today's charg
 }
 
 test "a cut's agreed charge counts in a cancellation, but not again in a release" {
-  with_villa_week((ann, trip) => {
+  with_honeymoon(villa_week, (ann, trip) => {
     preview = preview_of(ann, trip, change_of(amendment_of(1, "2030-06-01", "2030-06-06")))
     expect preview.int_at("loss") == 60_000
     expect preview.json_at("to_reconfirm.0.nights")
@@ -819,7 +794,7 @@ test "a cut's agreed charge counts in a cancellation, but not again in a release
 }
 
 test "a cut keeps a first night that has come" {
-  with_villa_week((ann, trip) => {
+  with_honeymoon(villa_week, (ann, trip) => {
     for day in ["2030-06-01", "2030-06-03"] {
       skip_to(day)
       expect refusal(preview_of(ann, trip, change_of(amendment_of(1, "2030-06-04", "2030-06-08"))))
@@ -831,7 +806,7 @@ test "a cut keeps a first night that has come" {
 }
 
 test "the cut that's offered spans the nights that are wanted, for the most guests" {
-  with_villa_week((ann, trip) => {
+  with_honeymoon(villa_week, (ann, trip) => {
     first = stay_of("2030-06-01", "2030-06-03")
     gapped =
       preview_of(ann, trip, change_of(lines: "{first},{stay_of("2030-06-05", "2030-06-08")}"))
@@ -844,7 +819,7 @@ test "the cut that's offered spans the nights that are wanted, for the most gues
 }
 
 test "a repeated reference is judged on the result of the whole change" {
-  with_villa_week((ann, trip) => {
+  with_honeymoon(villa_week, (ann, trip) => {
     _ = confirm(ann, trip, "ci-881", stay_of("2030-06-08", "2030-06-10"), `{"cost":100000}`)
     (moved, cut) = (
       amendment_of(1, "2030-06-02", "2030-06-09", terms: week_terms),
@@ -859,7 +834,7 @@ test "a repeated reference is judged on the result of the whole change" {
 }
 
 test "a cut that isn't allowed changes nothing" {
-  with_villa_week((ann, trip) => {
+  with_honeymoon(villa_week, (ann, trip) => {
     before = ann.get(trip).body
     refused = [
       change_of(amendment_of(1, "2030-06-01", "2030-06-08")),
@@ -878,7 +853,7 @@ test "a cut that isn't allowed changes nothing" {
 }
 
 test "an amendment's cost and charge have to fit the price that the change leaves" {
-  with_villa_week((ann, trip) => {
+  with_honeymoon(villa_week, (ann, trip) => {
     largest = amendment_of(
       1,
       "2030-06-01",
@@ -897,7 +872,7 @@ test "an amendment's cost and charge have to fit the price that the change leave
 }
 
 test "an amendment that makes no sense gets 400, with its field" {
-  with_villa_week((ann, trip) => {
+  with_honeymoon(villa_week, (ann, trip) => {
     shorter = amendment_of(1, "2030-06-01", "2030-06-06", terms: week_terms)
     too_many =
       List.filled_by(201, at => amendment_of(at + 1, "2030-06-01", "2030-06-06", terms: week_terms))
@@ -923,7 +898,7 @@ test "an amendment that makes no sense gets 400, with its field" {
 }
 
 test "amendments at once are all kept, each with the terms that the one before it left" {
-  with_villa_week((ann, trip) => {
+  with_honeymoon(villa_week, (ann, trip) => {
     statuses = tasks.map_index(3, i => {
       entry =
         amendment_of(1, "2030-06-01", "2030-06-08", terms: "\{\"cost\":{i + 1}}", charge: i + 1)
@@ -945,30 +920,14 @@ test "amendments at once are all kept, each with the terms that the one before i
 
 // ## Renames
 
-fn three_lines(isle: Str) -> Text { "{isle_villa(isle)},{isle_boat(isle)},{reef_boat}" }
-
 const correction: Str = `{"supplier":" CORRAL isle","new_supplier":"Coral Isle"}`
-
-// As `with_villa_week`, but with two boats besides, and with Coral Isle mistyped.
-fn with_typo(scene: fn(TestClient, Str)) {
-  with_server(() => {
-    skip_to("2030-01-01")
-    ann = add_planner("ann")
-    sold = sale_of(three_lines("Corral Isle"), price: 1_000_000, fee: 50_000)
-    trip = sell(ann, sold)
-    expect pay(ann, trip, "fee", 50_000).status() == 201
-    expect confirm(ann, trip, "CI-881", isle_villa("corral isle"), week_terms).status() == 201
-    skip_to("2030-03-05")
-    scene(ann, trip)
-  })
-}
 
 fn money_shown(planner: TestClient, trip: Str) -> List<Text> {
   ["schedule", "exposure", "cancellation"].map(view => planner.get("{trip}/{view}").body)
 }
 
 test "a corrected supplier keeps its booking, and no money moves" {
-  with_typo((ann, trip) => {
+  with_honeymoon(mistyped_isle, (ann, trip) => {
     before = money_shown(ann, trip)
     expect rename(ann, trip, correction).body == `{"lines":2,"bookings":[1]}`
 
@@ -986,7 +945,7 @@ test "a corrected supplier keeps its booking, and no money moves" {
 }
 
 test "a rename that's retried under its key gets the first reply" {
-  with_typo((ann, trip) => {
+  with_honeymoon(mistyped_isle, (ann, trip) => {
     retrying = ann.with_header("idempotency-key", "k")
     for _ in 0..2 {
       reply = rename(retrying, trip, correction)
@@ -996,7 +955,7 @@ test "a rename that's retried under its key gets the first reply" {
 }
 
 test "a mistyped confirmation fills its line once it's renamed" {
-  with_typo((ann, trip) => {
+  with_honeymoon(mistyped_isle, (ann, trip) => {
     mistyped = stay_of("2030-06-04", "2030-06-05", supplier: "Reef Gides", service: "Boat")
     _ = confirm(ann, trip, "RG-1", mistyped, `{"cost":40000}`)
     expect ann.get("{trip}/coverage").json_at("surplus")
@@ -1010,7 +969,7 @@ test "a mistyped confirmation fills its line once it's renamed" {
 }
 
 test "a rename of one service leaves the supplier's others, and other suppliers'" {
-  with_typo((ann, trip) => {
+  with_honeymoon(mistyped_isle, (ann, trip) => {
     of_boat = `{"supplier":"Corral Isle","service":"boat","new_service":"Sunset Dhoni"}`
     expect rename(ann, trip, of_boat).body == `{"lines":1,"bookings":[]}`
     of_villa = `{"supplier":"Corral Isle","service":"Villa","new_supplier":"Coral Isle","new_service":"Water Villa"}`
@@ -1025,7 +984,7 @@ test "a rename of one service leaves the supplier's others, and other suppliers'
 }
 
 test "a rename can correct capitals alone" {
-  with_typo((ann, trip) => {
+  with_honeymoon(mistyped_isle, (ann, trip) => {
     for _ in 0..2 {
       expect rename(ann, trip, `{"supplier":"Corral Isle","new_supplier":"CORRAL ISLE"}`).body
         == `{"lines":2,"bookings":[1]}`
@@ -1036,7 +995,7 @@ test "a rename can correct capitals alone" {
 }
 
 test "released bookings and earlier stays keep the names that they had" {
-  with_typo((ann, trip) => {
+  with_honeymoon(mistyped_isle, (ann, trip) => {
     cut = change_of(amendment_of(1, "2030-06-01", "2030-06-06"), loss: 60_000)
     expect ann.post("{trip}/changes", cut).status() == 200
     _ = confirm(ann, trip, "CI-900", isle_boat("Corral Isle"), `{"cost":30000}`)
@@ -1056,7 +1015,7 @@ test "released bookings and earlier stays keep the names that they had" {
 }
 
 test "a later change goes by the new name, and other itineraries keep the old one" {
-  with_typo((ann, trip) => {
+  with_honeymoon(mistyped_isle, (ann, trip) => {
     other = sell(ann, sale_of(isle_villa("Corral Isle")))
     _ = confirm(ann, other, "CI-881", isle_villa("Corral Isle"), `{"cost":100}`)
     untouched = ann.get(other).body
@@ -1073,7 +1032,7 @@ test "a later change goes by the new name, and other itineraries keep the old on
 }
 
 test "a rename that's refused changes nothing" {
-  with_typo((ann, trip) => {
+  with_honeymoon(mistyped_isle, (ann, trip) => {
     before = ann.get(trip).body
     expect rename(ann, trip, `{"supplier":"Corral Isle"}`).status() == 400
     expect rename(ann, trip, `{"supplier":"Corral Isle","new_service":"Suite"}`).status() == 400
@@ -1094,7 +1053,7 @@ test "a rename that's refused changes nothing" {
 }
 
 test "a rename can't make one confirmation fill two lines, or count twice" {
-  with_typo((ann, trip) => {
+  with_honeymoon(mistyped_isle, (ann, trip) => {
     _ = confirm(ann, trip, "ci-881", week, `{"cost":100}`)
     before = ann.get(trip).body
     onto_villa = `{"supplier":"Corral Isle","service":"Boat","new_service":"villa"}`
@@ -1105,7 +1064,7 @@ test "a rename can't make one confirmation fill two lines, or count twice" {
 }
 
 test "of a rename and a confirmation at once that would repeat a reference, only one happens" {
-  with_typo((ann, trip) => {
+  with_honeymoon(mistyped_isle, (ann, trip) => {
     renamer = each(0, 1)
     replies = tasks.map_index(2, i => if i == renamer {
       rename(ann, trip, correction)
@@ -1121,7 +1080,7 @@ test "of a rename and a confirmation at once that would repeat a reference, only
 }
 
 test "a cut and two renames at once leave the booking with its line's name" {
-  with_typo((ann, trip) => {
+  with_honeymoon(mistyped_isle, (ann, trip) => {
     (names, cutter) = (["A", "B", "C"], each(0..3))
     statuses = tasks.map_index(3, i => if i == cutter {
       ann.post(
@@ -1144,19 +1103,6 @@ test "a cut and two renames at once leave the booking with its line's name" {
 
 // ## Counting once
 
-// It's March 5. A week at the villa is sold, confirmed and partly paid that day.
-fn with_paid_villa(line: Str = week, booked: Str = week, scene: fn(TestClient, Str)) {
-  with_server(() => {
-    skip_to("2030-03-05")
-    ann = add_planner("ann")
-    trip = sell(ann, sale_of(line, price: 1_000_000, fee: 50_000))
-    expect confirm(ann, trip, "CI-881", booked, paid_terms).status() == 201
-    expect pay(ann, trip, "Yılmaz 1", 250_000).status() == 201
-    expect charges_and_refund(ann, trip) == (150_000, 50_000)
-    scene(ann, trip)
-  })
-}
-
 // Puts the line and booking 1 in July.
 fn move_of(terms: Str = paid_terms, charge: Int? = 15_000, loss: Int? = 15_000) -> Text {
   change_of(
@@ -1167,7 +1113,7 @@ fn move_of(terms: Str = paid_terms, charge: Int? = 15_000, loss: Int? = 15_000) 
 }
 
 test "an amendment that's sent twice loses its charge once" {
-  with_paid_villa((ann, trip) => {
+  with_honeymoon(paid_villa, (ann, trip) => {
     retrying = ann.with_header("idempotency-key", "k")
     first = retrying.post("{trip}/changes", move_of())
     expect first.status() == 200 and charges_and_refund(ann, trip) == (165_000, 35_000)
@@ -1186,7 +1132,7 @@ test "an amendment that's sent twice loses its charge once" {
 }
 
 test "an amendment that's sent twice at once loses its charge once" {
-  with_paid_villa((ann, trip) => {
+  with_honeymoon(paid_villa, (ann, trip) => {
     replies = tasks.map_index(2, _ => ann.post("{trip}/changes", move_of()))
     expect replies.filter(reply => reply.status() != 200).map(refusal) == ["409 bad_amendment"]
     expect charges_and_refund(ann, trip) == (165_000, 35_000)
@@ -1194,7 +1140,7 @@ test "an amendment that's sent twice at once loses its charge once" {
 }
 
 test "a payment counts once, however its reference is spelled" {
-  with_paid_villa((ann, trip) => {
+  with_honeymoon(Honeymoon { ..paid_villa, paid_under: "Yılmaz 1" }, (ann, trip) => {
     for reference in ["YILMAZ 1", "yilmaz  1", "Yılmaz\u{a0}1", "Yılmaz 1\u{200b}"] {
       expect refusal(pay(ann, trip, reference, 250_000)) == "409 repeated_payment"
     }
@@ -1214,7 +1160,10 @@ test "a confirmation fills its line, however its supplier is spelled" {
     ("L'Isle", "L’Isle"),
   )
 
-  with_paid_villa(isle_villa(first), isle_villa(second), (ann, trip) => {
+  spelled = Honeymoon { ..paid_villa, lines: isle_villa(first), booked: isle_villa(second) }
+  with_honeymoon(spelled, (ann, trip) => {
+    expect charges_and_refund(ann, trip) == (150_000, 50_000)
+
     shown = ann.get(trip)
     expect shown.text_at("lines.0.supplier") == first
     expect shown.text_at("bookings.0.confirmation.stay.supplier") == second
@@ -1232,7 +1181,10 @@ test "a confirmation fills its line, however its supplier is spelled" {
 }
 
 test "an accent on a Latin letter makes another name" {
-  with_paid_villa(isle_villa("Hôtel"), isle_villa("Hotel"), (ann, trip) => {
+  spelled = Honeymoon { ..paid_villa, lines: isle_villa("Hôtel"), booked: isle_villa("Hotel") }
+  with_honeymoon(spelled, (ann, trip) => {
+    expect charges_and_refund(ann, trip) == (150_000, 50_000)
+
     coverage = ann.get("{trip}/coverage")
     expect coverage.int_at("unconfirmed.0.nights.size") == 7
     expect coverage.int_at("surplus.0.nights.size") == 7
@@ -1243,7 +1195,7 @@ const to_island: Str = `{"supplier":"Coral Isle","new_supplier":"Coral Island"}`
 const release_of_villa: Str = `{"release":[{"booking":1}],"accepted_loss":150000}`
 
 test "a confirmation counts once after its booking is renamed, moved or released" {
-  with_paid_villa((ann, trip) => {
+  with_honeymoon(paid_villa, (ann, trip) => {
     steps: List<(Text, Text, Int)> = [
       ("renames", to_island, 150_000),
       ("changes", move_of(), 165_000),
@@ -1258,7 +1210,7 @@ test "a confirmation counts once after its booking is renamed, moved or released
 }
 
 test "a booking that's moved and renamed has no copy under either name, but can move back" {
-  with_paid_villa((ann, trip) => {
+  with_honeymoon(paid_villa, (ann, trip) => {
     expect ann.post("{trip}/changes", move_of()).status() == 200
     expect rename(ann, trip, to_island).status() == 200
     for month in ["2030-06", "2030-07"] {
@@ -1275,7 +1227,7 @@ test "a booking that's moved and renamed has no copy under either name, but can 
 }
 
 test "a released booking can be confirmed afresh with any one difference" {
-  with_paid_villa((ann, trip) => {
+  with_honeymoon(paid_villa, (ann, trip) => {
     expect ann.post("{trip}/changes", release_of_villa).status() == 200
     others: List<(Text, Text, Text)> = [
       ("CI-881", week, paid_terms.replace("400", "390")),
@@ -1289,7 +1241,7 @@ test "a released booking can be confirmed afresh with any one difference" {
 }
 
 test "a confirmation that's sent again during a rename counts once, whichever comes first" {
-  with_paid_villa((ann, trip) => {
+  with_honeymoon(paid_villa, (ann, trip) => {
     renamer = each(0, 1)
     replies = tasks.map_index(2, i => if i == renamer {
       rename(ann, trip, to_island)
@@ -1305,23 +1257,25 @@ test "a confirmation that's sent again during a rename counts once, whichever co
 // ## A late bounce
 
 test "a payment can bounce after the refund was sent, and the couple then owes that too" {
-  with_paid_villa((ann, trip) => {
+  with_honeymoon(paid_villa, (ann, trip) => {
     expect refusal(pay(ann, trip, "too much", -250_001)) == "409 balance_out_of_range"
     expect cancel(ann, trip, 150_000).status() == 200
     expect pay(ann, trip, "refund", -50_000).status() == 201
     expect pay(ann, trip, "bounce", -250_000).int_at("received") == -50_000
-    expect division(ann, trip) == [-50_000, 0, 0, -50_000, 150_000, 50_000]
+    expect final_division(ann, trip, on: "2030-03-05", charge: 150_000)
+      == [-50_000, 0, 0, -50_000, 150_000, 50_000]
     expect ann.get("{trip}/exposure").int_at("days.0.uncovered") == 200_000
     expect ann.get(trip).int_at("received") == -50_000
 
     expect refusal(pay(ann, trip, "too much", -200_001)) == "409 balance_out_of_range"
     expect pay(ann, trip, "wire 2", 250_000).status() == 201
-    expect division(ann, trip) == [200_000, 150_000, 50_000, 0, 0, 0]
+    expect final_division(ann, trip, on: "2030-03-05", charge: 150_000)
+      == [200_000, 150_000, 50_000, 0, 0, 0]
   })
 }
 
 test "of two bounces at once, only one can take the money below zero" {
-  with_paid_villa((ann, trip) => {
+  with_honeymoon(paid_villa, (ann, trip) => {
     expect cancel(ann, trip, 150_000).status() == 200
     statuses = tasks.map_index(2, i => pay(ann, trip, "bounce {i}", -300_000).status())
     expect statuses.sorted() == [201, 409] and ann.get(trip).int_at("received") == -50_000
@@ -1329,15 +1283,16 @@ test "of two bounces at once, only one can take the money below zero" {
 }
 
 test "the money received can fall to minus the largest amount, and no further" {
-  with_paid_villa((ann, trip) => {
+  with_honeymoon(paid_villa, (ann, trip) => {
     largest = 1_000_000_000_000
     expect cancel(ann, trip, 150_000).status() == 200
     for at, amount in [-250_000, largest, -largest, -largest] {
-      expect pay(ann, trip, "wire {at}", amount).status() == 201
+      expect pay(ann, trip, "transfer {at}", amount).status() == 201
     }
 
     expect refusal(pay(ann, trip, "more", -1)) == "409 balance_out_of_range"
-    expect division(ann, trip) == [-largest, 0, 0, -largest, 150_000, 50_000]
+    expect final_division(ann, trip, on: "2030-03-05", charge: 150_000)
+      == [-largest, 0, 0, -largest, 150_000, 50_000]
     expect ann.get("{trip}/exposure").int_at("days.0.uncovered") == largest + 150_000
   })
 }
@@ -1345,7 +1300,7 @@ test "the money received can fall to minus the largest amount, and no further" {
 // ## What a change leaves unwanted
 
 test "a preview shows a booking for the wrong day, unless the change releases it" {
-  with_paid_villa((ann, trip) => {
+  with_honeymoon(paid_villa, (ann, trip) => {
     both = change_of(lines: "{week},{isle_boat("Coral Isle")}")
     expect ann.post("{trip}/changes", both).status() == 200
     terms = `{"cost":80000,"charges":[{"from":"2030-03-01","amount":20000}]}`
@@ -1362,7 +1317,7 @@ test "a preview shows a booking for the wrong day, unless the change releases it
 }
 
 test "a preview shows the nights that an amendment books twice" {
-  with_paid_villa((ann, trip) => {
+  with_honeymoon(paid_villa, (ann, trip) => {
     shorter = change_of(amendment_of(1, "2030-06-01", "2030-06-05", terms: paid_terms))
     expect ann.post("{trip}/changes", shorter).status() == 200
     _ = confirm(ann, trip, "CI-882", stay_of("2030-06-05", "2030-06-08"), `{"cost":150000}`)

@@ -25,3 +25,17 @@ pub fn charges_and_refund(planner: TestClient, trip: Str) -> (Int, Int) {
   quote = planner.get("{trip}/cancellation")
   (quote.int_at("charges"), quote.int_at("refund"))
 }
+
+// The money received and its parts, for an itinerary that has one booking. It expects that to have
+// been canceled `on` that day, with that `charge`, and to have no installments.
+pub fn final_division(planner: TestClient, trip: Str, on: Str, charge: Int) -> List<Int> {
+  shown = planner.get("{trip}/cancellation")
+  expect shown.text_at("on") == on and shown.json_at("is_final") == "true"
+  expect shown.int_at("charges") == charge
+  expect shown.json_at("bookings") == "[\{\"booking\":1,\"charge\":{charge}}]"
+  expect installments(planner, trip) == []
+
+  ["received", "supplier_charges", "fee", "refund", "unpaid_charges", "unpaid_fee"].map(
+    part => shown.int_at(part)
+  )
+}
