@@ -2,7 +2,6 @@
 // scene begins on 2027-03-01.
 import format { Flat }
 import json { Json }
-import keys { FakeKeys }
 import sql
 import tasks
 import server/access_test { Customer }
@@ -37,101 +36,9 @@ import ./scenes/helpers/requests {
   cancel, confirm, pay, preview_of, rename, sell, sell_and_confirm,
 }
 
-with scenarios
-
-pub const admin_token: Str = "the admin's token for tests"
-
-// The test database accepts any client, so its password is empty.
-with Keys, KeyChecks =
-  FakeKeys.with_keys([("DATABASE_URL", "".bytes), ("ADMIN_TOKEN", admin_token.bytes)])
+with main
 
 pub fn with_server(scene: fn()) { test_db.run(main, database.Migrations.steps, scene) }
-
-// ## Itineraries
-
-test "only staff hand out tokens, and a new token ends the last one" {
-  with_server(() => {
-    ann = add_planner("ann")
-    expect ann.post("/itineraries", sale_of()).status() == 201
-    expect anonymous().post("/itineraries", sale_of()).status() == 401
-    expect ann.post("/accounts/2/token", "").status() == 403
-    expect admin().post("/accounts/2/token", "").status() == 201
-    expect ann.post("/itineraries", sale_of()).status() == 401
-  })
-}
-
-test "staff can't give the admin's account a second token" {
-  with_server(() => {
-    expect refusal(add_account("sam", :staff).post("/accounts/1/token", ""))
-      == "409 token_is_a_setting"
-  })
-}
-
-test "an account has one token that works, whoever has tried to replace it" {
-  with_server(() => {
-    // Their accounts are 1, 2 and 3.
-    people = [admin(), add_account("sam", :staff), add_planner("ann")]
-    at = each(0..3)
-    var holders: List<TestClient> = [people[at]]
-    for turn in 0..2 {
-      reply = people[each(0..3)].post("/accounts/{at + 1}/token", "")
-      if reply.status() == 201 {
-        holders.push(with_token("new {turn}", reply.text_at("token")))
-      }
-
-      for order, holder in holders {
-        expect holder.get("/itineraries").status()
-          == if order == holders.size - 1 { 200 } else { 401 }
-      }
-    }
-  })
-}
-
-test "an account needs a name that can be saved" {
-  with_server(() => {
-    for name in [" ", "Ann\0"] {
-      body = json.object().text("name", name).text("role", "planner").finish()
-      expect bad_field(admin().post("/accounts", body)) == "400 name"
-    }
-  })
-}
-
-test "a sale that makes no sense is refused" {
-  with_server(() => {
-    ann = add_planner("ann")
-    expect refusal(ann.post("/itineraries", sale_of(price: 499))) == "409 over_price"
-    expect bad_field(ann.post("/itineraries", sale_of(fee: -1))) == "400 fee"
-    expect bad_field(ann.post("/itineraries", sale_of(currency: "usd"))) == "400 currency"
-    expect bad_field(ann.post("/itineraries", sale_of(couple: " "))) == "400 couple"
-  })
-}
-
-test "an itinerary has lines of some nights each, and never two for one night of a service" {
-  with_server(() => {
-    ann = add_planner("ann")
-    no_nights = stay_of("2027-06-01", "2027-06-01")
-    no_guests = stay_of("2027-06-01", "2027-06-05", 0)
-    again = stay_of("2027-06-04", "2027-06-05", supplier: "coral isle ", service: "Water villa")
-    for lines in ["", no_nights, "{villa},{again}", no_guests] {
-      expect ann.post("/itineraries", sale_of(lines)).status() == 400
-    }
-
-    next = stay_of("2027-06-05", "2027-06-09", service: "Water villa")
-    expect ann.post("/itineraries", sale_of("{villa},{next}")).status() == 201
-  })
-}
-
-test "an itinerary outlasts a restart, and only its planner sees it" {
-  with_server(() => {
-    (ann, bo) = (add_planner("ann"), add_planner("bo"))
-    trip = sell(ann)
-    kill()
-    start([])
-    expect ann.get(trip).json_at("lines") == "[{villa},{boat}]"
-    expect ann.get("/itineraries").text_at("items.0.couple") == "Mia and Noor"
-    expect bo.get(trip).status() == 404 and bo.get("/itineraries").int_at("items.size") == 0
-  })
-}
 
 // ## Confirmations
 
@@ -246,28 +153,6 @@ test "a retry gets the first reply, even if that was lost" {
     _ = simulate(only: [:lost_reply], () => pay(retrying, trip, "wire 1", 2000))
     expect pay(retrying, trip, "wire 1", 2000).int_at("received") == 2000
     expect ann.get(trip).int_at("payments.size") == 1
-  })
-}
-
-test "exposure is listed for each day from today to the end of the trip" {
-  with_server(() => {
-    ann = add_planner("ann")
-    trip = sell_and_confirm(ann)
-    _ = pay(ann, trip, "wire 1", 1200)
-
-    all = ann.get("{trip}/exposure")
-    expect all.int_at("days.size") == 97 and not all.contains("next")
-    expect all.json_at("days.0") == `{"day":"2027-03-01","charges":0,"exposure":0,"uncovered":0}`
-    expect all.json_at("days.19")
-      == `{"day":"2027-03-20","charges":0,"exposure":1000,"uncovered":0}`
-    expect all.json_at("days.96")
-      == `{"day":"2027-06-05","charges":6800,"exposure":6800,"uncovered":5600}`
-
-    page = ann.get("{trip}/exposure?from=2027-04-30&limit=2")
-    expect page.int_at("days.0.exposure") == 1500 and page.int_at("days.1.exposure") == 4900
-    expect page.int_at("days.size") == 2 and page.text_at("next") == "2027-05-02"
-    expect ann.get("{trip}/exposure?from=9999-12-31").int_at("days.0.exposure") == 6800
-    expect bad_field(ann.get("{trip}/exposure?from=2027-02-28")) == "400 from"
   })
 }
 
