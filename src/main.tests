@@ -19,8 +19,8 @@ import ./rules/settlement { Settlement }
 import ./rules/trip { Refusal }
 import ./rules/units { Day }
 import ./scenes/helpers/bodies {
-  amendment_of, boat, boat_terms, change_of, isle_boat, isle_villa, june_villa, paid_terms,
-  reef_boat, sale_of, stay_of, villa, villa_terms, week, week_terms,
+  amendment_of, boat, boat_terms, change_of, isle_boat, isle_villa, june_villa, move_to_july,
+  paid_terms, reef_boat, sale_of, stay_of, villa, villa_terms, week, week_terms,
 }
 import ./scenes/helpers/callers { add_account, add_planner, admin, with_token }
 import ./scenes/helpers/days { skip_days, skip_to }
@@ -39,112 +39,6 @@ import ./scenes/helpers/requests {
 with main
 
 pub fn with_server(scene: fn()) { test_db.run(main, database.Migrations.steps, scene) }
-
-// ## Confirmations
-
-test "a confirmation is recorded once, and only if the price covers it" {
-  with_server(() => {
-    ann = add_planner("ann")
-    trip = sell(ann)
-    expect confirm(ann, trip, "CI-1", villa, villa_terms).int_at("number") == 1
-    expect refusal(confirm(ann, trip, "ci-1", villa, boat_terms)) == "409 repeated_confirmation"
-    expect refusal(confirm(ann, trip, "DT-1", boat, `{"cost":3501}`)) == "409 over_price"
-    expect confirm(ann, trip, "CI-1", boat, `{"cost":3500}`).int_at("number") == 2
-
-    shown = ann.get(trip)
-    expect shown.int_at("bookings.size") == 2 and shown.int_at("uncommitted") == 0
-    expect shown.json_at("bookings.0.confirmation.stay") == villa
-    expect shown.json_at("bookings.0.confirmation.terms") == villa_terms
-  })
-}
-
-test "of two confirmations at once, only one gets what's left of the price" {
-  with_server(() => {
-    ann = add_planner("ann")
-    trip = sell(ann)
-    statuses = tasks.map_index(2, i => confirm(ann, trip, "CI-{i}", villa, villa_terms).status())
-    expect statuses.sorted() == [201, 409]
-    expect ann.get(trip).int_at("bookings.size") == 1
-  })
-}
-
-test "a confirmation that's sent twice at once is recorded once" {
-  with_server(() => {
-    ann = add_planner("ann")
-    (trip, references) = (sell(ann), ["DT-1", "dt-1"])
-    replies = tasks.map_index(2, i => confirm(ann, trip, references[i], boat, boat_terms))
-    expect replies.filter(reply => reply.status() != 201).map(refusal)
-      == ["409 repeated_confirmation"]
-    expect ann.get(trip).int_at("bookings.size") == 1
-  })
-}
-
-// A charge that has always applied may be saved with the earliest date that there is.
-test "terms can name the year 0, though a stay can't" {
-  with_server(() => {
-    ann = add_planner("ann")
-    trip = sell(ann)
-    in_year_zero = stay_of("0000-06-03", "0000-06-04")
-    expect bad_field(confirm(ann, trip, "DT-1", in_year_zero, boat_terms)) == "400 stay"
-    expect confirm(ann, trip, "DT-1", boat, boat_terms.replace("2027", "0000")).status() == 201
-    expect ann.get("{trip}/cancellation").int_at("charges") == 400
-  })
-}
-
-test "a confirmation for other dates leaves a night unconfirmed, and another to spare" {
-  with_server(() => {
-    ann = add_planner("ann")
-    trip = sell(ann)
-    a_day_late = stay_of("2027-06-02", "2027-06-06", service: "Water villa")
-    _ = confirm(ann, trip, "CI-1", a_day_late, villa_terms)
-    _ = confirm(ann, trip, "DT-1", boat, boat_terms)
-
-    coverage = ann.get("{trip}/coverage")
-    expect coverage.int_at("unconfirmed.size") == 1
-      and coverage.json_at("unconfirmed.0.line") == villa
-    expect coverage.json_at("unconfirmed.0.nights") == `[{"night":"2027-06-01","guests":2}]`
-    expect coverage.json_at("surplus")
-      == `[{"booking":1,"nights":[{"night":"2027-06-05","guests":2}]}]`
-  })
-}
-
-// ## Money
-
-test "an installment keeps its date when it's overdue, even if the bookings change" {
-  with_server(() => {
-    ann = add_planner("ann")
-    trip = sell_and_confirm(ann)
-    expect installments(ann, trip) == [
-      "2027-03-01 500", "2027-03-13 1000", "2027-03-25 500", "2027-04-24 3400", "2027-05-25 4600",
-    ]
-
-    skip_days(24)
-    _ = pay(ann, trip, "wire 1", 700)
-    expect installments(ann, trip)[..2] == ["2027-03-13 800 overdue", "2027-03-25 500"]
-
-    _ = confirm(
-      ann,
-      trip,
-      "DT-2",
-      boat,
-      `{"cost":90,"charges":[{"from":"2027-03-02","amount":90}]}`,
-    )
-    expect installments(ann, trip)
-      == ["2027-03-13 800 overdue", "2027-03-25 590", "2027-04-24 3400", "2027-05-25 4510"]
-
-    _ = pay(ann, trip, "wire 2", 9400)
-    expect installments(ann, trip) == [] and ann.get("{trip}/schedule").int_at("overpaid") == 100
-  })
-}
-
-test "a planner chooses the days of notice, which can't be none" {
-  with_server(() => {
-    ann = add_planner("ann")
-    trip = sell(ann, sale_of(notice_days: 31))
-    expect installments(ann, trip) == ["2027-03-01 500", "2027-05-01 9500"]
-    expect bad_field(ann.post("/itineraries", sale_of(notice_days: 0))) == "400 notice_days"
-  })
-}
 
 // ## Changes
 
@@ -203,24 +97,6 @@ test "of a price cut and a confirmation at once, only one gets the room in the p
     expect replies.filter(reply => reply.status() > 201).map(refusal) == ["409 over_price"]
     expect ann.get(trip).int_at("uncommitted")
       == if replies[cutter].status() == 200 { 5999 } else { 3500 }
-  })
-}
-
-test "confirmations and changes at once leave a missed installment as it was" {
-  with_server(() => {
-    ann = add_planner("ann")
-    trip = sell_and_confirm(ann)
-    skip_days(14)
-    terms = `{"cost":90,"charges":[{"from":"2027-03-02","amount":90}]}`
-    statuses = tasks.map_index(4, i => if i % 2 == 0 {
-      ann.post("{trip}/changes", `{}`).status()
-    } else {
-      confirm(ann, trip, "DT-2 {i}", boat, terms).status()
-    })
-
-    expect statuses == [200, 201, 200, 201]
-    expect installments(ann, trip)[..3]
-      == ["2027-03-01 500 overdue", "2027-03-13 1000 overdue", "2027-03-15 180"]
   })
 }
 
@@ -299,68 +175,6 @@ test "any name and date is either saved as it was sent, or refused by its field"
 }
 
 // ## One couple's honeymoon in 2030
-
-test "a schedule collects each rise a week ahead, and the rest a week before the trip" {
-  with_honeymoon(four_nights, (ann, trip) => {
-    expect installments(ann, trip)
-      == ["2030-02-22 150000", "2030-04-24 300000", "2030-05-25 500000"]
-  })
-}
-
-test "a deposit and a charge that weren't paid for are overdue" {
-  with_honeymoon(villa_week, (ann, trip) => { expect installments(ann, trip) == week_schedule })
-}
-
-test "a missed installment is still overdue after an empty change" {
-  with_honeymoon(four_nights, (ann, trip) => {
-    skip_to("2030-03-05")
-    expect ann.post("{trip}/changes/preview", `{}`).json_at("installments")
-      == `[{"due_on":"2030-02-22","amount":150000},{"due_on":"2030-04-24","amount":300000},{"due_on":"2030-05-25","amount":500000}]`
-    expect ann.post("{trip}/changes", `{}`).body == `{"loss":0,"released":[],"amended":[]}`
-    expect installments(ann, trip)
-      == ["2030-02-22 150000 overdue", "2030-04-24 300000", "2030-05-25 500000"]
-  })
-}
-
-test "what a confirmation adds is due that day, and is paid after what was missed" {
-  with_honeymoon(four_nights, (ann, trip) => {
-    skip_to("2030-03-05")
-    june_boat = stay_of("2030-06-02", "2030-06-03", service: "Boat")
-    terms = `{"cost":80000,"charges":[{"from":"2030-03-01","amount":20000}]}`
-    expect confirm(ann, trip, "CI-2", june_boat, terms).status() == 201
-    expect installments(ann, trip)
-      == ["2030-02-22 150000 overdue", "2030-03-05 20000", "2030-04-24 300000", "2030-05-25 480000"]
-
-    skip_to("2030-03-08")
-    expect ann.post("{trip}/changes", `{}`).status() == 200
-    expect pay(ann, trip, "wire", 160_000).status() == 201
-    expect installments(ann, trip)
-      == ["2030-03-05 10000 overdue", "2030-04-24 300000", "2030-05-25 480000"]
-  })
-}
-
-test "what's no longer needed comes off the latest missed installments, for good" {
-  with_honeymoon(four_nights, (ann, trip) => {
-    skip_to("2030-04-28")
-    release = `{"release":[{"booking":1,"charge":100000}],"accepted_loss":100000}`
-    expect ann.post("{trip}/changes", release).status() == 200
-    expect installments(ann, trip) == ["2030-02-22 100000 overdue", "2030-05-25 850000"]
-
-    terms = `{"cost":600000,"charges":[{"from":"2030-04-01","amount":200000}]}`
-    expect confirm(ann, trip, "CI-2", june_villa, terms).status() == 201
-    expect installments(ann, trip)
-      == ["2030-02-22 100000 overdue", "2030-04-28 200000", "2030-05-25 650000"]
-  })
-}
-
-test "a price cut comes off the last installment, even once that's overdue" {
-  with_honeymoon(four_nights, (ann, trip) => {
-    skip_to("2030-05-27")
-    expect ann.post("{trip}/changes", `{"price":900000}`).status() == 200
-    expect installments(ann, trip)
-      == ["2030-02-22 150000 overdue", "2030-04-24 300000 overdue", "2030-05-25 400000 overdue"]
-  })
-}
 
 test "a change lists the booking that it releases, with no preview, and again on a retry" {
   with_honeymoon(four_nights, (ann, trip) => {
@@ -828,141 +642,32 @@ test "a cut and two renames at once leave the booking with its line's name" {
 
 // ## Counting once
 
-// Puts the line and booking 1 in July.
-fn move_of(terms: Str = paid_terms, charge: Int? = 15_000, loss: Int? = 15_000) -> Text {
-  change_of(
-    amendment_of(1, "2030-07-01", "2030-07-08", 2, terms, charge),
-    stay_of("2030-07-01", "2030-07-08"),
-    loss,
-  )
-}
-
 test "an amendment that's sent twice loses its charge once" {
   with_honeymoon(paid_villa, (ann, trip) => {
     retrying = ann.with_header("idempotency-key", "k")
-    first = retrying.post("{trip}/changes", move_of())
+    first = retrying.post("{trip}/changes", move_to_july())
     expect first.status() == 200 and charges_and_refund(ann, trip) == (165_000, 35_000)
-    expect retrying.post("{trip}/changes", move_of()).body == first.body
+    expect retrying.post("{trip}/changes", move_to_july()).body == first.body
 
-    expect refusal(ann.post("{trip}/changes", move_of())) == "409 bad_amendment"
-    expect refusal(preview_of(ann, trip, move_of(loss: none))) == "409 bad_amendment"
+    expect refusal(ann.post("{trip}/changes", move_to_july())) == "409 bad_amendment"
+    expect refusal(preview_of(ann, trip, move_to_july(loss: none))) == "409 bad_amendment"
     shown = ann.get(trip)
     expect shown.int_at("lost") == 15_000 and shown.int_at("bookings.0.amendments.size") == 1
 
-    expect ann.post("{trip}/changes", move_of(charge: each(none, 0), loss: none)).int_at("loss")
+    expect ann.post("{trip}/changes", move_to_july(charge: each(none, 0), loss: none))
+        .int_at("loss")
       == 0
-    expect ann.post("{trip}/changes", move_of(paid_terms.replace("400", "410"))).status() == 200
+    expect ann.post("{trip}/changes", move_to_july(paid_terms.replace("400", "410"))).status()
+      == 200
     expect ann.get(trip).int_at("lost") == 30_000
   })
 }
 
 test "an amendment that's sent twice at once loses its charge once" {
   with_honeymoon(paid_villa, (ann, trip) => {
-    replies = tasks.map_index(2, _ => ann.post("{trip}/changes", move_of()))
+    replies = tasks.map_index(2, _ => ann.post("{trip}/changes", move_to_july()))
     expect replies.filter(reply => reply.status() != 200).map(refusal) == ["409 bad_amendment"]
     expect charges_and_refund(ann, trip) == (165_000, 35_000)
-  })
-}
-
-test "a confirmation fills its line, however its supplier is spelled" {
-  (first, second) = each(
-    ("Çırağan Sarayı", "ÇIRAĞAN SARAYI"),
-    ("Kaş Yat Kiralama", "KAŞ YAT KİRALAMA"),
-    ("Σαντορίνη", "ΣΑΝΤΟΡΙΝΗ"),
-    ("L'Isle", "L’Isle"),
-  )
-
-  spelled = Honeymoon { ..paid_villa, lines: isle_villa(first), booked: isle_villa(second) }
-  with_honeymoon(spelled, (ann, trip) => {
-    expect charges_and_refund(ann, trip) == (150_000, 50_000)
-
-    shown = ann.get(trip)
-    expect shown.text_at("lines.0.supplier") == first
-    expect shown.text_at("bookings.0.confirmation.stay.supplier") == second
-    expect ann.get("{trip}/coverage").body == `{"unconfirmed":[],"surplus":[]}`
-
-    preview =
-      preview_of(ann, trip, change_of(lines: stay_of("2030-07-01", "2030-07-08", supplier: first)))
-    expect preview.int_at("released.0.booking") == 1 and preview.int_at("loss") == 150_000
-
-    respelling = json.object().text("supplier", first).text("new_supplier", second).finish()
-    for _ in 0..2 {
-      expect rename(ann, trip, respelling).body == `{"lines":1,"bookings":[1]}`
-    }
-  })
-}
-
-test "an accent on a Latin letter makes another name" {
-  spelled = Honeymoon { ..paid_villa, lines: isle_villa("Hôtel"), booked: isle_villa("Hotel") }
-  with_honeymoon(spelled, (ann, trip) => {
-    expect charges_and_refund(ann, trip) == (150_000, 50_000)
-
-    coverage = ann.get("{trip}/coverage")
-    expect coverage.int_at("unconfirmed.0.nights.size") == 7
-    expect coverage.int_at("surplus.0.nights.size") == 7
-  })
-}
-
-const to_island: Str = `{"supplier":"Coral Isle","new_supplier":"Coral Island"}`
-const release_of_villa: Str = `{"release":[{"booking":1}],"accepted_loss":150000}`
-
-test "a confirmation counts once after its booking is renamed, moved or released" {
-  with_honeymoon(paid_villa, (ann, trip) => {
-    steps: List<(Text, Text, Int)> = [
-      ("renames", to_island, 150_000),
-      ("changes", move_of(), 165_000),
-      ("changes", release_of_villa, 150_000),
-    ]
-
-    (route, body, charges) = steps[each(0..3)]
-    expect ann.post("{trip}/{route}", body).status() == 200
-    expect refusal(confirm(ann, trip, "CI-881", week, paid_terms)) == "409 repeated_confirmation"
-    expect ann.get("{trip}/cancellation").int_at("charges") == charges
-  })
-}
-
-test "a booking that's moved and renamed has no copy under either name, but can move back" {
-  with_honeymoon(paid_villa, (ann, trip) => {
-    expect ann.post("{trip}/changes", move_of()).status() == 200
-    expect rename(ann, trip, to_island).status() == 200
-    for month in ["2030-06", "2030-07"] {
-      for supplier in ["Coral Isle", "Coral Island"] {
-        stay = stay_of("{month}-01", "{month}-08", 2, supplier)
-        expect refusal(confirm(ann, trip, "CI-881", stay, paid_terms))
-          == "409 repeated_confirmation"
-      }
-    }
-
-    back = change_of(amendment_of(1, "2030-06-01", "2030-06-08", terms: paid_terms))
-    expect ann.post("{trip}/changes", back).status() == 200
-  })
-}
-
-test "a released booking can be confirmed afresh with any one difference" {
-  with_honeymoon(paid_villa, (ann, trip) => {
-    expect ann.post("{trip}/changes", release_of_villa).status() == 200
-    others: List<(Text, Text, Text)> = [
-      ("CI-881", week, paid_terms.replace("400", "390")),
-      ("CI-881 b", week, paid_terms),
-      ("CI-881", stay_of("2030-06-01", "2030-06-08", service: "Boat"), paid_terms),
-    ]
-
-    (reference, stay, terms) = others[each(0..3)]
-    expect confirm(ann, trip, reference, stay, terms).status() == 201
-  })
-}
-
-test "a confirmation that's sent again during a rename counts once, whichever comes first" {
-  with_honeymoon(paid_villa, (ann, trip) => {
-    renamer = each(0, 1)
-    replies = tasks.map_index(2, i => if i == renamer {
-      rename(ann, trip, to_island)
-    } else {
-      confirm(ann, trip, "CI-881", week, paid_terms)
-    })
-
-    expect replies[renamer].status() == 200
-    expect refusal(replies[1 - renamer]) == "409 repeated_confirmation"
   })
 }
 

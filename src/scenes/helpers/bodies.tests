@@ -94,3 +94,12 @@ pub fn change_of(
   if also is some(members) { body.add(",{members}") }
   body + "}"
 }
+
+// Puts the line of `week` and booking 1 in July.
+pub fn move_to_july(terms: Str = paid_terms, charge: Int? = 15_000, loss: Int? = 15_000) -> Text {
+  change_of(
+    amendment_of(1, "2030-07-01", "2030-07-08", 2, terms, charge),
+    stay_of("2030-07-01", "2030-07-08"),
+    loss,
+  )
+}
