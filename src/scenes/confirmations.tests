@@ -1,10 +1,9 @@
 // Recording confirmations, and the coverage that they give.
-import json
 import tasks
 import /src/main { with_server }
 import ./helpers/bodies {
-  amendment_of, boat, boat_terms, change_of, isle_villa, move_to_july, paid_terms, stay_of, villa,
-  villa_terms, week,
+  amendment_of, boat, boat_terms, change_of, isle_villa, move_to_july, paid_terms, rename_of,
+  stay_of, villa, villa_terms, week,
 }
 import ./helpers/callers { add_planner }
 import ./helpers/honeymoons { Honeymoon, paid_villa, with_honeymoon }
@@ -93,7 +92,7 @@ test "a confirmation fills its line, however its supplier is spelled" {
       preview_of(ann, trip, change_of(lines: stay_of("2030-07-01", "2030-07-08", supplier: first)))
     expect preview.int_at("released.0.booking") == 1 and preview.int_at("loss") == 150_000
 
-    respelling = json.object().text("supplier", first).text("new_supplier", second).finish()
+    respelling = rename_of(first, second)
     for _ in 0..2 {
       expect rename(ann, trip, respelling).body == `{"lines":1,"bookings":[1]}`
     }
@@ -124,7 +123,7 @@ test "a confirmation that's sent twice at once is recorded once" {
   })
 }
 
-const to_island: Str = `{"supplier":"Coral Isle","new_supplier":"Coral Island"}`
+const to_island: Text = rename_of("Coral Isle", "Coral Island")
 const release_of_villa: Str = `{"release":[{"booking":1}],"accepted_loss":150000}`
 
 test "a confirmation counts once after its booking is renamed, moved or released" {

@@ -47,7 +47,7 @@ pub const week_terms: Str = `{"cost":700000,"deposits":[{"due_on":"2030-02-01","
 
 pub const paid_terms: Str = `{"cost":400000,"charges":[{"from":"2030-03-01","amount":150000}]}`
 
-// ## Sales and changes
+// ## Sales, changes and renames
 //
 // A list, such as `lines` or `amend`, is given as its entries with commas between them.
 
@@ -102,4 +102,8 @@ pub fn move_to_july(terms: Str = paid_terms, charge: Int? = 15_000, loss: Int? =
     stay_of("2030-07-01", "2030-07-08"),
     loss,
   )
+}
+
+pub fn rename_of(supplier: Str, new_supplier: Str) -> Text {
+  json.object().text("supplier", supplier).text("new_supplier", new_supplier).finish()
 }
