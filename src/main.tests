@@ -10,6 +10,7 @@ import server/request_search
 import server/scenarios { Reply, TestClient, anonymous, as_user, kill, start, wait }
 import server/test_db
 import server/two_worlds
+import ./database { Migrations }
 import ./rules/changes as change_rules { Change }
 import ./rules/model {
   Altered, Correction, Deal, Dropped, History, Model, Offer, Proposal, Reference, Span, Step,
@@ -33,200 +34,12 @@ import ./scenes/helpers/requests {
 
 with main
 
-pub fn with_server(scene: fn()) { test_db.run(main, database.Migrations.steps, scene) }
+pub fn with_server(scene: fn()) { test_db.run(main, Migrations.steps, scene) }
 
-// ## The database
-
-fn commits(statement: sql.Statement) -> Bool {
-  with db.Pool = db.new_pool(), db.Db = test_db.of_scene() {
-    db.transaction(tx => tx.execute(statement)) catch _ { return false }
-  }
-
-  true
-}
-
-test "the database refuses costs above the price, and a balance below zero" {
-  with_server(() => {
-    ann = add_planner("ann")
-    trip = sell_and_confirm(ann)
-    _ = pay(ann, trip, "wire 1", 2000)
-    _ = pay(ann, trip, "return", -500)
-
-    expect not commits("update itinerary set price = 7299")
-    expect commits("update itinerary set price = 7300")
-    expect not commits(
-      "update booking set released_on = '2027-03-01', release_charge = 801 where number = 2"
-    )
-    expect commits(
-      "update booking set released_on = '2027-03-01', release_charge = 800 where number = 2"
-    )
-    expect not commits("update payment set amount = 499 where amount > 0")
-    expect commits("update payment set amount = 500 where amount > 0")
-    expect ann.get(trip).int_at("uncommitted") == 0 and ann.get(trip).int_at("received") == 0
-  })
-}
-
-test "the database lets only a canceled itinerary's balance fall below zero, by what came in" {
-  with_server(() => {
-    ann = add_planner("ann")
-    trip = sell(ann)
-    _ = pay(ann, trip, "wire 1", 2000)
-    _ = pay(ann, trip, "return", -500)
-    _ = cancel(ann, trip, 0)
-
-    expect not commits("update payment set amount = -4001 where amount < 0")
-    expect commits("update payment set amount = -4000 where amount < 0")
-    expect not commits("update itinerary set canceled_on = null")
-    expect ann.get(trip).int_at("received") == -2000
-
-    expect not commits("update payment set amount = 1000000004001 where amount > 0")
-    expect not commits(
-      "update payment set amount = case when amount > 0 then 2000000000000 else -3000000000001 end"
-    )
-  })
-}
-
-test "the database refuses a price that doesn't cover what amendments have lost" {
-  with_server(() => {
-    ann = add_planner("ann")
-    trip = sell_and_confirm(ann)
-    was = `"was":{"stay":` + boat + `,"terms":` + boat_terms + "}"
-    twice =
-      `[{"on":"2027-03-01","charge":2000,` + was + `},{"on":"2027-03-01","charge":700,` + was + "}]"
-    over = twice.replace("700", "701")
-
-    expect not commits("update booking set amendments = {over}::text::jsonb where number = 2")
-    expect commits("update booking set amendments = {twice}::text::jsonb where number = 2")
-    expect not commits("update itinerary set price = 9999")
-    expect ann.get(trip).int_at("lost") == 2700 and ann.get(trip).int_at("uncommitted") == 0
-  })
-}
-
-test "the database refuses past installments that are above the price, or aren't past" {
-  with_server(() => {
-    ann = add_planner("ann")
-    trip = sell(ann)
-    skip_days(90)
-    expect ann.post("{trip}/changes", `{}`).status() == 200
-
-    expect not commits("update itinerary set price = 9999")
-    expect not commits("update itinerary set scheduled_on = '2027-05-25'")
-    expect commits("update itinerary set scheduled_on = '2027-05-26'")
-    expect installments(ann, trip) == ["2027-03-01 500 overdue", "2027-05-25 9500 overdue"]
-  })
-}
-
-test "an itinerary that was saved without its past installments keeps its schedule" {
-  before_fallen_due = database.Migrations.steps[..13]
-  inserts: List<Sql> = [
-    """
-      insert into itinerary (planner_id, couple, currency, price, fee, scheduled_on)
-      values (1, 'Mia and Noor', 'USD', 10000, 500, '2027-02-10')
-      """,
-    "insert into line values (1, 0, 'Coral Isle', 'Villa', '2027-06-01', '2027-06-05', 2)",
-    "insert into payment (itinerary_id, reference, amount) values (1, 'wire', 200)",
-  ]
-
-  test_db.run(main, before_fallen_due, inserts: inserts, () => {
-    shown: List<Text> = ["2027-02-10 300 overdue", "2027-05-25 9500"]
-    expect installments(admin(), "/itineraries/1") == shown
-    expect admin().post("/itineraries/1/changes", `{}`).status() == 200
-    expect installments(admin(), "/itineraries/1") == shown
-  })
-}
-
-test "a booking that was saved before there were amendments keeps its figures, and can be cut" {
-  before_amendments = database.Migrations.steps[..15]
-  inserts: List<Sql> = [
-    """
-      insert into itinerary (planner_id, couple, currency, price, fee, scheduled_on)
-      values (1, 'Mia and Noor', 'USD', 10000, 500, '2027-02-10')
-      """,
-    "insert into line values (1, 0, 'Coral Isle', 'Villa', '2030-06-01', '2030-06-05', 2)",
-    `insert into booking values (1, 1, 'CI-1', 'Coral Isle', 'Villa', '2030-06-01', '2030-06-05', 2, '{"cost":900}', '2027-02-10', 70)`,
-    `insert into booking values (1, 2, 'CI-1', 'Coral Isle', 'Villa', '2030-06-01', '2030-06-05', 2, '{"cost":800,"charges":[{"from":"2027-02-20","amount":400}]}')`,
-  ]
-
-  test_db.run(main, before_amendments, inserts: inserts, () => {
-    trip = "/itineraries/1"
-    saved = admin().get(trip)
-    expect saved.int_at("lost") == 70 and saved.int_at("uncommitted") == 8630
-    expect saved.json_at("bookings.1.amendments") == "[]"
-
-    cut = change_of(amendment_of(2, "2030-06-01", "2030-06-04"), loss: 100)
-    expect admin().post("{trip}/changes", cut).status() == 200
-    expect admin().get(trip).int_at("lost") == 170
-    expect installments(admin(), trip)[..2] == ["2027-02-10 570 overdue", "2027-02-13 400 overdue"]
-  })
-}
-
-// With a payment, a line and a booking that each have a twin, under a spelling that used to differ.
-fn with_two_spellings(scene: fn(TestClient, Str)) {
-  before_spellings = database.Migrations.steps[..17]
-  inserts: List<Sql> = [
-    """
-      insert into itinerary (planner_id, couple, currency, price, fee, scheduled_on)
-      values (1, 'Mia and Noor', 'USD', 1000000, 50000, '2030-03-05')
-      """,
-    """
-      insert into line values
-        (1, 0, 'Coral Isle', 'Villa', '2030-06-01', '2030-06-08', 2),
-        (1, 1, 'L''Isle', 'Boat', '2030-06-02', '2030-06-03', 2),
-        (1, 2, 'L’Isle', 'Boat', '2030-06-02', '2030-06-03', 2)
-      """,
-    `insert into booking values (1, 1, 'CI-881', 'Coral Isle', 'Villa', '2030-06-01', '2030-06-08', 2, '{"cost":400000,"charges":[{"from":"2030-03-01","amount":150000}]}')`,
-    `insert into booking values (1, 2, 'B-1', 'L''Isle', 'Boat', '2030-06-02', '2030-06-03', 2, '{"cost":40000}')`,
-    `insert into booking values (1, 3, 'B-1', 'L’Isle', 'Boat', '2030-06-02', '2030-06-03', 2, '{"cost":40000}')`,
-    """
-      insert into payment (itinerary_id, reference, amount)
-      values (1, 'Yılmaz 1', 250000), (1, 'YILMAZ 1', 250000)
-      """,
-  ]
-
-  test_db.run(main, before_spellings, inserts: inserts, () => {
-    skip_to("2030-03-05")
-    scene(admin(), "/itineraries/1")
-  })
-}
-
-test "an itinerary that was saved with two spellings keeps its figures, and can be put right" {
-  with_two_spellings((planner, trip) => {
-    shown = planner.get(trip)
-    expect shown.int_at("received") == 500_000 and shown.int_at("uncommitted") == 470_000
-    expect planner.get("{trip}/coverage").body == `{"unconfirmed":[],"surplus":[]}`
-    expect planner.get("{trip}/exposure").int_at("days.0.exposure") == 150_000
-    expect installments(planner, trip) == ["2030-05-25 500000"]
-    expect charges_and_refund(planner, trip) == (150_000, 300_000)
-
-    expect pay(planner, trip, "entered twice", -250_000).status() == 201
-    expect planner.post("{trip}/changes", change_of(lines: week)).int_at("loss") == 0
-    canceled = cancel(planner, trip, 150_000)
-    expect canceled.int_at("charges") == 150_000 and canceled.int_at("refund") == 50_000
-  })
-}
-
-test "saved lines that now share a night stay until a change gives other lines" {
-  with_two_spellings((planner, trip) => {
-    lines = planner.get(trip).json_at("lines")
-    expect planner.post("{trip}/changes", change_of(amendment_of(3, "2030-06-02", "2030-06-03", 1)))
-        .status()
-      == 200
-    expect planner.post("{trip}/changes", `{"release":[{"booking":3}]}`).status() == 200
-    expect unconfirmed_lines(planner, trip) == [isle_boat("L’Isle")]
-    expect planner.get(trip).json_at("lines") == lines
-    expect bad_field(planner.post("{trip}/changes", `{"lines":` + lines + "}")) == "400 lines"
-
-    expect rename(planner, trip, `{"supplier":"Coral Isle","new_supplier":"Palm"}`).status() == 200
-    expect cancel(planner, trip, 150_000).status() == 200
-  })
-}
-
-test "the database refuses a token for the admin's account" {
-  with_server(() => {
-    _ = add_planner("ann")
-    expect not commits("update account set token_hash = 'a' where id = 1")
-    expect commits("update account set token_hash = 'a' where id = 2")
-  })
+// Starts on a database that has had just these `migrations`, and then these `inserts`. The server
+// runs any other migrations itself.
+pub fn with_saved_rows(migrations: [db.Step], inserts: [Sql], scene: fn()) {
+  test_db.run(main, migrations, inserts: inserts, scene)
 }
 
 // ## Histories
@@ -638,7 +451,7 @@ fn set_up_planner(name: Str) -> Customer {
 // any amount, party or booking's number, so it can't take a caller's own figure for one.
 fn with_large_ids(scene: fn()) {
   inserts: List<Sql> = ["alter sequence itinerary_id_seq restart with 2000000000000"]
-  test_db.run(main, database.Migrations.steps, inserts: inserts, scene)
+  with_saved_rows(Migrations.steps, inserts, scene)
 }
 
 // This finds each route by itself, and fails if one planner can see or change another's data.
