@@ -54,3 +54,7 @@ test "an account needs a name that can be saved" {
     }
   })
 }
+
+test "the health check needs no token" {
+  with_server(() => { expect anonymous().get("/healthz").status() == 200 })
+}

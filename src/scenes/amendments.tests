@@ -171,6 +171,19 @@ test "an amendment that's sent twice at once loses its charge once" {
   })
 }
 
+test "an amendment that's sent again after another has undone it loses its charge again" {
+  with_honeymoon(paid_villa, (ann, trip) => {
+    back = change_of(amendment_of(1, "2030-06-01", "2030-06-08", terms: paid_terms), week)
+    for change in [move_to_july(), back, move_to_july()] {
+      expect ann.post("{trip}/changes", change).status() == 200
+    }
+
+    shown = ann.get(trip)
+    expect shown.int_at("bookings.0.amendments.size") == 3 and shown.int_at("lost") == 30_000
+    expect charges_and_refund(ann, trip) == (180_000, 20_000)
+  })
+}
+
 // ## Cuts
 
 // The cut that new lines are offered, with its charge and its cost.

@@ -5,7 +5,7 @@ import ./helpers/bodies { boat, boat_terms }
 import ./helpers/callers { add_planner }
 import ./helpers/days { skip_days }
 import ./helpers/honeymoons { paid_villa, with_honeymoon }
-import ./helpers/replies { charges_and_refund, installments, refusal }
+import ./helpers/replies { bad_field, charges_and_refund, installments, refusal }
 import ./helpers/requests { cancel, confirm, pay, sell_and_confirm }
 
 with main
@@ -13,6 +13,24 @@ with main
 test "a quote refunds what's left after the charge in force and the fee" {
   with_honeymoon(paid_villa, (ann, trip) => {
     expect charges_and_refund(ann, trip) == (150_000, 50_000)
+  })
+}
+
+test "a quote is for today or the later day in `on`, until the itinerary is canceled" {
+  with_honeymoon(paid_villa, (ann, trip) => {
+    expect ann.get("{trip}/cancellation?date=2030-06-01").body
+      == ann.get("{trip}/cancellation").body
+    expect charges_and_refund(ann, trip) == (150_000, 50_000)
+    later = ann.get("{trip}/cancellation?on=2030-06-01")
+    expect ["charges", "refund", "unpaid_charges", "unpaid_fee"].map(part => later.int_at(part))
+      == [400_000, 0, 150_000, 50_000]
+    expect bad_field(ann.get("{trip}/cancellation?on=2030-03-04")) == "400 on"
+
+    expect cancel(ann, trip, 150_000).status() == 200
+    settled = ann.get("{trip}/cancellation?on=2030-06-01")
+    expect settled.text_at("on") == "2030-03-05" and settled.json_at("is_final") == "true"
+    expect settled.int_at("charges") == 150_000
+    expect bad_field(ann.get("{trip}/cancellation?on=2030-03-04")) == "400 on"
   })
 }
 

@@ -59,6 +59,22 @@ test "a change lists the booking that it releases, with no preview, and again on
   })
 }
 
+test "a change with several faults is refused for the first of them" {
+  with_honeymoon(paid_villa, (ann, trip) => {
+    cut = amendment_of(2, "2030-06-01", "2030-06-06")
+    refused: List<(Text, Text)> = [
+      (change_of(cut, also: `"price":1,"release":[{"booking":2}]`), "bad_release"),
+      (change_of(cut, also: `"price":1`), "bad_amendment"),
+      (`{"price":199999,"release":[{"booking":1}]}`, "over_price"),
+      (`{"price":200000,"release":[{"booking":1}]}`, "loss_not_accepted"),
+    ]
+
+    for (change, code) in refused {
+      expect refusal(ann.post("{trip}/changes", change)) == "409 {code}"
+    }
+  })
+}
+
 // ## Previews
 
 test "a preview saves nothing, and goes stale when a charge rises" {

@@ -158,6 +158,31 @@ test "a booking that's moved and renamed has no copy under either name, but can 
   })
 }
 
+test "a copy has a supplier and a service that its booking has had as a pair" {
+  with_honeymoon(paid_villa, (ann, trip) => {
+    to_suite = `{"supplier":"Coral Isle","service":"Villa","new_service":"Suite"}`
+    for body in [to_suite, rename_of("Coral Isle", "Palm")] {
+      expect rename(ann, trip, body).body == `{"lines":1,"bookings":[1]}`
+    }
+
+    for (supplier, service) in [
+      ("Coral Isle", "Villa"),
+      ("Coral Isle", "Suite"),
+      ("Palm", "Suite"),
+    ] {
+      stay = stay_of("2030-06-01", "2030-06-08", 2, supplier, service)
+      expect refusal(confirm(ann, trip, "CI-881", stay, paid_terms)) == "409 repeated_confirmation"
+    }
+
+    expect confirm(ann, trip, "CI-881", isle_villa("Palm"), paid_terms).status() == 201
+    expect ann.get("{trip}/cancellation").int_at("charges") == 300_000
+
+    coverage = ann.get("{trip}/coverage")
+    expect coverage.int_at("surplus.size") == 1 and coverage.int_at("surplus.0.booking") == 2
+    expect coverage.int_at("surplus.0.nights.size") == 7
+  })
+}
+
 test "a released booking can be confirmed afresh with any one difference" {
   with_honeymoon(paid_villa, (ann, trip) => {
     expect ann.post("{trip}/changes", release_of_villa).status() == 200

@@ -1,8 +1,9 @@
 // Selling an itinerary, and looking it up.
 import server/scenarios { kill, start }
 import /src/main { with_server }
-import ./helpers/bodies { boat, sale_of, stay_of, villa }
+import ./helpers/bodies { boat, sale_of, stay_of, villa, week }
 import ./helpers/callers { add_planner }
+import ./helpers/honeymoons { paid_villa, with_honeymoon }
 import ./helpers/replies { bad_field, refusal }
 import ./helpers/requests { sell }
 
@@ -42,5 +43,26 @@ test "an itinerary outlasts a restart, and only its planner sees it" {
     expect ann.get(trip).json_at("lines") == "[{villa},{boat}]"
     expect ann.get("/itineraries").text_at("items.0.couple") == "Mia and Noor"
     expect bo.get(trip).status() == 404 and bo.get("/itineraries").int_at("items.size") == 0
+  })
+}
+
+test "a planner's itineraries are listed in pages of 1 to 100, without anyone else's" {
+  with_honeymoon(paid_villa, (ann, _) => {
+    bo = add_planner("bo")
+    for couple in ["A", "B", "C"] {
+      _ = sell(bo, sale_of(week, couple: couple))
+      _ = sell(ann, sale_of(week))
+    }
+
+    first = bo.get("/itineraries?limit=2")
+    expect first.int_at("items.size") == 2
+    expect first.text_at("items.0.couple") == "A" and first.text_at("items.1.couple") == "B"
+
+    second = bo.get("/itineraries?limit=2&after={first.text_at("next")}")
+    expect second.int_at("items.size") == 1 and second.text_at("items.0.couple") == "C"
+    expect not second.body.contains("next")
+    for limit in [0, 101] {
+      expect bad_field(bo.get("/itineraries?limit={limit}")) == "400 limit"
+    }
   })
 }

@@ -61,6 +61,19 @@ test "a retry gets the first reply, even if that was lost" {
   })
 }
 
+test "an invisible reference, and a retry's key, each serve for one payment" {
+  with_honeymoon(paid_villa, (ann, trip) => {
+    expect pay(ann, trip, "\u{200b}", 1000).status() == 201
+    expect refusal(pay(ann, trip, "\u{2060}", 1000)) == "409 repeated_payment"
+    expect bad_field(pay(ann, trip, "\u{a0}", 1000)) == "400 reference"
+
+    keyed = ann.with_header("idempotency-key", "k")
+    expect pay(keyed, trip, "wire 2", 1000).status() == 201
+    expect refusal(pay(keyed, trip, "wire 3", 1000)) == "409 key_reused"
+    expect ann.get(trip).int_at("received") == 252_000
+  })
+}
+
 // ## Money that goes back
 
 test "of two returns at once, only one gets the money" {

@@ -1,12 +1,12 @@
 // The couple's installments.
 import tasks
 import /src/main { with_server }
-import ./helpers/bodies { boat, june_villa, sale_of, stay_of }
+import ./helpers/bodies { boat, june_villa, sale_of, stay_of, week }
 import ./helpers/callers { add_planner }
 import ./helpers/days { skip_days, skip_to }
-import ./helpers/honeymoons { four_nights, villa_week, week_schedule, with_honeymoon }
+import ./helpers/honeymoons { four_nights, paid_villa, villa_week, week_schedule, with_honeymoon }
 import ./helpers/replies { bad_field, installments }
-import ./helpers/requests { confirm, pay, sell, sell_and_confirm }
+import ./helpers/requests { cancel, confirm, pay, sell, sell_and_confirm }
 
 with main
 
@@ -25,6 +25,15 @@ test "a planner chooses the days of notice, which can't be none" {
     trip = sell(ann, sale_of(notice_days: 31))
     expect installments(ann, trip) == ["2027-03-01 500", "2027-05-01 9500"]
     expect bad_field(ann.post("/itineraries", sale_of(notice_days: 0))) == "400 notice_days"
+  })
+}
+
+test "the longest notice is a year, which makes the whole price due at once" {
+  with_honeymoon(paid_villa, (ann, _) => {
+    trip = sell(ann, sale_of(week, 1_000_000, 50_000, notice_days: 365))
+    expect installments(ann, trip) == ["2030-03-05 1000000"]
+    expect bad_field(ann.post("/itineraries", sale_of(week, 1_000_000, 50_000, notice_days: 366)))
+      == "400 notice_days"
   })
 }
 
@@ -109,6 +118,23 @@ test "a price cut comes off the last installment, even once that's overdue" {
     expect ann.post("{trip}/changes", `{"price":900000}`).status() == 200
     expect installments(ann, trip)
       == ["2030-02-22 150000 overdue", "2030-04-24 300000 overdue", "2030-05-25 400000 overdue"]
+  })
+}
+
+test "money above the price is overpaid, until it goes back" {
+  with_honeymoon(paid_villa, (ann, trip) => {
+    release = `{"release":[{"booking":1}],"price":200000,"accepted_loss":150000}`
+    expect ann.post("{trip}/changes", release).status() == 200
+    expect ann.get("{trip}/schedule").body
+      == `{"price":200000,"received":250000,"overpaid":50000,"installments":[]}`
+
+    expect cancel(ann, trip, 150_000).status() == 200
+    for reference in ["sent back", "bounce"] {
+      expect pay(ann, trip, reference, -250_000).status() == 201
+    }
+
+    expect ann.get("{trip}/schedule").body
+      == `{"price":200000,"received":-250000,"overpaid":0,"installments":[]}`
   })
 }
 
