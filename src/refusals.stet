@@ -1,6 +1,6 @@
 // What a caller is told when a rule refuses their request.
 import error
-import ./rules/trip { Refusal }
+import ./rules/refusal_reasons { Refusal }
 
 pub fn explain(refusal: Refusal) -> error.Error {
   match refusal {

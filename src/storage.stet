@@ -14,9 +14,10 @@ import ./rules/dues { Installment }
 import ./rules/history
 import ./rules/names { Name }
 import ./rules/payments { Payment }
+import ./rules/refusal_reasons { Refusal }
 import ./rules/stays { SavedLines, Stay }
 import ./rules/terms { Confirmation, Terms }
-import ./rules/trip { NoticeDays, Refusal, Trip }
+import ./rules/trip { NoticeDays, Trip }
 import ./rules/units { Amount, Day }
 
 pub type ItineraryId = Id<Itineraries>

@@ -3,6 +3,7 @@ import json { Json }
 import ./bookings { Booking, Release, is_next }
 import ./revisions { Revisions }
 import ./stays { Lines, Stay }
+import ./trip { Trip }
 import ./units { Amount, Day }
 
 // `charge` is for a supplier who has agreed to keep less than their terms say.
@@ -143,5 +144,34 @@ pub fn Change.applied_to(self, booking: Booking, old_lines: [Stay], today: Day) 
     booking.released(today, booking.confirmation.charge_on(today))
   } else {
     booking
+  }
+}
+
+// ## What a change mustn't harm
+
+// A change that's sent twice running is refused the second time or loses nothing more, whatever it
+// asks for and however many days lie between.
+pub proof fn nothing_is_lost_twice(trip: Trip, change: Change, first: Day, second: Day) {
+  require trip.changed(change, first) succeeds
+  require trip.changed(change, first).changed(change, second) succeeds
+
+  spec once = trip.changed(change, first)
+  spec twice = once.changed(change, second)
+  claim twice.bookings.size == once.bookings.size
+  claim every at in 0..once.bookings.size {
+    twice.bookings[at].loss() == once.bookings[at].loss()
+  } by {
+    (was, now) = (trip.bookings[at], once.bookings[at])
+    prove now.number == was.number
+    prove every asked in change.release { asked.booking != was.number }
+    if change.amend.first_where(asked => asked.booking == was.number) is some(asked) {
+      prove now == asked.applied_to(was, first)
+      prove twice.bookings[at] == asked.applied_to(now, second)
+      prove asked.new_stay(now.confirmation.stay) == now.confirmation.stay
+      prove asked.terms is some(terms) and terms.matches(now.confirmation.terms)
+      prove (asked.charge else 0) == 0
+    } else {
+      prove twice.bookings[at] == now
+    }
   }
 }

@@ -1,8 +1,9 @@
+import ./refusal_reasons { Refusal }
 import ./renames { Rename }
 import ./revisions { Revision }
 import ./samples { boat, named, rising, trip_of, villa }
 import ./terms { Charge, Confirmation, Deposit, Terms }
-import ./trip { Refusal, Trip }
+import ./trip { Trip }
 
 // The third booking is for the wrong day.
 fn booked() -> Trip {

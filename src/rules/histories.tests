@@ -6,10 +6,11 @@ import ./model {
   Altered, Correction, Deal, Dropped, History, Model, Offer, Proposal, Reference, Span, Step,
   Transfer, date, refusal_of,
 }
+import ./refusal_reasons { Refusal }
 import ./schedule
 import ./settlement
 import ./terms { Confirmation }
-import ./trip { Refusal, Trip }
+import ./trip { Trip }
 
 fn expect_agreement(trip: Trip, model: Model) {
   expect trip.price == model.price and trip.fee == model.fee and trip.lines == model.lines()

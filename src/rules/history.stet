@@ -3,10 +3,11 @@
 import ./bookings { Booking, adds_no_repeat, are_numbered, is_kept_or_released, is_next }
 import ./copies { is_copy }
 import ./payments { Payment }
+import ./refusal_reasons { Refusal }
 import ./schedule { is_rescheduled }
 import ./stays { has_new_overlap }
 import ./terms { Confirmation }
-import ./trip { Refusal, Trip, is_same_but_for_names, is_same_but_for_payments }
+import ./trip { Trip, is_same_but_for_names, is_same_but_for_payments }
 import ./units { Day }
 
 // Whether each payment from `first` on has a reference that no earlier one has.

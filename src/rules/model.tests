@@ -8,13 +8,13 @@ import ./effects { Amended, Effects, PartlyLost, Released }
 import ./exposure { DayExposure }
 import ./names { Name }
 import ./payments { Payment }
+import ./refusal_reasons { Refusal }
 import ./renames { Rename, Renamed }
 import ./revisions { Revision }
 import ./samples { named }
 import ./settlement { Settlement }
 import ./stays { Lines, Stay }
 import ./terms { Charge, Confirmation, Deposit, Terms }
-import ./trip { Refusal }
 import ./units { Day }
 
 // The model counts days from the sale, which is on the day that a scene begins.

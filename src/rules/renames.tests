@@ -1,9 +1,9 @@
 import ./changes { Change, Withdrawal }
 import ./coverage
+import ./refusal_reasons { Refusal }
 import ./revisions { Revision }
 import ./samples { boat, named, trip_of, villa }
 import ./terms { Confirmation, Terms }
-import ./trip { Refusal }
 
 const cost_only = Terms { cost: 2000 }
 const correction = Rename { supplier: named("Corral Isle"), new_supplier: named("coral isle") }

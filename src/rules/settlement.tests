@@ -1,7 +1,7 @@
 import ./payments { Payment }
+import ./refusal_reasons { Refusal }
 import ./samples { named, rising, trip_of, villa }
 import ./terms { Deposit, Terms }
-import ./trip { Refusal }
 
 fn paid(amount: Amount) -> Trip {
   terms = Terms { ..rising, deposits: [Deposit { due_on: 10, amount: 1000 }] }

@@ -7,11 +7,14 @@ import ./changes { Change }
 import ./copies { FormerNames, has_had_names, is_copy }
 import ./dues { Installment, are_in_order, due_by }
 import ./payments { Payment, lowest_balance }
+import ./refusal_reasons { Refusal }
 import ./renames { Rename, Renamed }
 import ./schedule { is_rescheduled, owed_by, required }
 import ./stays { Lines, SavedLines, Stay, has_new_overlap, has_same_places }
 import ./terms { Confirmation }
 import ./units { Amount, Day, SignedAmount, max_amount }
+
+part trip/sums
 
 pub const max_bookings = 200
 pub const max_payments = 500
@@ -65,23 +68,6 @@ pub spec fn is_same_but_for_names(was: Trip, now: Trip) -> Bool {
     and every at, line in was.lines { has_same_places(line, now.lines[at]) }
     and every at, booking in was.bookings { is_kept_or_renamed(booking, now.bookings[at]) }
 }
-
-pub type Refusal =
-  | over_price
-  | repeated_confirmation
-  | too_many_confirmations
-  | repeated_payment
-  | too_many_payments
-  | balance_out_of_range
-  | bad_release
-  | bad_amendment
-  | too_many_amendments
-  | loss_not_accepted
-  | no_such_name
-  | overlapping_lines
-  | charges_not_accepted
-  | trip_over
-  | canceled
 
 pub fn Trip.new(
   price: Amount,
@@ -156,64 +142,6 @@ pub fn Trip.ends_on(self) -> Day {
   claim any line in @lines { result == line.ends_on }
 
   (@lines.max_by(line => line.ends_on) else panic("a trip has a line")).ends_on
-}
-
-// What suppliers keep if everything is canceled on `day`.
-pub fn Trip.charges_on(self, day: Day) -> Amount {
-  claim result == @bookings.sum(
-    booking => booking.amendment_charges()
-      + (booking.release?.charge else booking.confirmation.charge_on(day))
-  )
-  claim result <= @exposure_on(day)
-
-  @bookings.sum(booking => booking.charge_on(day))
-}
-
-pub spec fn exposure(trip: Trip, day: Day) -> Int {
-  trip.bookings.sum(booking => booking.exposure_on(day))
-}
-
-pub proof fn total_never_falls(trip: Trip, earlier: Day, later: Day) {
-  require earlier <= later
-  claim exposure(trip, earlier) <= exposure(trip, later)
-
-  prove every booking in trip.bookings {
-    booking.exposure_on(earlier) <= booking.exposure_on(later)
-  } by {
-    // A live booking's exposure only rises, and a released one's is fixed.
-    terms.exposure_never_falls(booking.confirmation, earlier, later)
-  }
-}
-
-// What the planner has had to pay suppliers by `day`, or would have to on canceling then.
-pub fn Trip.exposure_on(self, day: Day) -> Amount {
-  claim result == exposure(self, day)
-  claim @fee + result <= @price
-
-  @bookings.sum(booking => booking.exposure_on(day))
-}
-
-// The first day after `day` on which the exposure may rise, or `limit` if that's sooner.
-pub fn Trip.next_rise(self, day: Day, limit: Day) -> Day {
-  require day < limit
-  claim day < result <= limit
-  claim exposure(self, result) >= exposure(self, day) by { total_never_falls(self, day, result) }
-  claim every later: Day {
-    if day <= later < result { exposure(self, later) == exposure(self, day) }
-  }
-
-  var next = limit
-  for at, booking in @bookings {
-    invariant every later: Day {
-      every seen in @bookings[..at] {
-        if day <= later < next { seen.exposure_on(later) == seen.exposure_on(day) }
-      }
-    }
-
-    next = booking.confirmation.next_rise(day, next)
-  }
-
-  next
 }
 
 // Sets the schedule from today. It keeps what had `fallen_due`, as far as that's still needed.
@@ -402,33 +330,6 @@ pub fn Trip.apply(edit self, change: Change, accepted_loss: Amount, today: Day) 
   if after.lost() - @lost() != accepted_loss { fail Refusal.loss_not_accepted }
 
   self = after
-}
-
-// A change that's sent twice running is refused the second time or loses nothing more, whatever it
-// asks for and however many days lie between.
-pub proof fn nothing_is_lost_twice(trip: Trip, change: Change, first: Day, second: Day) {
-  require trip.changed(change, first) succeeds
-  require trip.changed(change, first).changed(change, second) succeeds
-
-  spec once = trip.changed(change, first)
-  spec twice = once.changed(change, second)
-  claim twice.bookings.size == once.bookings.size
-  claim every at in 0..once.bookings.size {
-    twice.bookings[at].loss() == once.bookings[at].loss()
-  } by {
-    (was, now) = (trip.bookings[at], once.bookings[at])
-    prove now.number == was.number
-    prove every asked in change.release { asked.booking != was.number }
-    if change.amend.first_where(asked => asked.booking == was.number) is some(asked) {
-      prove now == asked.applied_to(was, first)
-      prove twice.bookings[at] == asked.applied_to(now, second)
-      prove asked.new_stay(now.confirmation.stay) == now.confirmation.stay
-      prove asked.terms is some(terms) and terms.matches(now.confirmation.terms)
-      prove (asked.charge else 0) == 0
-    } else {
-      prove twice.bookings[at] == now
-    }
-  }
 }
 
 // No money depends on a name, so the schedule isn't set again. A new name may be in use already,

@@ -8,8 +8,8 @@ import /src/rules/model {
   Altered, Correction, Deal, Dropped, History, Model, Offer, Proposal, Reference, Span, Step,
   Transfer, date, refusal_of,
 }
+import /src/rules/refusal_reasons { Refusal }
 import /src/rules/settlement { Settlement }
-import /src/rules/trip { Refusal }
 import ./helpers/callers { add_planner }
 import ./helpers/days { skip_days }
 import ./helpers/replies { installments_in, refusal }
