@@ -17,7 +17,7 @@ import ./rules/payments { Payment }
 import ./rules/refusal_reasons { Refusal }
 import ./rules/stays { SavedLines, Stay }
 import ./rules/terms { Confirmation, Terms }
-import ./rules/trip { NoticeDays, Trip }
+import ./rules/trip { NoticeDays, SavedTrip, Trip }
 import ./rules/units { Amount, Day }
 
 pub type ItineraryId = Id<Itineraries>
@@ -94,19 +94,19 @@ pub fn load(edit tx: Tx, planner: Planner, id: ItineraryId) -> Itinerary {
     "select * from {access.payments(planner)} where itinerary_id = {id} order by id"
   )
 
-  lines = SavedLines.of(stays) else panic("only valid lines are saved")
-  trip = Trip.restore(
-    found.price,
-    found.fee,
-    found.notice_days,
-    found.scheduled_on,
-    found.fallen_due.value,
-    lines,
-    bookings.map(saved => saved.booking()),
+  trip = Trip.restore(SavedTrip {
+    price: found.price,
+    fee: found.fee,
+    notice_days: found.notice_days,
+    scheduled_on: found.scheduled_on,
+    fallen_due: found.fallen_due.value,
+    lines: SavedLines.of(stays) else panic("only valid lines are saved"),
+    bookings: bookings.map(saved => saved.booking()),
     payments,
-    found.canceled_on,
-    found.former_names.value,
-  )
+    canceled_on: found.canceled_on,
+    former_names: found.former_names.value,
+  })
+
   Itinerary { heading: found.heading, trip }
 }
 

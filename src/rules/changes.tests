@@ -1,9 +1,8 @@
 import ./refusal_reasons { Refusal }
 import ./renames { Rename }
 import ./revisions { Revision }
-import ./samples { boat, named, rising, trip_of, villa }
+import ./samples { boat, named, rising, saved_trip, trip_of, villa }
 import ./terms { Charge, Confirmation, Deposit, Terms }
-import ./trip { Trip }
 
 // The third booking is for the wrong day.
 fn booked() -> Trip {
@@ -101,7 +100,7 @@ test "saved bookings that repeat each other can be cut and renamed, but no third
     confirmation: Confirmation { reference: named("R"), stay: stays[at], terms: rising },
   })
 
-  var trip = Trip.restore(10_000, 500, 7, 0, [], [villa(100, 108)], bookings, [], none, [])
+  var trip = saved_trip([villa(100, 108)], bookings)
   trip.apply(Change { amend: [Revision { ..renewal(1), guests: 1, terms: none }] }, 0, 20)
   renamed = trip.rename(Rename { supplier: named("Coral Isle"), new_supplier: named("Palm Isle") })
   expect renamed.bookings == [1, 2, 3]

@@ -1,9 +1,10 @@
 // Values for the rules' tests.
+import ./bookings { Booking }
 import ./coverage { Night }
 import ./names { Name }
 import ./stays { Guests, SavedLines, Stay }
 import ./terms { Charge, Confirmation, Terms }
-import ./trip { Trip }
+import ./trip { SavedTrip, Trip }
 import ./units { Day }
 
 pub fn named(text: Str) -> Name { Name.read(text) else panic("not a name") }
@@ -24,10 +25,25 @@ pub fn boat(on: Day) -> Stay {
 
 pub const rising = Terms { cost: 2000, charges: [Charge { from: 50, amount: 300 }] }
 
-// It's sold on day 0 for 10,000, of which 500 is the fee, with 7 days of notice. Its lines may
-// share a night, as saved ones can.
+// It's restored, so its lines may share a night, and its bookings may clash, as saved ones can.
+pub fn saved_trip(take lines: SavedLines, take bookings: List<Booking> = []) -> Trip {
+  Trip.restore(SavedTrip {
+    price: 10_000,
+    fee: 500,
+    notice_days: 7,
+    scheduled_on: 0,
+    fallen_due: [],
+    lines,
+    bookings,
+    payments: [],
+    canceled_on: none,
+    former_names: [],
+  })
+}
+
+// The same trip, with each of these confirmed on day 0.
 pub fn trip_of(take lines: SavedLines, confirmed: [(Stay, Terms)] = []) -> Trip {
-  var trip = Trip.restore(10_000, 500, 7, 0, [], lines, [], [], none, [])
+  var trip = saved_trip(lines)
   for at, (stay, terms) in confirmed {
     _ = trip.confirm(Confirmation { reference: named("R{at}"), stay, terms }, 0)
   }

@@ -15,7 +15,8 @@ import ./stays { Lines, SavedLines, Stay, has_new_overlap, has_same_places }
 import ./terms { Confirmation }
 import ./units { Amount, Day, SignedAmount, max_amount }
 
-part trip/canceling, trip/changing, trip/confirming, trip/paying, trip/renaming, trip/sums
+part trip/canceling, trip/changing, trip/confirming, trip/paying, trip/renaming
+part trip/restoring, trip/sums
 
 pub const max_bookings = 200
 pub const max_payments = 500
@@ -84,41 +85,6 @@ pub fn Trip.new(
 
   if fee > price { fail Refusal.over_price }
   Trip { price, fee, notice_days, scheduled_on: today, lines }
-}
-
-// Puts a saved trip back together.
-pub fn Trip.restore(
-  price: Amount,
-  fee: Amount,
-  notice_days: NoticeDays,
-  scheduled_on: Day,
-  take fallen_due: List<Installment>,
-  take lines: SavedLines,
-  take bookings: List<Booking>,
-  take payments: List<Payment>,
-  canceled_on: Day?,
-  take former_names: List<FormerNames>,
-) -> Trip {
-  require bookings.size <= max_bookings and payments.size <= max_payments
-  require fee + bookings.sum(booking => booking.cost()) <= price
-  require lowest_balance(payments, canceled_on is not none)
-    <= payments.sum(payment => payment.amount)
-    <= max_amount
-  require fallen_due.sum(each => each.amount) <= price
-  require are_in_order(fallen_due) and fallen_due.all(each => each.due_on < scheduled_on)
-
-  Trip {
-    price,
-    fee,
-    notice_days,
-    scheduled_on,
-    fallen_due,
-    lines,
-    bookings,
-    payments,
-    canceled_on,
-    former_names,
-  }
 }
 
 pub fn Trip.is_canceled(self) -> Bool { @canceled_on is not none }
