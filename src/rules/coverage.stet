@@ -1,7 +1,7 @@
 // Matches confirmations to an itinerary's lines, night by night.
 import json { Json }
 import ./bookings { Booking }
-import ./stays { Stay }
+import ./stays { Guests, Stay }
 import ./trip { Trip }
 import ./units { Day }
 
@@ -32,6 +32,12 @@ spec fn wanted_guests(lines: [Stay], like: Stay, night: Day) -> Int {
   })
 }
 
+// How many guests have no place that night, on all of the lines for a service. It's negative if
+// more are confirmed than wanted.
+spec fn service_shortage(trip: Trip, like: Stay, night: Day) -> Int {
+  wanted_guests(trip.lines, like, night) - named_guests(trip.bookings, like, night)
+}
+
 // Where saved lines share a night, its confirmed places go to the earliest first. This is how many
 // guests come before those of the line `at`.
 pub spec fn guests_ahead(trip: Trip, at: Int, night: Day) -> Int {
@@ -40,8 +46,8 @@ pub spec fn guests_ahead(trip: Trip, at: Int, night: Day) -> Int {
   wanted_guests(trip.lines[..at], trip.lines[at], night)
 }
 
-// How many of the line's guests have no place that night. It's negative if places are left over.
-spec fn short_guests(trip: Trip, at: Int, night: Day) -> Int {
+// How many of one line's guests have no place that night. It's negative if places are left over.
+spec fn line_shortage(trip: Trip, at: Int, night: Day) -> Int {
   require 0 <= at < trip.lines.size
 
   line = trip.lines[at]
@@ -53,7 +59,7 @@ pub proof fn nobody_is_ahead(trip: Trip, at: Int, night: Day) {
   require 0 <= at < trip.lines.size and trip.lines[at].has_night(night)
   require stays.are_apart(trip.lines)
   claim guests_ahead(trip, at, night) == 0
-  claim short_guests(trip, at, night) == missing_guests(trip, trip.lines[at], night)
+  claim line_shortage(trip, at, night) == service_shortage(trip, trip.lines[at], night)
 }
 
 // What a trip wants of one service, and what's confirmed of it.
@@ -76,13 +82,40 @@ fn Service.of(trip: Trip, like: Stay) -> Service {
   }
 }
 
-// It's negative if more guests are confirmed than wanted.
+// It's of all of the service's lines, and is negative if more guests are confirmed than wanted.
 fn Service.shortage(self, night: Day) -> Int {
   guests_on(@wanted, night) - guests_on(@confirmed, night)
 }
 
 // How many of a confirmed stay's places aren't needed.
 fn Service.spare(self, stay: Stay, night: Day) -> Int { (-@shortage(night)).clamp(0, stay.guests) }
+
+// One line's place in the queue for its service: its own guests, and the lines that are filled
+// first.
+data Line { guests: Guests, ahead: List<Stay> }
+
+fn Line.of(trip: Trip, at: Int) -> Line {
+  require 0 <= at < trip.lines.size
+  claim result.guests == trip.lines[at].guests
+  claim every night: Day {
+    guests_on(result.ahead, night) == guests_ahead(trip, at, night)
+  }
+
+  line = trip.lines[at]
+  Line {
+    guests: line.guests,
+    ahead: trip.lines[..at].filter(earlier => earlier.is_same_service(line)),
+  }
+}
+
+// How many guests have no place on a night. `own` is negative if the line leaves places over.
+data LineShortage { own: Int, of_lines_ahead: Int }
+
+// The line gets the confirmed places that the lines ahead of it leave.
+fn Line.shortage(self, service: Service, night: Day) -> LineShortage {
+  left = guests_on(service.confirmed, night) - guests_on(@ahead, night)
+  LineShortage { own: @guests - max(left, 0), of_lines_ahead: max(-left, 0) }
+}
 
 fn guests_on(stays: [Stay], night: Day) -> Int {
   stays.sum(stay => if stay.has_night(night) { stay.guests } else { 0 })
@@ -96,7 +129,7 @@ spec fn is_in_order(nights: [Night]) -> Bool {
 }
 
 // Whether no two entries could list the same night of a service.
-spec fn are_apart(listed: [LineNights]) -> Bool {
+spec fn share_no_night(listed: [LineNights]) -> Bool {
   every later in 0..listed.size {
     every earlier in 0..later { not listed[later].line.overlaps(listed[earlier].line) }
   }
@@ -113,12 +146,15 @@ fn nights_with(stay: Stay, count: fn(Day) -> Int) -> List<Night> {
   nights
 }
 
-// The earlier lines for the same service as the line `at`.
-fn lines_ahead(trip: Trip, at: Int) -> List<Stay> {
-  require 0 <= at < trip.lines.size
-  claim every night: Day { guests_on(result, night) == guests_ahead(trip, at, night) }
+// Each line for which `nights_of`, given its position, finds any.
+fn lines_with(lines: [Stay], nights_of: fn(Int) -> List<Night>) -> List<LineNights> {
+  var listed = List<LineNights>()
+  for at, line in lines {
+    nights = nights_of(at)
+    if not nights.is_empty() { listed.push(LineNights { line, nights }) }
+  }
 
-  trip.lines[..at].filter(line => line.is_same_service(trip.lines[at]))
+  listed
 }
 
 // The line's nights that aren't confirmed for its whole party, and how many guests each is short.
@@ -127,23 +163,20 @@ pub fn unconfirmed_nights(trip: Trip, at: Int) -> List<Night> {
 
   // Every night is listed unless confirmations name it, for enough guests.
   claim every night in trip.lines[at].starts_on..trip.lines[at].ends_on {
-    short_guests(trip, at, night) <= 0 or any short in result { short.night == night }
+    line_shortage(trip, at, night) <= 0 or any short in result { short.night == night }
   }
 
   claim every short in result {
     trip.lines[at].has_night(short.night)
       and short.guests > 0
-      and short.guests == short_guests(trip, at, short.night)
+      and short.guests == line_shortage(trip, at, short.night)
   }
 
   claim is_in_order(result)
 
-  line = trip.lines[at]
-  (confirmed, ahead) = (Service.of(trip, line).confirmed, lines_ahead(trip, at))
-  nights_with(
-    line,
-    night => line.guests - max(guests_on(confirmed, night) - guests_on(ahead, night), 0),
-  )
+  stay = trip.lines[at]
+  (line, service) = (Line.of(trip, at), Service.of(trip, stay))
+  nights_with(stay, night => line.shortage(service, night).own)
 }
 
 pub fn unconfirmed(trip: Trip) -> List<LineNights> {
@@ -159,15 +192,9 @@ pub fn unconfirmed(trip: Trip) -> List<LineNights> {
     }
   }
 
-  claim if stays.are_apart(trip.lines) { are_apart(result) }
+  claim if stays.are_apart(trip.lines) { share_no_night(result) }
 
-  var listed = List<LineNights>()
-  for at, line in trip.lines {
-    nights = unconfirmed_nights(trip, at)
-    if not nights.is_empty() { listed.push(LineNights { line, nights }) }
-  }
-
-  listed
+  lines_with(trip.lines, at => unconfirmed_nights(trip, at))
 }
 
 // What's confirmed and not wanted, such as the wrong dates or too large a party. If two bookings
@@ -192,7 +219,7 @@ pub fn surplus(trip: Trip) -> List<BookingNights> {
 fn surplus_nights(trip: Trip, stay: Stay) -> List<Night> {
   // No night with a place that nobody wants goes unlisted.
   claim every night in stay.starts_on..stay.ends_on {
-    missing_guests(trip, stay, night) >= 0 or any spare in result { spare.night == night }
+    service_shortage(trip, stay, night) >= 0 or any spare in result { spare.night == night }
   }
 
   service = Service.of(trip, stay)
@@ -211,16 +238,11 @@ spec fn released_places(before: Trip, after: Trip, like: Stay, night: Day) -> In
   named_guests(before.bookings, like, night) - named_guests(after.bookings, like, night)
 }
 
-// It's negative if more guests are confirmed than wanted.
-spec fn missing_guests(trip: Trip, like: Stay, night: Day) -> Int {
-  wanted_guests(trip.lines, like, night) - named_guests(trip.bookings, like, night)
-}
-
 // The nights of a confirmed stay that were needed before a change, and aren't after it.
 pub fn newly_surplus(before: Trip, after: Trip, stay: Stay) -> List<Night> {
   // A night is listed whenever the change takes guests off it, and leaves places that nobody wants.
   claim every night in stay.starts_on..stay.ends_on {
-    if dropped_guests(before, after, stay, night) > 0 and missing_guests(after, stay, night) < 0 {
+    if dropped_guests(before, after, stay, night) > 0 and service_shortage(after, stay, night) < 0 {
       any spare in result { spare.night == night }
     }
   }
@@ -228,7 +250,7 @@ pub fn newly_surplus(before: Trip, after: Trip, stay: Stay) -> List<Night> {
   // Each dropped guest counts, up to the stay's own places and the number that nobody wants.
   claim every spare in result {
     dropped = dropped_guests(before, after, stay, spare.night)
-    unwanted = -missing_guests(after, stay, spare.night)
+    unwanted = -service_shortage(after, stay, spare.night)
     stay.starts_on <= spare.night < stay.ends_on
       and spare.guests > 0
       and spare.guests == min(stay.guests, min(dropped, unwanted))
@@ -260,7 +282,7 @@ fn newly_unconfirmed(before: Trip, after: Trip, at: Int) -> List<Night> {
 
   // A night that's short is left out only if it has gained no guest and lost no place.
   claim every night in after.lines[at].starts_on..after.lines[at].ends_on {
-    short_guests(after, at, night) <= 0
+    line_shortage(after, at, night) <= 0
       or unsettled_guests(before, after, at, night) <= 0
       or any short in result { short.night == night }
   }
@@ -270,20 +292,20 @@ fn newly_unconfirmed(before: Trip, after: Trip, at: Int) -> List<Night> {
     after.lines[at].has_night(short.night)
       and short.guests > 0
       and short.guests == min(
-        short_guests(after, at, short.night),
+        line_shortage(after, at, short.night),
         unsettled_guests(before, after, at, short.night),
       )
   }
 
   claim is_in_order(result)
 
-  line = after.lines[at]
-  (was, now, ahead) = (Service.of(before, line), Service.of(after, line), lines_ahead(after, at))
-  nights_with(line, night => {
+  stay = after.lines[at]
+  (line, was, now) = (Line.of(after, at), Service.of(before, stay), Service.of(after, stay))
+  nights_with(stay, night => {
     added = max(guests_on(now.wanted, night) - guests_on(was.wanted, night), 0)
     released = max(guests_on(was.confirmed, night) - guests_on(now.confirmed, night), 0)
-    left = guests_on(now.confirmed, night) - guests_on(ahead, night)
-    min(line.guests - max(left, 0), added + released - max(-left, 0))
+    shortage = line.shortage(now, night)
+    min(shortage.own, added + released - shortage.of_lines_ahead)
   })
 }
 
@@ -300,13 +322,7 @@ pub fn to_reconfirm(before: Trip, after: Trip) -> List<LineNights> {
     }
   }
 
-  claim if stays.are_apart(after.lines) { are_apart(result) }
+  claim if stays.are_apart(after.lines) { share_no_night(result) }
 
-  var listed = List<LineNights>()
-  for at, line in after.lines {
-    nights = newly_unconfirmed(before, after, at)
-    if not nights.is_empty() { listed.push(LineNights { line, nights }) }
-  }
-
-  listed
+  lines_with(after.lines, at => newly_unconfirmed(before, after, at))
 }
