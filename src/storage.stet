@@ -9,12 +9,12 @@ import ./access { Itineraries, Planner }
 import ./calendar
 import ./refusals
 import ./rules/bookings { Amendment, Booking, Release }
-import ./rules/copies { FormerNames }
 import ./rules/dues { Installment }
 import ./rules/history
 import ./rules/names { Name }
 import ./rules/payments { Payment }
 import ./rules/refusal_reasons { Refusal }
+import ./rules/repeats { FormerNames }
 import ./rules/stays { SavedLines, Stay }
 import ./rules/terms { Confirmation, Terms }
 import ./rules/trip { NoticeDays, SavedTrip, Trip }

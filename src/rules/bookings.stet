@@ -73,53 +73,6 @@ pub fn Booking.exposure_on(self, day: Day) -> Int {
   @amendment_charges() + (@release?.charge else @confirmation.exposure_on(day))
 }
 
-// Whether it has, or once had together, the dates, guests and terms of `other`.
-pub fn Booking.has_had_deal_of(self, other: Confirmation) -> Bool {
-  other.has_deal(@confirmation.stay, @confirmation.terms)
-    or @amendments.any(each => other.has_deal(each.was.stay, each.was.terms))
-}
-
-// One reference may be used for several stays, but not twice for one night of a service.
-pub fn Booking.is_repeated_by(self, other: Confirmation) -> Bool {
-  @is_live()
-    and @confirmation.stay.overlaps(other.stay)
-    and @confirmation.reference.matches(other.reference)
-}
-
-// Whether both are live, and have one reference for the same night of a service.
-spec fn are_repeats(a: Booking, b: Booking) -> Bool {
-  a.release is none
-    and b.release is none
-    and a.confirmation.reference.matches(b.confirmation.reference)
-    and a.confirmation.stay.overlaps(b.confirmation.stay)
-}
-
-// Whether any two bookings that repeat each other `now` did so before. Two can, if they were saved
-// when their names counted as different.
-pub spec fn adds_no_repeat(was: [Booking], now: [Booking]) -> Bool {
-  every later in 0..now.size {
-    every earlier in 0..later {
-      not are_repeats(now[earlier], now[later])
-        or (later < was.size and are_repeats(was[earlier], was[later]))
-    }
-  }
-}
-
-pub fn has_new_repeat(was: [Booking], now: [Booking]) -> Bool {
-  require was.size == now.size
-  claim result == not adds_no_repeat(was, now)
-
-  any later in 0..now.size {
-    any earlier in 0..later {
-      now[later].repeats(now[earlier]) and not was[later].repeats(was[earlier])
-    }
-  }
-}
-
-fn Booking.repeats(self, other: Booking) -> Bool {
-  @is_live() and other.is_repeated_by(@confirmation)
-}
-
 // ## What a request may do to a booking
 
 // Whether a booking is as it was, or has been released today for no more than its terms charge.

@@ -1,9 +1,9 @@
 // What any request may do to a saved trip. `storage.change` runs each route's rule through here, so
 // these claims are proved for every route, including one that's added later.
-import ./bookings { Booking, adds_no_repeat, are_numbered, is_kept_or_released, is_next }
-import ./copies { is_copy }
+import ./bookings { Booking, are_numbered, is_kept_or_released, is_next }
 import ./payments { Payment }
 import ./refusal_reasons { Refusal }
+import ./repeats { adds_no_clash, is_copy }
 import ./schedule { is_rescheduled }
 import ./stays { has_new_overlap }
 import ./terms { Confirmation }
@@ -59,7 +59,7 @@ pub fn advance<T: Owned>(
 
   // Nothing is counted twice.
   claim are_distinct(trip.payments, (old trip).payments.size)
-  claim adds_no_repeat((old trip).bookings, trip.bookings)
+  claim adds_no_clash((old trip).bookings, trip.bookings)
   claim if are_numbered((old trip).bookings) { are_numbered(trip.bookings) }
 
   // A booking's confirmation is a copy of it, and a copy stays one through every later request.

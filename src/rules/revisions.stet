@@ -1,6 +1,7 @@
 // An amendment that a planner asks for, and what it does to its booking.
 import ./bookings { Amendment, Booking, Replaced, is_amended, max_amendments }
 import ./cuts { Share, places }
+import ./repeats { has_places_and_terms }
 import ./stays { Guests, Stay, earliest_night, max_nights }
 import ./terms { Confirmation, Terms }
 import ./units { Amount, Day }
@@ -80,7 +81,7 @@ pub fn Revision.outcome(self, was: Confirmation, today: Day) -> Outcome? {
   stay = @new_stay(was.stay)
   if @terms is some(terms) {
     charge = @charge else 0
-    if charge > 0 and was.has_deal(stay, terms) { return none }
+    if charge > 0 and has_places_and_terms(was, stay, terms) { return none }
     return Outcome { confirmation: Confirmation { ..was, stay, terms }, charge }
   }
 

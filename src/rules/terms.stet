@@ -1,7 +1,7 @@
 // A supplier's confirmation, and what its terms make it cost on each day.
 import json { Json }
 import ./names { Name }
-import ./stays { Stay, has_same_places }
+import ./stays { Stay }
 import ./units { Amount, Day }
 
 // Part of the cost, which the planner has to pay the supplier ahead of the stay.
@@ -45,11 +45,6 @@ fn has_same_items<T: Equal + Copy>(one: [T], other: [T]) -> Bool {
 
 pub data Confirmation { reference: Name, stay: Stay, terms: Terms }
 pub Confirmation is Json
-
-// Whether it has those dates, guests and terms, whatever its names.
-pub fn Confirmation.has_deal(self, stay: Stay, terms: Terms) -> Bool {
-  has_same_places(@stay, stay) and @terms.matches(terms)
-}
 
 // What the supplier keeps if this is canceled on `day`. Once the stay has begun, that's all of it.
 pub fn Confirmation.charge_on(self, day: Day) -> Amount {

@@ -1,15 +1,12 @@
 // All that the rules need to know of one itinerary. Only this module can change one, and each
 // request's rule is a part of it, in trip/.
-import ./bookings {
-  Booking, Release, adds_no_repeat, are_numbered, has_new_repeat, is_kept_or_renamed, is_next,
-  max_amendments,
-}
+import ./bookings { Booking, Release, are_numbered, is_kept_or_renamed, is_next, max_amendments }
 import ./changes { Change }
-import ./copies { FormerNames, has_had_names, is_copy }
 import ./dues { Installment, are_in_order, due_by }
 import ./payments { Payment, lowest_balance }
 import ./refusal_reasons { Refusal }
 import ./renames { Rename, Renamed }
+import ./repeats { FormerNames, adds_no_clash, has_had_names, has_new_clash, is_copy, is_repeat }
 import ./schedule { is_rescheduled, owed_by, required }
 import ./stays { Lines, SavedLines, Stay, has_new_overlap, has_same_places }
 import ./terms { Confirmation }

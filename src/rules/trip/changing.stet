@@ -33,7 +33,7 @@ pub fn Trip.changed(self, change: Change, today: Day) -> Trip {
   claim succeeds
     == (not @is_canceled()
       and @bookings_after(change, today) succeeds
-      and adds_no_repeat(@bookings, @bookings_after(change, today))
+      and adds_no_clash(@bookings, @bookings_after(change, today))
       and (change.fee else @fee) + @bookings_after(change, today).sum(booking => booking.cost())
         <= (change.price else @price))
 
@@ -62,12 +62,12 @@ pub fn Trip.changed(self, change: Change, today: Day) -> Trip {
     every at, was in @bookings { is_next(was, result.bookings[at], today) }
   }
 
-  claim if succeeds { adds_no_repeat(@bookings, result.bookings) }
+  claim if succeeds { adds_no_clash(@bookings, result.bookings) }
 
   if @is_canceled() { fail Refusal.canceled }
 
   bookings = @bookings_after(change, today)
-  if has_new_repeat(@bookings, bookings) { fail Refusal.repeated_confirmation }
+  if has_new_clash(@bookings, bookings) { fail Refusal.repeated_confirmation }
 
   (price, fee) = (change.price else @price, change.fee else @fee)
   if fee + bookings.sum(booking => booking.cost()) > price { fail Refusal.over_price }

@@ -27,9 +27,7 @@ pub fn Trip.confirm(edit self, take confirmation: Confirmation, today: Day) -> I
   claim if succeeds { is_rescheduled(old self, self, today) }
 
   if @is_canceled() { fail Refusal.canceled }
-  if @bookings.any(
-    booking => booking.is_repeated_by(confirmation) or is_copy(confirmation, booking, @former_names)
-  ) {
+  if @bookings.any(booking => is_repeat(confirmation, booking, @former_names)) {
     fail Refusal.repeated_confirmation
   }
 

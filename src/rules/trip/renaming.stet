@@ -17,14 +17,11 @@ pub fn Trip.rename(edit self, asked: Rename) -> Renamed {
             and not was.lines[later].overlaps(was.lines[earlier])
         }
       }
-      or not adds_no_repeat(
-        was.bookings,
-        was.bookings.map(booking => asked.booking_after(booking)),
-      ))
+      or not adds_no_clash(was.bookings, was.bookings.map(booking => asked.booking_after(booking))))
 
   claim if fails { self == was }
   claim is_same_but_for_names(was, self)
-  claim adds_no_repeat(was.bookings, @bookings)
+  claim adds_no_clash(was.bookings, @bookings)
   claim not has_new_overlap(was.lines, @lines)
   claim if are_numbered(was.bookings) {
     every at, booking in was.bookings {
@@ -60,7 +57,7 @@ pub fn Trip.rename(edit self, asked: Rename) -> Renamed {
   if has_new_overlap(@lines, lines) { fail Refusal.overlapping_lines }
 
   bookings = @bookings.map(booking => asked.booking_after(booking))
-  if has_new_repeat(@bookings, bookings) { fail Refusal.repeated_confirmation }
+  if has_new_clash(@bookings, bookings) { fail Refusal.repeated_confirmation }
 
   former = FormerNames {
     supplier: asked.supplier,
