@@ -8,7 +8,7 @@ import server/row_ids { Id }
 import ./access { Itineraries, Planner }
 import ./calendar
 import ./refusals
-import ./rules/bookings { Amendment, Booking, Release }
+import ./rules/bookings { Booking, SavedAmendment, SavedRelease }
 import ./rules/dues { Installment }
 import ./rules/history
 import ./rules/names { Name }
@@ -47,7 +47,7 @@ data BookingRow is Row {
   reference: Name,
   stay: Stay,
   terms: json.AsText<Terms>,
-  amendments: json.AsText<List<Amendment>>,
+  amendments: json.AsText<List<SavedAmendment>>,
   released_on: Day?,
   release_charge: Amount?,
 }
@@ -67,7 +67,7 @@ fn BookingRow.of(booking: Booking) -> BookingRow {
 
 fn BookingRow.booking(self) -> Booking {
   confirmation = Confirmation { reference: @reference, stay: @stay, terms: @terms.value }
-  release = @released_on.map(on => Release {
+  release = @released_on.map(on => SavedRelease {
     on,
     charge: @release_charge else panic("a constraint pairs them"),
   })

@@ -9,7 +9,7 @@ import ../access { Planner }
 import ../calendar
 import ../refusals { explain }
 import ../rules/changes { Change }
-import ../rules/effects { Amended, Effects, Released }
+import ../rules/effects { Effects, ShownAmendment, ShownRelease }
 import ../rules/units { Amount }
 import ../storage { ItineraryId }
 
@@ -25,7 +25,7 @@ fn preview(planner: Planner, edit tx: Tx, id: ItineraryId, change: Change) -> Ef
 }
 
 data Accepted is Json { change: Flat<Change>, accepted_loss: Amount = 0 }
-data Applied is Json { loss: Amount, released: List<Released>, amended: List<Amended> }
+data Applied is Json { loss: Amount, released: List<ShownRelease>, amended: List<ShownAmendment> }
 
 // A booking is never deleted or given to another planner, so a retry can always be shown these.
 Applied is row_ids.Searchable {

@@ -1,29 +1,32 @@
 // A booking is a confirmation that an itinerary has recorded.
+//
+// A release or an amendment has three types. The planner sends the Asked one, the booking keeps the
+// Saved one, and a preview or a change's reply lists the Shown one.
 import json { Json }
 import ./stays { Stay, has_same_places }
 import ./terms { Confirmation, Terms }
 import ./units { Amount, Day }
 
 // The day that a booking was canceled, and what its supplier kept.
-pub data Release { on: Day, charge: Amount }
+pub data SavedRelease { on: Day, charge: Amount }
 
 pub data Replaced { stay: Stay, terms: Terms }
 
 // The day that a booking got another stay or terms, what its supplier kept for that, and what it
 // had until then.
-pub data Amendment { on: Day, charge: Amount, was: Replaced }
-pub Amendment is Json { is_saved = true }
+pub data SavedAmendment { on: Day, charge: Amount, was: Replaced }
+pub SavedAmendment is Json { is_saved = true }
 
 // The limit is for a whole itinerary, so no one booking has more.
 pub const max_amendments = 200
-pub type Amendments = List<Amendment> where it.size <= max_amendments
+pub type SavedAmendments = List<SavedAmendment> where it.size <= max_amendments
 
 // An itinerary's bookings are numbered from 1, in the order that they were recorded.
 pub data Booking {
   number: Int,
-  confirmation: Confirmation,   // as it now stands
-  amendments: Amendments = [],  // oldest first
-  release: Release? = none,
+  confirmation: Confirmation,        // as it now stands
+  amendments: SavedAmendments = [],  // oldest first
+  release: SavedRelease? = none,
 }
 
 pub Booking is Json
@@ -35,7 +38,7 @@ pub spec fn are_numbered(bookings: [Booking]) -> Bool {
 pub fn Booking.is_live(self) -> Bool { @release is none }
 
 pub fn Booking.released(self, on: Day, charge: Amount) -> Booking {
-  Booking { ..self, release: Release { on, charge } }
+  Booking { ..self, release: SavedRelease { on, charge } }
 }
 
 pub fn Booking.amendment_charges(self) -> Int {

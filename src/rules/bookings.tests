@@ -12,7 +12,10 @@ test "what amendments have lost counts once, before and after a release" {
   live = Booking {
     number: 1,
     confirmation: Confirmation { reference: named("R"), stay: villa(100, 104), terms },
-    amendments: [Amendment { on: 1, charge: 1, was }, Amendment { on: 2, charge: 10, was }],
+    amendments: [
+      SavedAmendment { on: 1, charge: 1, was },
+      SavedAmendment { on: 2, charge: 10, was },
+    ],
   }
 
   expect figures(live) == [11, 311, 511, 2011]

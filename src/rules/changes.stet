@@ -1,26 +1,26 @@
 // A change that a planner proposes, and what it does to each booking.
 import json { Json }
-import ./bookings { Booking, Release, is_next }
-import ./revisions { Revisions }
+import ./amendments { AskedAmendments }
+import ./bookings { Booking, SavedRelease, is_next }
 import ./stays { Lines, Stay }
 import ./trip { Trip }
 import ./units { Amount, Day }
 
 // `charge` is for a supplier who has agreed to keep less than their terms say.
-pub data Withdrawal { booking: Int, charge: Amount? = none }
+pub data AskedRelease { booking: Int, charge: Amount? = none }
 
-pub fn Withdrawal.is_allowed(self, booking: Booking, today: Day) -> Bool {
+pub fn AskedRelease.is_allowed(self, booking: Booking, today: Day) -> Bool {
   claim if @charge is some(agreed) and agreed > booking.confirmation.charge_on(today) { not result }
   claim if booking.release is not none { not result }
 
   booking.is_live() and (@charge else 0) <= booking.confirmation.charge_on(today)
 }
 
-pub type Withdrawals = List<Withdrawal>
+pub type AskedReleases = List<AskedRelease>
   where it.size <= 200 and names_each_once(it), "must name at most 200 bookings, each of them once"
 
-fn names_each_once(withdrawals: [Withdrawal]) -> Bool {
-  withdrawals.all(a => withdrawals.count(b => b.booking == a.booking) == 1)
+fn names_each_once(releases: [AskedRelease]) -> Bool {
+  releases.all(a => releases.count(b => b.booking == a.booking) == 1)
 }
 
 // Whatever is left out stays as it is. `lines` replaces all of the lines.
@@ -28,8 +28,8 @@ pub data Change {
   lines: Lines? = none,
   price: Amount? = none,
   fee: Amount? = none,
-  release: Withdrawals = [],
-  amend: Revisions = [],
+  release: AskedReleases = [],
+  amend: AskedAmendments = [],
 }
 
 pub Change is Json
@@ -101,7 +101,7 @@ pub fn Change.applied_to(self, booking: Booking, old_lines: [Stay], today: Day) 
 
   claim result.release
     == if kept(self, booking, old_lines, today) is some(charge) {
-      Release { on: today, charge }
+      SavedRelease { on: today, charge }
     } else {
       booking.release
     }

@@ -1,6 +1,6 @@
+import ./amendments { AskedAmendment }
 import ./refusal_reasons { Refusal }
 import ./renames { Rename }
-import ./revisions { Revision }
 import ./samples { boat, named, rising, saved_trip, trip_of, villa }
 import ./terms { Charge, Confirmation, Deposit, Terms }
 
@@ -24,14 +24,14 @@ test "a booking is released when the last night that it filled goes" {
 }
 
 test "a supplier may keep less than their terms say, but not more" {
-  expect charges_after(Change { release: [Withdrawal { booking: 3 }] }) == [none, none, 300]
-  expect charges_after(Change { release: [Withdrawal { booking: 3, charge: 0 }] })
+  expect charges_after(Change { release: [AskedRelease { booking: 3 }] }) == [none, none, 300]
+  expect charges_after(Change { release: [AskedRelease { booking: 3, charge: 0 }] })
     == [none, none, 0]
   expect charges_after(Change {
-    release: [Withdrawal { booking: 3, charge: 301 }],
+    release: [AskedRelease { booking: 3, charge: 301 }],
   }) fails Refusal.bad_release
 
-  expect charges_after(Change { release: [Withdrawal { booking: 4 }] }) fails Refusal.bad_release
+  expect charges_after(Change { release: [AskedRelease { booking: 4 }] }) fails Refusal.bad_release
 }
 
 test "what was lost stays as it was when the charge rises" {
@@ -49,15 +49,15 @@ test "a change sets the price and the fee that it names, and starts the schedule
   expect trip.changed(Change { price: 6000, fee: 0 }, 20).uncommitted() == 0
 }
 
-fn renewal(booking: Int) -> Revision {
-  Revision { booking, starts_on: 100, ends_on: 104, guests: 2, terms: rising }
+fn renewal(booking: Int) -> AskedAmendment {
+  AskedAmendment { booking, starts_on: 100, ends_on: 104, guests: 2, terms: rising }
 }
 
 test "an itinerary holds 200 amendments in all, counting a released booking's" {
   var trip = booked()
   for turn in 0..199 { trip.apply(Change { amend: [renewal(1 + turn % 3)] }, 0, 20) }
 
-  trip.apply(Change { release: [Withdrawal { booking: 3 }] }, 0, 20)
+  trip.apply(Change { release: [AskedRelease { booking: 3 }] }, 0, 20)
   expect trip.changed(Change { amend: [renewal(3)] }, 20) fails Refusal.bad_amendment
   expect trip.changed(
     Change { amend: [renewal(1), renewal(2)] },
@@ -75,17 +75,17 @@ test "a charge is refused with the booking's own terms, in whatever order, but n
   terms = Terms { cost: 2000, deposits: [early, early, late], charges }
   trip = trip_of([villa(100, 104)], [(villa(100, 104), terms)])
   reordered = Terms { ..terms, deposits: [late, early, early], charges: charges.reversed() }
-  same = Revision { ..renewal(1), terms: each(terms, reordered), charge: 1 }
+  same = AskedAmendment { ..renewal(1), terms: each(terms, reordered), charge: 1 }
   expect trip.changed(Change { amend: [same] }, 20) fails Refusal.bad_amendment
 
   others = [
-    Revision { ..same, starts_on: 101 },
-    Revision { ..same, ends_on: 105 },
-    Revision { ..same, guests: 3 },
-    Revision { ..same, terms: Terms { ..terms, cost: 2001 } },
-    Revision { ..same, terms: Terms { ..terms, deposits: [early, late, late] } },
-    Revision { ..same, terms: Terms { ..terms, deposits: [early, early] } },
-    Revision { ..same, terms: Terms { ..terms, charges: [charges[0]] } },
+    AskedAmendment { ..same, starts_on: 101 },
+    AskedAmendment { ..same, ends_on: 105 },
+    AskedAmendment { ..same, guests: 3 },
+    AskedAmendment { ..same, terms: Terms { ..terms, cost: 2001 } },
+    AskedAmendment { ..same, terms: Terms { ..terms, deposits: [early, late, late] } },
+    AskedAmendment { ..same, terms: Terms { ..terms, deposits: [early, early] } },
+    AskedAmendment { ..same, terms: Terms { ..terms, charges: [charges[0]] } },
   ]
 
   for other in others {
@@ -101,7 +101,7 @@ test "saved bookings that repeat each other can be cut and renamed, but no third
   })
 
   var trip = saved_trip([villa(100, 108)], bookings)
-  trip.apply(Change { amend: [Revision { ..renewal(1), guests: 1, terms: none }] }, 0, 20)
+  trip.apply(Change { amend: [AskedAmendment { ..renewal(1), guests: 1, terms: none }] }, 0, 20)
   renamed = trip.rename(Rename { supplier: named("Coral Isle"), new_supplier: named("Palm Isle") })
   expect renamed.bookings == [1, 2, 3]
   expect trip.changed(Change { amend: [renewal(3)] }, 20) fails Refusal.repeated_confirmation

@@ -1,22 +1,22 @@
 // What a change would lose, and what it would leave to reconfirm.
 import json { Json }
+import ./amendments { AskedAmendment }
 import ./bookings { Booking, is_next }
 import ./coverage { BookingNights, LineNights, Night }
 import ./cuts
 import ./dues { Installment }
-import ./revisions { Revision }
 import ./schedule
 import ./stays { Stay }
 import ./terms { Terms }
 import ./trip { Trip }
 import ./units { Amount, Day }
 
-pub data Released { booking: Int, stay: Stay, charge: Amount }
-pub Released is Json
+pub data ShownRelease { booking: Int, stay: Stay, charge: Amount }
+pub ShownRelease is Json
 
 // A booking's new stay and terms, and what its supplier keeps for them.
-pub data Amended { booking: Int, stay: Stay, terms: Terms, charge: Amount }
-pub Amended is Json
+pub data ShownAmendment { booking: Int, stay: Stay, terms: Terms, charge: Amount }
+pub ShownAmendment is Json
 
 // A booking that's kept, at its whole cost, though these nights or guests are no longer wanted. The
 // planner can make the `cut`, if there is one, or ask its supplier to amend it, or release it.
@@ -25,15 +25,15 @@ pub data PartlyLost {
   nights: List<Night>,
   cost: Amount,
   charge_if_released: Amount,
-  cut: Revision? = none,
+  cut: AskedAmendment? = none,
   charge_if_cut: Amount? = none,
   cost_if_cut: Amount? = none,
 }
 
 pub data Effects {
   loss: Amount,
-  released: List<Released>,
-  amended: List<Amended>,
+  released: List<ShownRelease>,
+  amended: List<ShownAmendment>,
   partly_lost: List<PartlyLost>,
   to_reconfirm: List<LineNights>,
   uncommitted: Amount,
@@ -104,7 +104,7 @@ pub fn between(before: Trip, after: Trip, today: Day) -> Effects {
 }
 
 // The bookings that a change released, in making `after` of `before`.
-pub fn released(before: Trip, after: Trip) -> List<Released> {
+pub fn released(before: Trip, after: Trip) -> List<ShownRelease> {
   require before.bookings.size == after.bookings.size
 
   claim result.sum(each => each.charge) == range_list(0, after.bookings.size)
@@ -114,20 +114,20 @@ pub fn released(before: Trip, after: Trip) -> List<Released> {
   claim result
     == range_list(0, after.bookings.size)
       .filter(at => before.bookings[at].release is none and after.bookings[at].release is not none)
-      .map(at => Released {
+      .map(at => ShownRelease {
         booking: after.bookings[at].number,
         stay: after.bookings[at].confirmation.stay,
         charge: after.bookings[at].release?.charge else 0,
       })
 
-  var listed = List<Released>()
+  var listed = List<ShownRelease>()
   for at, booking in after.bookings {
     invariant listed.sum(each => each.charge)
       == range_list(0, at).sum(seen => release_loss(before.bookings[seen], after.bookings[seen]))
 
     if before.bookings[at].is_live() and booking.release is some(release) {
       (stay, charge) = (booking.confirmation.stay, release.charge)
-      listed.push(Released { booking: booking.number, stay, charge })
+      listed.push(ShownRelease { booking: booking.number, stay, charge })
     }
   }
 
@@ -135,7 +135,7 @@ pub fn released(before: Trip, after: Trip) -> List<Released> {
 }
 
 // The bookings that a change amended, in making `after` of `before`.
-pub fn amended(before: Trip, after: Trip) -> List<Amended> {
+pub fn amended(before: Trip, after: Trip) -> List<ShownAmendment> {
   require before.bookings.size == after.bookings.size
 
   claim result.sum(each => each.charge) == range_list(0, after.bookings.size)
@@ -145,7 +145,7 @@ pub fn amended(before: Trip, after: Trip) -> List<Amended> {
   claim result
     == range_list(0, after.bookings.size)
       .filter(at => after.bookings[at].amendments.size > before.bookings[at].amendments.size)
-      .map(at => Amended {
+      .map(at => ShownAmendment {
         booking: after.bookings[at].number,
         stay: after.bookings[at].confirmation.stay,
         terms: after.bookings[at].confirmation.terms,
@@ -153,14 +153,14 @@ pub fn amended(before: Trip, after: Trip) -> List<Amended> {
           else 0,
       })
 
-  var listed = List<Amended>()
+  var listed = List<ShownAmendment>()
   for at, booking in after.bookings {
     invariant listed.sum(each => each.charge)
       == range_list(0, at).sum(seen => amendment_loss(before.bookings[seen], after.bookings[seen]))
 
     if booking.amendments.get(before.bookings[at].amendments.size) is some(added) {
       (stay, terms) = (booking.confirmation.stay, booking.confirmation.terms)
-      listed.push(Amended { booking: booking.number, stay, terms, charge: added.charge })
+      listed.push(ShownAmendment { booking: booking.number, stay, terms, charge: added.charge })
     }
   }
 
@@ -212,10 +212,10 @@ fn PartlyLost.of(booking: Booking, nights: [Night], lines: [Stay], today: Day) -
   }
 
   stay = cuts.to_fit(confirmed.stay, lines, today) else return uncut
-  outcome = revisions.cut(confirmed, stay, today)
+  outcome = amendments.cut(confirmed, stay, today)
   PartlyLost {
     ..uncut,
-    cut: Revision {
+    cut: AskedAmendment {
       booking: booking.number,
       starts_on: stay.starts_on,
       ends_on: stay.ends_on,

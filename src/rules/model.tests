@@ -1,16 +1,16 @@
 // A slow, plain model of an itinerary, and the histories to try it on. It works a day at a time,
 // and calls none of the rules' functions. It only uses their records, to say what it expects.
-import ./bookings { Amendment, Booking, Release, Replaced }
-import ./changes { Change, Withdrawal }
+import ./amendments { AskedAmendment }
+import ./bookings { Booking, Replaced, SavedAmendment, SavedRelease }
+import ./changes { AskedRelease, Change }
 import ./coverage { BookingNights, LineNights, Night }
 import ./dues { Installment }
-import ./effects { Amended, Effects, PartlyLost, Released }
+import ./effects { Effects, PartlyLost, ShownAmendment, ShownRelease }
 import ./exposure { DayExposure }
 import ./names { Name }
 import ./payments { Payment }
 import ./refusal_reasons { Refusal }
 import ./renames { Rename, Renamed }
-import ./revisions { Revision }
 import ./samples { named }
 import ./settlement { Settlement }
 import ./stays { Lines, Stay }
@@ -199,7 +199,7 @@ pub fn Proposal.change(self, model: Model) -> Change {
   if @new_fee() is some(fee) { change.fee = fee }
   if @dropped is some(dropped) {
     change.release = [
-      Withdrawal {
+      AskedRelease {
         booking: dropped.index + 1,
         charge: dropped.charge().map(charge => units.Amount(charge)),
       },
@@ -208,7 +208,7 @@ pub fn Proposal.change(self, model: Model) -> Change {
 
   change.amend = @alterations().map(each => {
     stay = each.span(model.held.get(each.index)?.span else model.spans[0]).stay()
-    Revision {
+    AskedAmendment {
       booking: each.index + 1,
       starts_on: stay.starts_on,
       ends_on: stay.ends_on,
@@ -264,7 +264,7 @@ data Held {
   reference: Reference,
   span: Span,
   terms: Terms,
-  past: List<Amendment> = [],
+  past: List<SavedAmendment> = [],
   kept: Kept? = none,
   // Each that a rename or an amendment has replaced.
   products: List<Product> = [],
@@ -292,7 +292,7 @@ fn Held.fills(self, lines: [Span]) -> Bool { lines.any(line => line.meets(@span)
 
 fn Held.amended(self, span: Span, terms: Terms, charge: Int, today: Int) -> Held {
   was = Replaced { stay: @span.stay(), terms: @terms }
-  past = @past + [Amendment { on: date(today), charge, was }]
+  past = @past + [SavedAmendment { on: date(today), charge, was }]
   Held { ..self, span, terms, past, deals: @deals + [@deal()] }
 }
 
@@ -509,7 +509,7 @@ pub fn Model.bookings(self) -> List<Booking> {
       terms: @held[at].terms,
     },
     amendments: @held[at].past,
-    release: @held[at].kept.map(kept => Release { on: date(kept.on), charge: kept.charge }),
+    release: @held[at].kept.map(kept => SavedRelease { on: date(kept.on), charge: kept.charge }),
   })
 }
 
@@ -662,7 +662,9 @@ fn Model.offered(self, held: Held) -> Held? {
 
 // The preview of the change that leads to `after`.
 pub fn Model.effects(self, after: Model) -> Effects {
-  var released = List<Released>(), amended = List<Amended>(), partly_lost = List<PartlyLost>()
+  var released = List<ShownRelease>()
+  var amended = List<ShownAmendment>()
+  var partly_lost = List<PartlyLost>()
   for at, held in after.held {
     (booking, span, charge) = (at + 1, held.span, held.penalty(@today))
     nights = span.nights_with(
@@ -670,16 +672,16 @@ pub fn Model.effects(self, after: Model) -> Effects {
     )
     loss = held.lost() - @held[at].lost()
     if held.past != @held[at].past {
-      amended.push(Amended { booking, stay: span.stay(), terms: held.terms, charge: loss })
+      amended.push(ShownAmendment { booking, stay: span.stay(), terms: held.terms, charge: loss })
     }
 
     if held.kept != @held[at].kept {
-      released.push(Released { booking, stay: span.stay(), charge: loss })
+      released.push(ShownRelease { booking, stay: span.stay(), charge: loss })
     } else if held.kept is none and not nights.is_empty() {
       var entry = PartlyLost { booking, nights, cost: held.terms.cost, charge_if_released: charge }
       if after.offered(held) is some(cut) {
         Stay { starts_on, ends_on, guests, .. } = cut.span.stay()
-        entry.cut = Revision { booking, starts_on, ends_on, guests }
+        entry.cut = AskedAmendment { booking, starts_on, ends_on, guests }
         entry.charge_if_cut = units.Amount(cut.lost() - held.lost())
         entry.cost_if_cut = cut.terms.cost
       }

@@ -1,7 +1,7 @@
-import ./changes { Change, Withdrawal }
+import ./amendments { AskedAmendment }
+import ./changes { AskedRelease, Change }
 import ./coverage
 import ./refusal_reasons { Refusal }
-import ./revisions { Revision }
 import ./samples { boat, named, trip_of, villa }
 import ./terms { Confirmation, Terms }
 
@@ -39,14 +39,16 @@ test "a confirmation that was recorded under both spellings can't come to count 
   expect trip.rename(correction) fails Refusal.repeated_confirmation
   expect trip == before
 
-  trip.apply(Change { release: [Withdrawal { booking: 1 }] }, 0, 0)
+  trip.apply(Change { release: [AskedRelease { booking: 1 }] }, 0, 0)
   expect trip.rename(correction).bookings == [2]
 }
 
 test "a rename doesn't count toward the limit on amendments, and isn't stopped by it" {
   var trip = trip_of([villa(100, 104)], [(villa(100, 104), cost_only)])
   renewal = Change {
-    amend: [Revision { booking: 1, starts_on: 100, ends_on: 104, guests: 2, terms: cost_only }],
+    amend: [
+      AskedAmendment { booking: 1, starts_on: 100, ends_on: 104, guests: 2, terms: cost_only },
+    ],
   }
 
   respelling = Rename { supplier: named("Coral Isle"), new_supplier: named("CORAL ISLE") }

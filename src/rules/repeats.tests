@@ -1,6 +1,6 @@
-import ./changes { Change, Withdrawal }
+import ./amendments { AskedAmendment }
+import ./changes { AskedRelease, Change }
 import ./renames { Rename }
-import ./revisions { Revision }
 import ./samples { named, trip_of, villa }
 import ./terms { Deposit, Terms }
 
@@ -21,7 +21,14 @@ test "a copy has names that a booking has had together, and a stay and terms tha
 
   second = Confirmation { ..first, stay: villa(100, 104), terms: Terms { cost: 800 } }
   var trip = trip_of([first.stay], [(first.stay, first.terms)])
-  moved = Revision { booking: 1, starts_on: 100, ends_on: 104, guests: 2, terms: second.terms }
+  moved = AskedAmendment {
+    booking: 1,
+    starts_on: 100,
+    ends_on: 104,
+    guests: 2,
+    terms: second.terms,
+  }
+
   trip.apply(Change { amend: [moved] }, 0, 0)
   _ = trip.rename(Rename { supplier: named("Coral Isle"), new_supplier: named("Reef") })
   _ = trip.rename(Rename {
@@ -34,7 +41,7 @@ test "a copy has names that a booking has had together, and a stay and terms tha
   _ = trip.rename(Rename { supplier: named("Palm"), new_supplier: named("Lagoon") })
 
   // A released booking isn't renamed, so it never has the last name.
-  trip.apply(Change { release: [Withdrawal { booking: 1 }] }, 0, 0)
+  trip.apply(Change { release: [AskedRelease { booking: 1 }] }, 0, 0)
   _ = trip.rename(Rename { supplier: named("Lagoon"), new_supplier: named("Atoll") })
   _ = trip.rename(Rename { supplier: named("Atoll"), new_supplier: named("Cay") })
 

@@ -1,6 +1,8 @@
 // All that the rules need to know of one itinerary. Only this module can change one, and each
 // request's rule is a part of it, in trip/.
-import ./bookings { Booking, Release, are_numbered, is_kept_or_renamed, is_next, max_amendments }
+import ./bookings {
+  Booking, SavedRelease, are_numbered, is_kept_or_renamed, is_next, max_amendments,
+}
 import ./changes { Change }
 import ./dues { Installment, are_in_order, due_by }
 import ./payments { Payment, lowest_balance }

@@ -4,7 +4,7 @@ import server/access_test
 import server/scenarios { Reply, TestClient }
 import server/two_worlds
 import /src/database { Migrations }
-import /src/main { with_server, with_saved_rows }
+import /src/main { with_saved_rows, with_server }
 import ./helpers/bodies {
   amendment_of, boat, boat_terms, change_of, rename_of, sale_of, stay_of, villa, villa_terms, week,
 }

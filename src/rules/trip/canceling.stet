@@ -14,7 +14,7 @@ pub fn Trip.canceled(self, day: Day) -> Trip {
       result.bookings[at] == Booking {
         ..booking,
         release: booking.release
-          else Release { on: day, charge: booking.confirmation.charge_on(day) },
+          else SavedRelease { on: day, charge: booking.confirmation.charge_on(day) },
       }
     }
   }

@@ -1,5 +1,5 @@
 // An amendment that a planner asks for, and what it does to its booking.
-import ./bookings { Amendment, Booking, Replaced, is_amended, max_amendments }
+import ./bookings { Booking, Replaced, SavedAmendment, is_amended, max_amendments }
 import ./cuts { Share, places }
 import ./repeats { has_places_and_terms }
 import ./stays { Guests, Stay, earliest_night, max_nights }
@@ -8,7 +8,7 @@ import ./units { Amount, Day }
 
 // With `terms`, the supplier has agreed to it. Without them it's a cut. Its dates have a stay's
 // limits.
-pub data Revision {
+pub data AskedAmendment {
   booking: Int,
   starts_on: Day,
   ends_on: Day,
@@ -19,17 +19,17 @@ pub data Revision {
   where starts_on < ends_on <= starts_on + max_nights, "must end 1 to 180 days after it starts",
     starts_on >= earliest_night, "can't start before the year 1"
 
-pub type Revisions = List<Revision>
+pub type AskedAmendments = List<AskedAmendment>
   where it.size <= max_amendments and names_each_once(it),
     "must name at most 200 bookings, each of them once"
 
-fn names_each_once(revisions: [Revision]) -> Bool {
-  every i in 0..revisions.size {
-    every j in 0..i { revisions[i].booking != revisions[j].booking }
+fn names_each_once(asked: [AskedAmendment]) -> Bool {
+  every i in 0..asked.size {
+    every j in 0..i { asked[i].booking != asked[j].booking }
   }
 }
 
-pub fn Revision.new_stay(self, was: Stay) -> Stay {
+pub fn AskedAmendment.new_stay(self, was: Stay) -> Stay {
   Stay { ..was, starts_on: @starts_on, ends_on: @ends_on, guests: @guests }
 }
 
@@ -59,7 +59,7 @@ pub fn cut(was: Confirmation, stay: Stay, today: Day) -> Outcome {
 
 // It's none for a cut, or a cut's charge, that isn't allowed. It's none too for a charge that comes
 // with the stay and terms that the booking has already, as when an amendment is sent twice.
-pub fn Revision.outcome(self, was: Confirmation, today: Day) -> Outcome? {
+pub fn AskedAmendment.outcome(self, was: Confirmation, today: Day) -> Outcome? {
   spec asked = @new_stay(was.stay)
   claim (result is not none)
     == if @terms is some(terms) {
@@ -93,11 +93,11 @@ pub fn Revision.outcome(self, was: Confirmation, today: Day) -> Outcome? {
   Outcome { ..by_terms, charge }
 }
 
-pub fn Revision.is_allowed(self, booking: Booking, today: Day) -> Bool {
+pub fn AskedAmendment.is_allowed(self, booking: Booking, today: Day) -> Bool {
   booking.is_live() and @outcome(booking.confirmation, today) is not none
 }
 
-pub fn Revision.applied_to(self, booking: Booking, today: Day) -> Booking {
+pub fn AskedAmendment.applied_to(self, booking: Booking, today: Day) -> Booking {
   require @is_allowed(booking, today) and booking.amendments.size < max_amendments
 
   claim is_amended(booking, result, today)
@@ -119,6 +119,6 @@ pub fn Revision.applied_to(self, booking: Booking, today: Day) -> Booking {
   Booking {
     ..booking,
     confirmation: outcome.confirmation,
-    amendments: booking.amendments + [Amendment { on: today, charge: outcome.charge, was }],
+    amendments: booking.amendments + [SavedAmendment { on: today, charge: outcome.charge, was }],
   }
 }
