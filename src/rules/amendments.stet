@@ -2,12 +2,12 @@
 import ./bookings { Booking, Replaced, SavedAmendment, is_amended, max_amendments }
 import ./cuts { Share, places }
 import ./repeats { has_places_and_terms }
-import ./stays { Guests, Stay, earliest_night, max_nights }
+import ./stays { Guests, Stay }
 import ./terms { Confirmation, Terms }
 import ./units { Amount, Day }
 
 // With `terms`, the supplier has agreed to it. Without them it's a cut. Its dates have a stay's
-// limits.
+// limits. A message has to be written in its `where`, so a scene checks that these match a stay's.
 pub data AskedAmendment {
   booking: Int,
   starts_on: Day,
@@ -16,18 +16,8 @@ pub data AskedAmendment {
   terms: Terms? = none,
   charge: Amount? = none,
 }
-  where starts_on < ends_on <= starts_on + max_nights, "must end 1 to 180 days after it starts",
-    starts_on >= earliest_night, "can't start before the year 1"
-
-pub type AskedAmendments = List<AskedAmendment>
-  where it.size <= max_amendments and names_each_once(it),
-    "must name at most 200 bookings, each of them once"
-
-fn names_each_once(asked: [AskedAmendment]) -> Bool {
-  every i in 0..asked.size {
-    every j in 0..i { asked[i].booking != asked[j].booking }
-  }
-}
+  where stays.has_allowed_length(starts_on, ends_on), "must end 1 to 180 days after it starts",
+    stays.has_allowed_start(starts_on), "can't start before the year 1"
 
 pub fn AskedAmendment.new_stay(self, was: Stay) -> Stay {
   Stay { ..was, starts_on: @starts_on, ends_on: @ends_on, guests: @guests }

@@ -1,9 +1,9 @@
 // A change that a planner proposes, and what it does to each booking.
 import json { Json }
-import ./amendments { AskedAmendments }
+import ./amendments { AskedAmendment }
 import ./bookings { Booking, SavedRelease, is_next }
 import ./stays { Lines, Stay }
-import ./trip { Trip }
+import ./trip { Trip, max_bookings }
 import ./units { Amount, Day }
 
 // `charge` is for a supplier who has agreed to keep less than their terms say.
@@ -17,10 +17,17 @@ pub fn AskedRelease.is_allowed(self, booking: Booking, today: Day) -> Bool {
 }
 
 pub type AskedReleases = List<AskedRelease>
-  where it.size <= 200 and names_each_once(it), "must name at most 200 bookings, each of them once"
+  where it.size <= max_bookings and names_each_once(it.map(asked => asked.booking)),
+    "must name at most 200 bookings, each of them once"
 
-fn names_each_once(releases: [AskedRelease]) -> Bool {
-  releases.all(a => releases.count(b => b.booking == a.booking) == 1)
+pub type AskedAmendments = List<AskedAmendment>
+  where it.size <= max_bookings and names_each_once(it.map(asked => asked.booking)),
+    "must name at most 200 bookings, each of them once"
+
+fn names_each_once(numbers: [Int]) -> Bool {
+  every later in 0..numbers.size {
+    every earlier in 0..later { numbers[earlier] != numbers[later] }
+  }
 }
 
 // Whatever is left out stays as it is. `lines` replaces all of the lines.

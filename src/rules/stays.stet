@@ -8,17 +8,23 @@ pub type Guests = Int where 1 <= it <= 1000
 
 // Postgres has no year 0. The limit isn't on Day, since saved terms are JSON, and may name that
 // year.
-pub const earliest_night = Day(-719_162)
+const earliest_night = Day(-719_162)
 
 expect "{earliest_night}" == "0001-01-01"
 
-pub const max_nights = 180
+pub fn has_allowed_start(starts_on: Day) -> Bool { starts_on >= earliest_night }
+
+const max_nights = 180
+
+pub fn has_allowed_length(starts_on: Day, ends_on: Day) -> Bool {
+  1 <= Int(ends_on) - Int(starts_on) <= max_nights
+}
 
 // Its nights run from `starts_on` up to the one before `ends_on`. A boat or a guide for one day
 // counts as one night, and so ends on the next day.
 pub data Stay { supplier: Name, service: Name, starts_on: Day, ends_on: Day, guests: Guests }
-  where starts_on < ends_on <= starts_on + max_nights, "must end 1 to 180 days after it starts",
-    starts_on >= earliest_night, "can't start before the year 1"
+  where has_allowed_length(starts_on, ends_on), "must end 1 to 180 days after it starts",
+    has_allowed_start(starts_on), "can't start before the year 1"
 
 pub Stay is Json
 pub Stay is Row

@@ -121,6 +121,21 @@ test "an amendment that makes no sense gets 400, with its field" {
   })
 }
 
+test "an amendment's dates are refused in the same words as a stay's" {
+  with_honeymoon(villa_week, (ann, trip) => {
+    (starts_on, ends_on) = each(
+      ("2030-06-01", "2030-06-01"),
+      ("2030-06-01", "2030-11-29"),  // 181 nights
+      ("0000-06-01", "0000-06-02"),
+    )
+
+    of_line = preview_of(ann, trip, change_of(lines: stay_of(starts_on, ends_on)))
+    of_amendment = preview_of(ann, trip, change_of(amendment_of(1, starts_on, ends_on)))
+    expect bad_field(of_line) == "400 lines[0]"
+    expect of_amendment.body == of_line.body.replace("lines[0]", "amend[0]")
+  })
+}
+
 test "amendments at once are all kept, each with the terms that the one before it left" {
   with_honeymoon(villa_week, (ann, trip) => {
     statuses = tasks.map_index(3, i => {
