@@ -138,56 +138,81 @@ pub fn change<T: Owned>(
     fail refusals.explain(refusal)
   }
 
-  tx.must_change("""
-    update {access.itineraries(planner)}
-    set price = {after.price}, fee = {after.fee}, scheduled_on = {after.scheduled_on},
-      fallen_due = {json.AsText(after.fallen_due)}, canceled_on = {after.canceled_on}
-    where id = {id}
-    """)
+  save_difference(edit tx, planner, id, before, after)
+  outcome
+}
 
+// ## Saving
+//
+// By the claims of `history.advance`, no booking or payment is ever removed, no payment is
+// rewritten, and a booking changes only by an amendment, a rename or its release. So nothing else
+// is compared.
+
+fn save_difference(edit tx: Tx, planner: Planner, id: ItineraryId, before: Trip, after: Trip) {
+  save_itinerary(edit tx, planner, id, after)
   if after.former_names != before.former_names {
-    tx.must_change("""
-      update {access.itineraries(planner)} set former_names = {json.AsText(after.former_names)}
-      where id = {id}
-      """)
+    save_former_names(edit tx, planner, id, after.former_names)
   }
 
-  if after.lines != before.lines {
-    tx.execute("delete from {access.lines(planner)} where itinerary_id = {id}")
-    add_lines(edit tx, planner, id, after.lines)
-  }
+  if after.lines != before.lines { replace_lines(edit tx, planner, id, after.lines) }
 
   for at, booking in after.bookings {
-    if at >= before.bookings.size {
+    if before.bookings.get(at) is some(was) {
+      update_booking(edit tx, planner, id, was, booking)
+    } else {
       tx.insert(access.bookings(planner).under_parent(id), BookingRow.of(booking))
-      continue
-    }
-
-    (stay, terms) = (booking.confirmation.stay, booking.confirmation.terms)
-    if booking.amendments.size > before.bookings[at].amendments.size
-        or stay != before.bookings[at].confirmation.stay {
-      tx.must_change("""
-        update {access.bookings(planner)}
-        set supplier = {stay.supplier}, service = {stay.service},
-          starts_on = {stay.starts_on}, ends_on = {stay.ends_on}, guests = {stay.guests},
-          terms = {json.AsText(terms)}, amendments = {json.AsText(booking.amendments)}
-        where itinerary_id = {id} and number = {booking.number}
-        """)
-    }
-
-    if before.bookings[at].is_live() and booking.release is some(release) {
-      tx.must_change("""
-        update {access.bookings(planner)} set released_on = {release.on}, release_charge = {release.charge}
-        where itinerary_id = {id} and number = {booking.number}
-        """)
     }
   }
 
   for payment in after.payments[before.payments.size..] {
     tx.insert(access.payments(planner).under_parent(id), payment)
   }
+}
 
-  outcome
+fn save_itinerary(edit tx: Tx, planner: Planner, id: ItineraryId, trip: Trip) {
+  tx.must_change("""
+    update {access.itineraries(planner)}
+    set price = {trip.price}, fee = {trip.fee}, scheduled_on = {trip.scheduled_on},
+      fallen_due = {json.AsText(trip.fallen_due)}, canceled_on = {trip.canceled_on}
+    where id = {id}
+    """)
+}
+
+// These are in the itinerary's row too. But renames have no limit, so the list can be long, and it
+// has a statement of its own so that no other request has to encode and write it again.
+fn save_former_names(edit tx: Tx, planner: Planner, id: ItineraryId, former: List<FormerNames>) {
+  tx.must_change("""
+    update {access.itineraries(planner)} set former_names = {json.AsText(former)}
+    where id = {id}
+    """)
+}
+
+fn update_booking(edit tx: Tx, planner: Planner, id: ItineraryId, was: Booking, now: Booking) {
+  (old_stay, stay) = (was.confirmation.stay, now.confirmation.stay)
+  is_amended = now.amendments.size > was.amendments.size
+  is_renamed = stay.supplier != old_stay.supplier or stay.service != old_stay.service
+  if is_amended or is_renamed {
+    tx.must_change("""
+      update {access.bookings(planner)}
+      set supplier = {stay.supplier}, service = {stay.service},
+        starts_on = {stay.starts_on}, ends_on = {stay.ends_on}, guests = {stay.guests},
+        terms = {json.AsText(now.confirmation.terms)}, amendments = {json.AsText(now.amendments)}
+      where itinerary_id = {id} and number = {now.number}
+      """)
+  }
+
+  if was.is_live() and now.release is some(release) {
+    tx.must_change("""
+      update {access.bookings(planner)}
+      set released_on = {release.on}, release_charge = {release.charge}
+      where itinerary_id = {id} and number = {now.number}
+      """)
+  }
+}
+
+fn replace_lines(edit tx: Tx, planner: Planner, id: ItineraryId, lines: [Stay]) {
+  tx.execute("delete from {access.lines(planner)} where itinerary_id = {id}")
+  add_lines(edit tx, planner, id, lines)
 }
 
 fn add_lines(edit tx: Tx, planner: Planner, id: ItineraryId, lines: [Stay]) {
