@@ -1,9 +1,33 @@
 # Honeymoon Deposits and Deadlines
 
-A travel planner's HTTP service, on Postgres. It matches suppliers' confirmations to an itinerary,
-finds the unconfirmed nights, works out the planner's exposure on each future day, and sets the
-couple's installments to cover it. It previews changes, amends bookings, corrects names and settles
-cancellations. NOTES.md has the rules that it follows.
+A travel planner sells a honeymoon at one price, and then books each villa, boat and guide from its
+own supplier. Each supplier wants deposits, and keeps more of its cost the later the trip is
+canceled. If a charge rises before the couple has paid enough, the planner stands to lose the
+difference. If a supplier confirms the wrong dates and nobody notices, the couple has nowhere to
+sleep.
+
+This HTTP service keeps track of both, in a Postgres database. It finds the nights that aren't
+confirmed, and sets the couple's installments so that their money arrives before each charge rises.
+It also shows what a change would lose before it's made, and divides the money if the couple
+cancels.
+
+It uses these words:
+
+- An **itinerary** is the honeymoon as it was sold. Its price includes the planner's **fee**.
+- A **line** is one thing that the couple wants, such as Coral Isle's villa from June 1 to June 5
+  for two guests.
+- A **confirmation** is what a supplier has promised. It has a reference, a **stay** (the service,
+  dates and guests) and **terms** (the cost, the deposits and the cancellation charges).
+- A **booking** is a confirmation that has been recorded. It fills lines that have the same supplier
+  and service, and it's **live** until the planner **releases** it, which cancels it for good.
+- An **amendment** gives a live booking other dates or guests. A **cut** is an amendment that only
+  gives some back, on the terms that the booking already has.
+- The **exposure** on a day is what the planner has at stake with suppliers. It's what has been lost
+  on releases and amendments, plus each live booking's cancellation charge or its deposits that are
+  due, whichever is more.
+
+NOTES.md has the rules that must always hold, and the finer ones that this page leaves out.
+AGENTS.md says where things are in the code.
 
 ## Running it
 
@@ -51,53 +75,100 @@ would do, send it in `amend`:
 
 ## Routes
 
-Amounts are whole numbers of the currency's smallest unit, such as cents. A line or a confirmed stay
-has the nights from `starts_on` up to the one before `ends_on`, so a day's boat ends on the next day.
-
 | Route | What it does |
 |-|-|
-| `POST /accounts`, `POST /accounts/:id/token` | Staff add a `planner` or `staff`, and replace their token. Account 1 is the admin's, whose only token is `ADMIN_TOKEN` |
-| `POST /itineraries` | Sells one. `price` includes `fee`. Money is due `notice_days` before each rise, 7 unless it's given |
-| `GET /itineraries` | Lists the caller's. Pass a page's `next` as `after` |
-| `GET /itineraries/:id` | Its lines, bookings and payments, what's been `lost`, and how much of the price is `uncommitted`. A booking has its `confirmation` as it now stands, and its `amendments`, oldest first |
-| `POST …/confirmations` | Records a confirmation as a numbered booking. Each charge is the total that the supplier keeps from that day on |
-| `GET …/coverage` | The `unconfirmed` nights and guests of each line, and the `surplus` ones of each booking |
-| `POST …/payments` | Records money from the couple. A negative amount is money that went back, such as a refund. A canceled itinerary takes these too, even one that bounces after the refund and leaves the money received below zero |
-| `GET …/exposure` | Each day's `charges`, `exposure` and what's `uncovered`, up to the trip's end. Pass a page's `next` as `from` |
-| `GET …/schedule` | The installments that are still to pay, and whether each `is_overdue` |
-| `POST …/changes/preview` | For any of new `lines`, `price`, `fee`, `release: [{"booking": 1}]` and `amend`: the `loss`, the bookings `released`, `amended` or `partly_lost`, the nights `to_reconfirm`, the new installments, and the `surplus` that the coverage will then have. A partly lost booking may offer a `cut`, with its `charge_if_cut` and `cost_if_cut` |
-| `POST …/changes` | Makes that change. Add `accepted_loss`, which has to be the preview's `loss`, unless that's 0. The reply has the `loss`, and the bookings that were `released` or `amended` |
-| `POST …/renames` | Gives `new_supplier`, `new_service` or both to each line and live booking that has `supplier`, and `service` if that's given. The reply has how many `lines` it applied to, and the numbers of the `bookings` |
-| `GET …/cancellation` | How the money would be divided today or `?on=` a later day. Once it's canceled, how the money received divides as it now stands |
-| `POST …/cancellation` | Cancels. Send `accepted_charges`, which has to be the quote's `charges` |
+| `POST /accounts` | Adds an account. |
+| `POST /accounts/:id/token` | Replaces an account's token. |
+| `POST /itineraries` | Sells an itinerary. |
+| `GET /itineraries` | Lists the caller's itineraries. |
+| `GET /itineraries/:id` | Shows its lines, bookings and payments. |
+| `POST …/confirmations` | Records a confirmation as a numbered booking. |
+| `GET …/coverage` | Lists what's unconfirmed, and what's confirmed but not wanted. |
+| `POST …/payments` | Records money from the couple, or money that went back. |
+| `GET …/exposure` | Lists each day's exposure, up to the trip's end. |
+| `GET …/schedule` | Lists the installments that are still to pay. |
+| `POST …/changes/preview` | Shows what a change would do. |
+| `POST …/changes` | Makes a change. |
+| `POST …/renames` | Corrects a supplier's or a service's name. |
+| `GET …/cancellation` | Shows how canceling would divide the money. |
+| `POST …/cancellation` | Cancels the itinerary. |
+| `GET /healthz` | Says that the server is up. It needs no token, and doesn't check the database. |
 
-An entry of `amend` is `{booking, starts_on, ends_on, guests}`, with optional `terms` and `charge`.
-With `terms`, the supplier has agreed to that stay, and keeps `charge` besides. Without them it's a
-cut, and the booking's amounts shrink with its nights and guests, as NOTES.md says.
+Amounts are whole numbers of the currency's smallest unit, such as cents. A line or a stay has the
+nights from `starts_on` up to the one before `ends_on`, so a day's boat ends on the next day.
 
-A bad value in a body gets 400 with its `field`. A rename that lacks a new name, or has
-`new_service` without `service`, gets 400 with no `field`. A request that a rule refuses gets 409
-with a `code` from src/refusals.stet. A write that's repeated with the same `Idempotency-Key` header
-within a day is done once.
+A bad value in a body gets 400 with its `field`, and a request that a rule refuses gets 409 with a
+`code` from src/refusals.stet. A name in a query that the route doesn't know is ignored, so `?date=`
+in place of `?on=` gets today's quote.
 
-A name in a query that the route doesn't know is ignored, so `?date=` in place of `?on=` gets
-today's quote. An itinerary holds at most 500 payments, counting refunds and bounces. After that
-each gets 409 `too_many_payments`, even once it's canceled.
+**Accounts.** Only staff can add an account, whose role is `planner` or `staff`, or replace a token.
+Account 1 is the admin's, and its only token is `ADMIN_TOKEN`.
+
+**Itineraries.** To get the list's next page, pass its `next` as `after`. An itinerary shows what
+has been `lost`, and how much of its price is still `uncommitted`. Each booking has its
+`confirmation` as it now stands, and its `amendments`, oldest first.
+
+**Confirmations.** Each charge in the terms is the total that the supplier keeps from that day on.
+The coverage gives the `unconfirmed` nights and guests of each line, and the `surplus` ones of each
+booking.
+
+**Money.** The fee is due on the day of the sale. The money for each rise in the exposure is due
+`notice_days` before it, and the whole price that long before the first line. The notice is 7 days
+unless the sale gives another. Payments go to the earliest installments, and one that's missed keeps
+its date and `is_overdue`. A negative payment is money that went back, such as a refund or a bounce.
+The exposure shows each day's `charges` and `exposure`, and what the money received leaves
+`uncovered`. To get its next page, pass its `next` as `from`.
+
+**Changes.** A change gives any of `lines`, `price`, `fee`, `release` and `amend`, and what it
+leaves out stays as it is. An entry of `release` is `{"booking": 1}`, and one of `amend` has
+`booking`, `starts_on`, `ends_on` and `guests`. An amendment with `terms` is one that the supplier
+has agreed to, and one without them is a cut. Both kinds of entry may have the `charge` that the
+supplier has agreed to keep.
+
+A preview shows the `loss`, the bookings that are `released`, `amended` or `partly_lost`, the nights
+`to_reconfirm`, the new installments and the `surplus` that would be left. A partly lost booking may
+offer a `cut`, with its `charge_if_cut` and `cost_if_cut`. To make the change, send it with the
+preview's `loss` as `accepted_loss`, which may be left out if it's 0. The reply has the `loss`, and
+the bookings that were `released` or `amended`.
+
+**Renames.** A rename gives `new_supplier`, `new_service` or both to each of the itinerary's lines
+and live bookings that has `supplier`, and `service` if that's given. One that has no new name, or
+has `new_service` without `service`, gets 400 with no `field`. The reply says how many `lines` it
+applied to, and lists the `bookings`.
+
+**Canceling.** A quote is for today, or for a later day that's given as `?on=`. To cancel, send the
+quote's `charges` as `accepted_charges`. Every live booking is released at that day's charge. The
+money received goes to the suppliers, then to the fee and then to the refund, and what it doesn't
+cover is shown as unpaid. A canceled itinerary still takes payments, in or out, and its cancellation
+divides the money as it now stands.
+
+## Limits
+
+- An itinerary holds up to 100 lines, 200 confirmations, 200 amendments and 500 payments. Refunds
+  and bounces count as payments, so after 500 each gets 409 `too_many_payments`, even once the
+  itinerary is canceled.
+- A stay has up to 180 nights and 1,000 guests, and can't start before the year 1.
+- Terms have up to 12 deposits and 12 charges, and an amount is at most 10^12.
+- A name has up to 100 characters, and `notice_days` is 1 to 365.
+- A page's `limit` is 1 to 100 for itineraries, and 1 to 1,000 for days of exposure.
 
 ## Repeats
 
-Sending a payment, a confirmation or an amendment twice running never counts its money twice, and a
-copy of any booking is refused. To book the very same thing afresh, give another reference. These
-repeats still aren't caught:
+A write that's repeated with the same `Idempotency-Key` header within a day is done once, and a
+different write under that key gets 409 `key_reused`. Even without a key, sending a payment, a
+confirmation or an amendment twice running never counts its money twice, and a copy of any booking
+is refused. To book the very same thing afresh, give another reference.
 
-- A payment or a confirmation under another reference, or a confirmation under a supplier or service
-  that its booking never had.
+These repeats still aren't caught:
+
+- A payment or a confirmation under another reference, or a confirmation under a supplier and
+  service that its booking never had together.
 - A confirmation with other dates, guests or terms than its booking ever had, unless a live booking
   has one of its nights under that reference.
-- A confirmation under names that were replaced before this version, which didn't remember them.
+- A confirmation under names that were replaced before the database had the migration
+  `add_former_names`. Builds from before that didn't remember them.
 - An amendment that's sent again after another has altered that booking. It can undo that one and
-  lose its charge again, unless it has the first one's `Idempotency-Key` and comes
-  within a day.
+  lose its charge again, unless it has the first one's `Idempotency-Key` and comes within a day.
 
 ## Upgrading
 
@@ -116,141 +187,69 @@ releasing it at a `charge` of 0.
 
 ## What's proved and what's tested
 
-### Proved of the rules
+The main rules about money and nights are proved for every possible itinerary. The schedule collects
+enough before each charge rises, a confirmation fills only what it names, a change loses just what
+the planner accepted, and canceling divides the money exactly. Saving and loading, the HTTP replies,
+the matching of names, keeping planners apart and a few finer rules are only tested.
 
-These are proved of the functions in src/rules/. "Where the proofs stop" has the gaps that they
-share.
+`stet prove` checks the proofs, and `stet prove --list-claims` gives each claim in full.
+`stet test --scripts` runs the tests, and needs `psql`.
 
-**The schedule**
+### Proved
 
-- A sale, a confirmation and a change each set the schedule that day. If the couple keeps to it, then
-  before each later day they've paid enough for the fee and that day's exposure. The exposure is
-  what's been lost, plus each live booking's cancellation charge or its deposits that are due,
-  whichever is more. What's already in force is due by the day that the schedule is set.
-- What fell due before today keeps its dates and amounts through a confirmation or a change, paid or
-  not. Nothing new is dated in the past. If less is now needed by today, the difference comes off the
-  latest of those installments.
-- Payments go to the earliest installments.
-- The installments add up to what's left of the price. The fee, the bookings and the losses never
-  come to more than the price.
-- The exposure rises no further once every line and live booking has ended.
-
-**Unconfirmed nights**
-
-- A line's night is listed as unconfirmed exactly when the live bookings for that night and service
-  are for too few guests. It's listed once, with the number that it's short. Where saved lines share
-  a night, each gets only the places that the earlier ones leave.
-
-**Canceling**
-
-- Canceling releases every live booking at that day's charge. It divides the money received exactly
-  into supplier charges, the fee and the refund, in that order, and reports what isn't covered.
-  The division stays exact after any later payment, even below zero. Then nobody is shown as paid,
-  and the refund is what the couple has to return.
-- The money received is below zero only on a canceled itinerary, and by no more than has come in.
-  Once it's canceled, and until that money is below zero, the limit never stops a payment from being
+- **The schedule.** If the couple keeps to it, then before each day after it was set they've paid
+  enough for the fee and that day's exposure. The installments add up to what's left of the price,
+  and the fee, the bookings and the losses never exceed the price. What has fallen due keeps its
+  dates, as far as it's still needed. The exposure stops rising once every line and live booking has
+  ended.
+- **Unconfirmed nights.** A line's night is listed, once, exactly when the live bookings leave it
+  too few places, and with the number that it's short.
+- **Changes.** A change loses exactly what the planner accepted. It amends just the bookings that it
+  names. Of the others, it releases just those that it names or whose last wanted night it takes
+  away, each at the agreed charge or else that day's. If it's sent twice running, it's refused the
+  second time or loses nothing more. A cut never raises what a booking comes to, and with no agreed
+  charge it leaves the cost of canceling today as it was.
+- **Previews.** A preview lists exactly the bookings that the change releases, amends or partly
+  loses, and the nights that it leaves to reconfirm. Its charges add up to its loss, its
+  installments are those of the changed itinerary, and its surplus misses no night.
+- **Renames.** A rename gives its names to just the lines and live bookings that it finds. It moves
+  no money, and no line loses a place that it had confirmed.
+- **Canceling.** The money received divides exactly into supplier charges, the fee and the refund,
+  even after later payments. Only a canceled itinerary's money can be below zero, and by no more
+  than has come in. Until it is below zero, that limit never stops one of its payments from being
   recorded as bounced.
+- **Refusals.** A sale, a confirmation, a payment, a change, a rename or a cancellation is refused
+  exactly when it breaks one of its rules. Three of those rules are only tested, as listed below.
+- **The past.** No route removes a payment, a booking or an amendment, or undoes a release. A
+  release, an amendment or a cancellation is always dated today. What a booking has lost never
+  shrinks, and a canceled itinerary changes only in its payments. No request repeats a payment's
+  reference, gives two live bookings one reference for a night of a service, or makes two lines
+  share such a night. A confirmation that a booking has ever had can't be recorded again.
 
-**Changes**
-
-- A change sets the lines, price and fee that it names, and keeps those that it doesn't. It loses
-  exactly the amount that the planner accepted.
-- It releases the bookings in `release`. It also releases a booking whose last wanted night it takes
-  away, unless it amends that booking. It releases no other. Each goes at the charge that its
-  supplier agreed to, or else at that day's.
-- It amends just the bookings in `amend`. Each gets the stay that was asked for, and any terms that
-  were given. A cut shrinks the cost, the deposits and the charges by one share, rounded down. That
-  it's the right share for the nights and guests kept is only tested.
-- A cut with no agreed charge leaves what canceling that booking today would cost exactly as it was.
-  No cut raises what a booking comes to in all, counting what's lost.
-- A change that's sent twice running is refused the second time, or else loses nothing more.
-
-**Previews**
-
-- A preview and a change's reply list exactly the bookings that the change releases or amends, and
-  their charges add up to its loss. A preview's installments are those of the changed itinerary.
-- A preview's `surplus` is that of the changed itinerary. It has every night of a live booking on
-  which more guests are confirmed than wanted.
-- A night is listed to reconfirm, once, exactly when the change leaves it short, and with either more
-  guests or fewer confirmed places than it had. Where saved lines share a night, it's listed for
-  each that has a share of that.
-- A kept booking's night is shown as partly lost exactly when the change takes guests off that night,
-  and leaves more confirmed than are wanted.
-
-**Renames**
-
-- A rename gives the new names, as typed, to just the lines and live bookings that it names. Its
-  answer counts those lines and lists those bookings. One that's refused changes nothing.
-- A rename changes nothing but names. It releases nothing, and what's due by each day, each day's
-  exposure and each day's cancellation stay as they were. No line loses a night or a guest that it
-  had confirmed.
-
-**Refusals**
-
-- A sale, a confirmation, a payment, a change, a rename or a cancellation is refused exactly when it
-  breaks one of its rules, such as a repeated reference or a limit. Three of those rules are only
-  tested: which cuts are allowed, what counts as a copy of a booking, and that a booking takes up no
-  more of the price than it should.
-  So is the `code` that a refusal gets.
-
-### Proved of every route
-
-An itinerary is saved only by `storage.add` and `storage.change`. The claims in src/main.stet and
-src/rules/history.stet prove these of whatever any route gives them to save:
-
-- No payment or booking is removed, no payment is rewritten, and a release is final. Once an
-  itinerary is canceled, only its payments change, so its date, its fee and each booking's charge
-  never do.
-- A booking's dates, guests and terms change only by an amendment, which is dated today and keeps
-  the ones that it replaced. No amendment is removed or rewritten. What a booking has lost never
-  shrinks, and grows only by the charge of a new amendment or of its release.
-- A booking's supplier and service change only while it's live, and in a request that changes
-  nothing but names.
-- No payment is added with an earlier one's reference. No two live bookings come to have the same
-  reference for the same night of a service, and no two lines come to share such a night.
-- A confirmation that a booking has ever had stays a copy of it, however the booking is renamed,
-  amended or released, and so is refused. What else counts as a copy is only tested.
-- A booking is released only on today's date, and for no more than its terms charge that day. An
-  itinerary is canceled only on today's date.
-- A request that alters the price, the fee, the lines or the bookings sets the schedule from today,
-  and keeps what has fallen due as described above. The exceptions are a rename and a cancellation.
-
-### Where the proofs stop
-
-- They don't see the SQL that saves and loads an itinerary, or how a handler reads a request and
-  writes its reply. That includes marking an installment as overdue.
-- They take as given what today's date is, and when two names, or two stays' services, are the same.
-- They don't rule out a crash, which would get a 500.
-- They don't catch every repeat, as "Repeats" says.
-- The two functions that write accounts are trusted to write nothing else.
+The proofs take as given what today's date is, and when two names or services are the same. They
+trust the two functions that write accounts to write nothing else, and they don't rule out a crash,
+which would get a 500.
 
 ### Checked as it runs
 
-- Lines that overlap, and terms that contradict themselves, are refused as they're read. The lines
-  that a rename would leave get the same check.
-- The database refuses a commit that leaves an itinerary's costs and losses, or what has fallen due,
-  above its price, or the money received outside its limits. Each load checks those again.
+Lines that overlap, and terms that contradict themselves, are refused as they're read. The database
+refuses a commit that leaves an itinerary's costs and losses, or what has fallen due, above its
+price, or the money received outside its limits. Each load checks those again.
 
 ### Only tested
 
-- **Saving, loading and the replies.** Generated histories of confirmations, payments, money handed
-  back, changes, amendments, renames and a cancellation are played on a plain model, on the rules,
-  and on the server with its database. The server is read back through each of an itinerary's routes
-  after every step.
-- **That an itinerary which was saved without its past installments keeps its schedule,** and that
-  one from before amendments keeps its figures and can be cut, by an example of each.
-- **That the surplus has no other nights, its numbers of guests, which cuts are allowed, the share
-  that a cut keeps, the cut that a preview offers, and how much of the price is `uncommitted`,** by
-  the same model.
-- **Keeping planners apart.** One test tries each route on another planner's data, and notes that it
-  can't judge the schedule, the cancellation quote or a change's `charge`. Two more cover those.
-  They compare an outsider's replies, byte for byte, with and without another planner's business.
-  One tries every route but a sale, whose id shows how many there have been. The other sends a fixed
-  list of renames, and of previews and changes with `lines`, `release` and `amend`.
-- **That a preview accepts only names and dates that can be saved,** on generated ones.
-- **Which names match,** on generated spellings, and on every character's other cases. That an
-  itinerary which was saved with two spellings still works is tested by examples.
-- **Replacing tokens, today's date, retries and simultaneous requests,** by
-  examples.
-- **That no request gets a 500,** by a search, and the largest itinerary, by test/largest.py, which needs
-  `psql`.
+- **Saving, loading and the replies** are compared with a plain model, over generated histories.
+- **Some rules** are compared with that model too. The three that refuse a request are which cuts
+  are allowed, what else counts as a copy of a booking, and that a booking takes up no more of the
+  price than it should. The others are the `code` of a refusal, the share that a cut keeps, the cut
+  that a preview offers, what's `uncommitted` or overdue, and that the surplus has the right guests
+  and no other nights.
+- **Keeping planners apart** is tested by trying each route on another planner's data, and by
+  comparing an outsider's replies with and without another planner's business. That comparison
+  leaves out a sale, whose id shows how many there have been.
+- **Which names match,** and that a preview accepts only names and dates that can be saved, are
+  tested on generated input.
+- **Itineraries that older builds saved, tokens, today's date, retries and simultaneous requests**
+  are tested by examples.
+- **That no request gets a 500** is tested by a search, and test/largest.py sends the largest
+  itinerary through the built program.
