@@ -84,7 +84,7 @@ fn Service.of(trip: Trip, like: Stay) -> Service {
   }
 }
 
-// It's of all of the service's lines, and is negative if more guests are confirmed than wanted.
+// This counts all of the service's lines. It's negative if more guests are confirmed than wanted.
 fn Service.shortage(self, night: Day) -> Int {
   guests_on(@wanted, night) - guests_on(@confirmed, night)
 }
@@ -92,8 +92,7 @@ fn Service.shortage(self, night: Day) -> Int {
 // How many of a confirmed stay's places aren't needed.
 fn Service.spare(self, stay: Stay, night: Day) -> Int { (-@shortage(night)).clamp(0, stay.guests) }
 
-// One line's place in the queue for its service: its own guests, and the lines that are filled
-// first.
+// One line's guests, and the earlier lines for its service, which are filled first.
 data Line { guests: Guests, ahead: List<Stay> }
 
 fn Line.of(trip: Trip, at: Int) -> Line {

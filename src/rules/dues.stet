@@ -62,6 +62,8 @@ pub fn cut_to(dues: [Installment], needed: Amount) -> List<Installment> {
   var kept = List<Installment>(), room = needed
   for at, each in dues {
     invariant total(kept) == min(total(dues[..at]), needed) and room == needed - total(kept)
+
+    // What's been kept so far is due on the same days as before, up to what's needed.
     invariant every day: Day { due_by(kept, day) == min(due_by(dues[..at], day), needed) }
     invariant kept.size == at or (room == 0 and kept.size < at)
 

@@ -85,6 +85,7 @@ proof fn same_is_required(was: Trip, now: Trip, day: Day) {
   require is_same_but_for_names(was, now)
   claim required(now, day) == required(was, day)
 
+  // What's required depends only on each booking's exposure, which no name affects.
   ahead = Int(day) + was.notice_days
   if ahead < Int(was.starts_on()) {
     prove every at, booking in was.bookings {

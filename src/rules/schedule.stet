@@ -114,6 +114,8 @@ pub fn planned_before(trip: Trip, end: Day?) -> List<Installment> {
   while is_before(day, end) {
     invariant day >= trip.scheduled_on and owed == total(planned)
     invariant total(trip.fallen_due) <= owed <= owed_by(trip, day)
+
+    // Each new installment is on a later day than all before it.
     invariant are_in_order(planned)
     invariant every each in planned { each.due_on < day and is_before(each.due_on, end) }
     invariant every earlier: Day {
